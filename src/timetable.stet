@@ -1,0 +1,46 @@
+// The words that schedulers and nodes share: slots, timestamps and changes.
+
+pub type NodeId = Size
+pub type SchedulerId = Size
+
+// A timestamp. Its author breaks ties and never uses a tick twice, so it also names a change.
+pub data Stamp { tick: Size, author: SchedulerId }
+
+pub Stamp is Ordered
+
+// Earlier than any stamp that a scheduler issues.
+pub const origin = Stamp { tick: 0, author: 0 }
+
+// One period of one teacher or one room, and the node that owns it.
+pub data Slot { node: NodeId, resource: Text, period: Text }
+
+pub type Booking = free | lesson(Text)
+
+// What a slot holds, and the change that put it there. An empty slot has a version like any other,
+// which is what makes finding it empty count as a read.
+pub data Version { stamp: Stamp, booking: Booking }
+
+pub const never_booked = Version { stamp: origin, booking: :free }
+
+// What a scheduler read in a slot, and what she wants there, if she's changing it. There's no way
+// to write a slot without having read it.
+pub data Access { seen: Version, write: Booking? }
+
+// An edit to the timetable, which commits on every shard or on none.
+pub data Change { stamp: Stamp, accesses: Map<Slot, Access> }
+
+// The nodes that have a vote on this change.
+pub fn Change.shards(self) -> Set<NodeId> {
+  claim every slot, _ in @accesses { result.has(slot.node) }
+
+  var nodes = Set<NodeId>()
+  for slot, _ in @accesses { nodes.add(slot.node) }
+  nodes
+}
+
+// Why a slot can't take part in a change.
+pub table Conflict | text: Str {
+  changed          | "has changed since it was read"
+  held             | "is held by another change"
+  overtaken        | "was already used at a later timestamp"
+}
