@@ -1,4 +1,4 @@
-fn stamp(tick: Size) -> Stamp { Stamp { tick, author: 0 } }
+import ./samples { stamp }
 
 const book_art = Access { seen: never_booked, write: :lesson("Art") }
 const find_empty = Access { seen: never_booked, write: none }

@@ -44,3 +44,10 @@ pub table Conflict | text: Str {
   held             | "is held by another change"
   overtaken        | "was already used at a later timestamp"
 }
+
+pub data Refusal { slot: Slot, conflict: Conflict }
+pub type Vote = yes | no(Refusal)
+pub type Outcome = committed | aborted(Refusal)
+
+// A shard's answer to a read. `read_mark` is the latest stamp that any of those slots has met.
+pub data Snapshot { at: Stamp, versions: Map<Slot, Version>, read_mark: Stamp }

@@ -1,0 +1,67 @@
+import ./samples { ada, ben, booking, hall, lab, stamp }
+import ./timetable { never_booked }
+
+const art = booking(5, "Art", [ada, hall])
+const biology = booking(7, "Biology", [ben, hall])
+const hall_is_held = Refusal { slot: hall, conflict: :held }
+
+test "of two schedulers who saw the room free, the second is refused" {
+  var rooms = Shard(1)
+  expect rooms.vote(art) == :yes
+  is_settled = each(false, true)
+  if is_settled { rooms.settle(art.stamp, :committed) }
+  expect rooms.vote(biology)
+    == :no(Refusal { slot: hall, conflict: if is_settled { :changed } else { :held } })
+}
+
+test "a shard looks only at its own slots" {
+  var teachers = Shard(0)
+  expect teachers.vote(art) == :yes and teachers.vote(biology) == :yes
+  expect teachers.histories.keys() == [ada, ben]
+}
+
+test "a vote is repeated, even when its reason has gone" {
+  var rooms = Shard(1)
+  expect rooms.vote(art) == :yes and rooms.vote(art) == :yes
+  expect rooms.vote(biology) == :no(hall_is_held)
+  rooms.settle(art.stamp, :aborted(Refusal { slot: ada, conflict: :changed }))
+  expect rooms.vote(biology) == :no(hall_is_held)
+  expect rooms.vote(booking(8, "Chemistry", [hall])) == :yes
+}
+
+test "a refused change holds none of its slots" {
+  var rooms = Shard(1)
+  _ = rooms.vote(art)
+  expect rooms.vote(booking(7, "Drama", [lab, hall])) == :no(hall_is_held)
+  expect rooms.vote(booking(6, "English", [lab])) == :yes
+}
+
+test "a read waits for an earlier change that's in doubt" {
+  var rooms = Shard(1)
+  _ = rooms.vote(art)
+  expect rooms.look(stamp(4), [hall])?.versions == Map.of_pairs([(hall, never_booked)])
+  expect rooms.look(stamp(6), [lab, hall]) is none
+
+  rooms.settle(art.stamp, :committed)
+  booked = Version { stamp: art.stamp, booking: :lesson("Art") }
+  expect rooms.look(stamp(6), [lab, hall])?.versions
+    == Map.of_pairs([(lab, never_booked), (hall, booked)])
+}
+
+test "a change can't slip in below a read" {
+  var rooms = Shard(1)
+  _ = rooms.look(stamp(6), [hall])
+  expect rooms.vote(art) == :no(Refusal { slot: hall, conflict: :overtaken })
+  expect rooms.look(stamp(2), [lab, hall])?.read_mark == stamp(6)
+}
+
+test "a repeated outcome doesn't touch the next change's hold" {
+  var rooms = Shard(1)
+  aborted = Outcome.aborted(Refusal { slot: ada, conflict: :changed })
+  _ = rooms.vote(art)
+  rooms.settle(art.stamp, aborted)
+  expect rooms.vote(biology) == :yes
+  rooms.settle(art.stamp, aborted)
+  expect rooms.histories[hall].pending?.stamp == biology.stamp
+  expect rooms.in_doubt.keys() == [biology.stamp]
+}
