@@ -75,9 +75,11 @@ pub fn History.conflict(self, stamp: Stamp, access: Access) -> Conflict? {
 
 // Keeps an access's read true, and holds the slot for its write until `settle`.
 pub fn History.accept(edit self, stamp: Stamp, access: Access) {
-  require @conflict(stamp, access) is none
+  proved require @conflict(stamp, access) is none
   claim @is_final(stamp) and @version_before(stamp) == access.seen
   claim @versions == old @versions
+  claim @pending
+    == if access.write is some(booking) { Version { stamp, booking } } else { old @pending }
 
   _ = @read_at(stamp)
   if access.write is some(booking) { @pending = Version { stamp, booking } }

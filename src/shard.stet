@@ -1,12 +1,12 @@
 // One node's part of the timetable, with its votes. This is all that a node keeps on disk.
-import ./history { History }
+import ./history { History, keeps_answers }
 import ./timetable {
-  Change, NodeId, Outcome, Refusal, Slot, Snapshot, Stamp, Version, Vote, origin,
+  Access, Change, Conflict, NodeId, Outcome, Refusal, Slot, Snapshot, Stamp, Version, Vote, origin,
 }
 
 pub data Ballot { change: Change, vote: Vote }
 
-type Histories = Map<Slot, History>
+pub type Histories = Map<Slot, History>
 
 pub type Shard {
   pub readonly id: NodeId,
@@ -18,19 +18,126 @@ pub type Shard {
   // The changes that it voted for, and whose outcome it hasn't heard.
   pub readonly in_doubt: Set<Stamp> = Set(),
 }
+  claim every stamp, ballot in @ballots { ballot.change.stamp == stamp }
+  claim every stamp: Stamp {
+    @in_doubt.has(stamp) == (@ballots.get(stamp)?.vote == :yes and not @outcomes.has(stamp))
+  }
+  // What a change read is what the earlier committed changes left, from its yes vote onward.
+  claim every stamp, ballot in @ballots {
+    every slot, access in ballot.change.accesses {
+      if ballot.vote is :yes and slot.node == @id { stays(@histories, slot, stamp, access.seen) }
+    }
+  }
+  // Its writes are held until its outcome is known, and if it commits, they're all there for good.
+  claim every stamp, ballot in @ballots {
+    every slot, access in ballot.change.accesses {
+      if ballot.vote is :yes and slot.node == @id and access.write is some(booking) {
+        @histories.get(slot) is some(history) and match @outcomes.get(stamp) {
+          none => history.pending == Version { stamp, booking }
+          some(:committed) => history.versions.has(Version { stamp, booking })
+          some(:aborted(_)) => true
+        }
+      }
+    }
+  }
+  // A slot holds nothing else, so an aborted change leaves no write and no hold.
+  claim every slot, history in @histories {
+    every version in history.versions {
+      @outcomes.get(version.stamp) == :committed and voted_to_write(@ballots, @id, slot, version)
+    }
+  }
+  claim every slot, history in @histories {
+    if history.pending is some(version) {
+      not @outcomes.has(version.stamp) and voted_to_write(@ballots, @id, slot, version)
+    }
+  }
+  // An answer to a read stays right.
+  claim every method { keeps_all_answers(old @histories, @histories) }
+
+// Whether this is the slot's last version before `at`, and no write can change that any more.
+pub spec fn stays(histories: Histories, slot: Slot, at: Stamp, version: Version) -> Bool {
+  histories.get(slot) is some(history)
+    and history.is_final(at)
+    and history.version_before(at) == version
+}
+
+pub spec fn keeps_all_answers(was: Histories, now: Histories) -> Bool {
+  every slot, history in was {
+    now.get(slot) is some(later) and keeps_answers(history, later)
+  }
+}
+
+spec fn voted_to_write(
+  ballots: Map<Stamp, Ballot>,
+  id: NodeId,
+  slot: Slot,
+  version: Version,
+) -> Bool {
+  slot.node == id
+    and ballots.get(version.stamp) is some(ballot)
+    and ballot.vote is :yes
+    and ballot.change.accesses.get(slot) is some(access)
+    and access.write == version.booking
+}
+
+spec fn versions_of(histories: Histories, slot: Slot) -> [Version] {
+  if histories.get(slot) is some(history) { history.versions } else { [] }
+}
+
+spec fn pending_of(histories: Histories, slot: Slot) -> Version? { histories.get(slot)?.pending }
+
+// The version that the change would add to this slot, if the slot is this node's.
+spec fn write_to(change: Change, id: NodeId, slot: Slot) -> Version? {
+  if slot.node != id { return none }
+  access = try change.accesses.get(slot)
+  Version { stamp: change.stamp, booking: try access.write }
+}
+
+spec fn conflict_in(histories: Histories, slot: Slot, stamp: Stamp, access: Access) -> Conflict? {
+  (histories.get(slot) else History()).conflict(stamp, access)
+}
+
+// Whether none of the slots that this node owns stands in the change's way.
+pub spec fn is_clear(histories: Histories, id: NodeId, change: Change) -> Bool {
+  every slot, access in change.accesses {
+    if slot.node == id { conflict_in(histories, slot, change.stamp, access) is none }
+  }
+}
 
 pub fn Shard.new(id: NodeId) -> Shard { Shard { id } }
 
 // Reads the slots as they were just before `at`. Returns none while the answer depends on a change
 // that's in doubt, since other shards may already show that change.
 pub fn Shard.look(edit self, at: Stamp, slots: [Slot]) -> Snapshot? {
-  if slots.any(slot => @histories.get(slot) is some(history) and history.is_unsettled(at)) {
-    return none
+  claim (result is none) == any slot in slots { must_wait(old @histories, slot, at) }
+  claim if result is some(snapshot) {
+    snapshot.at == at and every slot in slots {
+      snapshot.versions.get(slot) is some(version) and stays(@histories, slot, at, version)
+    }
+  }
+
+  if slots.any(slot => must_wait(@histories, slot, at)) { return none }
+  read_all(edit @histories, at, slots)
+}
+
+fn must_wait(histories: Histories, slot: Slot, at: Stamp) -> Bool {
+  histories.get(slot) is some(history) and history.is_unsettled(at)
+}
+
+fn read_all(edit histories: Histories, at: Stamp, slots: [Slot]) -> Snapshot {
+  claim keeps_all_answers(old histories, histories)
+  claim every slot: Slot {
+    versions_of(histories, slot) == versions_of(old histories, slot)
+      and pending_of(histories, slot) == pending_of(old histories, slot)
+  }
+
+  claim result.at == at and every slot in slots {
+    result.versions.get(slot) is some(version) and stays(histories, slot, at, version)
   }
 
   var snapshot = Snapshot { at, versions: Map(), read_mark: at }
   for slot in slots {
-    edit history = @histories.get_or_insert(slot, History())
+    edit history = histories.get_or_insert(slot, History())
     snapshot.versions[slot] = history.read_at(at)
     if snapshot.read_mark < history.read_mark { snapshot.read_mark = history.read_mark }
   }
@@ -41,6 +148,10 @@ pub fn Shard.look(edit self, at: Stamp, slots: [Slot]) -> Snapshot? {
 // Votes on this shard's part of a change. If it has voted already, the vote is the same.
 pub fn Shard.vote(edit self, change: Change) -> Vote {
   require not @outcomes.has(change.stamp)
+  claim @ballots.get(change.stamp)?.vote == result
+  claim if not (old @ballots).has(change.stamp) {
+    (result is :yes) == is_clear(old @histories, @id, change)
+  }
 
   if @ballots.get(change.stamp) is some(ballot) { return ballot.vote }
   if @refusal(change) is some(refusal) {
@@ -55,6 +166,11 @@ pub fn Shard.vote(edit self, change: Change) -> Vote {
 }
 
 fn Shard.refusal(self, change: Change) -> Refusal? {
+  claim (result is none) == is_clear(@histories, @id, change)
+  claim if result is some(refusal) {
+    refusal.slot.node == @id and change.accesses.has(refusal.slot)
+  }
+
   unused = History()
   for slot, access in change.accesses {
     if slot.node != @id { continue }
@@ -68,6 +184,20 @@ fn Shard.refusal(self, change: Change) -> Refusal? {
 }
 
 fn accept_all(edit histories: Histories, id: NodeId, change: Change) {
+  proved require is_clear(histories, id, change)
+  claim keeps_all_answers(old histories, histories)
+  claim every slot, access in change.accesses {
+    if slot.node == id { stays(histories, slot, change.stamp, access.seen) }
+  }
+
+  claim every slot: Slot {
+    versions_of(histories, slot) == versions_of(old histories, slot)
+  }
+
+  claim every slot: Slot {
+    pending_of(histories, slot) == (write_to(change, id, slot) else pending_of(old histories, slot))
+  }
+
   for slot, access in change.accesses {
     if slot.node == id {
       histories.get_or_insert(slot, History()).accept(change.stamp, access)
@@ -85,6 +215,22 @@ pub fn Shard.settle(edit self, stamp: Stamp, outcome: Outcome) {
 }
 
 fn settle_all(edit histories: Histories, id: NodeId, change: Change, commits: Bool) {
+  claim keeps_all_answers(old histories, histories)
+  claim every slot: Slot {
+    if write_to(change, id, slot) is none {
+      histories.get(slot) == (old histories).get(slot)
+    } else {
+      pending_of(old histories, slot) is some(write)
+        and pending_of(histories, slot) is none
+        and versions_of(histories, slot)
+          == if commits {
+            versions_of(old histories, slot) + [write]
+          } else {
+            versions_of(old histories, slot)
+          }
+    }
+  }
+
   for slot, access in change.accesses {
     if slot.node == id and access.write is not none { histories[slot].settle(commits) }
   }
