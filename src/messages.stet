@@ -1,0 +1,15 @@
+// All that crosses the network. Any message may be lost, delayed or repeated.
+import ./timetable { Change, NodeId, Outcome, SchedulerId, Slot, Snapshot, Stamp, Vote }
+
+// What a node receives. The answer to a look or a submit goes to its stamp's author.
+pub type Request =
+  | look(at: Stamp, slots: List<Slot>)
+  | submit(Change)
+  | prepare(Change, coordinator: NodeId)
+  | vote(Stamp, voter: NodeId, Vote)
+  | decided(Stamp, Outcome)
+
+// What a scheduler receives.
+pub type Reply = seen(Snapshot) | decided(Stamp, Outcome)
+
+pub type Envelope = to_node(NodeId, Request) | to_scheduler(SchedulerId, Reply)
