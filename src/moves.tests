@@ -1,0 +1,36 @@
+import ./samples { ada, ben, hall, lab, stamp }
+import ./timetable { never_booked }
+
+const has_art = Version { stamp: stamp(3), booking: :lesson("Art") }
+
+const seen =
+  Map.of_pairs([(ada, has_art), (hall, has_art), (ben, never_booked), (lab, never_booked)])
+
+const ada_in_hall = Place { teacher: ada, room: hall }
+
+test "a change of room only reads the teacher's slot" {
+  move = Move { lesson: "Art", from: ada_in_hall, to: Place { teacher: ada, room: lab } }
+  expect move.plan(seen) == :go(Map.of_pairs([
+    (ada, Access { seen: has_art, write: none }),
+    (hall, Access { seen: has_art, write: :free }),
+    (lab, Access { seen: never_booked, write: :lesson("Art") }),
+  ]))
+}
+
+test "canceling frees both slots" {
+  freed = Access { seen: has_art, write: :free }
+  expect Move { lesson: "Art", from: ada_in_hall, to: none }.plan(seen)
+    == :go(Map.of_pairs([(ada, freed), (hall, freed)]))
+}
+
+test "a taken room blocks a booking, even of a lesson with the same name" {
+  move = Move { lesson: each("Art", "Biology"), from: none, to: Place { teacher: ben, room: hall } }
+  expect move.plan(seen) == :blocked(Obstacle { slot: hall, found: :lesson("Art") })
+}
+
+test "a lesson can't be moved from where it isn't" {
+  expect Move { lesson: "Art", from: Place { teacher: ada, room: lab }, to: none }.plan(seen)
+    == :blocked(Obstacle { slot: lab, found: :free })
+  expect Move { lesson: "Biology", from: ada_in_hall, to: none }.plan(seen)
+    == :blocked(Obstacle { slot: ada, found: :lesson("Art") })
+}
