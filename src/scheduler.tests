@@ -1,0 +1,74 @@
+import ./moves { Place }
+import ./samples { ada, booking, hall, stamp }
+import ./timetable { never_booked }
+
+const book_art =
+  Job.move(Move { lesson: "Art", from: none, to: Place { teacher: ada, room: hall } })
+
+fn new_scheduler() -> Scheduler { Scheduler(0, home: 2, node_count: 3) }
+
+fn seen(at: Size, slot: Slot, version: Version = never_booked, read_mark: Stamp? = none) -> Reply {
+  versions = Map.of_pairs([(slot, version)])
+  :seen(Snapshot { at: stamp(at), versions, read_mark: read_mark else stamp(at) })
+}
+
+fn looks(at: Size) -> List<Envelope> {
+  [:to_node(0, :look(stamp(at), [ada])), :to_node(1, :look(stamp(at), [hall]))]
+}
+
+test "she reads, submits what she read, and tries each node until she hears" {
+  var ann = new_scheduler()
+  expect ann.start(book_art, 10).outbox == looks(10)
+  expect ann.receive(seen(10, ada), 12) == Step {}
+  expect ann.time_out().outbox == looks(10)[1..]
+
+  change = booking(15, "Art", [ada, hall])
+  expect ann.receive(seen(10, hall), 15)
+    == Step { outbox: [:to_node(2, :submit(change))], submitted: change }
+  for node in [0, 1, 2] {
+    expect ann.time_out() == Step { outbox: [:to_node(node, :submit(change))] }
+  }
+
+  expect ann.receive(:decided(stamp(9), :committed), 20) == Step {}
+  expect ann.receive(:decided(stamp(15), :committed), 20).finished?.ending
+    == :decided(stamp(15), :committed)
+  expect not ann.is_busy()
+}
+
+test "a repeated or stale answer doesn't complete a reading" {
+  var ann = new_scheduler()
+  _ = ann.start(book_art, 10)
+  for reply in [seen(10, ada), seen(10, ada), seen(9, hall)] {
+    expect ann.receive(reply, 12) == Step {}
+  }
+}
+
+test "she submits nothing if the room is taken" {
+  var ann = new_scheduler()
+  _ = ann.start(book_art, 10)
+  _ = ann.receive(seen(10, ada), 12)
+  step = ann.receive(seen(10, hall, Version { stamp: stamp(3), booking: :lesson("Biology") }), 12)
+  expect step.outbox.is_empty()
+  expect step.finished?.ending == :blocked(Obstacle { slot: hall, found: :lesson("Biology") })
+}
+
+test "with a slow clock she looks again, but only once" {
+  var ann = new_scheduler()
+  expect ann.start(book_art, -50).outbox == looks(1)
+  _ = ann.receive(seen(1, ada, read_mark: stamp(70)), -48)
+  expect ann.receive(seen(1, hall), -48).outbox == looks(71)
+  _ = ann.receive(seen(71, ada, read_mark: stamp(90)), -46)
+  expect ann.receive(seen(71, hall), -46).submitted?.stamp == stamp(91)
+}
+
+test "she's behind a later author with the same tick" {
+  var ann = new_scheduler()
+  _ = ann.start(book_art, 10)
+  _ = ann.receive(seen(10, ada, read_mark: Stamp { tick: 10, author: 1 }), 10)
+  expect ann.receive(seen(10, hall), 10).outbox == looks(11)
+}
+
+test "a view of nothing ends at once" {
+  var ann = new_scheduler()
+  expect ann.start(:view([]), 10).finished?.ending == :viewed
+}
