@@ -1,12 +1,10 @@
-import ./samples { ada, ben, hall, lab, stamp }
+import ./samples { ada, ada_in_hall, ben, hall, lab, stamp }
 import ./timetable { never_booked }
 
 const has_art = Version { stamp: stamp(3), booking: :lesson("Art") }
 
 const seen =
   Map.of_pairs([(ada, has_art), (hall, has_art), (ben, never_booked), (lab, never_booked)])
-
-const ada_in_hall = Place { teacher: ada, room: hall }
 
 test "a change of room only reads the teacher's slot" {
   move = Move { lesson: "Art", from: ada_in_hall, to: Place { teacher: ada, room: lab } }

@@ -1,5 +1,7 @@
-// Slots and changes for the tests. Node 0 has the teachers, and node 1 has the rooms.
-import ./timetable { Access, Booking, Change, Slot, Stamp, never_booked }
+// Slots, changes and scenarios for the tests. Node 0 has the teachers, and node 1 has the rooms.
+import ./moves { Move, Place }
+import ./scenario { Cue, Desk, Resource, Scenario, Ticks, view_of }
+import ./timetable { Access, Booking, Change, SchedulerId, Slot, Stamp, never_booked }
 
 pub const ada = Slot { node: 0, resource: "Ada", period: "mon-9" }
 pub const ben = Slot { node: 0, resource: "Ben", period: "mon-9" }
@@ -13,3 +15,32 @@ pub fn booking(tick: Size, lesson: Str, slots: [Slot]) -> Change {
   access = Access { seen: never_booked, write: Booking.lesson(lesson) }
   Change { stamp: stamp(tick), accesses: Map.of(slots, slot => (slot, access)) }
 }
+
+const resources: List<Resource> = [
+  Resource { name: "Ada", kind: :teacher, node: 0 },
+  Resource { name: "Ben", kind: :teacher, node: 0 },
+  Resource { name: "Hall", kind: :room, node: 1 },
+  Resource { name: "Lab", kind: :room, node: 1 },
+]
+
+// Two schedulers, who both go through node 2, which owns nothing.
+pub fn school(cues: [Cue]) -> Scenario {
+  Scenario {
+    node_names: ["staff", "rooms", "office"],
+    resources,
+    desks: [Desk { name: "ann", home: 2 }, Desk { name: "bob", home: 2 }],
+    cues,
+  }
+}
+
+pub fn move_at(at: Ticks, who: SchedulerId, lesson: Str, from: Place?, to: Place?) -> Cue {
+  Cue { at, action: :assign(who, :move(Move { lesson, from, to })) }
+}
+
+pub fn view_at(at: Ticks, who: SchedulerId) -> Cue {
+  Cue { at, action: :assign(who, view_of(resources, ["mon-9"])) }
+}
+
+pub const ada_in_hall = Place { teacher: ada, room: hall }
+pub const ben_in_hall = Place { teacher: ben, room: hall }
+pub const ben_in_lab = Place { teacher: ben, room: lab }

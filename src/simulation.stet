@@ -1,0 +1,241 @@
+// Runs the nodes and the schedulers on the simulated network. Every choice comes from the seed.
+import random
+import ./messages { Envelope }
+import ./network { Agenda, happens }
+import ./node { Node }
+import ./scenario { Action, Scenario }
+import ./scheduler { Job, Report, Scheduler, Step }
+import ./shard { Shard }
+import ./timetable { Change, NodeId, SchedulerId }
+
+// A node that crashed by chance is down for up to this many timeouts.
+const max_downtime = 10
+
+// Once the cues and the faults are over, a run is given up if no job ends for this many timeouts,
+// and one more for each node that a scheduler may have to try.
+const patience = 100
+
+pub type Party = node(NodeId) | scheduler(SchedulerId)
+pub data Packet { from: Party, envelope: Envelope }
+
+pub type Event =
+  | started(SchedulerId, Job)
+  | finished(SchedulerId, Report)
+  | delivered(Packet)
+  | lost(Packet)
+  | missed(Packet)  // It reached a node that was down.
+  | timed_out(Party)
+  | crashed(NodeId)
+  | restarted(NodeId)
+
+pub data Finished { started_at: Int, ended_at: Int, report: Report }
+pub data Traffic { sent: Int = 0, lost: Int = 0, repeated: Int = 0, crashes: Int = 0 }
+
+// What a run leaves for the audit.
+pub data Recording {
+  changes: List<Change> = [],
+  jobs: List<Finished> = [],
+  unfinished_jobs: Int = 0,
+  shards: List<Shard> = [],
+  dead_nodes: List<NodeId> = [],
+  traffic: Traffic = Traffic {},
+}
+
+type Due = cue(Action) | arrival(Packet) | alarm(Party) | recovery(NodeId)
+type Power = on | off | off_until(Int)
+type Machine { node: Node, power: Power = :on }
+type Worker { scheduler: Scheduler, backlog: Deque<Job> = Deque(), started_at: Int = 0 }
+
+type World {
+  scenario: Scenario,
+  rng: random.Rng,
+  machines: List<Machine>,
+  workers: List<Worker>,
+  now: Int = 0,
+  agenda: Agenda<Due> = Agenda(),
+  // When each party next times out. An alarm on the agenda for any other time is out of date.
+  alarms: Map<Party, Int> = Map(),
+  // What has happened in the current step.
+  events: List<Event> = [],
+  recording: Recording = Recording {},
+}
+
+// Plays a scenario until nothing is left to do, or what's left is stuck. `watch` sees each event.
+pub fn run<E>(scenario: Scenario, seed: u64, watch: fn(Int, Event) fails E) -> Recording {
+  var world = World(scenario, seed)
+  last_cue = scenario.cues.map(cue => cue.at).max() else 0
+  calm_from = max(scenario.faults.until, last_cue)
+  longest_lull = (patience + world.machines.size) * world.timeout()
+
+  while world.agenda.next() is some((at, due)) {
+    last_progress = world.recording.jobs.last()?.ended_at else 0
+    if at > max(calm_from, last_progress) + longest_lull { break }
+    world.now = at
+    world.handle(due)
+    for event in world.events { watch(at, event) }
+    world.events.clear()
+  }
+
+  world.into_recording()
+}
+
+fn World.new(scenario: Scenario, seed: u64) -> World {
+  node_count = scenario.node_names.size
+  var world = World {
+    scenario,
+    rng: random.new(seed),
+    machines: List.filled_by(node_count, id => Machine { node: Node(Shard(id)) }),
+    workers: List.filled_by(scenario.desks.size, id => {
+      Worker { scheduler: Scheduler(id, scenario.desks[id].home, node_count) }
+    }),
+  }
+
+  for cue in scenario.cues { world.agenda.add(cue.at, :cue(cue.action)) }
+  world
+}
+
+fn World.into_recording(take self) -> Recording {
+  var recording = take @recording
+  for worker in @workers {
+    recording.unfinished_jobs += worker.backlog.size
+      + if worker.scheduler.is_busy() { 1 } else { 0 }
+  }
+
+  for id, machine in take @machines {
+    if machine.power is not :on { recording.dead_nodes.push(id) }
+    recording.shards.push(machine.node.shard)
+  }
+
+  recording
+}
+
+// Just longer than the four messages from a submit to its answer.
+fn World.timeout(self) -> Int { 4 * @scenario.faults.delay + 1 }
+
+fn World.handle(edit self, take due: Due) {
+  match take due {
+    :cue(:assign(id, job)) => {
+      @workers[id].backlog.push_back(job)
+      @start_jobs(id)
+    }
+    :cue(:crash(id)) => @crash(id, :off)
+    :cue(:restart(id)) => @restart(id)
+    :recovery(id) => if @machines[id].power == :off_until(@now) { @restart(id) }
+    :arrival(packet) => @deliver(packet)
+    :alarm(party) => if @alarms.get(party) == @now { @time_out(party) }
+  }
+}
+
+fn World.deliver(edit self, packet: Packet) {
+  match packet.envelope {
+    :to_node(id, _) if @machines[id].power is not :on => @events.push(:missed(packet))
+    :to_node(id, request) => {
+      @events.push(:delivered(packet))
+      @end_node_step(id, @machines[id].node.receive(request))
+    }
+    :to_scheduler(id, reply) => {
+      @events.push(:delivered(packet))
+      @end_scheduler_step(id, @workers[id].scheduler.receive(reply, @clock(id)))
+      @start_jobs(id)
+    }
+  }
+}
+
+fn World.time_out(edit self, party: Party) {
+  @alarms.swap_remove(party)
+  @events.push(:timed_out(party))
+  match party {
+    :node(id) => @end_node_step(id, @machines[id].node.time_out())
+    :scheduler(id) => @end_scheduler_step(id, @workers[id].scheduler.time_out())
+  }
+}
+
+fn World.set_alarm(edit self, party: Party) {
+  at = @now + @timeout()
+  @alarms[party] = at
+  @agenda.add(at, :alarm(party))
+}
+
+fn World.send(edit self, from: Party, take outbox: List<Envelope>) {
+  for envelope in take outbox {
+    packet = Packet { from, envelope }
+    fate = network.fate(edit @rng, @scenario.faults, @now)
+    @recording.traffic.sent += 1
+    if fate.repeat is some(at) {
+      @recording.traffic.repeated += 1
+      @agenda.add(at, :arrival(packet))
+    }
+
+    if fate.arrival is some(at) {
+      @agenda.add(at, :arrival(packet))
+    } else {
+      @recording.traffic.lost += 1
+      @events.push(:lost(packet))
+    }
+  }
+}
+
+// A crash comes after the step is saved, and cuts its sending short. One that came before the save
+// would look like a lost message and an earlier crash.
+fn World.end_node_step(edit self, id: NodeId, take outbox: List<Envelope>) {
+  party = Party.node(id)
+  if @now < @scenario.faults.until and happens(edit @rng, @scenario.faults.crash) {
+    outbox.truncate(@rng.between(0, outbox.size))
+    @send(party, outbox)
+    back_at = @now + @rng.between(1, max_downtime * @timeout())
+    @crash(id, :off_until(back_at))
+    @agenda.add(back_at, :recovery(id))
+    return
+  }
+
+  @send(party, outbox)
+  @keep_alarm(id)
+}
+
+// Messages don't put a node's alarm off, or a busy node would never time out.
+fn World.keep_alarm(edit self, id: NodeId) {
+  party = Party.node(id)
+  if not @machines[id].node.is_waiting() {
+    @alarms.swap_remove(party)
+  } else if not @alarms.has(party) {
+    @set_alarm(party)
+  }
+}
+
+fn World.crash(edit self, id: NodeId, power: Power) {
+  if replace(edit @machines[id].power, power) is not :on { return }
+  @machines[id].node.crash()
+  @alarms.swap_remove(:node(id))
+  @recording.traffic.crashes += 1
+  @events.push(:crashed(id))
+}
+
+fn World.restart(edit self, id: NodeId) {
+  if replace(edit @machines[id].power, :on) is :on { return }
+  @events.push(:restarted(id))
+  @keep_alarm(id)
+}
+
+fn World.clock(self, id: SchedulerId) -> Int { @now + @scenario.desks[id].clock_error }
+
+fn World.start_jobs(edit self, id: SchedulerId) {
+  while not @workers[id].scheduler.is_busy() and @workers[id].backlog.pop_front() is some(job) {
+    @workers[id].started_at = @now
+    @events.push(:started(id, job))
+    @end_scheduler_step(id, @workers[id].scheduler.start(job, @clock(id)))
+  }
+}
+
+fn World.end_scheduler_step(edit self, id: SchedulerId, take step: Step) {
+  Step { outbox, submitted, finished } = take step
+  party = Party.scheduler(id)
+  if not outbox.is_empty() { @set_alarm(party) }
+  @send(party, outbox)
+
+  if submitted is some(change) { @recording.changes.push(change) }
+  if finished is some(report) {
+    @alarms.swap_remove(party)
+    @events.push(:finished(id, report))
+    @recording.jobs.push(Finished { started_at: @workers[id].started_at, ended_at: @now, report })
+  }
+}

@@ -1,0 +1,64 @@
+import ./samples { ada, ada_in_hall, ben_in_hall, hall, move_at, school, view_at }
+import ./scenario { Cue, Faults }
+
+const book_art = move_at(10, 0, "Art", none, ada_in_hall)
+const race: List<Cue> = [book_art, move_at(10, 1, "Biology", none, ben_in_hall)]
+const rough = Faults { loss: 30, repeat: 30, crash: 10, delay: 5, until: 2000 }
+
+fn play(scenario: Scenario, seed: u64 = 1) -> Recording {
+  run(scenario, seed, (_, _) => {})
+}
+
+fn Recording.commit_count(self) -> Int {
+  @jobs.count(job => job.report.ending is :decided(_, :committed))
+}
+
+fn events_of(scenario: Scenario, seed: u64) -> List<(Int, Event)> {
+  var events = List<(Int, Event)>()
+  _ = run(scenario, seed, (at, event) => events.push((at, event)))
+  events
+}
+
+test "with no faults, a change takes six ticks and no timeouts" {
+  recording = play(school([book_art]))
+  expect recording.commit_count() == 1 and recording.jobs[0].ended_at == 16
+  expect not events_of(school([book_art]), 1).any(((_, event)) => event is :timed_out(_))
+}
+
+test "exactly one of two schedulers gets the room, whatever the network does" {
+  recording = play(Scenario { ..school(race), faults: rough }, seed: u64(each(0..200)))
+  expect recording.jobs.size == 2 and recording.commit_count() == 1
+}
+
+test "a seed replays its run, and another seed doesn't" {
+  scenario = Scenario { ..school(race), faults: rough }
+  expect events_of(scenario, 7) == events_of(scenario, 7)
+  expect events_of(scenario, 7) != events_of(scenario, 8)
+}
+
+test "a change commits although its coordinator dies for good, at any tick" {
+  recording = play(school([book_art, Cue { at: each(10..=17), action: :crash(2) }]))
+  expect recording.commit_count() == 1 and recording.dead_nodes == [2]
+  for slot in [ada, hall] {
+    expect recording.shards[slot.node].histories[slot].newest().booking == :lesson("Art")
+  }
+}
+
+test "jobs wait for a shard that's down, and a run ends if it never comes back" {
+  stuck = [book_art, view_at(11, 0), Cue { at: 14, action: :crash(1) }]
+  expect play(school(stuck)).unfinished_jobs == 2
+
+  recording = play(school(stuck + [Cue { at: 5000, action: :restart(1) }]))
+  expect recording.unfinished_jobs == 0 and recording.commit_count() == 1
+}
+
+test "a scripted crash outlasts one that came by chance" {
+  cues = [book_art, Cue { at: 12, action: :crash(1) }]
+  scenario = Scenario { ..school(cues), faults: Faults { crash: 100, until: 12 } }
+  expect play(scenario, seed: u64(each(0..10))).dead_nodes == [1]
+}
+
+test "a run ends even if every message is lost for a while" {
+  scenario = Scenario { ..school([book_art]), faults: Faults { loss: 100, until: 3000 } }
+  expect play(scenario).jobs[0].ended_at > 3000
+}
