@@ -1,0 +1,192 @@
+// Judges a run by the rules in NOTES.md. It works from what the schedulers submitted, read and
+// heard, and from the disks. It must call none of the nodes' code, or it would share their
+// mistakes.
+import ./scenario { Resource }
+import ./simulation { Finished, Recording }
+import ./timetable { Booking, Change, NodeId, Outcome, Slot, Stamp, Version, never_booked }
+
+pub type Violation =
+  // One party took the change as committed, and another as aborted.
+  | split_outcome(Stamp)
+  // What was read at this stamp isn't what the earlier committed changes left.
+  | wrong_read(Stamp, Slot)
+  // This change and an earlier one both replaced the same version.
+  | double_booking(Stamp, Slot)
+  // The view at this stamp has a lesson without its teacher, or without its room.
+  | half_move(Stamp, lesson: Text)
+  // The reading at this stamp missed a change whose author had already heard that it committed.
+  | missed_commit(Stamp, Slot)
+  // The slot's history on disk isn't just the committed writes, in order.
+  | wrong_disk(Slot)
+  | unfinished_jobs(Int)
+  | left_in_doubt(NodeId)
+
+pub data Verdict {
+  violations: List<Violation> = [],
+  committed: Int = 0,
+  // The timetable that the committed changes make, one at a time.
+  timetable: Map<Slot, Booking> = Map(),
+}
+
+// Each slot's writes, oldest first.
+type Writes = Map<Slot, List<Version>>
+
+pub fn audit(resources: [Resource], recording: Recording) -> Verdict {
+  var violations = List<Violation>()
+  committed = committed_changes(recording, edit violations)
+  writes = replay(committed, edit violations)
+  check_double_bookings(committed, edit violations)
+  check_readings(recording.jobs, writes, edit violations)
+  check_views(resources, recording.jobs, edit violations)
+  check_freshness(recording.jobs, committed, edit violations)
+  check_disks(recording, writes, edit violations)
+  check_progress(recording, edit violations)
+
+  timetable = Map.of_pairs(writes.map((slot, versions) => (slot, latest(versions).booking)))
+  Verdict { violations, committed: committed.size, timetable }
+}
+
+fn latest(versions: [Version]) -> Version { versions.last() else never_booked }
+
+// The changes that any node or scheduler took as committed, in timestamp order.
+fn committed_changes(recording: Recording, edit violations: List<Violation>) -> List<read Change> {
+  var outcomes = List<(Stamp, read Outcome)>()
+  for shard in recording.shards {
+    for stamp, outcome in shard.outcomes { outcomes.push((stamp, outcome)) }
+  }
+
+  for job in recording.jobs {
+    if job.report.ending is :decided(stamp, outcome) { outcomes.push((stamp, outcome)) }
+  }
+
+  var committed = Set<Stamp>(), aborted = Set<Stamp>()
+  for (stamp, outcome) in outcomes {
+    if outcome is :committed { committed.add(stamp) } else { aborted.add(stamp) }
+  }
+
+  for stamp in committed.intersection(aborted) { violations.push(:split_outcome(stamp)) }
+
+  var changes = List<read Change>()
+  for change in recording.changes {
+    if committed.has(change.stamp) { changes.push(change) }
+  }
+
+  changes.sort_by(change => change.stamp)
+  changes
+}
+
+// Makes the changes one at a time, on an empty timetable.
+fn replay(committed: [read Change], edit violations: List<Violation>) -> Writes {
+  var writes: Writes = Map()
+  for change in committed {
+    for slot, access in change.accesses {
+      edit versions = writes.get_or_insert(slot, [])
+      if access.seen != latest(versions) { violations.push(:wrong_read(change.stamp, slot)) }
+      if access.write is some(booking) { versions.push(Version { stamp: change.stamp, booking }) }
+    }
+  }
+
+  writes
+}
+
+fn check_double_bookings(committed: [read Change], edit violations: List<Violation>) {
+  var replaced = Set<(Slot, Stamp)>()
+  for change in committed {
+    for slot, access in change.accesses {
+      if access.write is not none and not replaced.add((slot, access.seen.stamp)) {
+        violations.push(:double_booking(change.stamp, slot))
+      }
+    }
+  }
+}
+
+// This covers all that a scheduler acted on, even for a change that was then aborted.
+fn check_readings(jobs: [Finished], writes: Writes, edit violations: List<Violation>) {
+  for job in jobs {
+    at = job.report.reading.at
+    for slot, seen in job.report.reading.versions {
+      expected = if writes.get(slot) is some(versions) {
+        latest(versions[..versions.partition_point(version => version.stamp < at)])
+      } else {
+        never_booked
+      }
+
+      if seen != expected { violations.push(:wrong_read(at, slot)) }
+    }
+  }
+}
+
+// A view has all of a period's slots, so each lesson must have as many teachers there as rooms.
+// This doesn't rely on timestamps at all.
+fn check_views(resources: [Resource], jobs: [Finished], edit violations: List<Violation>) {
+  kinds = Map.of(resources, resource => (resource.name, resource.kind))
+  for job in jobs {
+    if job.report.ending is not :viewed { continue }
+    var balances = Map<(Text, Text), Int>()
+    for slot, version in job.report.reading.versions {
+      :lesson(lesson) = version.booking else continue
+      balances.get_or_insert((lesson, slot.period), 0) += match kinds[slot.resource] {
+        :teacher => 1
+        :room => -1
+      }
+    }
+
+    for (lesson, _), balance in balances {
+      if balance != 0 { violations.push(:half_move(job.report.reading.at, lesson)) }
+    }
+  }
+}
+
+// A job sees each commit that was reported before it began, however slow its scheduler's clock is.
+fn check_freshness(jobs: [Finished], committed: [read Change], edit violations: List<Violation>) {
+  var heard_at = Map<Stamp, Int>()
+  for job in jobs {
+    if job.report.ending is :decided(stamp, :committed) { heard_at[stamp] = job.ended_at }
+  }
+
+  // For each version, when its author heard that the next one had committed.
+  var outdated_at = Map<(Slot, Stamp), Int>()
+  for change in committed {
+    heard = heard_at.get(change.stamp) else continue
+    for slot, access in change.accesses {
+      if access.write is not none { outdated_at[(slot, access.seen.stamp)] = heard }
+    }
+  }
+
+  for job in jobs {
+    for slot, seen in job.report.reading.versions {
+      if outdated_at.get((slot, seen.stamp)) is some(heard) and heard < job.started_at {
+        violations.push(:missed_commit(job.report.reading.at, slot))
+      }
+    }
+  }
+}
+
+fn check_disks(recording: Recording, writes: Writes, edit violations: List<Violation>) {
+  for slot, versions in writes {
+    if not versions.is_empty() and not recording.shards[slot.node].histories.has(slot) {
+      violations.push(:wrong_disk(slot))
+    }
+  }
+
+  for shard in recording.shards {
+    for slot, history in shard.histories {
+      expected = writes.get(slot) else []
+
+      // A shard that hasn't heard of a commit still has the write, and shows it to nobody.
+      is_right = history.versions == expected
+        or (history.pending is some(write) and history.versions + [write] == expected)
+      if not is_right { violations.push(:wrong_disk(slot)) }
+    }
+  }
+}
+
+// Work may have to wait for a node that's down, but for nothing else.
+fn check_progress(recording: Recording, edit violations: List<Violation>) {
+  if not recording.dead_nodes.is_empty() { return }
+  if recording.unfinished_jobs > 0 { violations.push(:unfinished_jobs(recording.unfinished_jobs)) }
+  for shard in recording.shards {
+    is_holding = shard.histories.any((_, history) => history.pending is not none)
+    if is_holding or not shard.in_doubt.is_empty() { violations.push(:left_in_doubt(shard.id)) }
+  }
+}
