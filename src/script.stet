@@ -1,0 +1,120 @@
+// Reads a scenario from a script. README.md describes the lines.
+import ./moves { Move, Place }
+import ./scenario { Action, ClockError, Cue, Desk, Kind, Resource, Scenario, Ticks, view_of }
+import ./scheduler { Job }
+import ./timetable { NodeId, SchedulerId, Slot }
+
+pub data BadLine { number: Int, problem: Text }
+
+type Problem { text: Text }
+
+type Parser {
+  scenario: Scenario = Scenario {},
+  nodes: Map<Text, NodeId> = Map(),
+  schedulers: Map<Text, SchedulerId> = Map(),
+  resources: Map<Text, Resource> = Map(),
+}
+
+pub fn parse(script: Str) -> Scenario {
+  var parser = Parser {}
+  for index, line in script.lines() {
+    (content, _comment) = line.cut('#')
+    parser.add_line(content.words().list()) catch Problem(problem) {
+      fail BadLine { number: index + 1, problem: problem.text }
+    }
+  }
+
+  parser.scenario
+}
+
+fn Parser.add_line(edit self, words: [Str]) {
+  first = words.first() else return
+  if first is "node" | "scheduler" and not @scenario.cues.is_empty() {
+    // A view takes in every teacher and room, so they must all be known by then.
+    fail Problem { text: "nodes and schedulers must come before the first timed line" }
+  }
+
+  match words {
+    ["node", name] => _ = @add_node(name)
+    ["node", name, "teachers", _, ..] => @add_resources(@add_node(name), :teacher, words[3..])
+    ["node", name, "rooms", _, ..] => @add_resources(@add_node(name), :room, words[3..])
+    ["node", ..] => fail expected("node NAME [teachers NAME... | rooms NAME...]")
+    ["scheduler", name, "via", home] => @add_scheduler(name, home, "0")
+    ["scheduler", name, "via", home, "clock", error] => @add_scheduler(name, home, error)
+    ["scheduler", ..] => fail expected("scheduler NAME via NODE [clock TICKS]")
+    else => {
+      number = first.to_int() else fail expected("node, scheduler or a tick")
+      at = Ticks.of(number) else fail expected("a tick from 0 to 10^12")
+      @scenario.cues.push(Cue { at, action: @action(words[1..]) })
+    }
+  }
+}
+
+fn expected(form: Str) -> Problem { Problem { text: "expected {form}" } }
+
+fn taken(name: Str) -> Problem { Problem { text: "{name} is declared twice" } }
+
+fn unknown(kind: Str, name: Str) -> Problem { Problem { text: "there's no {kind} called {name}" } }
+
+fn Parser.add_node(edit self, name: Str) -> NodeId {
+  id = @nodes.size
+  if @nodes.put(name, id) is not none { fail taken(name) }
+  @scenario.node_names.push(name)
+  id
+}
+
+fn Parser.add_resources(edit self, node: NodeId, kind: Kind, names: [Str]) {
+  for name in names {
+    resource = Resource { name, kind, node }
+    if @resources.put(name, resource) is not none { fail taken(name) }
+    @scenario.resources.push(resource)
+  }
+}
+
+fn Parser.add_scheduler(edit self, name: Str, home: Str, error: Str) {
+  range = "a clock error from -10^12 to 10^12"
+  number = error.to_int() else fail expected(range)
+  clock_error = ClockError.of(number) else fail expected(range)
+  if @schedulers.put(name, @scenario.desks.size) is not none { fail taken(name) }
+  @scenario.desks.push(Desk { name, home: @node(home), clock_error })
+}
+
+fn Parser.action(self, words: [Str]) -> Action {
+  match words {
+    ["crash", name] => :crash(@node(name))
+    ["restart", name] => :restart(@node(name))
+    [name, _, _, ..] => {
+      id = @schedulers.get(name) else fail unknown("scheduler", name)
+      :assign(id, @job(words[1..]))
+    }
+    else => fail expected("crash NODE, restart NODE, or a scheduler and her job")
+  }
+}
+
+fn Parser.job(self, words: [Str]) -> Job {
+  match words {
+    ["book", lesson, _, _, _] => :move(Move { lesson, from: none, to: @place(words[2..]) })
+    ["cancel", lesson, _, _, _] => :move(Move { lesson, from: @place(words[2..]), to: none })
+    ["move", lesson, _, _, _, "to", _, _, _] => {
+      :move(Move { lesson, from: @place(words[2..5]), to: @place(words[6..]) })
+    }
+    ["view", ..] => view_of(@scenario.resources, Set.of(words[1..].map(word => "{word}")).keys())
+    ["book" | "cancel", ..] => fail expected("{words[0]} LESSON TEACHER ROOM PERIOD")
+    ["move", ..] => fail expected("move LESSON TEACHER ROOM PERIOD to TEACHER ROOM PERIOD")
+    else => fail expected("book, move, cancel or view")
+  }
+}
+
+fn Parser.place(self, words: [Str]) -> Place {
+  require words.size == 3
+
+  Place { teacher: @slot(:teacher, words[0], words[2]), room: @slot(:room, words[1], words[2]) }
+}
+
+fn Parser.slot(self, kind: Kind, name: Str, period: Str) -> Slot {
+  resource = @resources.get(name) else fail unknown(kind.name, name)
+  if resource.kind != kind { fail unknown(kind.name, name) }
+  resource.slot(period)
+}
+
+fn Parser.node(self, name: Str) -> NodeId { @nodes.get(name) else fail unknown("node", name) }

@@ -1,0 +1,64 @@
+import ./samples { ada_in_hall, ben_in_lab, move_at, school, view_at }
+
+const head = """
+  node staff teachers Ada Ben
+  node rooms rooms Hall Lab  # a comment
+  node office
+
+  scheduler ann via office
+  scheduler bob via office
+
+  """
+
+test "each kind of line" {
+  lines = """
+    10 ann book Art Ada Hall mon-9
+    20 bob move Art Ada Hall mon-9 to Ben Lab mon-9
+    5 crash office
+    25 restart office
+    30 ann cancel Art Ben Lab mon-9
+    40 bob view mon-9 mon-9
+    """
+
+  expect parse(head + lines) == school([
+    move_at(10, 0, "Art", none, ada_in_hall),
+    move_at(20, 1, "Art", ada_in_hall, ben_in_lab),
+    Cue { at: 5, action: :crash(2) },
+    Cue { at: 25, action: :restart(2) },
+    move_at(30, 0, "Art", ben_in_lab, none),
+    view_at(40, 1),
+  ])
+  expect parse(head + "scheduler cy via staff clock -40").desks[2]
+    == Desk { name: "cy", home: 0, clock_error: -40 }
+  expect parse("") == Scenario {}
+}
+
+test "a bad line is refused, with its number" {
+  (line, problem) = each(
+    ("node office", "office is declared twice"),
+    ("node more rooms Ada", "Ada is declared twice"),
+    ("node more rooms", "expected node NAME [teachers NAME... | rooms NAME...]"),
+    ("scheduler ann via staff", "ann is declared twice"),
+    ("scheduler cy via attic", "there's no node called attic"),
+    ("scheduler cy", "expected scheduler NAME via NODE [clock TICKS]"),
+    ("scheduler cy via staff clock 1000000000001", "expected a clock error from -10^12 to 10^12"),
+    ("soon crash office", "expected node, scheduler or a tick"),
+    ("-1 crash office", "expected a tick from 0 to 10^12"),
+    ("1 ann view", "expected crash NODE, restart NODE, or a scheduler and her job"),
+    ("1 cy view mon-9", "there's no scheduler called cy"),
+    ("1 ann swap Art", "expected book, move, cancel or view"),
+    ("1 ann book Art Ada Hall", "expected book LESSON TEACHER ROOM PERIOD"),
+    ("1 ann move Art", "expected move LESSON TEACHER ROOM PERIOD to TEACHER ROOM PERIOD"),
+    ("1 ann book Art Hall Ada mon-9", "there's no teacher called Hall"),
+    ("1 ann book Art Ada Gym mon-9", "there's no room called Gym"),
+  )
+
+  _ = parse(head + line) catch bad {
+    expect bad == BadLine { number: 7, problem }
+    return
+  }
+
+  panic("the line was accepted")
+}
+
+expect parse(head + "1 crash office\nnode late") fails BadLine { number: 8, .. }
