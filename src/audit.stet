@@ -23,7 +23,6 @@ pub type Violation =
 
 pub data Verdict {
   violations: List<Violation> = [],
-  committed: Int = 0,
   // The timetable that the committed changes make, one at a time.
   timetable: Map<Slot, Booking> = Map(),
 }
@@ -43,7 +42,7 @@ pub fn audit(resources: [Resource], recording: Recording) -> Verdict {
   check_progress(recording, edit violations)
 
   timetable = Map.of_pairs(writes.map((slot, versions) => (slot, latest(versions).booking)))
-  Verdict { violations, committed: committed.size, timetable }
+  Verdict { violations, timetable }
 }
 
 fn latest(versions: [Version]) -> Version { versions.last() else never_booked }

@@ -26,7 +26,7 @@ fn violations(recording: Recording) -> List<Violation> {
 test "a good run passes" {
   art = Booking.lesson("Art")
   timetable = Map.of_pairs([(ada, Booking.free), (hall, Booking.free), (ben, art), (lab, art)])
-  expect audit(story.resources, good_run()) == Verdict { committed: 2, timetable }
+  expect audit(story.resources, good_run()) == Verdict { timetable }
 }
 
 test "a scheduler is told that a committed change was aborted" {

@@ -17,7 +17,7 @@ pub data Faults {
   // A message takes from 1 to this many ticks.
   delay: Delay = 1,
   // From this tick on, the delay is the only fault, so that the run can end.
-  until: Ticks = 0,
+  until: Int = 0,
 }
 
 pub type Kind = teacher | room
@@ -38,6 +38,8 @@ pub data Scenario {
   cues: List<Cue> = [],
   faults: Faults = Faults {},
 }
+
+pub fn Scenario.last_cue(self) -> Ticks { @cues.map(cue => cue.at).max() else 0 }
 
 // A look at every teacher and every room in these periods.
 pub fn view_of(resources: [Resource], periods: [Text]) -> Job {

@@ -63,8 +63,7 @@ type World {
 // Plays a scenario until nothing is left to do, or what's left is stuck. `watch` sees each event.
 pub fn run<E>(scenario: Scenario, seed: u64, watch: fn(Int, Event) fails E) -> Recording {
   var world = World(scenario, seed)
-  last_cue = scenario.cues.map(cue => cue.at).max() else 0
-  calm_from = max(scenario.faults.until, last_cue)
+  calm_from = max(scenario.faults.until, scenario.last_cue())
   longest_lull = (patience + world.machines.size) * world.timeout()
 
   while world.agenda.next() is some((at, due)) {

@@ -1,0 +1,97 @@
+import server/scenarios { CommandResult, run_command }
+import ./timetable { Stamp }
+
+const race: [u8] = embed "../examples/race.txt"
+
+fn with_tool(scene: fn()) {
+  scenarios.run(main, autostart: false, () => {
+    scenarios.write_file("race.txt", race)
+    scene()
+  })
+}
+
+test "the example script" with scenarios {
+  stdout = """
+        16  ann: book Art Ada Lab mon-9: 12.ann committed
+        18  bob: book Biology Ben Lab mon-9: 12.bob aborted, as Lab mon-9 has changed since it was read
+        36  ann: book Drama Ada Hall tue-9: 32.ann committed
+        55  office crashes
+        61  ann: move Drama Ada Hall tue-9 to Ada Studio wed-9: 52.ann committed
+        67  bob: view tue-9 wed-9: as of 55.bob, Drama (Ada Studio wed-9)
+
+            mon-9  wed-9
+    Ada     Art    Drama
+    Ben     .      .
+    Hall    .      .
+    Lab     Art    .
+    Studio  .      Drama
+
+    jobs: 3 committed, 1 aborted, 0 not submitted, 1 viewed, 0 unfinished
+    messages: 77 sent, 0 lost, 0 repeated
+    crashes: 1
+    still down: office
+    audit: every rule held
+
+    """
+
+  with_tool(() => {
+    expect run_command("play race.txt") == CommandResult { stdout }
+  })
+}
+
+test "a trace shows the faults, and its seed replays it" with scenarios {
+  with_tool(() => {
+    command = "play race.txt --trace --loss 30 --repeat 30 --crash 10 --delay 4 --seed"
+    first = run_command("{command} 5")
+    expect first.exit_code == 0 and first == run_command("{command} 5")
+    expect first != run_command("{command} 6")
+    for words in ["(lost)", "(node is down)", "times out", "restarts", "yes to", "prepare"] {
+      expect first.stdout.contains(words)
+    }
+  })
+}
+
+test "moves that can't be made, and a job that waits for a dead shard" with scenarios {
+  input = """
+    node staff teachers Ada
+    node rooms rooms Hall
+    scheduler ann via staff
+    0 ann cancel Art Ada Hall mon
+    0 ann book Art Ada Hall mon
+    0 ann book Biology Ada Hall mon
+    0 ann cancel Art Ada Hall mon
+    0 ann view mon
+    50 crash rooms
+    50 ann view mon
+    """
+
+  with_tool(() => {
+    lines = run_command("play -", input: input).stdout
+    expect lines.contains("ann: cancel Art Ada Hall mon: not submitted, as Ada mon is empty\n")
+    expect lines.contains("ann: book Biology Ada Hall mon: not submitted, as Ada mon has Art\n")
+    expect lines.contains(", no lessons\n") and lines.contains("The timetable is empty.\n")
+    expect lines.contains("2 committed, 0 aborted, 2 not submitted, 1 viewed, 1 unfinished\n")
+    expect lines.ends_with("still down: rooms\naudit: every rule held\n")
+  })
+}
+
+test "bad input exits with 2" with scenarios {
+  with_tool(() => {
+    expect run_command("play x")
+      == CommandResult { exit_code: 2, stderr: "lessons: \"x\": no such file or folder\n" }
+    expect run_command("play -", input: "\n1 crash attic")
+      == CommandResult { exit_code: 2, stderr: "lessons: line 2: there's no node called attic\n" }
+    expect run_command("play race.txt --loss 101").exit_code == 2
+    expect run_command("play race.txt --delay 0").exit_code == 2
+  })
+}
+
+test "a broken rule is reported" {
+  names = Names(script.parse("node rooms\nscheduler ann via rooms"))
+  verdict = Verdict {
+    violations: [:split_outcome(Stamp { tick: 4, author: 0 }), :left_in_doubt(0)],
+  }
+
+  expect verdict_text(names, verdict)
+    == "audit: BROKEN: 4.ann was both committed and aborted\naudit: BROKEN: rooms was left in doubt\n"
+}

@@ -1,0 +1,40 @@
+// The totals that are printed after a run.
+import ./simulation { Recording }
+
+pub type Summary {
+  committed: Int = 0,
+  aborted: Int = 0,
+  blocked: Int = 0,
+  viewed: Int = 0,
+  unfinished: Int = 0,
+  sent: Int = 0,
+  lost: Int = 0,
+  repeated: Int = 0,
+  crashes: Int = 0,
+}
+
+pub fn Summary.new() -> Summary { Summary {} }
+
+pub fn Summary.add(edit self, recording: Recording) {
+  for job in recording.jobs {
+    match job.report.ending {
+      :decided(_, :committed) => @committed += 1
+      :decided(_, :aborted(_)) => @aborted += 1
+      :blocked(_) => @blocked += 1
+      :viewed => @viewed += 1
+    }
+  }
+
+  @unfinished += recording.unfinished_jobs
+  @sent += recording.traffic.sent
+  @lost += recording.traffic.lost
+  @repeated += recording.traffic.repeated
+  @crashes += recording.traffic.crashes
+}
+
+pub fn Summary.text(self) -> Text {
+  "jobs: {@committed} committed, {@aborted} aborted, {@blocked} not submitted, {@viewed} viewed, "
+    + "{@unfinished} unfinished\n"
+    + "messages: {@sent} sent, {@lost} lost, {@repeated} repeated\n"
+    + "crashes: {@crashes}\n"
+}
