@@ -37,6 +37,8 @@ pub data Scenario {
   desks: List<Desk> = [],
   cues: List<Cue> = [],
   faults: Faults = Faults {},
+  // If there are any, the schedulers make up jobs in these periods for as long as the faults last.
+  improvised_periods: List<Text> = [],
 }
 
 pub fn Scenario.last_cue(self) -> Ticks { @cues.map(cue => cue.at).max() else 0 }

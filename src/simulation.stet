@@ -7,6 +7,7 @@ import ./scenario { Action, Scenario }
 import ./scheduler { Job, Report, Scheduler, Step }
 import ./shard { Shard }
 import ./timetable { Change, NodeId, SchedulerId }
+import ./workload { Improviser }
 
 // A node that crashed by chance is down for up to this many timeouts.
 const max_downtime = 10
@@ -41,7 +42,7 @@ pub data Recording {
   traffic: Traffic = Traffic {},
 }
 
-type Due = cue(Action) | arrival(Packet) | alarm(Party) | recovery(NodeId)
+type Due = cue(Action) | arrival(Packet) | alarm(Party) | recovery(NodeId) | new_job(SchedulerId)
 type Power = on | off | off_until(Int)
 type Machine { node: Node, power: Power = :on }
 type Worker { scheduler: Scheduler, backlog: Deque<Job> = Deque(), started_at: Int = 0 }
@@ -51,6 +52,7 @@ type World {
   rng: random.Rng,
   machines: List<Machine>,
   workers: List<Worker>,
+  improviser: Improviser?,
   now: Int = 0,
   agenda: Agenda<Due> = Agenda(),
   // When each party next times out. An alarm on the agenda for any other time is out of date.
@@ -87,9 +89,11 @@ fn World.new(scenario: Scenario, seed: u64) -> World {
     workers: List.filled_by(scenario.desks.size, id => {
       Worker { scheduler: Scheduler(id, scenario.desks[id].home, node_count) }
     }),
+    improviser: if scenario.improvised_periods.is_empty() { none } else { Improviser(scenario) },
   }
 
   for cue in scenario.cues { world.agenda.add(cue.at, :cue(cue.action)) }
+  for id in 0..scenario.desks.size { world.plan_new_job(id) }
   world
 }
 
@@ -113,13 +117,13 @@ fn World.timeout(self) -> Int { 4 * @scenario.faults.delay + 1 }
 
 fn World.handle(edit self, take due: Due) {
   match take due {
-    :cue(:assign(id, job)) => {
-      @workers[id].backlog.push_back(job)
-      @start_jobs(id)
-    }
+    :cue(:assign(id, job)) => @assign(id, job)
     :cue(:crash(id)) => @crash(id, :off)
     :cue(:restart(id)) => @restart(id)
     :recovery(id) => if @machines[id].power == :off_until(@now) { @restart(id) }
+    :new_job(id) => if edit @improviser is some(improviser) {
+      @assign(id, improviser.next_job(edit @rng))
+    }
     :arrival(packet) => @deliver(packet)
     :alarm(party) => if @alarms.get(party) == @now { @time_out(party) }
   }
@@ -217,6 +221,18 @@ fn World.restart(edit self, id: NodeId) {
 
 fn World.clock(self, id: SchedulerId) -> Int { @now + @scenario.desks[id].clock_error }
 
+// Has the scheduler make up her next job, after a pause.
+fn World.plan_new_job(edit self, id: SchedulerId) {
+  if @improviser is none { return }
+  at = @now + @rng.below(@timeout())
+  if at < @scenario.faults.until { @agenda.add(at, :new_job(id)) }
+}
+
+fn World.assign(edit self, id: SchedulerId, take job: Job) {
+  @workers[id].backlog.push_back(job)
+  @start_jobs(id)
+}
+
 fn World.start_jobs(edit self, id: SchedulerId) {
   while not @workers[id].scheduler.is_busy() and @workers[id].backlog.pop_front() is some(job) {
     @workers[id].started_at = @now
@@ -235,6 +251,8 @@ fn World.end_scheduler_step(edit self, id: SchedulerId, take step: Step) {
   if finished is some(report) {
     @alarms.swap_remove(party)
     @events.push(:finished(id, report))
+    if edit @improviser is some(improviser) { improviser.hear(report) }
+    @plan_new_job(id)
     @recording.jobs.push(Finished { started_at: @workers[id].started_at, ended_at: @now, report })
   }
 }

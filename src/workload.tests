@@ -1,0 +1,54 @@
+// Whole runs, with several schedulers at once, judged by the audit.
+import ./audit
+import ./scenario { Percent }
+import ./simulation { Recording }
+
+fn audited_run(school: School, faults: Faults, seed: u64) -> Recording {
+  scenario = scenario_for(school, faults, seed)
+  recording = simulation.run(scenario, seed, (_, _) => {})
+  expect audit.audit(scenario.resources, recording).violations == []
+  expect recording.dead_nodes.is_empty() and recording.unfinished_jobs == 0
+  recording
+}
+
+type Few = Size where 1 <= it <= 3
+
+test "every rule holds, for any small school and any faults" (
+  seed: u64,
+  sizes: [Few; 5],
+  skew: Ticks,
+  chances: [Percent; 3],
+  delay: Few,
+) {
+  school = School {
+    campuses: sizes[0],
+    teachers: sizes[1],
+    rooms: sizes[2],
+    periods: sizes[3],
+    schedulers: sizes[4] + 1,
+    skew,
+  }
+
+  faults = Faults { loss: chances[0], repeat: chances[1], crash: chances[2], delay, until: 150 }
+  _ = audited_run(school, faults, seed)
+}
+
+test "a long, rough run has every kind of ending, and many commits" {
+  faults = Faults { loss: 10, repeat: 10, crash: 1, delay: 3, until: 10_000 }
+  recording = audited_run(School {}, faults, u64(each(1..=3)))
+  endings = recording.jobs.map(job => job.report.ending)
+  expect endings.count(ending => ending is :decided(_, :committed)) * 5 > endings.size
+  expect endings.has(:viewed) and endings.any(ending => ending is :blocked(_))
+  for conflict in timetable.Conflict.all {
+    expect endings.any(ending => ending is :decided(_, :aborted(why)) and why.conflict == conflict)
+  }
+
+  expect recording.traffic.crashes > 20
+  expect recording.changes.any(change => change.shards().size >= 3)
+}
+
+test "a scheduler who works alone on a sound network is never aborted" {
+  faults = Faults { repeat: 20, until: 2000 }
+  recording = audited_run(School { schedulers: 1 }, faults, u64(each(1..=5)))
+  expect not recording.jobs.any(job => job.report.ending is :decided(_, :aborted(_)))
+}
