@@ -9,10 +9,12 @@ import ./script
 import ./simulation { Event }
 import ./summary { Summary }
 import ./wording { Names }
+import ./workload { Count, School }
 
 // Simulates nodes that commit competing lesson changes, and audits the run.
 data Options {
   seed: u64 = 1,     // the same seed gives the same run
+  runs: Count = 1,   // try this many seeds in turn, and print only the totals
   trace: Bool,       // print every message and timeout
   loss: Percent?,    // the chance that a message is lost
   repeat: Percent?,  // the chance that a message arrives twice
@@ -20,7 +22,7 @@ data Options {
   delay: Delay?,     // the longest that a message takes
   until: Ticks?,     // when losses, repeats and chance crashes stop
   command: Command,
-}
+} where not trace or runs == 1, "--trace shows one run, so it can't go with --runs"
 
 Options is cli.Cli {
   loss as "--loss PERCENT",
@@ -33,6 +35,12 @@ Options is cli.Cli {
 
 type Command =
   | play(script: cli.FileOrDash)  // play a script, by default with no faults but its own
+  | random(School)  // make up a school and its jobs, by default with every kind of fault
+
+// Where each run's scenario comes from.
+type Source = scripted(Scenario) | made_up(School, Faults)
+
+const random_faults = Faults { loss: 10, repeat: 10, crash: 1, delay: 5, until: 10_000 }
 
 // By default, a script's faults last this many ticks past its last line.
 const aftermath = 1000
@@ -57,29 +65,39 @@ fn read_script(file: cli.FileOrDash) -> Scenario {
   }
 }
 
-fn load(options: Options) -> Scenario {
+fn load(options: Options) -> Source {
   match options.command {
     :play(file) => {
       var scenario = read_script(file)
       scenario.faults = options.faults(Faults { until: scenario.last_cue() + aftermath })
-      scenario
+      :scripted(scenario)
     }
+    :random(school) => :made_up(school, options.faults(random_faults))
+  }
+}
+
+fn Source.scenario(self, seed: u64) -> Scenario {
+  match self {
+    :scripted(scenario) => scenario
+    :made_up(school, faults) => workload.scenario_for(school, faults, seed)
   }
 }
 
 fn is_headline(event: Event) -> Bool { event is :finished(_, _) | :crashed(_) | :restarted(_) }
 
 // Returns whether the run kept every rule.
-fn show_run(scenario: Scenario, options: Options, print: fn([u8]) fails io.Error) -> Bool {
+fn show_run(source: Source, options: Options, print: fn([u8]) fails io.Error) -> Bool {
+  scenario = source.scenario(options.seed)
   names = Names(scenario)
   recording = simulation.run(scenario, options.seed, (at, event) => {
-    if options.trace or is_headline(event) {
+    if options.trace or (source is :scripted(_) and is_headline(event)) {
       print("{"{at}".pad_start(6)}  {names.event(event)}\n")
     }
   })
 
   verdict = audit.audit(scenario.resources, recording)
-  print("\n{wording.timetable_text(scenario, verdict.timetable)}\n")
+  if options.trace or source is :scripted(_) { print("\n") }
+  print("{wording.timetable_text(scenario, verdict.timetable)}\n")
 
   var summary = Summary()
   summary.add(recording)
@@ -89,6 +107,27 @@ fn show_run(scenario: Scenario, options: Options, print: fn([u8]) fails io.Error
   verdict.violations.is_empty()
 }
 
+// Stops at the first run that breaks a rule, and then returns false.
+fn search(source: Source, options: Options, print: fn([u8]) fails io.Error) -> Bool {
+  var summary = Summary()
+  for index in 0..options.runs {
+    seed = options.seed +% u64(index)
+    scenario = source.scenario(seed)
+    recording = simulation.run(scenario, seed, (_, _) => {})
+    verdict = audit.audit(scenario.resources, recording)
+    if not verdict.violations.is_empty() {
+      print(verdict_text(Names(scenario), verdict))
+      print("To replay it, put --seed {seed} --trace in place of --runs.\n")
+      return false
+    }
+
+    summary.add(recording)
+  }
+
+  print("{summary.text()}audit: every rule held in {options.runs} runs\n")
+  true
+}
+
 fn verdict_text(names: Names, verdict: Verdict) -> Text {
   if verdict.violations.is_empty() { return "audit: every rule held\n" }
   verdict.violations.map(violation => "audit: BROKEN: {names.violation(violation)}\n").join("")
@@ -96,12 +135,18 @@ fn verdict_text(names: Names, verdict: Verdict) -> Text {
 
 fn main() -> u8 {
   options = cli.read<Options>("lessons") catch e { return cli.report(e) }
-  scenario = load(options) catch bad {
+  source = load(options) catch bad {
     return io.report(2, "lessons: {system.unquoted_line(bad.message)}")
   }
 
   var is_sound = false
-  io.with_stdout(print => is_sound = show_run(scenario, options, print)) catch e {
+  io.with_stdout(print => {
+    is_sound = if options.runs == 1 {
+      show_run(source, options, print)
+    } else {
+      search(source, options, print)
+    }
+  }) catch e {
     return io.report(3, "lessons: output was lost: {e}")
   }
 

@@ -75,6 +75,30 @@ test "moves that can't be made, and a job that waits for a dead shard" with scen
   })
 }
 
+test "a made-up run replays from its seed" with scenarios {
+  with_tool(() => {
+    command = "random --campuses 1 --schedulers 2 --until 300 --trace --seed"
+    first = run_command("{command} 5")
+    expect first.exit_code == 0 and first.stdout.ends_with("audit: every rule held\n")
+    expect first.stdout.contains("c1-rooms") and not first.stdout.contains("c2-rooms")
+    expect first == run_command("{command} 5") and first != run_command("{command} 6")
+  })
+}
+
+fn messages_sent(arguments: Str) -> Int {
+  (_, some(rest)) = run_command(arguments).stdout.cut_text("messages: ") else panic("no totals")
+  rest.cut(' ').0.to_int() else panic("no count")
+}
+
+test "many runs are the single runs of the seeds in turn" with scenarios {
+  with_tool(() => {
+    command = each("random --until 300", "play race.txt --loss 30")
+    expect messages_sent("{command} --seed 7 --runs 2")
+      == messages_sent("{command} --seed 7") + messages_sent("{command} --seed 8")
+    expect run_command("{command} --runs 3").stdout.ends_with("audit: every rule held in 3 runs\n")
+  })
+}
+
 test "bad input exits with 2" with scenarios {
   with_tool(() => {
     expect run_command("play x")
@@ -83,6 +107,8 @@ test "bad input exits with 2" with scenarios {
       == CommandResult { exit_code: 2, stderr: "lessons: line 2: there's no node called attic\n" }
     expect run_command("play race.txt --loss 101").exit_code == 2
     expect run_command("play race.txt --delay 0").exit_code == 2
+    expect run_command("random --rooms 0").exit_code == 2
+    expect run_command("random --runs 2 --trace").exit_code == 2
   })
 }
 

@@ -1,4 +1,5 @@
 // Makes up a school, and jobs for its schedulers as a run goes on.
+import cli
 import random
 import ./moves { Move, Place }
 import ./network { happens }
@@ -6,7 +7,7 @@ import ./scenario { Desk, Faults, Kind, Resource, Scenario, Ticks, view_of }
 import ./scheduler { Job, Report }
 import ./timetable { Stamp }
 
-pub type Count = Size where 1 <= it <= 1_000_000
+pub type Count = Int where 1 <= it <= 1_000_000
 
 // The defaults are small, so that schedulers often want the same slots.
 pub data School {
@@ -17,6 +18,8 @@ pub data School {
   schedulers: Count = 4,  // who all work at once
   skew: Ticks = 100,      // the most that a scheduler's clock is off
 }
+
+pub School is cli.Cli { skew as "--skew TICKS" }
 
 pub fn scenario_for(school: School, faults: Faults, seed: u64) -> Scenario {
   periods = List.filled_by(school.periods, index => "p{index + 1}")
