@@ -7,7 +7,7 @@
 // Each call is one step. Whoever runs a node must save its shard before sending what a step
 // returns.
 import ./messages { Envelope, Request }
-import ./shard { Shard }
+import ./shard { Shard, keeps_its_word, stays }
 import ./timetable { Change, NodeId, Outcome, Slot, Stamp, Vote }
 
 // A change that this node is coordinating, and the shards that haven't yet said yes.
@@ -19,6 +19,69 @@ pub type Node {
   pub readonly rounds: Map<Stamp, Round> = Map(),
   // What was in doubt at the last timeout.
   overdue: Set<Stamp> = Set(),
+}
+  claim every stamp, round in @rounds { round.change.stamp == stamp }
+
+// Whether a message says only what this node has on record.
+pub spec fn Node.stands_by(self, envelope: Envelope) -> Bool {
+  match envelope {
+    :to_node(_, :prepare(change, _)) => {
+      @rounds.get(change.stamp) is some(round) and identical(round.change, change)
+    }
+    :to_node(_, :vote(stamp, voter, vote)) => {
+      voter == @shard.id and @shard.ballots.get(stamp)?.vote == vote
+    }
+    :to_node(_, :decided(stamp, outcome)) | :to_scheduler(_, :decided(stamp, outcome)) => {
+      @shard.outcomes.get(stamp) == outcome
+    }
+    :to_scheduler(_, :seen(snapshot)) => every slot, version in snapshot.versions {
+      stays(@shard.histories, slot, snapshot.at, version)
+    }
+    :to_node(_, :look(_, _) | :submit(_)) => false
+  }
+}
+
+// Whether a request gives this node grounds to take an outcome as known.
+pub spec fn Node.may_conclude(self, request: Request, stamp: Stamp, outcome: Outcome) -> Bool {
+  match request {
+    :decided(about, told) => about == stamp and outcome == told
+    :vote(about, _, :no(refusal)) => about == stamp and outcome == :aborted(refusal)
+    :vote(about, voter, :yes) => {
+      about == stamp
+        and outcome is :committed
+        and @rounds.get(stamp) is some(round)
+        and every node in round.waiting { node == voter }
+    }
+    :submit(change) =>
+      change.stamp == stamp and outcome is :committed and change.accesses.is_empty()
+    :look(_, _) | :prepare(_, _) => false
+  }
+}
+
+pub spec fn is_new_round(round: Round, change: Change) -> Bool {
+  identical(round.change, change)
+    and every slot, _ in change.accesses { round.waiting.has(slot.node) }
+}
+
+// Whether a request may leave this node with this round. Only its own yes takes a shard off the
+// list.
+pub spec fn Node.may_have(self, request: Request, stamp: Stamp, round: Round) -> Bool {
+  if @rounds.get(stamp) is some(earlier) {
+    identical(round.change, earlier.change) and every node in earlier.waiting {
+      round.waiting.has(node)
+        or (request is :vote(about, voter, :yes) and about == stamp and voter == node)
+    }
+  } else {
+    request is :submit(change) and is_new_round(round, change)
+  }
+}
+
+// Whether each round is as it was, or else a new one for a change that the shard has voted on.
+pub spec fn only_takes_over(shard: Shard, was: Map<Stamp, Round>, now: Map<Stamp, Round>) -> Bool {
+  every stamp, round in now {
+    (was.get(stamp) is some(earlier) and identical(round, earlier))
+      or (shard.ballots.get(stamp) is some(ballot) and is_new_round(round, ballot.change))
+  }
 }
 
 // Starts a node from what's on its disk.
@@ -33,6 +96,25 @@ pub fn Node.crash(edit self) {
 pub fn Node.is_waiting(self) -> Bool { not (@rounds.is_empty() and @shard.in_doubt.is_empty()) }
 
 pub fn Node.receive(edit self, request: Request) -> List<Envelope> {
+  claim keeps_its_word(old @shard, @shard)
+  claim every envelope in result { @stands_by(envelope) }
+  claim every envelope in result {
+    if envelope is :to_scheduler(_, :seen(snapshot)) {
+      request is :look(_, slots) and every slot, _ in snapshot.versions { slots.has(slot) }
+    }
+  }
+
+  claim every stamp, ballot in @shard.ballots {
+    (old @shard).ballots.has(stamp)
+      or (request is :prepare(change, _) and identical(ballot.change, change))
+  }
+
+  claim every stamp, outcome in @shard.outcomes {
+    (old @shard).outcomes.has(stamp) or (old self).may_conclude(request, stamp, outcome)
+  }
+
+  claim every stamp, round in @rounds { (old self).may_have(request, stamp, round) }
+
   match request {
     :look(at, slots) => @answer_look(at, slots)
     :submit(change) => @coordinate(change)
@@ -45,7 +127,17 @@ pub fn Node.receive(edit self, request: Request) -> List<Envelope> {
 // Takes over each change that has been in doubt for a whole timeout, and asks again for every vote
 // that's missing.
 pub fn Node.time_out(edit self) -> List<Envelope> {
+  // No length of silence makes it decide anything.
+  claim identical(@shard, old @shard)
+  claim every envelope in result {
+    envelope is :to_node(_, :prepare(_, _)) and @stands_by(envelope)
+  }
+
+  claim only_takes_over(@shard, old @rounds, @rounds)
+
   for stamp in @shard.in_doubt {
+    invariant only_takes_over(@shard, old @rounds, @rounds)
+
     if @overdue.has(stamp) and not @rounds.has(stamp) {
       @rounds[stamp] = Round(@shard.ballots[stamp].change)
     }
@@ -97,9 +189,12 @@ fn Node.count_vote(edit self, stamp: Stamp, voter: NodeId, vote: Vote) -> List<E
 }
 
 // Applies an outcome. If it was coordinating the change, it tells the shards and the scheduler.
-fn Node.conclude(edit self, stamp: Stamp, outcome: Outcome) -> List<Envelope> {
-  @shard.settle(stamp, outcome)
+fn Node.conclude(edit self, stamp: Stamp, news: Outcome) -> List<Envelope> {
+  @shard.settle(stamp, news)
   round = @rounds.swap_remove(stamp) else return []
+
+  // If two shards refused, it may already have an abort on record, with the other's reason.
+  outcome = @shard.outcomes[stamp]
 
   var outbox = List<Envelope>()
   for node in round.change.shards() {

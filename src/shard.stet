@@ -19,6 +19,11 @@ pub type Shard {
   pub readonly in_doubt: Set<Stamp> = Set(),
 }
   claim every stamp, ballot in @ballots { ballot.change.stamp == stamp }
+  claim every _, ballot in @ballots {
+    if ballot.vote is :no(refusal) {
+      refusal.slot.node == @id and ballot.change.accesses.has(refusal.slot)
+    }
+  }
   claim every stamp: Stamp {
     @in_doubt.has(stamp) == (@ballots.get(stamp)?.vote == :yes and not @outcomes.has(stamp))
   }
@@ -51,8 +56,17 @@ pub type Shard {
       not @outcomes.has(version.stamp) and voted_to_write(@ballots, @id, slot, version)
     }
   }
-  // An answer to a read stays right.
-  claim every method { keeps_all_answers(old @histories, @histories) }
+  // It never goes back on a vote, an outcome or the answer to a read.
+  claim every method { keeps_its_word(old self, self) }
+
+pub spec fn keeps_its_word(was: Shard, now: Shard) -> Bool {
+  now.id == was.id
+    and keeps_all_answers(was.histories, now.histories)
+    and (every stamp, ballot in was.ballots {
+      now.ballots.get(stamp) is some(kept) and identical(kept, ballot)
+    })
+    and every stamp, outcome in was.outcomes { now.outcomes.get(stamp) == outcome }
+}
 
 // Whether this is the slot's last version before `at`, and no write can change that any more.
 pub spec fn stays(histories: Histories, slot: Slot, at: Stamp, version: Version) -> Bool {
@@ -116,6 +130,10 @@ pub fn Shard.look(edit self, at: Stamp, slots: [Slot]) -> Snapshot? {
     }
   }
 
+  claim if result is some(snapshot) {
+    every slot, _ in snapshot.versions { slots.has(slot) }
+  }
+
   if slots.any(slot => must_wait(@histories, slot, at)) { return none }
   read_all(edit @histories, at, slots)
 }
@@ -134,6 +152,8 @@ fn read_all(edit histories: Histories, at: Stamp, slots: [Slot]) -> Snapshot {
   claim result.at == at and every slot in slots {
     result.versions.get(slot) is some(version) and stays(histories, slot, at, version)
   }
+
+  claim every slot, _ in result.versions { slots.has(slot) }
 
   var snapshot = Snapshot { at, versions: Map(), read_mark: at }
   for slot in slots {
