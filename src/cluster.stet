@@ -23,6 +23,7 @@ pub type Cluster {
     node.shard.id == id and knows_only_truth(@nodes, @changes, node)
   }
   claim every envelope in @sent { is_truthful(@nodes, @changes, envelope) }
+  claim every method { follows(old @nodes, @nodes) }
 
 pub spec fn vote_of(nodes: [Node], id: NodeId, stamp: Stamp) -> Vote? {
   if id < nodes.size { nodes[id].shard.ballots.get(stamp)?.vote } else { none }

@@ -1,0 +1,115 @@
+// The rules in NOTES.md that are proved, for every state that a Cluster can reach.
+import ./cluster { Cluster, is_committed, is_true_outcome }
+import ./shard { stays }
+import ./timetable { Outcome, Slot, Stamp, Version, never_booked }
+
+// Whether a node has this outcome on record, or a scheduler has been sent it.
+pub spec fn is_announced(cluster: Cluster, stamp: Stamp, outcome: Outcome) -> Bool {
+  (any node in cluster.nodes { node.shard.outcomes.get(stamp) == outcome })
+    or any envelope in cluster.sent {
+      envelope is :to_scheduler(_, :decided(about, told)) and about == stamp and told == outcome
+    }
+}
+
+// The version that a change leaves in a slot, if it writes that slot and has committed.
+pub spec fn committed_write(cluster: Cluster, stamp: Stamp, slot: Slot) -> Version? {
+  change = try cluster.changes.get(stamp)
+  access = try change.accesses.get(slot)
+  booking = try access.write
+  if is_committed(cluster.nodes, change) { Version { stamp, booking } } else { none }
+}
+
+// Whether this is what a slot would hold just before `at`, if the committed changes ran one at a
+// time in timestamp order on an empty timetable: the last of their writes, if there's any.
+pub spec fn is_serial(cluster: Cluster, slot: Slot, at: Stamp, version: Version) -> Bool {
+  (version == never_booked
+      or (version.stamp < at and committed_write(cluster, version.stamp, slot) == version))
+    and every stamp: Stamp {
+      if stamp < at and committed_write(cluster, stamp, slot) is some(write) {
+        version == write or stamp < version.stamp
+      }
+    }
+}
+
+// Rule 1. A committed change read just what the committed changes before it left.
+pub proof fn changes_happen_in_order(cluster: Cluster, stamp: Stamp, slot: Slot) {
+  claim if cluster.changes.get(stamp) is some(change)
+      and is_committed(cluster.nodes, change)
+      and change.accesses.get(slot) is some(access) {
+    is_serial(cluster, slot, stamp, access.seen)
+  }
+
+  if cluster.changes.get(stamp) is some(change)
+      and is_committed(cluster.nodes, change)
+      and change.accesses.get(slot) is some(access) {
+    final_is_serial(cluster, slot, stamp, access.seen)
+  }
+}
+
+// Rule 2. Two changes that saw the same thing in a slot never both get to write it.
+pub proof fn nobody_is_double_booked(cluster: Cluster, first: Stamp, second: Stamp, slot: Slot) {
+  require first < second
+  require committed_write(cluster, first, slot) is not none
+  require committed_write(cluster, second, slot) is not none
+  claim cluster.changes[first].accesses[slot].seen != cluster.changes[second].accesses[slot].seen
+
+  changes_happen_in_order(cluster, first, slot)
+  changes_happen_in_order(cluster, second, slot)
+}
+
+// Rules 3 and 5. Whoever hears of a change's outcome hears the one that the votes give.
+pub proof fn all_agree(cluster: Cluster, stamp: Stamp, outcome: Outcome) {
+  require is_announced(cluster, stamp, outcome)
+  claim cluster.changes.get(stamp) is some(change)
+    and (outcome is :committed) == is_committed(cluster.nodes, change)
+
+  prove is_true_outcome(cluster.nodes, cluster.changes, stamp, outcome)
+}
+
+// Rules 3 and 5. Each write of a committed change is on its shard's disk, applied or held.
+pub proof fn a_commit_is_everywhere(cluster: Cluster, stamp: Stamp, slot: Slot) {
+  claim if committed_write(cluster, stamp, slot) is some(write) {
+    slot.node < cluster.nodes.size
+      and cluster.nodes[slot.node].shard.histories.get(slot) is some(history)
+      and (history.versions.has(write) or history.pending == write)
+  }
+}
+
+// Rules 3 and 5. A slot's history has only the writes of committed changes.
+pub proof fn an_abort_is_nowhere(cluster: Cluster, slot: Slot, version: Version) {
+  require slot.node < cluster.nodes.size
+  require cluster.nodes[slot.node].shard.histories.get(slot) is some(history)
+    and history.versions.has(version)
+  claim committed_write(cluster, version.stamp, slot) == version
+}
+
+// Rule 4. Whatever any shard has sent to a scheduler is the timetable just before her stamp, with
+// all of each earlier committed change and none of any other. That includes changes that commit
+// later.
+pub proof fn nobody_sees_half_a_move(cluster: Cluster, index: Size, slot: Slot) {
+  require index < cluster.sent.size
+  claim if cluster.sent[index] is :to_scheduler(_, :seen(snapshot))
+      and snapshot.versions.get(slot) is some(version) {
+    is_serial(cluster, slot, snapshot.at, version)
+  }
+
+  if cluster.sent[index] is :to_scheduler(_, :seen(snapshot))
+      and snapshot.versions.get(slot) is some(version) {
+    final_is_serial(cluster, slot, snapshot.at, version)
+  }
+}
+
+proof fn final_is_serial(cluster: Cluster, slot: Slot, at: Stamp, version: Version) {
+  require slot.node < cluster.nodes.size
+  require stays(cluster.nodes[slot.node].shard.histories, slot, at, version)
+  claim is_serial(cluster, slot, at, version)
+
+  if version != never_booked { an_abort_is_nowhere(cluster, slot, version) }
+  prove every stamp: Stamp {
+    if stamp < at and committed_write(cluster, stamp, slot) is some(write) {
+      version == write or stamp < version.stamp
+    }
+  } by {
+    a_commit_is_everywhere(cluster, stamp, slot)
+  }
+}
