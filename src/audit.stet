@@ -39,7 +39,7 @@ pub fn audit(resources: [Resource], recording: Recording) -> Verdict {
   check_views(resources, recording.jobs, edit violations)
   check_freshness(recording.jobs, committed, edit violations)
   check_disks(recording, writes, edit violations)
-  check_progress(recording, edit violations)
+  check_progress(resources, recording, edit violations)
 
   timetable = Map.of_pairs(writes.map((slot, versions) => (slot, latest(versions).booking)))
   Verdict { violations, timetable }
@@ -180,9 +180,9 @@ fn check_disks(recording: Recording, writes: Writes, edit violations: List<Viola
   }
 }
 
-// Work may have to wait for a node that's down, but for nothing else.
-fn check_progress(recording: Recording, edit violations: List<Violation>) {
-  if not recording.dead_nodes.is_empty() { return }
+// Work may have to wait for a dead node that owns slots, but not for one that only coordinated.
+fn check_progress(resources: [Resource], recording: Recording, edit violations: List<Violation>) {
+  if resources.any(resource => recording.dead_nodes.has(resource.node)) { return }
   if recording.unfinished_jobs > 0 { violations.push(:unfinished_jobs(recording.unfinished_jobs)) }
   for shard in recording.shards {
     is_holding = shard.histories.any((_, history) => history.pending is not none)

@@ -85,13 +85,14 @@ test "a shard has a write that nobody committed" {
   expect violations(run) == [ada, ben, hall, lab].map(slot => Violation.wrong_disk(slot))
 }
 
-test "work is left over, which only a dead node excuses" {
+test "work is left over, which only a dead shard excuses" {
   var run = good_run(), rooms = Shard(1)
   _ = rooms.vote(run.changes[0])
   rooms.settle(booked, :committed)
   _ = rooms.vote(run.changes[1])
   run.shards[1] = rooms
   run.unfinished_jobs = 3
+  run.dead_nodes = each([], [2])
   expect violations(run) == [:unfinished_jobs(3), :left_in_doubt(1)]
 
   run.dead_nodes = [1]

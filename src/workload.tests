@@ -1,6 +1,6 @@
 // Whole runs, with several schedulers at once, judged by the audit.
 import ./audit
-import ./scenario { Percent }
+import ./scenario { Cue, Percent }
 import ./simulation { Recording }
 
 fn audited_run(school: School, faults: Faults, seed: u64) -> Recording {
@@ -51,4 +51,15 @@ test "a scheduler who works alone on a sound network is never aborted" {
   faults = Faults { repeat: 20, until: 2000 }
   recording = audited_run(School { schedulers: 1 }, faults, u64(each(1..=5)))
   expect not recording.jobs.any(job => job.report.ending is :decided(_, :aborted(_)))
+}
+
+test "every job finishes although everyone's coordinator dies for good" (seed: u64, at: u8) {
+  faults = Faults { loss: 20, repeat: 20, crash: 2, delay: 2, until: 300 }
+  var scenario = scenario_for(School { periods: 2 }, faults, seed)
+  for edit desk in scenario.desks { desk.home = 0 }
+  scenario.cues.push(Cue { at, action: :crash(0) })
+
+  recording = simulation.run(scenario, seed, (_, _) => {})
+  expect audit.audit(scenario.resources, recording).violations == []
+  expect recording.dead_nodes == [0] and recording.unfinished_jobs == 0
 }
