@@ -22,7 +22,7 @@ pub data Step { outbox: List<Envelope> = [], submitted: Change? = none, finished
 
 type Phase =
   | idle
-  | reading(Reading, is_second_look: Bool)
+  | reading(Reading, missing: Set<Slot>, is_second_look: Bool)
   | submitting(Reading, Change, coordinator: NodeId)
 
 pub type NodeCount = Size where it >= 1
@@ -65,7 +65,7 @@ pub fn Scheduler.receive(edit self, reply: Reply, clock: Int) -> Step {
 pub fn Scheduler.time_out(edit self) -> Step {
   match @phase {
     :idle => Step {}
-    :reading(reading, _) => Step { outbox: reading.ask_for_missing() }
+    :reading(reading, missing, _) => Step { outbox: ask_for(missing, reading.at) }
     :submitting(reading, change, coordinator) => {
       Step { outbox: [@submit(reading, change, (coordinator + 1) % @node_count)] }
     }
@@ -82,18 +82,23 @@ fn Scheduler.issue_stamp(edit self, clock: Int) -> Stamp {
 
 fn Scheduler.look(edit self, job: Job, clock: Int, is_second_look: Bool) -> Step {
   reading = Reading { job, at: @issue_stamp(clock), versions: Map() }
-  outbox = reading.ask_for_missing()
-  if outbox.is_empty() { return @act_on(reading, clock) }
-  @phase = :reading(reading, is_second_look)
+  missing = Set.of(job.slots())
+  if missing.is_empty() { return @act_on(reading, clock) }
+  outbox = ask_for(missing, reading.at)
+  @phase = :reading(reading, missing, is_second_look)
   Step { outbox }
 }
 
 fn Scheduler.add_snapshot(edit self, snapshot: Snapshot, clock: Int) -> Step {
-  :reading(reading, is_second_look) = edit @phase else return Step {}
+  :reading(reading, missing, is_second_look) = edit @phase else return Step {}
   if snapshot.at != reading.at { return Step {} }
-  for slot, version in snapshot.versions { reading.versions[slot] = version }
+  for slot, version in snapshot.versions {
+    reading.versions[slot] = version
+    missing.swap_remove(slot)
+  }
+
   if @latest < snapshot.read_mark { @latest = snapshot.read_mark }
-  if not reading.job.slots().all(slot => reading.versions.has(slot)) { return Step {} }
+  if not missing.is_empty() { return Step {} }
 
   // If her clock was behind, she may have read the past. It has now caught up with all that
   // happened before she began, so one more look is enough.
@@ -131,9 +136,7 @@ pub fn Job.slots(self) -> List<Slot> {
   }
 }
 
-fn Reading.ask_for_missing(self) -> List<Envelope> {
-  missing = @job.slots().filter(slot => not @versions.has(slot))
-  missing
-    .group_by(slot => slot.node)
-    .map((node, slots) => Envelope.to_node(node, :look(@at, slots)))
+fn ask_for(missing: Set<Slot>, at: Stamp) -> List<Envelope> {
+  by_node = missing.keys().group_by(slot => slot.node)
+  by_node.map((node, slots) => Envelope.to_node(node, :look(at, slots)))
 }
