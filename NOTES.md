@@ -19,3 +19,18 @@
 6. **Nothing stays stuck.** Once the network works and the nodes are up, every scheduler gets her
    answer and no slot stays held.
 7. **A run can be replayed.** The same command and seed give the same run.
+
+## Other rules that a user would notice
+- A scheduler does one job at a time, in the order that she's given them.
+- An aborted change isn't tried again. A move that her reading already rules out isn't submitted.
+- Two changes that compete on more than one shard may both be aborted.
+- Reading a slot, even just to view it, aborts any change to it with an earlier timestamp that its
+  shard hasn't yet voted on.
+- The timetable starts empty. A lesson's name is only a label, so it may be booked more than once.
+- A node owns teachers, or rooms, or nothing. No teacher has the same name as a room.
+- A scripted crash lasts until a scripted restart. A node that crashes by chance restarts by itself.
+  Schedulers don't crash.
+- If jobs are waiting for a shard that never restarts, the run ends and counts them as unfinished.
+  That breaks no rule.
+- The printed timetable is that of the changes that some node or scheduler knows to have committed.
+  Its periods are in alphabetical order, and those with no lesson are left out.

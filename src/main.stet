@@ -20,7 +20,7 @@ data Options {
   repeat: Percent?,  // the chance that a message arrives twice
   crash: Percent?,   // the chance that a node crashes, in each of its steps
   delay: Delay?,     // the longest that a message takes
-  until: Ticks?,     // when losses, repeats and chance crashes stop
+  until: Ticks?,     // when losses, repeats, chance crashes and made-up jobs stop
   command: Command,
 } where not trace or runs == 1, "--trace shows one run, so it can't go with --runs"
 
