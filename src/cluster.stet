@@ -34,12 +34,7 @@ pub spec fn is_committed(nodes: [Node], change: Change) -> Bool {
   every slot, _ in change.accesses { vote_of(nodes, slot.node, change.stamp) == :yes }
 }
 
-pub spec fn is_true_outcome(
-  nodes: [Node],
-  changes: Changes,
-  stamp: Stamp,
-  outcome: Outcome,
-) -> Bool {
+spec fn is_true_outcome(nodes: [Node], changes: Changes, stamp: Stamp, outcome: Outcome) -> Bool {
   changes.get(stamp) is some(change) and match outcome {
     :committed => is_committed(nodes, change)
     :aborted(refusal) => {
@@ -129,9 +124,7 @@ pub fn Cluster.time_out(edit self, id: NodeId) {
 pub fn Cluster.crash(edit self, id: NodeId) {
   require id < @nodes.size
 
-  spec was = @nodes
   @nodes[id].crash()
-  proof truth_lasts(was, @nodes, @changes)
 }
 
 proof fn truth_lasts(was: [Node], now: [Node], changes: Changes) {

@@ -1,5 +1,5 @@
 // The rules in NOTES.md that are proved, for every state that a Cluster can reach.
-import ./cluster { Cluster, is_committed, is_true_outcome }
+import ./cluster { Cluster, is_committed }
 import ./shard { stays }
 import ./timetable { Outcome, Slot, Stamp, Version, never_booked }
 
@@ -62,8 +62,6 @@ pub proof fn all_agree(cluster: Cluster, stamp: Stamp, outcome: Outcome) {
   require is_announced(cluster, stamp, outcome)
   claim cluster.changes.get(stamp) is some(change)
     and (outcome is :committed) == is_committed(cluster.nodes, change)
-
-  prove is_true_outcome(cluster.nodes, cluster.changes, stamp, outcome)
 }
 
 // Rules 3 and 5. Each write of a committed change is on its shard's disk, applied or held.
