@@ -124,7 +124,7 @@ fn check_views(resources: [Resource], jobs: [Finished], edit violations: List<Vi
     var balances = Map<(Text, Text), Int>()
     for slot, version in job.report.reading.versions {
       :lesson(lesson) = version.booking else continue
-      balances.get_or_insert((lesson, slot.period), 0) += match kinds[slot.resource] {
+      balances.get_or_insert((lesson.name, slot.period), 0) += match kinds[slot.resource] {
         :teacher => 1
         :room => -1
       }

@@ -1,5 +1,7 @@
 // Each test spoils a good run in one way, and expects the audit to say so.
-import ./samples { ada, ada_in_hall, ben, ben_in_lab, booking, hall, lab, move_at, school, view_at }
+import ./samples {
+  ada, ada_in_hall, ben, ben_in_lab, booking, hall, lab, lesson, move_at, school, view_at,
+}
 import ./shard { Shard }
 import ./simulation
 import ./timetable { Refusal }
@@ -24,7 +26,7 @@ fn violations(recording: Recording) -> List<Violation> {
 }
 
 test "a good run passes" {
-  art = Booking.lesson("Art")
+  art = lesson("Art", read_at: 10)
   timetable = Map.of_pairs([(ada, Booking.free), (hall, Booking.free), (ben, art), (lab, art)])
   expect audit(story.resources, good_run()) == Verdict { timetable }
 }

@@ -1,6 +1,6 @@
-import ./samples { stamp }
+import ./samples { lesson, stamp }
 
-const book_art = Access { seen: never_booked, write: :lesson("Art") }
+const book_art = Access { seen: never_booked, write: lesson("Art") }
 const find_empty = Access { seen: never_booked, write: none }
 
 fn held_at(tick: Size) -> History {
@@ -13,7 +13,7 @@ test "a read gets the last version before its stamp" {
   var history = held_at(5)
   history.settle(commits: true)
   expect history.read_at(stamp(5)) == never_booked
-  expect history.read_at(stamp(6)) == Version { stamp: stamp(5), booking: :lesson("Art") }
+  expect history.read_at(stamp(6)) == Version { stamp: stamp(5), booking: lesson("Art") }
 }
 
 test "finding a slot empty shuts out an earlier write, but not a later one" {

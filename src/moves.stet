@@ -1,10 +1,10 @@
 // Turns a scheduler's wish, and what she read, into the accesses of a change.
-import ./timetable { Access, Booking, Slot, Version }
+import ./timetable { Access, Booking, Lesson, Slot, Stamp, Version }
 
 // A lesson takes up a teacher and a room, in one period.
 pub data Place { teacher: Slot, room: Slot }
 
-// A new lesson has no `from`, and a canceled one has no `to`.
+// `lesson` is a name. A new lesson has no `from`, and a canceled one has no `to`.
 pub data Move { lesson: Text, from: Place?, to: Place? }
 
 // The slot that's in a move's way, and what was read there.
@@ -32,12 +32,13 @@ pub fn Move.slots(self) -> List<Slot> {
 }
 
 // A slot that the lesson keeps, such as its teacher's when only the room changes, is just read.
-pub fn Move.plan(self, seen: Map<Slot, Version>) -> Plan {
+// `at` is the stamp at which `seen` was read.
+pub fn Move.plan(self, seen: Map<Slot, Version>, at: Stamp) -> Plan {
   // The change records what was read, and never replaces or removes another lesson.
   claim if result is :go(accesses) {
     every slot, access in accesses {
       seen.get(slot) == access.seen
-        and (access.seen.booking is :free or access.seen.booking == :lesson(@lesson))
+        and (access.seen.booking is :free or name_in(access.seen.booking) == @lesson)
     }
   }
 
@@ -50,23 +51,42 @@ pub fn Move.plan(self, seen: Map<Slot, Version>) -> Plan {
 
   claim if result is :go(accesses) {
     every slot, access in accesses {
-      (access.write else access.seen.booking)
-        == if takes_up(@to, slot) { Booking.lesson(@lesson) } else { Booking.free }
+      name_in(access.write else access.seen.booking)
+        == if takes_up(@to, slot) { some(@lesson) } else { none }
     }
   }
 
+  lesson = @subject(seen, at)
   var accesses = Map<Slot, Access>()
   for slot in @slots() {
     version = seen.get(slot) else panic("a move's slots are all read before it's planned")
-    was = @booking_in(@from, slot)
-    wanted = @booking_in(@to, slot)
-    if version.booking != was { return :blocked(Obstacle { slot, found: version.booking }) }
+    was = booking_in(@from, slot, lesson)
+    wanted = booking_in(@to, slot, lesson)
+    if name_in(version.booking) != name_in(was) {
+      return :blocked(Obstacle { slot, found: version.booking })
+    }
+
     accesses[slot] = Access { seen: version, write: if wanted == was { none } else { wanted } }
   }
 
   :go(accesses)
 }
 
-fn Move.booking_in(self, place: Place?, slot: Slot) -> Booking {
-  if takes_up(place, slot) { :lesson(@lesson) } else { :free }
+// The lesson of this name that the teacher has where the move starts, or else a new one.
+fn Move.subject(self, seen: Map<Slot, Version>, at: Stamp) -> Lesson {
+  if @from is some(from)
+      and seen[from.teacher].booking is :lesson(lesson)
+      and lesson.name == @lesson {
+    return lesson
+  }
+
+  Lesson { id: at, name: @lesson }
+}
+
+fn booking_in(place: Place?, slot: Slot, lesson: Lesson) -> Booking {
+  if takes_up(place, slot) { :lesson(lesson) } else { :free }
+}
+
+fn name_in(booking: Booking) -> Text? {
+  if booking is :lesson(lesson) { lesson.name } else { none }
 }

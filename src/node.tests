@@ -1,5 +1,5 @@
 import ./messages { Reply }
-import ./samples { ada, ben, booking, hall }
+import ./samples { ada, ben, booking, hall, lesson }
 import ./timetable { Booking, Refusal }
 
 const teachers = 0
@@ -50,7 +50,7 @@ test "a change commits on both shards, whoever coordinates it" {
   bench.submit(art, each(teachers, rooms, office))
   bench.deliver()
   expect bench.replies == [:decided(art.stamp, :committed)]
-  expect bench.bookings([ada, hall]) == [:lesson("Art"), :lesson("Art")]
+  expect bench.bookings([ada, hall]) == [lesson("Art"), lesson("Art")]
   expect not bench.nodes.any(node => node.is_waiting())
 }
 
@@ -64,7 +64,7 @@ test "one shard's no undoes the other's yes" {
     conflict: :held,
   })))
 
-  expect bench.bookings([ada, ben, hall]) == [:lesson("Art"), :free, :lesson("Art")]
+  expect bench.bookings([ada, ben, hall]) == [lesson("Art"), :free, lesson("Art")]
   expect not bench.nodes.any(node => node.is_waiting())
 }
 
@@ -81,7 +81,7 @@ test "the shards finish a change whose coordinator dies for good, at any point" 
   has_spread = bench.nodes[..office].any(node => node.shard.ballots.has(art.stamp))
   bench.wait()
 
-  expected: Booking = if has_spread { :lesson("Art") } else { :free }
+  expected: Booking = if has_spread { lesson("Art") } else { :free }
   expect bench.bookings([ada, hall]) == [expected, expected]
   expect not bench.nodes[..office].any(node => node.is_waiting())
 }
@@ -98,7 +98,7 @@ test "a shard that crashes after its vote keeps its promise" {
   // It missed the outcome, and learns it from the other shard.
   bench.dead = office
   bench.wait()
-  expect bench.bookings([ada, hall]) == [:lesson("Art"), :lesson("Art")]
+  expect bench.bookings([ada, hall]) == [lesson("Art"), lesson("Art")]
 }
 
 test "a shard never gives up on a change while another shard is down" {
@@ -109,7 +109,7 @@ test "a shard never gives up on a change while another shard is down" {
 
   bench.dead = none
   bench.wait()
-  expect bench.bookings([ada, hall]) == [:lesson("Art"), :lesson("Art")]
+  expect bench.bookings([ada, hall]) == [lesson("Art"), lesson("Art")]
 }
 
 test "a change that's submitted again is made once" {

@@ -110,7 +110,7 @@ fn Scheduler.add_snapshot(edit self, snapshot: Snapshot, clock: Int) -> Step {
 
 fn Scheduler.act_on(edit self, reading: Reading, clock: Int) -> Step {
   :move(move) = reading.job else return @finish(reading, :viewed)
-  match move.plan(reading.versions) {
+  match move.plan(reading.versions, reading.at) {
     :blocked(obstacle) => @finish(reading, :blocked(obstacle))
     :go(accesses) => {
       change = Change { stamp: @issue_stamp(clock), accesses }

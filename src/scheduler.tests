@@ -1,5 +1,5 @@
 import ./moves { Place }
-import ./samples { ada, booking, hall, stamp }
+import ./samples { ada, booking, hall, lesson, stamp }
 import ./timetable { never_booked }
 
 const book_art =
@@ -22,7 +22,7 @@ test "she reads, submits what she read, and tries each node until she hears" {
   expect ann.receive(seen(10, ada), 12) == Step {}
   expect ann.time_out().outbox == looks(10)[1..]
 
-  change = booking(15, "Art", [ada, hall])
+  change = booking(15, "Art", [ada, hall], read_at: 10)
   expect ann.receive(seen(10, hall), 15)
     == Step { outbox: [:to_node(2, :submit(change))], submitted: change }
   for node in [0, 1, 2] {
@@ -47,9 +47,9 @@ test "she submits nothing if the room is taken" {
   var ann = new_scheduler()
   _ = ann.start(book_art, 10)
   _ = ann.receive(seen(10, ada), 12)
-  step = ann.receive(seen(10, hall, Version { stamp: stamp(3), booking: :lesson("Biology") }), 12)
+  step = ann.receive(seen(10, hall, Version { stamp: stamp(3), booking: lesson("Biology") }), 12)
   expect step.outbox.is_empty()
-  expect step.finished?.ending == :blocked(Obstacle { slot: hall, found: :lesson("Biology") })
+  expect step.finished?.ending == :blocked(Obstacle { slot: hall, found: lesson("Biology") })
 }
 
 test "with a slow clock she looks again, but only once" {

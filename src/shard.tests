@@ -1,4 +1,4 @@
-import ./samples { ada, ben, booking, hall, lab, stamp }
+import ./samples { ada, ben, booking, hall, lab, lesson, stamp }
 import ./timetable { never_booked }
 
 const art = booking(5, "Art", [ada, hall])
@@ -43,7 +43,7 @@ test "a read waits for an earlier change that's in doubt" {
   expect rooms.look(stamp(6), [lab, hall]) is none
 
   rooms.settle(art.stamp, :committed)
-  booked = Version { stamp: art.stamp, booking: :lesson("Art") }
+  booked = Version { stamp: art.stamp, booking: lesson("Art") }
   expect rooms.look(stamp(6), [lab, hall])?.versions
     == Map.of_pairs([(lab, never_booked), (hall, booked)])
 }

@@ -1,4 +1,4 @@
-import ./samples { ada, ada_in_hall, ben_in_hall, hall, move_at, school, view_at }
+import ./samples { ada, ada_in_hall, ben_in_hall, hall, lesson, move_at, school, view_at }
 import ./scenario { Cue, Faults }
 
 const book_art = move_at(10, 0, "Art", none, ada_in_hall)
@@ -40,7 +40,8 @@ test "a change commits although its coordinator dies for good, at any tick" {
   recording = play(school([book_art, Cue { at: each(10..=17), action: :crash(2) }]))
   expect recording.commit_count() == 1 and recording.dead_nodes == [2]
   for slot in [ada, hall] {
-    expect recording.shards[slot.node].histories[slot].newest().booking == :lesson("Art")
+    expect recording.shards[slot.node].histories[slot].newest().booking
+      == lesson("Art", read_at: 10)
   }
 }
 

@@ -14,7 +14,11 @@ pub const origin = Stamp { tick: 0, author: 0 }
 // One period of one teacher or one room, and the node that owns it.
 pub data Slot { node: NodeId, resource: Text, period: Text }
 
-pub type Booking = free | lesson(Text)
+// Names may repeat, so a lesson is known by its id, which it keeps through every move. That's the
+// stamp of the reading that led to its booking, and no two readings share a stamp.
+pub data Lesson { id: Stamp, name: Text }
+
+pub type Booking = free | lesson(Lesson)
 
 // What a slot holds, and the change that put it there. An empty slot has a version like any other,
 // which is what makes finding it empty count as a read.

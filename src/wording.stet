@@ -6,7 +6,7 @@ import ./moves { Place }
 import ./scenario { Scenario }
 import ./scheduler { Job, Report }
 import ./simulation { Event, Packet, Party }
-import ./timetable { Booking, Outcome, Refusal, Slot, Stamp }
+import ./timetable { Booking, Lesson, Outcome, Refusal, Slot, Stamp }
 
 pub type Names { nodes: List<Text>, schedulers: List<Text> }
 
@@ -95,7 +95,7 @@ fn reason(refusal: Refusal) -> Text { "{slot_text(refusal.slot)} {refusal.confli
 fn found(booking: Booking) -> Text {
   match booking {
     :free => "is empty"
-    :lesson(lesson) => "has {lesson}"
+    :lesson(lesson) => "has {lesson.name}"
   }
 }
 
@@ -120,7 +120,7 @@ fn job_text(job: Job) -> Text {
 
 // The lessons in a view, in the order of its slots, as in "Art (Ada Hall mon-9)".
 fn sight(report: Report) -> Text {
-  var lessons = Map<(Text, Text), List<Text>>()
+  var lessons = Map<(Lesson, Text), List<Text>>()
   for slot in report.reading.job.slots() {
     if report.reading.versions[slot].booking is :lesson(lesson) {
       lessons.get_or_insert((lesson, slot.period), []).push(slot.resource)
@@ -128,7 +128,7 @@ fn sight(report: Report) -> Text {
   }
 
   if lessons.is_empty() { return "no lessons" }
-  lessons.map(((lesson, period), names) => "{lesson} ({names.join(" ")} {period})").join(", ")
+  lessons.map(((lesson, period), names) => "{lesson.name} ({names.join(" ")} {period})").join(", ")
 }
 
 // A row for each teacher and room, and a column for each period that has a lesson.
@@ -142,7 +142,7 @@ pub fn timetable_text(scenario: Scenario, timetable: Map<Slot, Booking>) -> Text
     var row: List<Text> = [resource.name]
     for period in periods {
       row.push(
-        if booked.get(resource.slot(period)) is some(:lesson(lesson)) { lesson } else { "." }
+        if booked.get(resource.slot(period)) is some(:lesson(lesson)) { lesson.name } else { "." }
       )
     }
 
