@@ -1,9 +1,9 @@
 // Judges a run by the rules in NOTES.md. It works from what the schedulers submitted, read and
 // heard, and from the disks. It must call none of the nodes' code, or it would share their
 // mistakes.
-import ./scenario { Resource }
+import ./scenario { Kind, Resource }
 import ./simulation { Finished, Recording }
-import ./timetable { Booking, Change, NodeId, Outcome, Slot, Stamp, Version, never_booked }
+import ./timetable { Booking, Change, Lesson, NodeId, Outcome, Slot, Stamp, Version, never_booked }
 
 pub type Violation =
   // One party took the change as committed, and another as aborted.
@@ -12,7 +12,11 @@ pub type Violation =
   | wrong_read(Stamp, Slot)
   // This change and an earlier one both replaced the same version.
   | double_booking(Stamp, Slot)
-  // The view at this stamp has a lesson without its teacher, or without its room.
+  // This change found or left a lesson that isn't one teacher and one room, in one period.
+  | torn_lesson(Stamp, lesson: Text)
+  // This change booked a lesson with the id of an earlier one.
+  | reused_id(Stamp, lesson: Text)
+  // The view at this stamp has a lesson that isn't one teacher and one room, in one period.
   | half_move(Stamp, lesson: Text)
   // The reading at this stamp missed a change whose author had already heard that it committed.
   | missed_commit(Stamp, Slot)
@@ -30,13 +34,21 @@ pub data Verdict {
 // Each slot's writes, oldest first.
 type Writes = Map<Slot, List<Version>>
 
+// The slots that each lesson takes up, in one change or one view.
+type Spread = Map<Lesson, List<Slot>>
+
+// Whether each name is a teacher's or a room's.
+type Kinds = Map<Text, Kind>
+
 pub fn audit(resources: [Resource], recording: Recording) -> Verdict {
+  kinds = Map.of(resources, resource => (resource.name, resource.kind))
   var violations = List<Violation>()
   committed = committed_changes(recording, edit violations)
   writes = replay(committed, edit violations)
   check_double_bookings(committed, edit violations)
+  check_changes(kinds, committed, edit violations)
   check_readings(recording.jobs, writes, edit violations)
-  check_views(resources, recording.jobs, edit violations)
+  check_views(kinds, recording.jobs, edit violations)
   check_freshness(recording.jobs, committed, edit violations)
   check_disks(recording, writes, edit violations)
   check_progress(resources, recording, edit violations)
@@ -115,25 +127,57 @@ fn check_readings(jobs: [Finished], writes: Writes, edit violations: List<Violat
   }
 }
 
-// A view has all of a period's slots, so each lesson must have as many teachers there as rooms.
-// This doesn't rely on timestamps at all.
-fn check_views(resources: [Resource], jobs: [Finished], edit violations: List<Violation>) {
-  kinds = Map.of(resources, resource => (resource.name, resource.kind))
+// A view has all of a period's slots, so each lesson in it must be whole. This doesn't rely on the
+// order of timestamps at all.
+fn check_views(kinds: Kinds, jobs: [Finished], edit violations: List<Violation>) {
   for job in jobs {
     if job.report.ending is not :viewed { continue }
-    var balances = Map<(Text, Text), Int>()
-    for slot, version in job.report.reading.versions {
-      :lesson(lesson) = version.booking else continue
-      balances.get_or_insert((lesson.name, slot.period), 0) += match kinds[slot.resource] {
-        :teacher => 1
-        :room => -1
+    var seen: Spread = Map()
+    for slot, version in job.report.reading.versions { add_slot(edit seen, slot, version.booking) }
+    for lesson, slots in seen {
+      if not is_whole(kinds, slots) {
+        violations.push(:half_move(job.report.reading.at, lesson.name))
+      }
+    }
+  }
+}
+
+// Each lesson in a change's slots must be whole there, both before the change and after it.
+fn check_changes(kinds: Kinds, committed: [read Change], edit violations: List<Violation>) {
+  var booked = Set<Stamp>()
+  for change in committed {
+    var before: Spread = Map(), after: Spread = Map()
+    for slot, access in change.accesses {
+      add_slot(edit before, slot, access.seen.booking)
+      add_slot(edit after, slot, access.write else access.seen.booking)
+    }
+
+    var torn = Set<Lesson>()
+    for lesson, slots in before {
+      if not is_whole(kinds, slots) { torn.add(lesson) }
+    }
+
+    for lesson, slots in after {
+      if not is_whole(kinds, slots) { torn.add(lesson) }
+
+      // If two lessons had one id, a part of each could pass for a whole one.
+      if not before.has(lesson) and not booked.add(lesson.id) {
+        violations.push(:reused_id(change.stamp, lesson.name))
       }
     }
 
-    for (lesson, _), balance in balances {
-      if balance != 0 { violations.push(:half_move(job.report.reading.at, lesson)) }
-    }
+    for lesson in torn { violations.push(:torn_lesson(change.stamp, lesson.name)) }
   }
+}
+
+fn add_slot(edit spread: Spread, slot: Slot, booking: Booking) {
+  if booking is :lesson(lesson) { spread.get_or_insert(lesson, []).push(slot) }
+}
+
+// Whether these are one teacher and one room, in one period.
+fn is_whole(kinds: Kinds, slots: [Slot]) -> Bool {
+  [one, other] = slots else return false
+  kinds[one.resource] != kinds[other.resource] and one.period == other.period
 }
 
 // A job sees each commit that was reported before it began, however slow its scheduler's clock is.

@@ -4,7 +4,7 @@ import ./samples {
 }
 import ./shard { Shard }
 import ./simulation
-import ./timetable { Refusal }
+import ./timetable { Access, Refusal }
 
 // Art is booked, moved, and then viewed.
 const story = school([
@@ -40,7 +40,7 @@ test "a scheduler is told that a committed change was aborted" {
 test "a change commits on a read that didn't hold" {
   var run = good_run()
   run.changes[1].accesses[ada].seen.booking = :free
-  expect violations(run) == [:wrong_read(moved, ada)]
+  expect violations(run) == [:wrong_read(moved, ada), :torn_lesson(moved, "Art")]
 }
 
 test "two schedulers get the room" {
@@ -99,4 +99,49 @@ test "work is left over, which only a dead shard excuses" {
 
   run.dead_nodes = [1]
   expect violations(run).is_empty()
+}
+
+// Two lessons called Art are booked and viewed, and then the one with Ada is canceled.
+fn run_with_namesakes() -> Recording {
+  cues = [
+    move_at(10, 0, "Art", none, ada_in_hall),
+    move_at(20, 0, "Art", none, ben_in_lab),
+    view_at(30, 1),
+    move_at(40, 0, "Art", ada_in_hall, none),
+  ]
+
+  run = simulation.run(school(cues), 1, (_, _) => {})
+  expect violations(run).is_empty()
+  run
+}
+
+const canceled = Stamp { tick: 42, author: 0 }
+
+test "a change has the teacher of one lesson and the room of its namesake, even just to read" {
+  var run = run_with_namesakes()
+  write: Booking? = each(some(Booking.free), none)
+  run.changes[2].accesses = Map.of([ada, lab], slot => {
+    (slot, Access { seen: run.jobs[2].report.reading.versions[slot], write })
+  })
+
+  expect violations(run).count(violation => violation == :torn_lesson(canceled, "Art")) == 2
+}
+
+test "a change leaves a lesson with two teachers, two rooms, or a room in another period" {
+  var run = run_with_namesakes()
+  slots: List<Slot> = each([ada], [ada, ben], [hall, lab], [ada, Slot { ..hall, period: "tue-9" }])
+  run.changes[0] = booking(12, "Art", slots, read_at: 10)
+  expect violations(run).has(:torn_lesson(booked, "Art"))
+}
+
+test "a booking has the id of an earlier lesson" {
+  var run = run_with_namesakes()
+  run.changes[1] = booking(22, "Art", [ben, lab], read_at: 10)
+  expect violations(run).has(:reused_id(run.changes[1].stamp, "Art"))
+}
+
+test "a view has the teacher of one lesson and the room of its namesake" {
+  var run = run_with_namesakes()
+  for slot in [hall, ben] { run.jobs[2].report.reading.versions[slot] = never_booked }
+  expect violations(run).count(violation => violation == :half_move(viewed, "Art")) == 2
 }

@@ -32,6 +32,8 @@ pub fn Names.violation(self, violation: Violation) -> Text {
     :split_outcome(stamp) => "{@stamp(stamp)} was both committed and aborted"
     :wrong_read(stamp, slot) => "{@stamp(stamp)} read {slot_text(slot)} out of timestamp order"
     :double_booking(stamp, slot) => "{@stamp(stamp)} double-booked {slot_text(slot)}"
+    :torn_lesson(stamp, lesson) => "{@stamp(stamp)} had only part of {lesson}"
+    :reused_id(stamp, lesson) => "{@stamp(stamp)} didn't book {lesson} as a lesson of its own"
     :half_move(stamp, lesson) => "{@stamp(stamp)} saw half of {lesson}"
     :missed_commit(stamp, slot) => "{@stamp(stamp)} missed an earlier commit in {slot_text(slot)}"
     :wrong_disk(slot) => "the history of {slot_text(slot)} isn't the committed writes"
