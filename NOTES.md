@@ -19,6 +19,9 @@
 6. **Nothing stays stuck.** Once the network works and the nodes are up, every scheduler gets her
    answer and no slot stays held.
 7. **A run can be replayed.** The same command and seed give the same run.
+8. **A move or a cancel takes one whole lesson,** its teacher and its room, and leaves every other
+   lesson as it was, whatever they're called.
+9. **A view shows each teacher with the room that she's really in.**
 
 ## Other rules that a user would notice
 - A scheduler does one job at a time, in the order that she's given them.

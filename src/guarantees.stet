@@ -1,7 +1,8 @@
-// The rules in NOTES.md that are proved, for every state that a Cluster can reach.
+// The rules in NOTES.md that are proved. Rules 1 to 5 hold in every state that a Cluster can reach.
 import ./cluster { Cluster, is_committed }
+import ./moves { Move, Place }
 import ./shard { stays }
-import ./timetable { Outcome, Slot, Stamp, Version, never_booked }
+import ./timetable { Booking, Lesson, Outcome, Slot, Stamp, Version, never_booked }
 
 // Whether a node has this outcome on record, or a scheduler has been sent it.
 pub spec fn is_announced(cluster: Cluster, stamp: Stamp, outcome: Outcome) -> Bool {
@@ -95,6 +96,40 @@ pub proof fn nobody_sees_half_a_move(cluster: Cluster, index: Size, slot: Slot) 
       and snapshot.versions.get(slot) is some(version) {
     final_is_serial(cluster, slot, snapshot.at, version)
   }
+}
+
+// Rule 8. Take any lesson that was whole at `home`, in the timetable that a scheduler read from. If
+// her move starts there, it leaves that lesson at its destination and nowhere else. If not, it
+// leaves the lesson just where it was.
+pub proof fn lessons_stay_whole(
+  timetable: Map<Slot, Booking>,
+  lesson: Lesson,
+  home: Place,
+  move: Move,
+  seen: Map<Slot, Version>,
+  at: Stamp,
+) {
+  require lesson.id < at
+  require every slot: Slot {
+    (timetable.get(slot) == :lesson(lesson)) == is_part_of(home, slot)
+  }
+
+  require every slot in move.slots() {
+    seen.get(slot) is some(version) and timetable.get(slot) == version.booking
+  }
+
+  // A script can't give a room as a teacher, or a teacher as a room.
+  require if move.from is some(from) { from.teacher != home.room and from.room != home.teacher }
+  claim if move.plan(seen, at) is :go(accesses) {
+    every slot: Slot {
+      ((accesses.get(slot)?.write else timetable.get(slot)) == :lesson(lesson))
+        == is_part_of(if move.from == home { move.to } else { home }, slot)
+    }
+  }
+}
+
+spec fn is_part_of(place: Place?, slot: Slot) -> Bool {
+  slot == place?.teacher or slot == place?.room
 }
 
 proof fn final_is_serial(cluster: Cluster, slot: Slot, at: Stamp, version: Version) {
