@@ -120,7 +120,7 @@ pub proof fn lessons_stay_whole(
 
   // A script can't give a room as a teacher, or a teacher as a room.
   require if move.from is some(from) { from.teacher != home.room and from.room != home.teacher }
-  claim if move.plan(seen, at) is :go(accesses) {
+  claim if move.plan(seen, at) returns :go(accesses) {
     every slot: Slot {
       ((accesses.get(slot)?.write else timetable.get(slot)) == :lesson(lesson))
         == is_part_of(if move.from == home { move.to } else { home }, slot)

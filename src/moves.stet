@@ -8,7 +8,12 @@ pub data Place { teacher: Slot, room: Slot }
 pub data Move { lesson: Text, from: Place?, to: Place? }
 
 // The slot that's in a move's way, and what was read there.
-pub data Obstacle { slot: Slot, found: Booking }
+pub data Obstacle {
+  slot: Slot,
+  found: Booking,
+  // The move starts from this room, whose lesson has the right name but isn't the teacher's.
+  is_namesake: Bool = false,
+}
 
 pub type Plan = go(Map<Slot, Access>) | blocked(Obstacle)
 
@@ -38,7 +43,8 @@ pub fn Move.plan(self, seen: Map<Slot, Version>, at: Stamp) -> Plan {
   claim if result is :go(accesses) {
     every slot, access in accesses {
       seen.get(slot) == access.seen
-        and (access.seen.booking is :free or name_in(access.seen.booking) == @lesson)
+        and access.seen.booking
+          == if takes_up(@from, slot) { Booking.lesson(@subject(seen, at)) } else { Booking.free }
     }
   }
 
@@ -51,8 +57,8 @@ pub fn Move.plan(self, seen: Map<Slot, Version>, at: Stamp) -> Plan {
 
   claim if result is :go(accesses) {
     every slot, access in accesses {
-      name_in(access.write else access.seen.booking)
-        == if takes_up(@to, slot) { some(@lesson) } else { none }
+      (access.write else access.seen.booking)
+        == if takes_up(@to, slot) { Booking.lesson(@subject(seen, at)) } else { Booking.free }
     }
   }
 
@@ -62,8 +68,10 @@ pub fn Move.plan(self, seen: Map<Slot, Version>, at: Stamp) -> Plan {
     version = seen.get(slot) else panic("a move's slots are all read before it's planned")
     was = booking_in(@from, slot, lesson)
     wanted = booking_in(@to, slot, lesson)
-    if name_in(version.booking) != name_in(was) {
-      return :blocked(Obstacle { slot, found: version.booking })
+    if version.booking != was {
+      is_namesake =
+        takes_up(@from, slot) and version.booking is :lesson(other) and other.name == @lesson
+      return :blocked(Obstacle { slot, found: version.booking, is_namesake })
     }
 
     accesses[slot] = Access { seen: version, write: if wanted == was { none } else { wanted } }
@@ -74,6 +82,9 @@ pub fn Move.plan(self, seen: Map<Slot, Version>, at: Stamp) -> Plan {
 
 // The lesson of this name that the teacher has where the move starts, or else a new one.
 fn Move.subject(self, seen: Map<Slot, Version>, at: Stamp) -> Lesson {
+  claim result.name == @lesson
+  claim if @from is none { result.id == at }
+
   if @from is some(from)
       and seen[from.teacher].booking is :lesson(lesson)
       and lesson.name == @lesson {
@@ -85,8 +96,4 @@ fn Move.subject(self, seen: Map<Slot, Version>, at: Stamp) -> Lesson {
 
 fn booking_in(place: Place?, slot: Slot, lesson: Lesson) -> Booking {
   if takes_up(place, slot) { :lesson(lesson) } else { :free }
-}
-
-fn name_in(booking: Booking) -> Text? {
-  if booking is :lesson(lesson) { lesson.name } else { none }
 }

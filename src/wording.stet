@@ -2,7 +2,7 @@
 import unicode
 import ./audit { Violation }
 import ./messages { Envelope }
-import ./moves { Place }
+import ./moves { Obstacle, Place }
 import ./scenario { Scenario }
 import ./scheduler { Job, Report }
 import ./simulation { Event, Packet, Party }
@@ -54,7 +54,7 @@ fn Names.party(self, party: Party) -> Str {
 fn Names.report(self, report: Report) -> Text {
   ending = match report.ending {
     :viewed => "as of {@stamp(report.reading.at)}, {sight(report)}"
-    :blocked(obstacle) => "not submitted, as {slot_text(obstacle.slot)} {found(obstacle.found)}"
+    :blocked(obstacle) => "not submitted, as {slot_text(obstacle.slot)} {found(obstacle)}"
     :decided(stamp, outcome) => "{@stamp(stamp)} {outcome_text(outcome)}"
   }
 
@@ -94,9 +94,10 @@ fn place_text(place: Place) -> Text { "{place.teacher.resource} {slot_text(place
 
 fn reason(refusal: Refusal) -> Text { "{slot_text(refusal.slot)} {refusal.conflict.text}" }
 
-fn found(booking: Booking) -> Text {
-  match booking {
+fn found(obstacle: Obstacle) -> Text {
+  match obstacle.found {
     :free => "is empty"
+    :lesson(lesson) if obstacle.is_namesake => "has another {lesson.name}"
     :lesson(lesson) => "has {lesson.name}"
   }
 }
