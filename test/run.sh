@@ -17,6 +17,25 @@ audited random --runs 100 --loss 50 --repeat 50 --crash 10 --skew 1000000000000
 audited random --campuses 10 --teachers 20 --rooms 20 --periods 40 --schedulers 50 --until 5000
 audited random --until 500000
 
+# A long script in which every lesson is called Maths.
+awk 'function any(count) { seed = seed * 16807 % 2147483647; return seed % count }
+function place() { return "t" any(3) " r" any(3) " p" any(2) }
+BEGIN {
+  seed = 1
+  print "node staff teachers t0 t1 t2\nnode rooms rooms r0 r1 r2"
+  for (who = 0; who < 4; who++) print "scheduler s" who " via staff"
+  for (tick = 0; tick < 100000; tick += 5) {
+    kind = any(10)
+    if (kind == 0) job = "view p0 p1"
+    else if (kind == 1) job = "cancel Maths " place()
+    else if (kind < 4) job = "book Maths " place()
+    else job = "move Maths " place() " to " place()
+    print tick, "s" any(4), job
+  }
+}' > maths.txt
+audited play maths.txt --loss 10 --repeat 10 --crash 1 --delay 3
+grep -q 'has another Maths$' out
+
 # Two processes replay the same run.
 "$PROGRAM" random --seed 42 --trace > first
 "$PROGRAM" random --seed 42 --trace > second
