@@ -29,7 +29,13 @@
 - Two changes that compete on more than one shard may both be aborted.
 - Reading a slot, even just to view it, aborts any change to it with an earlier timestamp that its
   shard hasn't yet voted on.
-- The timetable starts empty. A lesson's name is only a label, so it may be booked more than once.
+- The timetable starts empty. Each booking makes a lesson of its own, which stays that lesson through
+  every move. Its name is only a label, and may repeat.
+- A move or a cancel means whichever lesson of that name has the teacher and the room that it starts
+  from. If they belong to two lessons of that name, it isn't submitted, "as Hall mon-9 has another
+  Maths". That comes before any obstacle at the destination, where such a room just "has Maths".
+- A view lists each lesson by itself: by period as they were asked for, and then in the order that
+  the teachers and rooms were declared. The printed timetable shows only names.
 - A node owns teachers, or rooms, or nothing. No teacher has the same name as a room.
 - A scripted crash lasts until a scripted restart. A node that crashes by chance restarts by itself.
   Schedulers don't crash.

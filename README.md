@@ -41,6 +41,8 @@ periods are any words, and `#` starts a comment.
 
 - **Timestamps** come from each scheduler's hybrid logical clock, and are printed as `52.ann`. A wrong
   clock can cost an abort or a second read, but nothing worse (src/scheduler.stet).
+- **A lesson** has an id, the timestamp at which its booking read the timetable, and keeps it through
+  every move. Its teacher's slot and its room's both hold that id, so names may repeat (src/moves.stet).
 - **A scheduler reads** all of her slots as of one timestamp. A shard holds its answer back while an
   earlier change to those slots is in doubt, and once it has answered, it refuses any write with an
   earlier timestamp. Empty slots are treated like any other (src/history.stet).
@@ -49,7 +51,8 @@ periods are any words, and `#` starts a comment.
 - **A change commits exactly when all of its shards vote yes.** The coordinator only counts the votes.
   If it dies, the scheduler asks another node, or a waiting shard counts them itself (src/node.stet).
 - **The audit** replays the committed changes one at a time, and compares that with what every
-  scheduler read and heard, and with the disks (src/audit.stet).
+  scheduler read and heard, and with the disks. It also checks that no committed change and no view has
+  only part of a lesson (src/audit.stet).
 
 Votes and old versions are never discarded, and the audit keeps the whole run, so memory grows by
 about 4 KB a job. A run of 230,000 jobs and 5 million messages takes about 12 seconds. Retries don't
@@ -72,9 +75,14 @@ They assume that no two changes share a timestamp, that a read goes to the slot'
 aren't forged or damaged, and that a node's disk saves a step whole, before its messages go out, and
 keeps it. The simulated disk does just that.
 
+It's also proved that the change which a scheduler plans keeps each lesson whole, whatever the lessons
+are called. A lesson that was whole in the timetable that she read ends up at the move's destination
+and nowhere else, if the move starts from its teacher and its room. Any other stays just where it was.
+That assumes that the lesson was booked before she read, and that no teacher is given as a room.
+
 Three smaller things are proved too. The timestamps that a scheduler issues only go up, and carry her
-id. A move's change is the whole move, and replaces no other lesson. A shard votes yes to any new
-change that none of its slots conflicts with.
+id. A move's change has all of the move's slots, and no others. A shard votes yes to any new change
+that none of its slots conflicts with.
 
 ## What's only tested
 
@@ -82,6 +90,9 @@ change that none of its slots conflicts with.
   a coordinator never comes back.
 - That a scheduler puts the shards' answers together properly, reports the outcome that she was sent,
   and sees every commit that was reported before she began.
+- That each booking's id is new, so that lessons stay whole over a whole run.
+- That a move is refused only when it should be, and for the right reason, and that a view lists each
+  teacher with her own room. src/model.tests compares those with a plain list of lessons.
 - That a seed replays its run, and the simulator, the audit, the scripts and the output themselves.
 
-The audit checks the first two of those, and the proved rules, again on every run.
+The audit checks the first three of those, and the proved rules, again on every run.
