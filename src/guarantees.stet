@@ -1,6 +1,6 @@
 // The rules in NOTES.md that are proved. Rules 1 to 5 hold in every state that a Cluster can reach.
 import ./cluster { Cluster, is_committed }
-import ./moves { Move, Place }
+import ./moves { Move, Place, is_part_of }
 import ./shard { stays }
 import ./timetable { Booking, Lesson, Outcome, Slot, Stamp, Version, never_booked }
 
@@ -126,10 +126,6 @@ pub proof fn lessons_stay_whole(
         == is_part_of(if move.from == home { move.to } else { home }, slot)
     }
   }
-}
-
-spec fn is_part_of(place: Place?, slot: Slot) -> Bool {
-  slot == place?.teacher or slot == place?.room
 }
 
 proof fn final_is_serial(cluster: Cluster, slot: Slot, at: Stamp, version: Version) {

@@ -1,4 +1,4 @@
-import ./samples { ada, ada_in_hall, ben, hall, lab, lesson, stamp }
+import ./samples { ada, ada_in_hall, ben, ben_in_hall, ben_in_lab, hall, lab, lesson, stamp }
 import ./timetable { never_booked }
 
 const now = stamp(9)
@@ -38,4 +38,17 @@ test "a lesson can't be moved from where it isn't" {
     == :blocked(Obstacle { slot: lab, found: :free })
   expect Move { lesson: "Biology", from: ada_in_hall, to: none }.plan(seen, now)
     == :blocked(Obstacle { slot: ada, found: lesson("Art") })
+}
+
+test "a refusal names the start before the destination, and the teacher before the room" {
+  var full = copy seen
+  for slot in [ben, lab] {
+    full[slot] = Version { stamp: stamp(5), booking: lesson("Art", 4) }
+  }
+
+  mixed = Place { teacher: ada, room: lab }
+  expect Move { lesson: "Art", from: mixed, to: ben_in_hall }.plan(full, now)
+    == :blocked(Obstacle { slot: lab, found: lesson("Art", 4), is_namesake: true })
+  expect Move { lesson: "Art", from: ada_in_hall, to: ben_in_lab }.plan(full, now)
+    == :blocked(Obstacle { slot: ben, found: lesson("Art", 4) })
 }
