@@ -109,6 +109,10 @@ pub fn Move.slots(self) -> List<Slot> {
 // A slot that the lesson keeps, such as its teacher's when only the room changes, is just read.
 // `at` is the stamp at which `seen` was read.
 pub fn Move.plan(self, seen: Map<Slot, Version>, at: Stamp) -> Plan {
+  proved require every slot: Slot {
+    if @touches(slot) { seen.has(slot) }
+  }
+
   // It's refused just when what was read rules it out, and for the first reason.
   claim (result is :go(_)) == (@objection(seen) is none)
   claim if result is :blocked(obstacle) { @objection(seen) == obstacle }

@@ -20,7 +20,7 @@ pub data Report { reading: Reading, ending: Ending }
 // What she does in one step.
 pub data Step { outbox: List<Envelope> = [], submitted: Change? = none, finished: Report? = none }
 
-type Phase =
+pub type Phase =
   | idle
   | reading(Reading, missing: Set<Slot>, is_second_look: Bool)
   | submitting(Reading, Change, coordinator: NodeId)
@@ -28,15 +28,124 @@ type Phase =
 pub type NodeCount = Size where it >= 1
 
 pub type Scheduler {
-  id: SchedulerId,
+  pub readonly id: SchedulerId,
   // The node that she asks first to coordinate a change.
   home: NodeId,
   node_count: NodeCount,
   // The latest stamp that she has issued or heard of.
-  latest: Stamp = origin,
-  phase: Phase = :idle,
+  pub readonly latest: Stamp = origin,
+  pub readonly phase: Phase = :idle,
 }
+  claim if @phase is :reading(reading, missing, _) {
+    reading.at.author == @id and reading.at <= @latest and every slot: Slot {
+      if reading.job.needs(slot) { reading.versions.has(slot) or missing.has(slot) }
+    }
+  }
+  claim if @phase is :submitting(reading, change, _) {
+    reading.leads_to(change) and change.stamp.author == @id and change.stamp <= @latest
+  }
   claim every method { @id == old @id and old @latest <= @latest }
+
+pub spec fn Job.needs(self, slot: Slot) -> Bool {
+  match self {
+    :move(move) => move.touches(slot)
+    :view(slots) => slots.has(slot)
+  }
+}
+
+pub spec fn Reading.is_whole(self) -> Bool {
+  every slot: Slot {
+    if @job.needs(slot) { @versions.has(slot) }
+  }
+}
+
+// Whether the change is this job's move, planned from this reading and stamped later by its author.
+pub spec fn Reading.leads_to(self, change: Change) -> Bool {
+  @is_whole()
+    and @at < change.stamp
+    and @at.author == change.stamp.author
+    and @job is :move(move)
+    and move.is_made_by(change.accesses, @versions, @at)
+}
+
+// Whether this is how the job should end with nothing submitted.
+pub spec fn Reading.ends_in(self, ending: Ending) -> Bool {
+  match @job {
+    :view(_) => ending is :viewed
+    :move(move) => ending is :blocked(obstacle) and move.objection(@versions) == obstacle
+  }
+}
+
+// What she has read so far for the job in hand.
+pub spec fn Scheduler.reading(self) -> Reading? {
+  match @phase {
+    :idle => none
+    :reading(reading, _, _) | :submitting(reading, _, _) => reading
+  }
+}
+
+// What she has read by the end of this step, which may have finished her job.
+pub spec fn Step.reading(self, now: Scheduler) -> Reading? { @finished?.reading else now.reading() }
+
+// Whether a message asks a slot's owner to read it, or submits the change that she's waiting on.
+pub spec fn Scheduler.stands_by(self, envelope: Envelope) -> Bool {
+  match envelope {
+    :to_node(node, :look(_, slots)) => every slot in slots { slot.node == node }
+    :to_node(_, :submit(change)) => @phase is :submitting(_, own, _) and identical(own, change)
+    else => false
+  }
+}
+
+// Whether a step may leave her with this reading. It's either an empty one at a new stamp, or else
+// the one that she had, with more only from an answer at that very stamp.
+pub spec fn Scheduler.may_have(self, reply: Reply?, reading: Reading) -> Bool {
+  (@latest < reading.at and reading.versions.is_empty())
+    or (@reading() is some(earlier)
+      and earlier.at == reading.at
+      and every slot, version in reading.versions {
+        earlier.versions.get(slot) == version
+          or (reply is some(:seen(snapshot))
+            and snapshot.at == reading.at
+            and snapshot.versions.get(slot) == version)
+      })
+}
+
+// Whether a step may submit or report this. A job submits at most one change, with a new stamp, and
+// then only that change's outcome can end it.
+pub spec fn Scheduler.may_act(self, reply: Reply?, step: Step, now: Scheduler) -> Bool {
+  if @phase is :submitting(reading, change, _) {
+    step.submitted is none
+      and if step.finished is some(report) {
+        identical(report.reading, reading)
+          and reply is some(:decided(stamp, outcome))
+          and stamp == change.stamp
+          and report.ending == :decided(stamp, outcome)
+      } else {
+        now.phase is :submitting(kept, same, _)
+          and identical(kept, reading)
+          and identical(same, change)
+      }
+  } else if now.phase is :submitting(_, change, _) {
+    @latest < change.stamp and step.submitted is some(made) and identical(made, change)
+  } else {
+    step.submitted is none
+      and if step.finished is some(report) {
+        report.reading.is_whole() and report.reading.ends_in(report.ending)
+      }
+  }
+}
+
+// All that a step promises, whatever the reply says, if there is one.
+pub spec fn is_sound_step(was: Scheduler, reply: Reply?, step: Step, now: Scheduler) -> Bool {
+  now.id == was.id
+    and was.latest <= now.latest
+    and was.may_act(reply, step, now)
+    and (if step.finished is not none { now.phase is :idle })
+    and (if step.reading(now) is some(reading) {
+      reading.at.author == was.id and was.may_have(reply, reading)
+    })
+    and every envelope in step.outbox { now.stands_by(envelope) }
+}
 
 pub fn Scheduler.new(id: SchedulerId, home: NodeId, node_count: NodeCount) -> Scheduler {
   Scheduler { id, home, node_count }
@@ -47,11 +156,30 @@ pub fn Scheduler.is_busy(self) -> Bool { @phase is not :idle }
 // `clock` is the time by her own clock, here and below. It may be wrong, or even run backward.
 pub fn Scheduler.start(edit self, job: Job, clock: Int) -> Step {
   require not @is_busy()
+  claim is_sound_step(old self, none, result, self)
+  claim result.reading(self)?.job == job
 
   @look(job, clock, is_second_look: false)
 }
 
 pub fn Scheduler.receive(edit self, reply: Reply, clock: Int) -> Step {
+  claim is_sound_step(old self, reply, result, self)
+  claim result.reading(self)?.job == (old self).reading()?.job
+
+  // She doesn't ignore her change's outcome, or the last answer that a reading needs.
+  claim if old @phase is :submitting(_, change, _) and reply is :decided(stamp, _) {
+    (result.finished is not none) == (stamp == change.stamp)
+  }
+
+  claim if old @phase is :reading(reading, missing, is_second_look)
+      and reply is :seen(snapshot)
+      and snapshot.at == reading.at
+      and every slot in missing { snapshot.versions.has(slot) } {
+    result.finished is not none
+      or result.submitted is not none
+      or (not is_second_look and @phase is :reading(_, _, true))
+  }
+
   match reply {
     :seen(snapshot) => @add_snapshot(snapshot, clock)
     :decided(stamp, outcome) => {
@@ -63,6 +191,9 @@ pub fn Scheduler.receive(edit self, reply: Reply, clock: Int) -> Step {
 
 // Asks again. Her coordinator may be dead, so the same change goes to the next node.
 pub fn Scheduler.time_out(edit self) -> Step {
+  claim is_sound_step(old self, none, result, self)
+  claim result.reading(self)?.job == (old self).reading()?.job
+
   match @phase {
     :idle => Step {}
     :reading(reading, missing, _) => Step { outbox: ask_for(missing, reading.at) }
@@ -92,13 +223,24 @@ fn Scheduler.look(edit self, job: Job, clock: Int, is_second_look: Bool) -> Step
 fn Scheduler.add_snapshot(edit self, snapshot: Snapshot, clock: Int) -> Step {
   :reading(reading, missing, is_second_look) = edit @phase else return Step {}
   if snapshot.at != reading.at { return Step {} }
+  spec wanted = missing
   for slot, version in snapshot.versions {
+    invariant every other in missing {
+      wanted.has(other) and (_rest.has(other) or not snapshot.versions.has(other))
+    }
+
     reading.versions[slot] = version
     missing.swap_remove(slot)
   }
 
   if @latest < snapshot.read_mark { @latest = snapshot.read_mark }
-  if not missing.is_empty() { return Step {} }
+  if not missing.is_empty() {
+    prove any slot in wanted { not snapshot.versions.has(slot) } by {
+      prove missing.has(missing.keys()[0])
+    }
+
+    return Step {}
+  }
 
   // If her clock was behind, she may have read the past. It has now caught up with all that
   // happened before she began, so one more look is enough.
@@ -109,6 +251,8 @@ fn Scheduler.add_snapshot(edit self, snapshot: Snapshot, clock: Int) -> Step {
 }
 
 fn Scheduler.act_on(edit self, reading: Reading, clock: Int) -> Step {
+  proved require reading.is_whole() and reading.at.author == @id and reading.at <= @latest
+
   :move(move) = reading.job else return @finish(reading, :viewed)
   match move.plan(reading.versions, reading.at) {
     :blocked(obstacle) => @finish(reading, :blocked(obstacle))
@@ -120,6 +264,8 @@ fn Scheduler.act_on(edit self, reading: Reading, clock: Int) -> Step {
 }
 
 fn Scheduler.submit(edit self, reading: Reading, change: Change, coordinator: NodeId) -> Envelope {
+  proved require reading.leads_to(change) and change.stamp.author == @id and change.stamp <= @latest
+
   @phase = :submitting(reading, change, coordinator)
   :to_node(coordinator, :submit(change))
 }
@@ -130,6 +276,8 @@ fn Scheduler.finish(edit self, reading: Reading, ending: Ending) -> Step {
 }
 
 pub fn Job.slots(self) -> List<Slot> {
+  claim every slot: Slot { result.has(slot) == @needs(slot) }
+
   match self {
     :move(move) => move.slots()
     :view(slots) => slots
@@ -137,6 +285,10 @@ pub fn Job.slots(self) -> List<Slot> {
 }
 
 fn ask_for(missing: Set<Slot>, at: Stamp) -> List<Envelope> {
+  claim every envelope in result {
+    envelope is :to_node(node, :look(_, slots)) and every slot in slots { slot.node == node }
+  }
+
   by_node = missing.keys().group_by(slot => slot.node)
   by_node.map((node, slots) => Envelope.to_node(node, :look(at, slots)))
 }

@@ -72,3 +72,17 @@ test "a view of nothing ends at once" {
   var ann = new_scheduler()
   expect ann.start(:view([]), 10).finished?.ending == :viewed
 }
+
+test "a second look keeps nothing from the first, even if an answer is repeated" {
+  var ann = new_scheduler()
+  before = Version { stamp: stamp(3), booking: lesson("Art") }
+  _ = ann.start(:view([ada, hall]), 10)
+  _ = ann.receive(seen(10, ada, before, read_mark: stamp(70)), 12)
+  expect ann.receive(seen(10, hall, before), 12).outbox == looks(71)
+
+  after = Version { stamp: stamp(70), booking: :free }
+  expect ann.receive(seen(71, ada, after), 14) == Step {}
+  expect ann.receive(seen(10, ada, before), 14) == Step {}
+  expect ann.receive(seen(71, hall, after), 14).finished?.reading.versions
+    == Map.of_pairs([(ada, after), (hall, after)])
+}
