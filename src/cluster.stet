@@ -4,7 +4,8 @@
 // times or never. Any node may time out or crash between any two steps. The claims on Cluster hold
 // after every such sequence, for any number of nodes and changes.
 //
-// It assumes that no two changes have the same stamp, and that a step's writes to disk are atomic.
+// It assumes that a step's writes to disk are atomic. What it needs of the schedulers is required
+// by `admit` and `post`, and run.stet proves that of the real ones.
 import ./messages { Envelope }
 import ./node { Node, Round }
 import ./shard { Shard, keeps_its_word, stays }
@@ -34,7 +35,12 @@ pub spec fn is_committed(nodes: [Node], change: Change) -> Bool {
   every slot, _ in change.accesses { vote_of(nodes, slot.node, change.stamp) == :yes }
 }
 
-spec fn is_true_outcome(nodes: [Node], changes: Changes, stamp: Stamp, outcome: Outcome) -> Bool {
+pub spec fn is_true_outcome(
+  nodes: [Node],
+  changes: Changes,
+  stamp: Stamp,
+  outcome: Outcome,
+) -> Bool {
   changes.get(stamp) is some(change) and match outcome {
     :committed => is_committed(nodes, change)
     :aborted(refusal) => {
@@ -43,7 +49,7 @@ spec fn is_true_outcome(nodes: [Node], changes: Changes, stamp: Stamp, outcome: 
   }
 }
 
-spec fn was_submitted(changes: Changes, change: Change) -> Bool {
+pub spec fn was_submitted(changes: Changes, change: Change) -> Bool {
   changes.get(change.stamp) is some(original) and identical(original, change)
 }
 
@@ -61,7 +67,7 @@ spec fn knows_only_truth(nodes: [Node], changes: Changes, node: Node) -> Bool {
     and every _, round in node.rounds { is_true_round(nodes, changes, round) }
 }
 
-spec fn is_truthful(nodes: [Node], changes: Changes, envelope: Envelope) -> Bool {
+pub spec fn is_truthful(nodes: [Node], changes: Changes, envelope: Envelope) -> Bool {
   match envelope {
     :to_node(id, :look(_, slots)) => every slot in slots { slot.node == id }
     :to_node(_, :submit(change) | :prepare(change, _)) => was_submitted(changes, change)
@@ -76,7 +82,7 @@ spec fn is_truthful(nodes: [Node], changes: Changes, envelope: Envelope) -> Bool
 }
 
 // Whether no node has gone back on its word.
-spec fn follows(was: [Node], now: [Node]) -> Bool {
+pub spec fn follows(was: [Node], now: [Node]) -> Bool {
   was.size == now.size and every id in 0..was.size { keeps_its_word(was[id].shard, now[id].shard) }
 }
 
@@ -84,15 +90,24 @@ pub fn Cluster.new(size: Size) -> Cluster {
   Cluster { nodes: List.filled_by(size, id => Node(Shard(id))) }
 }
 
-// A scheduler submits a change to any node. If its stamp is in use, she submits that change again.
-pub fn Cluster.submit(edit self, change: Change, coordinator: NodeId) {
-  if not @changes.has(change.stamp) { @changes[change.stamp] = change }
-  @sent.push(:to_node(coordinator, :submit(@changes[change.stamp])))
+// A scheduler has made a new change, which she may now submit.
+pub fn Cluster.admit(edit self, change: Change) {
+  proved require not @changes.has(change.stamp)
+  claim identical(@nodes, old @nodes)
+  claim was_submitted(@changes, change)
+  claim every stamp: Stamp {
+    stamp == change.stamp or identical(@changes.get(stamp), (old @changes).get(stamp))
+  }
+
+  @changes[change.stamp] = change
 }
 
-// A scheduler asks a node for those of the slots that it owns.
-pub fn Cluster.look(edit self, id: NodeId, at: Stamp, slots: [Slot]) {
-  @sent.push(:to_node(id, :look(at, slots.filter(slot => slot.node == id))))
+// A scheduler's messages go out, just as she wrote them.
+pub fn Cluster.post(edit self, outbox: [Envelope]) {
+  proved require every envelope in outbox { is_truthful(@nodes, @changes, envelope) }
+  claim identical(@nodes, old @nodes) and identical(@changes, old @changes)
+
+  @sent.extend(outbox)
 }
 
 pub fn Cluster.deliver(edit self, index: Size) {

@@ -7,6 +7,11 @@ const biology = booking(7, "Biology", [ben, hall])
 type Id = Size where it < 3
 type Move = deliver(age: u8) | time_out(Id) | crash(Id) | submit(is_art: Bool, Id)
 
+fn Cluster.submit(edit self, change: Change, coordinator: NodeId) {
+  if not @changes.has(change.stamp) { @admit(change) }
+  @post([:to_node(coordinator, :submit(@changes[change.stamp]))])
+}
+
 fn Cluster.deliver_from(edit self, first: Size) {
   var index = first
   while index < @sent.size {
@@ -43,7 +48,7 @@ test "after any turmoil, a sound network gives the room to exactly one" (moves: 
   expect winners.size == 1 and not cluster.nodes.any(node => node.is_waiting())
 
   last = cluster.sent.size
-  cluster.look(hall.node, stamp(9), [ada, hall])
+  cluster.post([:to_node(hall.node, :look(stamp(9), [hall]))])
   cluster.deliver(last)
   expect cluster.sent[last + 1] is :to_scheduler(_, :seen(snapshot))
     and snapshot.versions.map((slot, version) => (slot, version.stamp))

@@ -1,6 +1,8 @@
-// The rules in NOTES.md that are proved. Rules 1 to 5 hold in every state that a Cluster can reach.
+// The rules in NOTES.md that are proved. They hold in every state that a Run can reach, and so of
+// its Cluster.
 import ./cluster { Cluster, is_committed }
 import ./moves { Move, Place, is_part_of }
+import ./run { Run }
 import ./shard { stays }
 import ./timetable { Booking, Lesson, Outcome, Slot, Stamp, Version, never_booked }
 
@@ -95,6 +97,28 @@ pub proof fn nobody_sees_half_a_move(cluster: Cluster, index: Size, slot: Slot) 
   if cluster.sent[index] is :to_scheduler(_, :seen(snapshot))
       and snapshot.versions.get(slot) is some(version) {
     final_is_serial(cluster, slot, snapshot.at, version)
+  }
+}
+
+// Rule 4. A job that has ended read every slot that it needed, and all at one moment.
+pub proof fn a_reading_is_one_moment(run: Run, index: Size, slot: Slot) {
+  require index < run.reports.size
+  require run.reports[index].reading.job.needs(slot)
+  claim run.reports[index].reading.versions.get(slot) is some(version)
+    and is_serial(run.cluster, slot, run.reports[index].reading.at, version)
+
+  reading = run.reports[index].reading
+  final_is_serial(run.cluster, slot, reading.at, reading.versions[slot])
+}
+
+// Rule 5. The outcome that a scheduler reports is the one that the votes give to her own change,
+// which is the move that she was asked to make.
+pub proof fn what_i_am_told_is_true(run: Run, index: Size) {
+  require index < run.reports.size
+  claim if run.reports[index].ending is :decided(stamp, outcome) {
+    run.cluster.changes.get(stamp) is some(change)
+      and run.reports[index].reading.leads_to(change)
+      and (outcome is :committed) == is_committed(run.cluster.nodes, change)
   }
 }
 

@@ -1,0 +1,125 @@
+// The real schedulers, joined to the real nodes of a Cluster. This is for the proofs, and isn't in
+// the program.
+//
+// A scheduler who's free may start any job, and she may time out, or get any reply that was ever
+// sent, between any two steps. Her clock may say anything. The claims on Run hold after every such
+// sequence, for any number of schedulers and jobs.
+import ./cluster { Cluster, follows, is_true_outcome, is_truthful, was_submitted }
+import ./messages { Reply }
+import ./scheduler { Job, NodeCount, Reading, Report, Scheduler, Step, is_sound_step }
+import ./shard { stays }
+import ./timetable { NodeId, SchedulerId, Stamp }
+
+// The reading that each change was planned from, by the change's stamp.
+pub type Grounds = Map<Stamp, Reading>
+
+pub type Run {
+  pub readonly cluster: Cluster,
+  pub readonly schedulers: List<Scheduler>,
+  pub readonly grounds: Grounds = Map(),
+  // How each job ended, as its scheduler reported it.
+  pub readonly reports: List<Report> = [],
+}
+  claim every id, scheduler in @schedulers {
+    scheduler.id == id and is_in_step(@cluster, @grounds, scheduler)
+  }
+  // Each change is its job's move, and has a stamp that its author can't issue again.
+  claim every stamp, change in @cluster.changes {
+    @grounds.get(stamp) is some(reading)
+      and reading.leads_to(change)
+      and stamp.author < @schedulers.size
+      and stamp <= @schedulers[stamp.author].latest
+  }
+  claim every report in @reports { is_true_report(@cluster, @grounds, report) }
+  // So what's proved of a report holds for good.
+  claim every method {
+    (old @reports).size <= @reports.size
+      and every index, report in old @reports { identical(@reports[index], report) }
+  }
+
+// Whether all that was read is what its slot had at the reading's stamp, and that can't change.
+pub spec fn is_final(cluster: Cluster, reading: Reading) -> Bool {
+  every slot, version in reading.versions {
+    slot.node < cluster.nodes.size
+      and stays(cluster.nodes[slot.node].shard.histories, slot, reading.at, version)
+  }
+}
+
+spec fn is_in_step(cluster: Cluster, grounds: Grounds, scheduler: Scheduler) -> Bool {
+  match scheduler.phase {
+    :idle => true
+    :reading(reading, _, _) => is_final(cluster, reading)
+    :submitting(reading, change, _) => {
+      is_final(cluster, reading)
+        and was_submitted(cluster.changes, change)
+        and identical(grounds.get(change.stamp), some(reading))
+    }
+  }
+}
+
+spec fn is_true_report(cluster: Cluster, grounds: Grounds, report: Report) -> Bool {
+  report.reading.is_whole()
+    and is_final(cluster, report.reading)
+    and if report.ending is :decided(stamp, outcome) {
+      identical(grounds.get(stamp), some(report.reading))
+        and is_true_outcome(cluster.nodes, cluster.changes, stamp, outcome)
+    } else {
+      report.reading.ends_in(report.ending)
+    }
+}
+
+// There's a scheduler for each of `homes`, who asks that node first.
+pub fn Run.new(node_count: NodeCount, homes: [NodeId]) -> Run {
+  Run {
+    cluster: Cluster(node_count),
+    schedulers: List.filled_by(homes.size, id => Scheduler(id, homes[id], node_count)),
+  }
+}
+
+pub fn Run.start(edit self, id: SchedulerId, job: Job, clock: Int) {
+  require id < @schedulers.size
+
+  var scheduler = copy @schedulers[id]
+  step = scheduler.start(job, clock)
+  @record(id, none, step, scheduler)
+}
+
+// Hands a message from `cluster.sent` to whoever it's for.
+pub fn Run.deliver(edit self, index: Size, clock: Int) {
+  require index < @cluster.sent.size
+
+  :to_scheduler(id, reply) = @cluster.sent[index] else return @cluster.deliver(index)
+  if id >= @schedulers.size { return }
+  var scheduler = copy @schedulers[id]
+  step = scheduler.receive(reply, clock)
+  @record(id, reply, step, scheduler)
+}
+
+pub fn Run.time_out_scheduler(edit self, id: SchedulerId) {
+  require id < @schedulers.size
+
+  var scheduler = copy @schedulers[id]
+  step = scheduler.time_out()
+  @record(id, none, step, scheduler)
+}
+
+pub fn Run.time_out_node(edit self, id: NodeId) { @cluster.time_out(id) }
+
+pub fn Run.crash(edit self, id: NodeId) { @cluster.crash(id) }
+
+// Carries out a scheduler's step, which has left her as `now`.
+fn Run.record(edit self, id: SchedulerId, reply: Reply?, step: Step, now: Scheduler) {
+  proved require id < @schedulers.size and is_sound_step(@schedulers[id], reply, step, now)
+  proved require if reply is some(heard) {
+    is_truthful(@cluster.nodes, @cluster.changes, :to_scheduler(id, heard))
+  }
+
+  if step.submitted is some(change) and now.phase is :submitting(reading, _, _) {
+    @cluster.admit(change)
+    @grounds[change.stamp] = reading
+  }
+
+  @cluster.post(step.outbox)
+  if step.finished is some(report) { @reports.push(report) }
+  @schedulers[id] = now
+}

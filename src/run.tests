@@ -1,0 +1,60 @@
+// The proofs are about a Run, and the program plays a simulation. These replay a simulation's
+// events in a Run, to show that it takes no step that the proofs leave out, and that a Run does the
+// work.
+import ./scenario { Faults, Percent, Scenario, Ticks }
+import ./simulation { Event }
+import ./workload { School, scenario_for }
+
+fn Run.follow(edit self, scenario: Scenario, at: Int, event: Event) {
+  match event {
+    :started(id, job) => @start(id, job, at + scenario.desks[id].clock_error)
+    :delivered(packet) => {
+      index = @cluster.sent.find_last_where(envelope => envelope == packet.envelope)
+        else panic("the simulator delivered a message that nobody sent")
+      clock_error = match packet.envelope {
+        :to_scheduler(id, _) => scenario.desks[id].clock_error
+        :to_node(_, _) => 0
+      }
+
+      @deliver(index, at + clock_error)
+    }
+    :timed_out(:node(id)) => @time_out_node(id)
+    :timed_out(:scheduler(id)) => @time_out_scheduler(id)
+    :crashed(id) => @crash(id)
+    :finished(id, report) => expect @reports.last() == report and report.reading.at.author == id
+    :lost(_) | :missed(_) | :restarted(_) => {}
+  }
+}
+
+fn replayed(scenario: Scenario, seed: u64) -> Run {
+  var run = Run(scenario.node_names.size, scenario.desks.map(desk => desk.home))
+  recording = simulation.run(scenario, seed, (at, event) => run.follow(scenario, at, event))
+  expect run.reports == recording.jobs.map(job => job.report)
+  expect run.cluster.changes.values() == recording.changes
+  for id, node in run.cluster.nodes {
+    shard = recording.shards[id]
+    expect node.shard.ballots == shard.ballots and node.shard.outcomes == shard.outcomes
+    expect node.shard.histories.map((slot, history) => (slot, history.versions, history.pending))
+      == shard.histories.map((slot, history) => (slot, history.versions, history.pending))
+  }
+
+  run
+}
+
+test "the simulator takes only the steps of a Run, whatever the faults" (
+  seed: u64,
+  skew: Ticks,
+  chances: [Percent; 3],
+) {
+  faults = Faults { loss: chances[0], repeat: chances[1], crash: chances[2], delay: 2, until: 150 }
+  _ = replayed(scenario_for(School { periods: 2, skew }, faults, seed), seed)
+}
+
+test "a Run can reach every kind of ending" {
+  faults = Faults { loss: 10, repeat: 10, crash: 1, delay: 3, until: 1500 }
+  run = replayed(scenario_for(School {}, faults, 1), 1)
+  endings = run.reports.map(report => report.ending)
+  expect endings.has(:viewed) and endings.any(ending => ending is :blocked(_))
+  expect endings.any(ending => ending is :decided(_, :committed))
+  expect endings.any(ending => ending is :decided(_, :aborted(_)))
+}
