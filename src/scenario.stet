@@ -1,4 +1,5 @@
 // All that decides a simulated run, apart from its seed.
+import ./moves { Place }
 import ./scheduler { Job }
 import ./timetable { NodeId, SchedulerId, Slot }
 
@@ -45,5 +46,36 @@ pub fn Scenario.last_cue(self) -> Ticks { @cues.map(cue => cue.at).max() else 0 
 
 // A look at every teacher and every room in these periods.
 pub fn view_of(resources: [Resource], periods: [Text]) -> Job {
+  claim is_proper(resources, result)
+
   :view(periods.flat_map(period => resources.map(resource => resource.slot(period))))
+}
+
+// The rest is what the proofs about lessons need of a scenario. Only they and the tests call it.
+
+// So a name is either a teacher's or a room's, and has one owner.
+pub fn has_distinct_names(resources: [Resource]) -> Bool {
+  resources.all(one => resources.all(other => one.name != other.name or one == other))
+}
+
+// Whether the place is one of these teachers and one of these rooms, in one period.
+pub fn is_place(resources: [Resource], place: Place) -> Bool {
+  resources.any(resource => resource.kind is :teacher and resource.has(place.teacher))
+    and resources.any(resource => resource.kind is :room and resource.has(place.room))
+    and place.teacher.period == place.room.period
+}
+
+pub fn Resource.has(self, slot: Slot) -> Bool { slot.resource == @name and slot.node == @node }
+
+// Whether a move is between such places, or a view has everyone's slot in each of its periods.
+pub fn is_proper(resources: [Resource], job: Job) -> Bool {
+  match job {
+    :move(move) => {
+      (if move.from is some(from) { is_place(resources, from) } else { true })
+        and if move.to is some(to) { is_place(resources, to) } else { true }
+    }
+    :view(slots) => {
+      slots.all(slot => resources.all(resource => slots.has(resource.slot(slot.period))))
+    }
+  }
 }

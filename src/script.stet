@@ -1,6 +1,9 @@
 // Reads a scenario from a script. README.md describes the lines.
 import ./moves { Move, Place }
-import ./scenario { Action, ClockError, Cue, Desk, Kind, Resource, Scenario, Ticks, view_of }
+import ./scenario {
+  Action, ClockError, Cue, Desk, Kind, Resource, Scenario, Ticks, has_distinct_names, is_place,
+  is_proper, view_of,
+}
 import ./scheduler { Job }
 import ./timetable { NodeId, SchedulerId, Slot }
 
@@ -14,8 +17,24 @@ type Parser {
   schedulers: Map<Text, SchedulerId> = Map(),
   resources: Map<Text, Resource> = Map(),
 }
+  claim every name, resource in @resources {
+    resource.name == name and @scenario.resources.has(resource)
+  }
+  claim every resource in @scenario.resources { @resources.get(resource.name) == resource }
+  claim has_proper_jobs(@scenario)
+
+pub spec fn has_proper_jobs(scenario: Scenario) -> Bool {
+  every cue in scenario.cues {
+    if cue.action is :assign(_, job) { is_proper(scenario.resources, job) }
+  }
+}
 
 pub fn parse(script: Str) -> Scenario {
+  // A script can't give a room as a teacher, say, which the proofs about lessons rely on.
+  claim if succeeds {
+    has_distinct_names(result.resources) and has_proper_jobs(result)
+  }
+
   var parser = Parser {}
   for index, line in script.lines() {
     (content, _comment) = line.cut('#')
@@ -64,9 +83,12 @@ fn Parser.add_node(edit self, name: Str) -> NodeId {
 }
 
 fn Parser.add_resources(edit self, node: NodeId, kind: Kind, names: [Str]) {
+  proved require @scenario.cues.is_empty()
+
   for name in names {
     resource = Resource { name, kind, node }
-    if @resources.put(name, resource) is not none { fail taken(name) }
+    if @resources.has(name) { fail taken(name) }
+    @resources[name] = resource
     @scenario.resources.push(resource)
   }
 }
@@ -92,6 +114,8 @@ fn Parser.action(self, words: [Str]) -> Action {
 }
 
 fn Parser.job(self, words: [Str]) -> Job {
+  claim if succeeds { is_proper(@scenario.resources, result) }
+
   match words {
     ["book", lesson, _, _, _] => :move(Move { lesson, from: none, to: @place(words[2..]) })
     ["cancel", lesson, _, _, _] => :move(Move { lesson, from: @place(words[2..]), to: none })
@@ -107,6 +131,7 @@ fn Parser.job(self, words: [Str]) -> Job {
 
 fn Parser.place(self, words: [Str]) -> Place {
   require words.size == 3
+  claim if succeeds { is_place(@scenario.resources, result) }
 
   Place { teacher: @slot(:teacher, words[0], words[2]), room: @slot(:room, words[1], words[2]) }
 }

@@ -1,6 +1,6 @@
 // Whole runs, with several schedulers at once, judged by the audit.
 import ./audit
-import ./scenario { Cue, Percent }
+import ./scenario { Cue, Percent, has_distinct_names, is_proper }
 import ./simulation { Recording }
 
 fn audited_run(school: School, faults: Faults, seed: u64) -> Recording {
@@ -8,6 +8,8 @@ fn audited_run(school: School, faults: Faults, seed: u64) -> Recording {
   recording = simulation.run(scenario, seed, (_, _) => {})
   expect audit.audit(scenario.resources, recording).violations == []
   expect recording.dead_nodes.is_empty() and recording.unfinished_jobs == 0
+  expect has_distinct_names(scenario.resources)
+  expect recording.jobs.all(job => is_proper(scenario.resources, job.report.reading.job))
   recording
 }
 
