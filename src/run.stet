@@ -1,11 +1,12 @@
 // The real schedulers, joined to the real nodes of a Cluster. This is for the proofs, and isn't in
 // the program.
 //
-// A scheduler who's free may start any job, and she may time out, or get any reply that was ever
-// sent, between any two steps. Her clock may say anything. The claims on Run hold after every such
-// sequence, for any number of schedulers and jobs.
+// A scheduler who's free may start any job that a script could give her, and she may time out, or
+// get any reply that was ever sent, between any two steps. Her clock may say anything. The claims
+// on Run hold after every such sequence, for any number of schedulers and jobs.
 import ./cluster { Cluster, follows, is_true_outcome, is_truthful, was_submitted }
 import ./messages { Reply }
+import ./scenario { Resource, has_distinct_names, is_proper }
 import ./scheduler { Job, NodeCount, Reading, Report, Scheduler, Step, is_sound_step }
 import ./shard { stays }
 import ./timetable { NodeId, SchedulerId, Stamp }
@@ -14,23 +15,35 @@ import ./timetable { NodeId, SchedulerId, Stamp }
 pub type Grounds = Map<Stamp, Reading>
 
 pub type Run {
+  pub readonly resources: List<Resource>,
   pub readonly cluster: Cluster,
   pub readonly schedulers: List<Scheduler>,
   pub readonly grounds: Grounds = Map(),
   // How each job ended, as its scheduler reported it.
   pub readonly reports: List<Report> = [],
 }
+  claim has_distinct_names(@resources)
   claim every id, scheduler in @schedulers {
     scheduler.id == id and is_in_step(@cluster, @grounds, scheduler)
+  }
+  claim every scheduler in @schedulers {
+    if scheduler.reading() is some(reading) { is_proper(@resources, reading.job) }
   }
   // Each change is its job's move, and has a stamp that its author can't issue again.
   claim every stamp, change in @cluster.changes {
     @grounds.get(stamp) is some(reading)
       and reading.leads_to(change)
+      and is_proper(@resources, reading.job)
       and stamp.author < @schedulers.size
       and stamp <= @schedulers[stamp.author].latest
   }
-  claim every report in @reports { is_true_report(@cluster, @grounds, report) }
+  // No reading leads to two changes, so each booking's id is new.
+  claim every stamp, _ in @cluster.changes {
+    @grounds.get(stamp) is some(reading) and is_after_own_changes(@cluster, reading, stamp)
+  }
+  claim every report in @reports {
+    is_true_report(@cluster, @grounds, report) and is_proper(@resources, report.reading.job)
+  }
   // So what's proved of a report holds for good.
   claim every method {
     (old @reports).size <= @reports.size
@@ -45,10 +58,20 @@ pub spec fn is_final(cluster: Cluster, reading: Reading) -> Bool {
   }
 }
 
+// Whether the reading began after each change that its author made, up to the stamp `until`.
+spec fn is_after_own_changes(cluster: Cluster, reading: Reading, until: Stamp?) -> Bool {
+  every stamp, _ in cluster.changes {
+    if stamp.author == reading.at.author and (if until is some(end) { stamp < end }) {
+      stamp < reading.at
+    }
+  }
+}
+
 spec fn is_in_step(cluster: Cluster, grounds: Grounds, scheduler: Scheduler) -> Bool {
   match scheduler.phase {
     :idle => true
-    :reading(reading, _, _) => is_final(cluster, reading)
+    :reading(reading, _, _) =>
+      is_final(cluster, reading) and is_after_own_changes(cluster, reading, none)
     :submitting(reading, change, _) => {
       is_final(cluster, reading)
         and was_submitted(cluster.changes, change)
@@ -69,15 +92,18 @@ spec fn is_true_report(cluster: Cluster, grounds: Grounds, report: Report) -> Bo
 }
 
 // There's a scheduler for each of `homes`, who asks that node first.
-pub fn Run.new(node_count: NodeCount, homes: [NodeId]) -> Run {
+pub fn Run.new(resources: [Resource], node_count: NodeCount, homes: [NodeId]) -> Run {
+  require has_distinct_names(resources)
+
   Run {
+    resources,
     cluster: Cluster(node_count),
     schedulers: List.filled_by(homes.size, id => Scheduler(id, homes[id], node_count)),
   }
 }
 
 pub fn Run.start(edit self, id: SchedulerId, job: Job, clock: Int) {
-  require id < @schedulers.size
+  require id < @schedulers.size and is_proper(@resources, job)
 
   var scheduler = copy @schedulers[id]
   step = scheduler.start(job, clock)
@@ -110,6 +136,7 @@ pub fn Run.crash(edit self, id: NodeId) { @cluster.crash(id) }
 // Carries out a scheduler's step, which has left her as `now`.
 fn Run.record(edit self, id: SchedulerId, reply: Reply?, step: Step, now: Scheduler) {
   proved require id < @schedulers.size and is_sound_step(@schedulers[id], reply, step, now)
+  proved require if step.reading(now) is some(reading) { is_proper(@resources, reading.job) }
   proved require if reply is some(heard) {
     is_truthful(@cluster.nodes, @cluster.changes, :to_scheduler(id, heard))
   }

@@ -27,7 +27,8 @@ fn Run.follow(edit self, scenario: Scenario, at: Int, event: Event) {
 }
 
 fn replayed(scenario: Scenario, seed: u64) -> Run {
-  var run = Run(scenario.node_names.size, scenario.desks.map(desk => desk.home))
+  homes = scenario.desks.map(desk => desk.home)
+  var run = Run(scenario.resources, scenario.node_names.size, homes)
   recording = simulation.run(scenario, seed, (at, event) => run.follow(scenario, at, event))
   expect run.reports == recording.jobs.map(job => job.report)
   expect run.cluster.changes.values() == recording.changes
