@@ -2,12 +2,12 @@
 //
 // `place_of` follows a lesson through the committed jobs as a person would, with its teacher and
 // its room kept together, and never looks at a slot. The slots are proved to agree with it.
-import ./guarantees { changes_happen_in_order, committed_write }
-import ./moves { Move, Place, is_part_of }
+import ./guarantees { a_reading_is_one_moment, changes_happen_in_order, what_i_am_told_is_true }
+import ./moves { Move, Place, booking_of, is_part_of }
 import ./run { Run }
-import ./scenario { is_place }
+import ./scenario { is_place, is_proper }
 import ./serial { commit_before, has_committed, serial_is_version_at, version_at }
-import ./timetable { Booking, Lesson, Slot, Stamp }
+import ./timetable { Access, Lesson, Slot, Stamp, Version }
 
 // Where a lesson is just before `at`, or none if it hasn't been booked or has been canceled.
 pub spec fn place_of(run: Run, lesson: Lesson, at: Stamp) -> Place? {
@@ -43,12 +43,146 @@ pub proof fn lessons_are_always_whole(run: Run, lesson: Lesson, at: Stamp) {
   if commit_before(run.cluster, at) is some(last) {
     lessons_are_always_whole(run, lesson, last)
     if place_of(run, lesson, last) is not none { was_booked(run, lesson, last) }
-    prove every slot, access in run.cluster.changes[last].accesses {
-      access.seen == version_at(run.cluster, slot, last)
-    } by {
-      changes_happen_in_order(run.cluster, last, slot)
-      serial_is_version_at(run.cluster, slot, last, access.seen)
+    a_commit_saw_the_timetable(run, last)
+  }
+}
+
+// Rule 2. No teacher and no room ever has two lessons in one period.
+pub proof fn lessons_never_clash(run: Run, one: Lesson, other: Lesson, at: Stamp) {
+  require one != other
+  claim if place_of(run, one, at) is some(here)
+      and place_of(run, other, at) is some(there)
+      and here.teacher.period == there.teacher.period {
+    here.teacher.resource != there.teacher.resource and here.room.resource != there.room.resource
+  }
+
+  lessons_are_always_whole(run, one, at)
+  lessons_are_always_whole(run, other, at)
+}
+
+// Whether a move starts from a lesson of its name, and no other lesson is where it's going.
+pub spec fn is_possible(run: Run, move: Move, at: Stamp) -> Bool {
+  opaque
+
+  (move.from is none or any lesson: Lesson {
+    lesson.name == move.lesson and place_of(run, lesson, at) == move.from
+  })
+    and every lesson: Lesson {
+      place_of(run, lesson, at) == move.from or not overlaps(place_of(run, lesson, at), move.to)
     }
+}
+
+spec fn overlaps(one: Place?, other: Place?) -> Bool {
+  one is some(place) and (is_part_of(other, place.teacher) or is_part_of(other, place.room))
+}
+
+// Rule 8. A move that commits is still possible at its own stamp, so it takes one whole lesson.
+pub proof fn only_possible_moves_commit(run: Run, stamp: Stamp) {
+  require has_committed(run.cluster, stamp)
+  claim run.grounds.get(stamp)?.job is some(:move(move)) and is_possible(run, move, stamp)
+
+  a_commit_saw_the_timetable(run, stamp)
+  reading = run.grounds[stamp]
+  if reading.job is :move(move) { objection_is_fair(run, move, reading.versions, stamp) }
+}
+
+// A scheduler refuses a move if, and only if, it's impossible at the moment that she read.
+pub proof fn only_impossible_moves_are_refused(run: Run, index: Size) {
+  require index < run.reports.size
+  claim if run.reports[index].reading.job is :move(move) {
+    (run.reports[index].ending is :blocked(_))
+      == not is_possible(run, move, run.reports[index].reading.at)
+  }
+
+  a_job_saw_the_timetable(run, index)
+  reading = run.reports[index].reading
+  if reading.job is :move(move) {
+    if run.reports[index].ending is :decided(stamp, _) {
+      what_i_am_told_is_true(run, index)
+      nothing_objects_to_a_plan(
+        move,
+        run.cluster.changes[stamp].accesses,
+        reading.versions,
+        reading.at,
+      )
+    }
+
+    objection_is_fair(run, move, reading.versions, reading.at)
+  }
+}
+
+// Rule 9. If a lesson is in one of a view's periods, the view has it in its own teacher's slot and
+// its own room's. It has no lesson anywhere else.
+pub proof fn a_view_has_whole_lessons(run: Run, index: Size, lesson: Lesson) {
+  require index < run.reports.size
+
+  spec reading = run.reports[index].reading
+  spec place = place_of(run, lesson, reading.at)
+  claim if reading.job is :view(slots) {
+    every slot in slots {
+      (booking_of(reading.versions, slot) == :lesson(lesson)) == is_part_of(place, slot)
+        and if place is some(known) and known.teacher.period == slot.period {
+          slots.has(known.teacher) and slots.has(known.room)
+        }
+    }
+  }
+
+  a_job_saw_the_timetable(run, index)
+  lessons_are_always_whole(run, lesson, reading.at)
+}
+
+proof fn a_commit_saw_the_timetable(run: Run, stamp: Stamp) {
+  require has_committed(run.cluster, stamp)
+  claim every slot, access in run.cluster.changes[stamp].accesses {
+    access.seen == version_at(run.cluster, slot, stamp)
+  } by {
+    changes_happen_in_order(run.cluster, stamp, slot)
+    serial_is_version_at(run.cluster, slot, stamp, access.seen)
+  }
+}
+
+proof fn a_job_saw_the_timetable(run: Run, index: Size) {
+  require index < run.reports.size
+
+  spec reading = run.reports[index].reading
+  claim every slot: Slot {
+    if reading.job.needs(slot) {
+      reading.versions.get(slot) == version_at(run.cluster, slot, reading.at)
+    }
+  } by {
+    a_reading_is_one_moment(run, index, slot)
+    serial_is_version_at(run.cluster, slot, reading.at, reading.versions[slot])
+  }
+}
+
+proof fn nothing_objects_to_a_plan(
+  move: Move,
+  accesses: Map<Slot, Access>,
+  seen: Map<Slot, Version>,
+  at: Stamp,
+) {
+  require move.is_made_by(accesses, seen, at)
+  claim move.objection(seen) is none
+
+  if move.from is some(from) { prove accesses.has(from.teacher) and accesses.has(from.room) }
+  if move.to is some(to) { prove accesses.has(to.teacher) and accesses.has(to.room) }
+}
+
+// What the planner makes of the slots is what a person would make of the lessons.
+proof fn objection_is_fair(run: Run, move: Move, seen: Map<Slot, Version>, at: Stamp) {
+  require is_proper(run.resources, :move(move))
+  require every slot: Slot {
+    if move.touches(slot) { seen.get(slot) == version_at(run.cluster, slot, at) }
+  }
+
+  claim (move.objection(seen) is none) == is_possible(run, move, at)
+
+  prove every lesson: Lesson {
+    (every slot: Slot {
+      holds(run, slot, lesson, at) == is_part_of(place_of(run, lesson, at), slot)
+    }) and if place_of(run, lesson, at) is some(place) { is_place(run.resources, place) }
+  } by {
+    lessons_are_always_whole(run, lesson, at)
   }
 }
 
