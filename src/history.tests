@@ -3,7 +3,10 @@ import ./samples { lesson, stamp }
 const book_art = Access { seen: never_booked, write: lesson("Art") }
 const find_empty = Access { seen: never_booked, write: none }
 
-fn held_at(tick: Size) -> History {
+// Tick 0 is the origin, which no change has.
+type Tick = Size where it >= 1
+
+fn held_at(tick: Tick) -> History {
   var history = History()
   history.accept(stamp(tick), book_art)
   history
