@@ -101,6 +101,13 @@ test "work is left over, which only a dead shard excuses" {
   expect violations(run).is_empty()
 }
 
+test "a shard is left in doubt about a change that only read there" {
+  var run = good_run()
+  only_read = Map.of_pairs([(hall, Access { seen: never_booked, write: none })])
+  expect run.shards[1].vote(Change { stamp: samples.stamp(1), accesses: only_read }) == :yes
+  expect violations(run) == [:left_in_doubt(1)]
+}
+
 // Two lessons called Art are booked and viewed, and then the one with Ada is canceled.
 fn run_with_namesakes() -> Recording {
   cues = [

@@ -133,12 +133,8 @@ fn verdict_text(names: Names, verdict: Verdict) -> Text {
   verdict.violations.map(violation => "audit: BROKEN: {names.violation(violation)}\n").join("")
 }
 
-fn main() -> u8 {
-  options = cli.read<Options>("lessons") catch e { return cli.report(e) }
-  source = load(options) catch bad {
-    return io.report(2, "lessons: {system.unquoted_line(bad.message)}")
-  }
-
+// Returns the exit code.
+fn simulate_all(source: Source, options: Options) -> u8 {
   var is_sound = false
   io.with_stdout(print => {
     is_sound = if options.runs == 1 {
@@ -151,4 +147,13 @@ fn main() -> u8 {
   }
 
   if is_sound { 0 } else { 1 }
+}
+
+fn main() -> u8 {
+  options = cli.read<Options>("lessons") catch e { return cli.report(e) }
+  source = load(options) catch bad {
+    return io.report(2, "lessons: {system.unquoted_line(bad.message)}")
+  }
+
+  simulate_all(source, options)
 }

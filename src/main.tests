@@ -1,4 +1,6 @@
 import server/scenarios { CommandResult, run_command }
+import ./moves { Place }
+import ./samples { ada_in_hall, hall, lab, move_at, school }
 import ./timetable { Stamp }
 
 const race: [u8] = embed "../examples/race.txt"
@@ -120,6 +122,38 @@ test "a broken rule is reported" {
 
   expect verdict_text(names, verdict)
     == "audit: BROKEN: 4.ann was both committed and aborted\naudit: BROKEN: rooms was left in doubt\n"
+}
+
+// No script can break a rule, so this plays a race in which bob gives a room as his teacher. The
+// audit objects if he wins it.
+fn main_with_a_bad_job() -> u8 {
+  options = cli.read<Options>("lessons") catch e { return cli.report(e) }
+  cues = [
+    move_at(10, 0, "Art", none, ada_in_hall),
+    move_at(14, 1, "Biology", none, Place { teacher: lab, room: hall }),
+  ]
+
+  simulate_all(:scripted(Scenario { ..school(cues), faults: Faults { delay: 9 } }), options)
+}
+
+test "a run that breaks a rule exits with 1, and a search names the first such seed"
+    with scenarios {
+  scenarios.run(main_with_a_bad_job, autostart: false, () => {
+    runs = List.filled_by(12, seed => run_command("random --seed {seed}"))
+    for run in runs {
+      is_broken = run.stdout.contains("bob committed")
+      expect run.exit_code == if is_broken { 1 } else { 0 }
+      expect run.stdout.ends_with(
+        if is_broken { ".bob had only part of Biology\n" } else { "audit: every rule held\n" }
+      )
+    }
+
+    good = runs.find_where(run => run.exit_code == 0) else panic("bob always won")
+    later = runs[good..].find_where(run => run.exit_code == 1) else panic("bob never won again")
+    searched = run_command("random --seed {good} --runs 12")
+    expect searched.exit_code == 1 and searched.stdout.starts_with("audit: BROKEN: ")
+    expect searched.stdout.ends_with("put --seed {good + later} --trace in place of --runs.\n")
+  })
 }
 
 // In the scripts below, lessons share a name.
