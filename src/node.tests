@@ -137,3 +137,10 @@ test "a change with no slots commits at once" {
   bench.deliver()
   expect bench.replies == [:decided(nothing.stamp, :committed)]
 }
+
+test "a coordinator that owns nothing asks again for just the votes that were lost" {
+  var node = Node(Shard(office))
+  _ = node.receive(:submit(art))
+  _ = node.receive(:vote(art.stamp, teachers, :yes))
+  expect node.is_waiting() and node.time_out() == [:to_node(rooms, :prepare(art, office))]
+}

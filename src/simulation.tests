@@ -63,3 +63,13 @@ test "a run ends even if every message is lost for a while" {
   scenario = Scenario { ..school([book_art]), faults: Faults { loss: 100, until: 3000 } }
   expect play(scenario).jobs[0].ended_at > 3000
 }
+
+// The rules are only tested against the faults that the simulator really has.
+test "each message arrives once, unless it's counted as lost or repeated" (seed: u64) {
+  scenario = Scenario { ..school(race), faults: rough }
+  traffic = play(scenario, seed).traffic
+  events = events_of(scenario, seed).map(((_, event)) => event)
+  expect events.count(event => event is :lost(_)) == traffic.lost
+  expect events.count(event => event is :delivered(_) | :missed(_))
+    == traffic.sent - traffic.lost + traffic.repeated
+}

@@ -65,3 +65,8 @@ test "every job finishes although everyone's coordinator dies for good" (seed: u
   expect audit.audit(scenario.resources, recording).violations == []
   expect recording.dead_nodes == [0] and recording.unfinished_jobs == 0
 }
+
+test "made-up clocks are off in both directions, by no more than the skew" {
+  desks = scenario_for(School { schedulers: 100, skew: 2 }, Faults {}, 1).desks
+  expect Set.of(desks.map(desk => desk.clock_error)) == Set.of([-2, -1, 0, 1, 2])
+}
