@@ -63,7 +63,9 @@ type World {
 }
 
 // Plays a scenario until nothing is left to do, or what's left is stuck. `watch` sees each event.
-pub fn run<E>(scenario: Scenario, seed: u64, watch: fn(Int, Event) fails E) -> Recording {
+// It may use no clock, file or other port, so its arguments decide the whole run.
+pub fn run<E>(scenario: Scenario, seed: u64, watch: fn(Int, Event) fails E) -> Recording
+    uses nothing {
   var world = World(scenario, seed)
   calm_from = max(scenario.faults.until, scenario.last_cue())
   longest_lull = (patience + world.machines.size) * world.timeout()

@@ -21,7 +21,7 @@ pub data School {
 
 pub School is cli.Cli { skew as "--skew TICKS" }
 
-pub fn scenario_for(school: School, faults: Faults, seed: u64) -> Scenario {
+pub fn scenario_for(school: School, faults: Faults, seed: u64) -> Scenario uses nothing {
   periods = List.filled_by(school.periods, index => "p{index + 1}")
   var scenario = Scenario { node_names: ["office"], faults, improvised_periods: periods }
   for campus in 1..=school.campuses {
