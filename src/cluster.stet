@@ -82,7 +82,7 @@ pub spec fn is_truthful(nodes: [Node], changes: Changes, envelope: Envelope) -> 
 }
 
 // Whether no node has gone back on its word.
-pub spec fn follows(was: [Node], now: [Node]) -> Bool {
+spec fn follows(was: [Node], now: [Node]) -> Bool {
   was.size == now.size and every id in 0..was.size { keeps_its_word(was[id].shard, now[id].shard) }
 }
 

@@ -2,7 +2,7 @@
 //
 // `place_of` follows a lesson through the committed jobs as a person would, with its teacher and
 // its room kept together, and never looks at a slot. The slots are proved to agree with it.
-import ./guarantees { a_reading_is_one_moment, changes_happen_in_order, what_i_am_told_is_true }
+import ./guarantees { a_reading_is_one_moment, changes_happen_in_order }
 import ./moves { Move, Place, booking_of, is_part_of }
 import ./run { Run }
 import ./scenario { is_place, is_proper }
@@ -98,7 +98,6 @@ pub proof fn only_impossible_moves_are_refused(run: Run, index: Size) {
   reading = run.reports[index].reading
   if reading.job is :move(move) {
     if run.reports[index].ending is :decided(stamp, _) {
-      what_i_am_told_is_true(run, index)
       nothing_objects_to_a_plan(
         move,
         run.cluster.changes[stamp].accesses,
@@ -163,9 +162,6 @@ proof fn nothing_objects_to_a_plan(
 ) {
   require move.is_made_by(accesses, seen, at)
   claim move.objection(seen) is none
-
-  if move.from is some(from) { prove accesses.has(from.teacher) and accesses.has(from.room) }
-  if move.to is some(to) { prove accesses.has(to.teacher) and accesses.has(to.room) }
 }
 
 // What the planner makes of the slots is what a person would make of the lessons.

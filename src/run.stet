@@ -4,7 +4,7 @@
 // A scheduler who's free may start any job that a script could give her, and she may time out, or
 // get any reply that was ever sent, between any two steps. Her clock may say anything. The claims
 // on Run hold after every such sequence, for any number of schedulers and jobs.
-import ./cluster { Cluster, follows, is_true_outcome, is_truthful, was_submitted }
+import ./cluster { Cluster, is_true_outcome, is_truthful, was_submitted }
 import ./messages { Reply }
 import ./scenario { Resource, has_distinct_names, is_proper }
 import ./scheduler { Job, NodeCount, Reading, Report, Scheduler, Step, is_sound_step }
