@@ -20,8 +20,10 @@
    answer and no slot stays held.
 7. **A run can be replayed.** The same command and seed give the same run.
 8. **A move or a cancel takes one whole lesson,** its teacher and its room, and leaves every other
-   lesson as it was, whatever they're called.
+   lesson as it was, whatever they're called. So every lesson is always one teacher and one room, in
+   one period.
 9. **A view shows each teacher with the room that she's really in.**
+10. **A move is refused only if it can't be made** in the timetable that its scheduler read.
 
 ## Other rules that a user would notice
 - A scheduler does one job at a time, in the order that she's given them.

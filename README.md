@@ -60,39 +60,62 @@ back off, so an outage that keeps work waiting takes about half a second per mil
 
 ## What's proved
 
-These are proved of the nodes' real code, for any number of nodes and changes, and any order of lost,
-delayed and repeated messages, timeouts and crashes. src/guarantees.stet states them, and
-src/cluster.stet is the network that they're about.
+These are proved of the nodes' and the schedulers' real code, for any number of each, any jobs, any
+clocks, and any order of lost, delayed and repeated messages, timeouts and node crashes.
+src/cluster.stet and src/run.stet are the network that they're about.
+
+Of changes and readings (src/guarantees.stet):
 
 - Each committed change read just what the committed changes with earlier timestamps left.
 - Two changes that saw the same version of a slot, empty or not, never both commit a write to it.
 - No two nodes, and no two answers to a scheduler, disagree on whether a change committed.
 - Every write of a committed change is on its shard's disk for good, applied or held until that shard
   hears. No other write is ever applied.
-- Every answer to a read is the timetable as of that read's timestamp, so it never has half a change.
+- A job that has ended read all of its slots, and they're the timetable as of one timestamp, so they
+  never have half a change.
+- The outcome that a scheduler reports is the true outcome of her own change, which is the move that
+  she was asked to make.
 
-They assume that no two changes share a timestamp, that a read goes to the slot's owner, that messages
-aren't forged or damaged, and that a node's disk saves a step whole, before its messages go out, and
-keeps it. The simulated disk does just that.
+Of lessons, whatever they're called (src/lessons.stet):
 
-It's also proved that the change which a scheduler plans keeps each lesson whole, whatever the lessons
-are called. A lesson that was whole in the timetable that she read ends up at the move's destination
-and nowhere else, if the move starts from its teacher and its room. Any other stays just where it was.
-That assumes that the lesson was booked before she read, and that no teacher is given as a room.
+- At every timestamp, each lesson in the timetable is one teacher and one room, in one period. It's
+  where its booking, or its last committed move, put it, and a canceled one is nowhere.
+- No teacher and no room ever has two lessons in one period.
+- A scheduler refuses a move if, and only if, it's impossible at the timestamp that she read: there's
+  no lesson of that name just where it starts, or another lesson has a slot that it's going to. A move
+  that commits is still possible at its own timestamp.
+- What a view read has each lesson of its periods with its own teacher and its own room, and nowhere
+  else.
 
-Three smaller things are proved too. The timestamps that a scheduler issues only go up, and carry her
-id. A move's change has all of the move's slots, and no others. A shard votes yes to any new change
-that none of its slots conflicts with.
+Along the way:
+
+- No two changes share a timestamp, and each read goes to the slot's owner.
+- A job submits at most one change, and none if it ends as "not submitted". A scheduler doesn't ignore
+  her change's outcome or the last answer that she needs (src/scheduler.stet).
+- A refusal names the first obstacle: the start before the destination, and the teacher before the
+  room (src/moves.stet).
+- A shard votes yes to any new change in which `History.conflict` finds nothing wrong (src/shard.stet).
+
+### Where the proofs stop
+
+- They assume that messages aren't forged or damaged, that schedulers have different ids and don't
+  crash, and that a node's disk saves a step whole, before its messages go out, and keeps it.
+- They're about jobs that name a declared teacher and a declared room in one period, and views that
+  leave nobody out, in a school where no two teachers or rooms share a name. That's proved of every
+  script that's accepted (src/script.stet). For `random`, it's only tested.
+- They don't say that anything ever happens. Nodes that never answered would keep them all.
+- They aren't about the simulator, or the words that are printed.
 
 ## What's only tested
 
 - That changes do commit, and that every job ends once the faults stop and the shards are up, even if
   a coordinator never comes back.
-- That a scheduler puts the shards' answers together properly, reports the outcome that she was sent,
-  and sees every commit that was reported before she began.
-- That each booking's id is new, so that lessons stay whole over a whole run.
-- That a move is refused only when it should be, and for the right reason, and that a view lists each
-  teacher with her own room. src/model.tests compares those with a plain list of lessons.
-- That a seed replays its run, and the simulator, the audit, the scripts and the output themselves.
+- That a job sees every commit that was reported before it began. The proofs allow an earlier moment.
+- That the simulator takes only the steps that the proofs cover. src/run.tests replays its events on
+  their network, and compares the reports and the disks.
+- The words of a refusal and a view. src/model.tests compares them with a plain list of lessons.
+- That a seed replays its run. The compiler does check that a run uses no real clock or randomness.
+- The simulator's faults, the audit, the rest of a script's meaning, the output, and exit codes 0 to 2.
 
-The audit checks the first three of those, and the proved rules, again on every run.
+On every run, the audit also checks that jobs ended and saw earlier commits. It checks again that
+outcomes agree, that reads and disks fit the committed changes, and that lessons are whole.

@@ -1,5 +1,5 @@
-// The rules in NOTES.md that are proved. They hold in every state that a Run can reach, and so of
-// its Cluster.
+// Rules 1 to 5 of NOTES.md, which hold in every state that a Run, and so its Cluster, can reach.
+// Rule 8 is here for one planned change, and lessons.stet carries it through a run.
 import ./cluster { Cluster, is_committed }
 import ./moves { Move, Place, is_part_of }
 import ./run { Run }

@@ -1,4 +1,4 @@
-// Rules 8 and 9, over a whole Run. This is for the proofs, and isn't in the program.
+// Rules 8 to 10 of NOTES.md, over a whole Run. This is for the proofs, and isn't in the program.
 //
 // `place_of` follows a lesson through the committed jobs as a person would, with its teacher and
 // its room kept together, and never looks at a slot. The slots are proved to agree with it.
@@ -86,7 +86,7 @@ pub proof fn only_possible_moves_commit(run: Run, stamp: Stamp) {
   if reading.job is :move(move) { objection_is_fair(run, move, reading.versions, stamp) }
 }
 
-// A scheduler refuses a move if, and only if, it's impossible at the moment that she read.
+// Rule 10. A scheduler refuses a move if, and only if, it's impossible at the moment that she read.
 pub proof fn only_impossible_moves_are_refused(run: Run, index: Size) {
   require index < run.reports.size
   claim if run.reports[index].reading.job is :move(move) {
