@@ -1,15 +1,19 @@
 // The proofs are about a Run, and the program plays a simulation. These replay a simulation's
 // events in a Run, to show that it takes no step that the proofs leave out, and that a Run does the
 // work.
+import ./messages { Envelope }
 import ./scenario { Faults, Percent, Scenario, Ticks }
 import ./simulation { Event }
 import ./workload { School, scenario_for }
+
+// `==` ignores the order of an answer's slots, but a scheduler's next request depends on it.
+fn is_same(one: Envelope, other: Envelope) -> Bool { one == other and "{one}" == "{other}" }
 
 fn Run.follow(edit self, scenario: Scenario, at: Int, event: Event) {
   match event {
     :started(id, job) => @start(id, job, at + scenario.desks[id].clock_error)
     :delivered(packet) => {
-      index = @cluster.sent.find_last_where(envelope => envelope == packet.envelope)
+      index = @cluster.sent.find_last_where(envelope => is_same(envelope, packet.envelope))
         else panic("the simulator delivered a message that nobody sent")
       clock_error = match packet.envelope {
         :to_scheduler(id, _) => scenario.desks[id].clock_error
@@ -58,4 +62,10 @@ test "a Run can reach every kind of ending" {
   expect endings.has(:viewed) and endings.any(ending => ending is :blocked(_))
   expect endings.any(ending => ending is :decided(_, :committed))
   expect endings.any(ending => ending is :decided(_, :aborted(_)))
+}
+
+test "a run is replayed although two answers differ only in the order of their slots" {
+  seed: u64 = 4701214580629976954
+  faults = Faults { repeat: 99, crash: 8, delay: 2, until: 150 }
+  _ = replayed(scenario_for(School { periods: 2, skew: 0 }, faults, seed), seed)
 }
