@@ -87,18 +87,33 @@ test "a shard has a write that nobody committed" {
   expect violations(run) == [ada, ben, hall, lab].map(slot => Violation.wrong_disk(slot))
 }
 
-test "work is left over, which only a dead shard excuses" {
-  var run = good_run(), rooms = Shard(1)
-  _ = rooms.vote(run.changes[0])
+// The rooms' shard, if it had never heard how the move ended.
+fn rooms_in_doubt() -> Shard {
+  changes = good_run().changes
+  var rooms = Shard(1)
+  _ = rooms.vote(changes[0])
   rooms.settle(booked, :committed)
-  _ = rooms.vote(run.changes[1])
-  run.shards[1] = rooms
+  _ = rooms.vote(changes[1])
+  rooms
+}
+
+test "work is left over, which only a dead shard excuses" {
+  var run = good_run()
+  run.shards[1] = rooms_in_doubt()
   run.unfinished_jobs = 3
   run.dead_nodes = each([], [2])
   expect violations(run) == [:unfinished_jobs(3), :left_in_doubt(1)]
 
   run.dead_nodes = [1]
   expect violations(run).is_empty()
+}
+
+test "a dead coordinator excuses nothing, although it owns some other room" {
+  var run = good_run()
+  run.shards[1] = rooms_in_doubt()
+  run.dead_nodes = [2]
+  resources = story.resources + [Resource { name: "Studio", kind: :room, node: 2 }]
+  expect audit(resources, run).violations == [:left_in_doubt(1)]
 }
 
 test "a shard is left in doubt about a change that only read there" {
