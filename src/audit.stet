@@ -227,7 +227,10 @@ fn check_disks(recording: Recording, writes: Writes, edit violations: List<Viola
 // Work may have to wait for a dead node that owns slots, but not for one that only coordinated.
 fn check_progress(resources: [Resource], recording: Recording, edit violations: List<Violation>) {
   if resources.any(resource => recording.dead_nodes.has(resource.node)) { return }
-  if recording.unfinished_jobs > 0 { violations.push(:unfinished_jobs(recording.unfinished_jobs)) }
+  if recording.unfinished_jobs() > 0 {
+    violations.push(:unfinished_jobs(recording.unfinished_jobs()))
+  }
+
   for shard in recording.shards {
     is_holding = shard.histories.any((_, history) => history.pending is not none)
     if is_holding or not shard.in_doubt.is_empty() { violations.push(:left_in_doubt(shard.id)) }

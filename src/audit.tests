@@ -3,7 +3,7 @@ import ./samples {
   ada, ada_in_hall, ben, ben_in_lab, booking, hall, lab, lesson, move_at, school, view_at,
 }
 import ./shard { Shard }
-import ./simulation
+import ./simulation { Stuck }
 import ./timetable { Access, Refusal }
 
 // Art is booked, moved, and then viewed.
@@ -100,7 +100,7 @@ fn rooms_in_doubt() -> Shard {
 test "work is left over, which only a dead shard excuses" {
   var run = good_run()
   run.shards[1] = rooms_in_doubt()
-  run.unfinished_jobs = 3
+  run.stuck = [Stuck { job: run.jobs[1].report.reading.job, queued: 2 }]
   run.dead_nodes = each([], [2])
   expect violations(run) == [:unfinished_jobs(3), :left_in_doubt(1)]
 
@@ -114,6 +114,34 @@ test "a dead coordinator excuses nothing, although it owns some other room" {
   run.dead_nodes = [2]
   resources = story.resources + [Resource { name: "Studio", kind: :room, node: 2 }]
   expect audit(resources, run).violations == [:left_in_doubt(1)]
+}
+
+// Node 3 owns nothing.
+const owned: List<Slot> = [ada, hall, Slot { node: 2, resource: "Studio", period: "mon-9" }]
+
+fn nodes_in(bits: Int) -> List<NodeId> {
+  List.filled_by(4, id => NodeId(id)).filter(id => ((bits >> id) & 1) == 1)
+}
+
+test "stuck work is excused just when it waits for a dead shard, whichever nodes are dead" {
+  dead_nodes = nodes_in(each(0..16))
+  voters = nodes_in(each(1..8))
+  needed = nodes_in(each(1..8))
+
+  // The first of a change's shards holds its slot, and a job is trying to read some slots.
+  holder = voters[0]
+  var shards = List.filled_by(4, id => Shard(id))
+  _ = shards[holder].vote(booking(5, "Art", voters.map(id => owned[id])))
+  stuck = Stuck { job: :view(needed.map(id => owned[id])), queued: 2 }
+
+  change_must_wait = voters.any(id => dead_nodes.has(id))
+  job_must_wait = needed.any(id => dead_nodes.has(id)) or (change_must_wait and needed.has(holder))
+  var expected = List<Violation>()
+  if not job_must_wait { expected.push(:unfinished_jobs(3)) }
+  if not change_must_wait { expected.push(:left_in_doubt(holder)) }
+
+  resources = story.resources + [Resource { name: "Studio", kind: :room, node: 2 }]
+  expect audit(resources, Recording { stuck: [stuck], shards, dead_nodes }).violations == expected
 }
 
 test "a shard is left in doubt about a change that only read there" {

@@ -102,7 +102,7 @@ fn compare_run(seed: u64, faults: Faults) -> List<Text> {
   scenario = Scenario { ..crowded_school(seed), faults }
   names = Names(scenario)
   recording = simulation.run(scenario, seed, (_, _) => {})
-  expect recording.unfinished_jobs == 0
+  expect recording.unfinished_jobs() == 0
 
   var model = Model {}, lines = List<Text>()
   for report in recording.jobs.map(job => job.report).sorted_by(report => moment_of(report)) {

@@ -30,17 +30,23 @@ pub type Event =
   | restarted(NodeId)
 
 pub data Finished { started_at: Int, ended_at: Int, report: Report }
+
+// The job that a scheduler was still doing when the run ended, and how many were queued behind it.
+pub data Stuck { job: Job, queued: Int = 0 }
+
 pub data Traffic { sent: Int = 0, lost: Int = 0, repeated: Int = 0, crashes: Int = 0 }
 
 // What a run leaves for the audit.
 pub data Recording {
   changes: List<Change> = [],
   jobs: List<Finished> = [],
-  unfinished_jobs: Int = 0,
+  stuck: List<Stuck> = [],
   shards: List<Shard> = [],
   dead_nodes: List<NodeId> = [],
   traffic: Traffic = Traffic {},
 }
+
+pub fn Recording.unfinished_jobs(self) -> Int { @stuck.sum(stuck => 1 + stuck.queued) }
 
 type Due = cue(Action) | arrival(Packet) | alarm(Party) | recovery(NodeId) | new_job(SchedulerId)
 type Power = on | off | off_until(Int)
@@ -102,8 +108,11 @@ fn World.new(scenario: Scenario, seed: u64) -> World {
 fn World.into_recording(take self) -> Recording {
   var recording = take @recording
   for worker in @workers {
-    recording.unfinished_jobs += worker.backlog.size
-      + if worker.scheduler.is_busy() { 1 } else { 0 }
+    if worker.scheduler.phase is :reading(reading, _, _) | :submitting(reading, _, _) {
+      recording.stuck.push(Stuck { job: reading.job, queued: worker.backlog.size })
+    } else if not worker.backlog.is_empty() {
+      panic("a scheduler who's free starts her next job at once")
+    }
   }
 
   for id, machine in take @machines {

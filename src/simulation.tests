@@ -47,10 +47,10 @@ test "a change commits although its coordinator dies for good, at any tick" {
 
 test "jobs wait for a shard that's down, and a run ends if it never comes back" {
   stuck = [book_art, view_at(11, 0), Cue { at: 14, action: :crash(1) }]
-  expect play(school(stuck)).unfinished_jobs == 2
+  expect play(school(stuck)).unfinished_jobs() == 2
 
   recording = play(school(stuck + [Cue { at: 5000, action: :restart(1) }]))
-  expect recording.unfinished_jobs == 0 and recording.commit_count() == 1
+  expect recording.unfinished_jobs() == 0 and recording.commit_count() == 1
 }
 
 test "a scripted crash outlasts one that came by chance" {

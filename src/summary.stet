@@ -25,7 +25,7 @@ pub fn Summary.add(edit self, recording: Recording) {
     }
   }
 
-  @unfinished += recording.unfinished_jobs
+  @unfinished += recording.unfinished_jobs()
   @sent += recording.traffic.sent
   @lost += recording.traffic.lost
   @repeated += recording.traffic.repeated

@@ -7,7 +7,7 @@ fn audited_run(school: School, faults: Faults, seed: u64) -> Recording {
   scenario = scenario_for(school, faults, seed)
   recording = simulation.run(scenario, seed, (_, _) => {})
   expect audit.audit(scenario.resources, recording).violations == []
-  expect recording.dead_nodes.is_empty() and recording.unfinished_jobs == 0
+  expect recording.dead_nodes.is_empty() and recording.unfinished_jobs() == 0
   expect has_distinct_names(scenario.resources)
   expect recording.jobs.all(job => is_proper(scenario.resources, job.report.reading.job))
   recording
@@ -63,7 +63,7 @@ test "every job finishes although everyone's coordinator dies for good" (seed: u
 
   recording = simulation.run(scenario, seed, (_, _) => {})
   expect audit.audit(scenario.resources, recording).violations == []
-  expect recording.dead_nodes == [0] and recording.unfinished_jobs == 0
+  expect recording.dead_nodes == [0] and recording.unfinished_jobs() == 0
 }
 
 test "made-up clocks are off in both directions, by no more than the skew" {
