@@ -42,6 +42,7 @@
 - A scripted crash lasts until a scripted restart. A node that crashes by chance restarts by itself.
   Schedulers don't crash.
 - If jobs are waiting for a shard that never restarts, the run ends and counts them as unfinished.
-  That breaks no rule.
+  That breaks no rule. It excuses only a change with a slot on that shard, a job that needs one of the
+  shard's slots or one that such a change holds, and the jobs that are queued behind that one.
 - The printed timetable is that of the changes that some node or scheduler knows to have committed.
   Its periods are in alphabetical order, and those with no lesson are left out.

@@ -2,6 +2,7 @@
 // heard, and from the disks. It must call none of the nodes' code, or it would share their
 // mistakes.
 import ./scenario { Kind, Resource }
+import ./shard { Shard }
 import ./simulation { Finished, Recording }
 import ./timetable { Booking, Change, Lesson, NodeId, Outcome, Slot, Stamp, Version, never_booked }
 
@@ -51,7 +52,7 @@ pub fn audit(resources: [Resource], recording: Recording) -> Verdict {
   check_views(kinds, recording.jobs, edit violations)
   check_freshness(recording.jobs, committed, edit violations)
   check_disks(recording, writes, edit violations)
-  check_progress(resources, recording, edit violations)
+  check_progress(recording, edit violations)
 
   timetable = Map.of_pairs(writes.map((slot, versions) => (slot, latest(versions).booking)))
   Verdict { violations, timetable }
@@ -224,15 +225,33 @@ fn check_disks(recording: Recording, writes: Writes, edit violations: List<Viola
   }
 }
 
-// Work may have to wait for a dead node that owns slots, but not for one that only coordinated.
-fn check_progress(resources: [Resource], recording: Recording, edit violations: List<Violation>) {
-  if resources.any(resource => recording.dead_nodes.has(resource.node)) { return }
-  if recording.unfinished_jobs() > 0 {
-    violations.push(:unfinished_jobs(recording.unfinished_jobs()))
+// Work may have to wait for a dead shard of its own, but not for any other dead node.
+fn check_progress(recording: Recording, edit violations: List<Violation>) {
+  dead = Set.of(recording.dead_nodes)
+  var unexcused = 0
+  for stuck in recording.stuck {
+    if not stuck.job.slots().any(slot => is_out_of_reach(recording.shards[slot.node], slot, dead)) {
+      unexcused += 1 + stuck.queued
+    }
   }
 
+  if unexcused > 0 { violations.push(:unfinished_jobs(unexcused)) }
   for shard in recording.shards {
-    is_holding = shard.histories.any((_, history) => history.pending is not none)
-    if is_holding or not shard.in_doubt.is_empty() { violations.push(:left_in_doubt(shard.id)) }
+    holds = shard.histories.filter_map((_, history) => history.pending?.stamp)
+    if not (holds + shard.in_doubt.keys()).all(stamp => has_dead_shard(shard, stamp, dead)) {
+      violations.push(:left_in_doubt(shard.id))
+    }
   }
+}
+
+// Whether the slot's owner is dead, or holds it for a change that may have to wait.
+fn is_out_of_reach(owner: Shard, slot: Slot, dead: Set<NodeId>) -> Bool {
+  dead.has(slot.node)
+    or (owner.histories.get(slot)?.pending is some(write)
+      and has_dead_shard(owner, write.stamp, dead))
+}
+
+// Whether a change that `voter` has voted on has a slot on a dead node.
+fn has_dead_shard(voter: Shard, stamp: Stamp, dead: Set<NodeId>) -> Bool {
+  voter.ballots[stamp].change.accesses.any((slot, _) => dead.has(slot.node))
 }

@@ -66,6 +66,20 @@ test "every job finishes although everyone's coordinator dies for good" (seed: u
   expect recording.dead_nodes == [0] and recording.unfinished_jobs() == 0
 }
 
+test "nodes that die for good hold up only the work that needs their slots" (
+  seed: u64,
+  deaths: [(u8, u8); 2],
+) {
+  faults = Faults { loss: 20, repeat: 20, crash: 2, delay: 2, until: 300 }
+  var scenario = scenario_for(School { campuses: 3, periods: 2 }, faults, seed)
+  for (at, node) in deaths {
+    scenario.cues.push(Cue { at, action: :crash(Int(node) % scenario.node_names.size) })
+  }
+
+  recording = simulation.run(scenario, seed, (_, _) => {})
+  expect audit.audit(scenario.resources, recording).violations == []
+}
+
 test "made-up clocks are off in both directions, by no more than the skew" {
   desks = scenario_for(School { schedulers: 100, skew: 2 }, Faults {}, 1).desks
   expect Set.of(desks.map(desk => desk.clock_error)) == Set.of([-2, -1, 0, 1, 2])
