@@ -66,6 +66,24 @@ test "a view is whole, but from before a commit that was already reported" {
   expect violations(run) == [ada, ben, hall, lab].map(slot => Violation.missed_commit(booked, slot))
 }
 
+// Makes the job read the empty timetable, as of a stamp before any change.
+fn Finished.read_the_past(edit self) {
+  @report.reading.at = samples.stamp(1)
+  for slot in [ada, ben, hall, lab] { @report.reading.versions[slot] = never_booked }
+}
+
+const missed_art: List<Violation> = [
+  :missed_commit(samples.stamp(1), ada),
+  :missed_commit(samples.stamp(1), hall),
+]
+
+test "a scheduler's very next job misses her own commit" {
+  cues = [move_at(10, 0, "Art", none, ada_in_hall), view_at(10, 0)]
+  var run = simulation.run(school(cues), 1, (_, _) => {})
+  run.jobs[1].read_the_past()
+  expect violations(run) == missed_art
+}
+
 test "a shard loses its disk" {
   var run = good_run()
   run.shards[1] = Shard(1)
