@@ -84,6 +84,22 @@ test "a scheduler's very next job misses her own commit" {
   expect violations(run) == missed_art
 }
 
+test "a job must see a commit just if it was reported first, even within one tick" {
+  cues = [move_at(10, 0, "Art", none, ada_in_hall), view_at(each(14..20), each(0, 1))]
+  var is_reported = false, began_later = false
+  var run = simulation.run(school(cues), 1, (_, event) => {
+    if event is :finished(_, report) and report.ending is :decided(_, :committed) {
+      is_reported = true
+    }
+
+    if event is :started(_, :view(_)) { began_later = is_reported }
+  })
+
+  expect is_reported and run.jobs[1].report.ending is :viewed
+  run.jobs[1].read_the_past()
+  expect violations(run) == if began_later { missed_art } else { [] }
+}
+
 test "a shard loses its disk" {
   var run = good_run()
   run.shards[1] = Shard(1)
