@@ -183,23 +183,23 @@ fn is_whole(kinds: Kinds, slots: [Slot]) -> Bool {
 
 // A job sees each commit that was reported before it began, however slow its scheduler's clock is.
 fn check_freshness(jobs: [Finished], committed: [read Change], edit violations: List<Violation>) {
-  var heard_at = Map<Stamp, Int>()
-  for job in jobs {
-    if job.report.ending is :decided(stamp, :committed) { heard_at[stamp] = job.ended_at }
+  var reported_by = Map<Stamp, Int>()
+  for index, job in jobs {
+    if job.report.ending is :decided(stamp, :committed) { reported_by[stamp] = index }
   }
 
-  // For each version, when its author heard that the next one had committed.
-  var outdated_at = Map<(Slot, Stamp), Int>()
+  // For each version, the job which reported that the next one had committed.
+  var outdated_by = Map<(Slot, Stamp), Int>()
   for change in committed {
-    heard = heard_at.get(change.stamp) else continue
+    index = reported_by.get(change.stamp) else continue
     for slot, access in change.accesses {
-      if access.write is not none { outdated_at[(slot, access.seen.stamp)] = heard }
+      if access.write is not none { outdated_by[(slot, access.seen.stamp)] = index }
     }
   }
 
   for job in jobs {
     for slot, seen in job.report.reading.versions {
-      if outdated_at.get((slot, seen.stamp)) is some(heard) and heard < job.started_at {
+      if outdated_by.get((slot, seen.stamp)) is some(index) and index < job.began_after {
         violations.push(:missed_commit(job.report.reading.at, slot))
       }
     }

@@ -29,7 +29,8 @@ pub type Event =
   | crashed(NodeId)
   | restarted(NodeId)
 
-pub data Finished { started_at: Int, ended_at: Int, report: Report }
+// `began_after` counts the jobs that had ended when this one began. Ticks would tie.
+pub data Finished { began_after: Size, ended_at: Int, report: Report }
 
 // The job that a scheduler was still doing when the run ended, and how many were queued behind it.
 pub data Stuck { job: Job, queued: Int = 0 }
@@ -39,6 +40,7 @@ pub data Traffic { sent: Int = 0, lost: Int = 0, repeated: Int = 0, crashes: Int
 // What a run leaves for the audit.
 pub data Recording {
   changes: List<Change> = [],
+  // In the order that they ended.
   jobs: List<Finished> = [],
   stuck: List<Stuck> = [],
   shards: List<Shard> = [],
@@ -51,7 +53,7 @@ pub fn Recording.unfinished_jobs(self) -> Int { @stuck.sum(stuck => 1 + stuck.qu
 type Due = cue(Action) | arrival(Packet) | alarm(Party) | recovery(NodeId) | new_job(SchedulerId)
 type Power = on | off | off_until(Int)
 type Machine { node: Node, power: Power = :on }
-type Worker { scheduler: Scheduler, backlog: Deque<Job> = Deque(), started_at: Int = 0 }
+type Worker { scheduler: Scheduler, backlog: Deque<Job> = Deque(), began_after: Size = 0 }
 
 type World {
   scenario: Scenario,
@@ -246,7 +248,7 @@ fn World.assign(edit self, id: SchedulerId, take job: Job) {
 
 fn World.start_jobs(edit self, id: SchedulerId) {
   while not @workers[id].scheduler.is_busy() and @workers[id].backlog.pop_front() is some(job) {
-    @workers[id].started_at = @now
+    @workers[id].began_after = @recording.jobs.size
     @events.push(:started(id, job))
     @end_scheduler_step(id, @workers[id].scheduler.start(job, @clock(id)))
   }
@@ -264,6 +266,6 @@ fn World.end_scheduler_step(edit self, id: SchedulerId, take step: Step) {
     @events.push(:finished(id, report))
     if edit @improviser is some(improviser) { improviser.hear(report) }
     @plan_new_job(id)
-    @recording.jobs.push(Finished { started_at: @workers[id].started_at, ended_at: @now, report })
+    @recording.jobs.push(Finished { began_after: @workers[id].began_after, ended_at: @now, report })
   }
 }
