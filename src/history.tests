@@ -54,3 +54,15 @@ test "a slot that was booked and freed again has changed" {
   history.settle(commits: true)
   expect history.conflict(stamp(7), book_art) == :changed
 }
+
+// A search that went through the versions one by one would run out of time.
+test "a slow clock's read is quick, however long the slot's history is" {
+  count = 400_000
+  var history = History()
+  for tick in 1..=count {
+    history.accept(stamp(tick), Access { seen: history.newest(), write: :free })
+    history.settle(commits: true)
+  }
+
+  for tick in 1..=count { expect history.read_at(stamp(tick)).stamp == stamp(tick - 1) }
+}
