@@ -43,7 +43,8 @@ pub fn History.version_before(self, at: Stamp) -> Version {
     if version.stamp < at { version.stamp <= result.stamp }
   }
 
-  @versions.last_where(version => version.stamp < at) else never_booked
+  earlier = @versions.partition_point(version => version.stamp < at)
+  if earlier == 0 { never_booked } else { @versions[earlier - 1] }
 }
 
 pub fn History.newest(self) -> Version { @versions.last() else never_booked }
