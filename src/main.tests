@@ -77,6 +77,15 @@ test "moves that can't be made, and a job that waits for a dead shard" with scen
   })
 }
 
+test "a job waits for a shard that restarts at the last tick there is" with scenarios {
+  input = head + "1 ann book Art Ada Hall mon\n4 crash rooms\n1000000000000 restart rooms"
+  with_tool(() => {
+    result = run_command("play -", input: input)
+    expect result.exit_code == 0
+    expect result.stdout.contains("ann: book Art Ada Hall mon: 3.ann committed\n")
+  })
+}
+
 test "a made-up run replays from its seed" with scenarios {
   with_tool(() => {
     command = "random --campuses 1 --schedulers 2 --until 300 --trace --seed"
