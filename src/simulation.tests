@@ -64,6 +64,24 @@ test "a run ends even if every message is lost for a while" {
   expect play(scenario).jobs[0].ended_at > 3000
 }
 
+test "however long any outage lasts, its cost is bounded, and the work ends soon after it" {
+  end = 1_000_000_000_000
+  outage = [Cue { at: each(10, 14), action: :crash(1) }, Cue { at: end, action: :restart(1) }]
+  scenario = each(
+    school([book_art] + outage),
+    Scenario { ..school([book_art] + outage), faults: Faults { ..rough, until: end } },
+    Scenario { ..school([book_art]), faults: Faults { loss: 100, until: end } },
+  )
+
+  var event_count = 0
+  recording = run(scenario, 1, (_, _) => {
+    event_count += 1
+    expect event_count < 2_000_000
+  })
+
+  expect recording.commit_count() == 1 and end < recording.jobs[0].ended_at < end + 100
+}
+
 // The rules are only tested against the faults that the simulator really has.
 test "each message arrives once, unless it's counted as lost or repeated" (seed: u64) {
   scenario = Scenario { ..school(race), faults: rough }
