@@ -56,7 +56,7 @@ periods are any words, and `#` starts a comment.
 
 Votes and old versions are never discarded, and the audit keeps the whole run, so memory grows by
 about 4 KB a job. A run of 230,000 jobs and 5 million messages takes about 12 seconds. Retries don't
-back off, so an outage that keeps work waiting takes about half a second per million ticks.
+back off, but the simulator plays only the first 100,000 timeouts of a standstill.
 
 ## What's proved
 

@@ -16,6 +16,10 @@ const max_downtime = 10
 // and one more for each node that a scheduler may have to try.
 const patience = 100
 
+// Until then, whoever has waited this many timeouts in which no job ended rests until the next cue
+// or the end of the faults. Otherwise a long outage would take days to play.
+const stamina = 100_000
+
 pub type Party = node(NodeId) | scheduler(SchedulerId)
 pub data Packet { from: Party, envelope: Envelope }
 
@@ -61,6 +65,8 @@ type World {
   machines: List<Machine>,
   workers: List<Worker>,
   improviser: Improviser?,
+  // The ticks of the start, the cues and the end of the faults, in order.
+  turning_points: List<Int>,
   now: Int = 0,
   agenda: Agenda<Due> = Agenda(),
   // When each party next times out. An alarm on the agenda for any other time is out of date.
@@ -79,8 +85,7 @@ pub fn run<E>(scenario: Scenario, seed: u64, watch: fn(Int, Event) fails E) -> R
   longest_lull = (patience + world.machines.size) * world.timeout()
 
   while world.agenda.next() is some((at, due)) {
-    last_progress = world.recording.jobs.last()?.ended_at else 0
-    if at > max(calm_from, last_progress) + longest_lull { break }
+    if at > max(calm_from, world.last_progress()) + longest_lull { break }
     world.now = at
     world.handle(due)
     for event in world.events { watch(at, event) }
@@ -100,6 +105,7 @@ fn World.new(scenario: Scenario, seed: u64) -> World {
       Worker { scheduler: Scheduler(id, scenario.desks[id].home, node_count) }
     }),
     improviser: if scenario.improvised_periods.is_empty() { none } else { Improviser(scenario) },
+    turning_points: (scenario.cues.map(cue => Int(cue.at)) + [0, scenario.faults.until]).sorted(),
   }
 
   for cue in scenario.cues { world.agenda.add(cue.at, :cue(cue.action)) }
@@ -127,6 +133,8 @@ fn World.into_recording(take self) -> Recording {
 
 // Just longer than the four messages from a submit to its answer.
 fn World.timeout(self) -> Int { 4 * @scenario.faults.delay + 1 }
+
+fn World.last_progress(self) -> Int { @recording.jobs.last()?.ended_at else 0 }
 
 fn World.handle(edit self, take due: Due) {
   match take due {
@@ -167,9 +175,17 @@ fn World.time_out(edit self, party: Party) {
 }
 
 fn World.set_alarm(edit self, party: Party) {
-  at = @now + @timeout()
+  at = @next_alarm()
   @alarms[party] = at
   @agenda.add(at, :alarm(party))
+}
+
+fn World.next_alarm(self) -> Int {
+  usual = @now + @timeout()
+  passed = @turning_points.partition_point(at => at <= @now)
+  next_turn = @turning_points.get(passed) else return usual
+  lull = @now - max(@turning_points[passed - 1], @last_progress())
+  if lull > stamina * @timeout() { max(usual, next_turn) } else { usual }
 }
 
 fn World.send(edit self, from: Party, take outbox: List<Envelope>) {
