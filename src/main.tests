@@ -123,6 +123,28 @@ test "bad input exits with 2" with scenarios {
   })
 }
 
+test "no name in a script can send a control character to the terminal" with scenarios {
+  lines = """
+    node staff~ teachers Ada~
+    node rooms~ rooms Hall~
+    scheduler ann~ via staff~
+    1 ann~ book Art~ Ada~ Hall~ mon~
+    1 ann~ book Art~ Ada~ Hall~ mon~
+    1 ann~ view mon~
+    50 crash rooms~
+    """
+
+  control = each("\u{1b}", "\u{8}", "\u{9b}", "\u{202e}")
+  input = lines.replace("~", control)
+  with_tool(() => {
+    expect run_command("play - --trace", input: input).stdout
+      == run_command("play - --trace", input: lines).stdout.replace("~", "\u{fffd}")
+  })
+
+  expect verdict_text(Names(script.parse(input)), Verdict { violations: [:left_in_doubt(0)] })
+    == "audit: BROKEN: staff\u{fffd} was left in doubt\n"
+}
+
 test "a broken rule is reported" {
   names = Names(script.parse("node rooms\nscheduler ann via rooms"))
   verdict = Verdict {
