@@ -46,5 +46,6 @@
   shard's slots or one that such a change holds, and the jobs that are queued behind that one.
 - If no job ends and no timed line comes for 100,000 timeouts, nobody retries until the next such
   line or the end of the faults. A timeout is four times `--delay`, plus one tick.
+- A control character in a name is printed as U+FFFD.
 - The printed timetable is that of the changes that some node or scheduler knows to have committed.
   Its periods are in alphabetical order, and those with no lesson are left out.

@@ -2,6 +2,7 @@
 // lost.
 import cli
 import io
+import printf
 import system
 import ./audit { Verdict }
 import ./scenario { Delay, Faults, Percent, Scenario, Ticks }
@@ -83,6 +84,9 @@ fn Source.scenario(self, seed: u64) -> Scenario {
   }
 }
 
+// A script's names may have control characters, which a terminal would obey.
+fn safe_line(text: Str) -> Text { printf.replace_control_chars(text) + "\n" }
+
 fn is_headline(event: Event) -> Bool { event is :finished(_, _) | :crashed(_) | :restarted(_) }
 
 // Returns whether the run kept every rule.
@@ -91,7 +95,7 @@ fn show_run(source: Source, options: Options, print: fn([u8]) fails io.Error) ->
   names = Names(scenario)
   recording = simulation.run(scenario, options.seed, (at, event) => {
     if options.trace or (source is :scripted(_) and is_headline(event)) {
-      print("{"{at}".pad_start(6)}  {names.event(event)}\n")
+      print(safe_line("{"{at}".pad_start(6)}  {names.event(event)}"))
     }
   })
 
@@ -102,7 +106,7 @@ fn show_run(source: Source, options: Options, print: fn([u8]) fails io.Error) ->
   var summary = Summary()
   summary.add(recording)
   print(summary.text())
-  for id in recording.dead_nodes { print("still down: {scenario.node_names[id]}\n") }
+  for id in recording.dead_nodes { print(safe_line("still down: {scenario.node_names[id]}")) }
   print(verdict_text(names, verdict))
   verdict.violations.is_empty()
 }
@@ -130,7 +134,9 @@ fn search(source: Source, options: Options, print: fn([u8]) fails io.Error) -> B
 
 fn verdict_text(names: Names, verdict: Verdict) -> Text {
   if verdict.violations.is_empty() { return "audit: every rule held\n" }
-  verdict.violations.map(violation => "audit: BROKEN: {names.violation(violation)}\n").join("")
+  verdict.violations
+    .map(violation => safe_line("audit: BROKEN: {names.violation(violation)}"))
+    .join("")
 }
 
 // Returns the exit code.
