@@ -10,3 +10,11 @@ fn printed_rows(name: Str, periods: [Text]) -> List<List<Text>> {
 test "periods are in alphabetical order" {
   expect printed_rows("Art", ["zoo", "Wed", "mon", "été"])[0] == ["été", "mon", "Wed", "zoo"]
 }
+
+test "no capital or accent changes the order of two periods" {
+  spellings: List<List<Text>> = [["a", "A", "à"], ["e", "É", "e\u{301}"], ["z", "Z", "ž"]]
+  (low, high) = each((0, 1), (1, 2))
+  earlier = spellings[1][each(0..3)] + spellings[low][each(0..3)]
+  later = spellings[1][each(0..3)] + spellings[high][each(0..3)]
+  expect printed_rows("Art", [later, earlier])[0] == [earlier, later]
+}
