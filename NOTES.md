@@ -48,4 +48,5 @@
   line or the end of the faults. A timeout is four times `--delay`, plus one tick.
 - A control character in a name is printed as U+FFFD.
 - The printed timetable is that of the changes that some node or scheduler knows to have committed.
-  Its periods are in alphabetical order, and those with no lesson are left out.
+  Its periods are in alphabetical order, whatever their capitals and accents, so p10 comes before p2.
+  Those with no lesson are left out.

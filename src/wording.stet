@@ -138,7 +138,9 @@ fn sight(report: Report) -> Text {
 pub fn timetable_text(scenario: Scenario, timetable: Map<Slot, Booking>) -> Text {
   booked = timetable.filter((_, booking) => booking is :lesson(_))
   if booked.is_empty() { return "The timetable is empty.\n" }
-  periods = Set.of(booked.map((slot, _) => slot.period)).keys().sorted()
+  periods = Set.of(booked.map((slot, _) => slot.period))
+    .keys()
+    .sorted_by(period => (plain_letters(period), period))
 
   var rows: List<List<Text>> = [[""] + periods]
   for resource in scenario.resources {
@@ -153,4 +155,11 @@ pub fn timetable_text(scenario: Scenario, timetable: Map<Slot, Booking>) -> Text
   }
 
   unicode.format_table(rows, [])
+}
+
+// The word without its capitals and accents, for alphabetical order.
+fn plain_letters(word: Str) -> List<Char> {
+  unicode.nfd(unicode.fold_full(word))
+    .char_list()
+    .filter(c => unicode.category(c) is not :nonspacing_mark)
 }
