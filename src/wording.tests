@@ -18,3 +18,8 @@ test "no capital or accent changes the order of two periods" {
   later = spellings[1][each(0..3)] + spellings[high][each(0..3)]
   expect printed_rows("Art", [later, earlier])[0] == [earlier, later]
 }
+
+test "no lesson looks like a free slot, whichever character is its name" {
+  rows = printed_rows("{Char(u8(each(33..127)))}", ["mon"])
+  expect rows[2] == ["Ben", "."] and rows[1][1] != "."
+}
