@@ -49,4 +49,4 @@
 - A control character in a name is printed as U+FFFD.
 - The printed timetable is that of the changes that some node or scheduler knows to have committed.
   Its periods are in alphabetical order, whatever their capitals and accents, so p10 comes before p2.
-  Those with no lesson are left out.
+  Those with no lesson are left out. A free slot is a dot, so a lesson called `.` is put in quotes.

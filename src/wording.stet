@@ -145,16 +145,18 @@ pub fn timetable_text(scenario: Scenario, timetable: Map<Slot, Booking>) -> Text
   var rows: List<List<Text>> = [[""] + periods]
   for resource in scenario.resources {
     var row: List<Text> = [resource.name]
-    for period in periods {
-      row.push(
-        if booked.get(resource.slot(period)) is some(:lesson(lesson)) { lesson.name } else { "." }
-      )
-    }
+    for period in periods { row.push(cell(booked.get(resource.slot(period)) else :free)) }
 
     rows.push(row)
   }
 
   unicode.format_table(rows, [])
+}
+
+fn cell(booking: Booking) -> Text {
+  free_mark = "."
+  :lesson(lesson) = booking else return free_mark
+  if lesson.name == free_mark { "\"{lesson.name}\"" } else { lesson.name }
 }
 
 // The word without its capitals and accents, for alphabetical order.
