@@ -77,6 +77,18 @@ test "moves that can't be made, and a job that waits for a dead shard" with scen
   })
 }
 
+test "an abort gives its true reason" with scenarios {
+  (rival, reason) = each(
+    ("9 bob book Biology Ben Hall mon", "Hall mon is held by another change"),
+    ("12 bob view mon", "Ada mon was already used at a later timestamp"),
+  )
+
+  with_tool(() => {
+    stdout = run_command("play -", input: "{head}10 ann book Art Ada Hall mon\n{rival}").stdout
+    expect stdout.contains("12.ann aborted, as {reason}\n")
+  })
+}
+
 test "a job waits for a shard that restarts at the last tick there is" with scenarios {
   input = head + "1 ann book Art Ada Hall mon\n4 crash rooms\n1000000000000 restart rooms"
   with_tool(() => {
@@ -107,6 +119,29 @@ test "many runs are the single runs of the seeds in turn" with scenarios {
     expect messages_sent("{command} --seed 7 --runs 2")
       == messages_sent("{command} --seed 7") + messages_sent("{command} --seed 8")
     expect run_command("{command} --runs 3").stdout.ends_with("audit: every rule held in 3 runs\n")
+  })
+}
+
+test "the faults are by default as README.md gives them, and each option changes its own"
+    with scenarios {
+  with_tool(() => {
+    rough = "play race.txt --loss 100"
+    expect run_command(rough) == run_command("{rough} --until 1060")
+    expect run_command("random")
+      == run_command("random --loss 10 --repeat 10 --crash 1 --delay 5 --until 10000")
+
+    usual = run_command("random --until 500").stdout
+    for (option, total) in [
+      ("loss", " 0 lost"),
+      ("repeat", " 0 repeated"),
+      ("crash", "crashes: 0"),
+    ] {
+      expect not usual.contains(total)
+      expect run_command("random --until 500 --{option} 0").stdout.contains(total)
+    }
+
+    expect run_command("random --until 0").stdout.contains("messages: 0 sent")
+    expect messages_sent("random --until 500 --delay 50") * 2 < messages_sent("random --until 500")
   })
 }
 

@@ -91,3 +91,20 @@ test "each message arrives once, unless it's counted as lost or repeated" (seed:
   expect events.count(event => event is :delivered(_) | :missed(_))
     == traffic.sent - traffic.lost + traffic.repeated
 }
+
+test "a crash can come before, between or after the messages of a step" {
+  // The office crashes as the change reaches it, so its first two prepares are cut short.
+  scenario = Scenario { ..school([book_art]), faults: Faults { crash: 100, until: 2000 } }
+  var counts = Set<Int>()
+  for seed in 0..30 {
+    events = events_of(scenario, u64(seed))
+    (crashed_at, _) = events.first_where(((_, event)) => event is :crashed(2)) else continue
+    counts.add(events.count(((at, event)) => {
+      at == crashed_at + 1
+        and event is :delivered(packet) | :missed(packet)
+        and packet.from == :node(2)
+    }))
+  }
+
+  expect counts == Set.of([0, 1, 2])
+}

@@ -40,3 +40,11 @@ grep -q 'has another Maths$' out
 "$PROGRAM" random --seed 42 --trace > first
 "$PROGRAM" random --seed 42 --trace > second
 cmp first second
+
+# Output that can't be written ends a run, or a search, with 3.
+for runs in 1 2; do
+  code=0
+  "$PROGRAM" random --runs $runs >&- 2> errors || code=$?
+  test $code = 3
+  grep -q '^lessons: output was lost' errors
+done
