@@ -59,6 +59,7 @@ pub fn History.read_at(edit self, at: Stamp) -> Version {
   require not @is_unsettled(at)
   claim @is_final(at) and result == @version_before(at)
   claim @versions == old @versions and @pending == old @pending
+  claim @read_mark == old @read_mark or @read_mark == at  // So it shuts out no later write.
 
   if @read_mark < at { @read_mark = at }
   @version_before(at)
@@ -66,6 +67,21 @@ pub fn History.read_at(edit self, at: Stamp) -> Version {
 
 // Why a change with this stamp can't make this access, or none if it can.
 pub fn History.conflict(self, stamp: Stamp, access: Access) -> Conflict? {
+  // A change is only refused for something that really is in its way.
+  claim if result == :changed { @version_before(stamp) != access.seen }
+  claim if result == :held {
+    @pending is some(write) and (write.stamp < stamp or access.write is not none)
+  }
+
+  claim if result == :overtaken { access.write is not none and stamp <= @read_mark }
+
+  // Whoever has a slot to herself, and saw its last version, can use it.
+  claim if @pending is none
+      and @read_mark < stamp
+      and access.seen == (@versions.last() else never_booked) {
+    result is none
+  }
+
   if @version_before(stamp) != access.seen { return :changed }
   if @is_unsettled(stamp) { return :held }
   if access.write is none { return none }
@@ -79,6 +95,7 @@ pub fn History.accept(edit self, stamp: Stamp, access: Access) {
   proved require @conflict(stamp, access) is none
   claim @is_final(stamp) and @version_before(stamp) == access.seen
   claim @versions == old @versions
+  claim @read_mark == old @read_mark or @read_mark == stamp
   claim @pending
     == if access.write is some(booking) { Version { stamp, booking } } else { old @pending }
 
