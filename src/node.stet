@@ -7,7 +7,7 @@
 // Each call is one step. Whoever runs a node must save its shard before sending what a step
 // returns.
 import ./messages { Envelope, Request }
-import ./shard { Shard, keeps_its_word, stays }
+import ./shard { Shard, keeps_its_word, must_wait, stays }
 import ./timetable { Change, NodeId, Outcome, Slot, Stamp, Vote }
 
 // A change that this node is coordinating, and the shards that haven't yet said yes.
@@ -115,6 +115,31 @@ pub fn Node.receive(edit self, request: Request) -> List<Envelope> {
 
   claim every stamp, round in @rounds { (old self).may_have(request, stamp, round) }
 
+  // It doesn't ignore a read that can be answered, a call for its vote, or a vote that decides.
+  claim if request is :look(at, slots)
+      and not any slot in slots { must_wait((old @shard).histories, slot, at) } {
+    result is [:to_scheduler(reader, :seen(snapshot))]
+      and reader == at.author
+      and snapshot.at == at
+      and every slot in slots { snapshot.versions.has(slot) }
+  }
+
+  claim if request is :prepare(change, coordinator) {
+    result is [:to_node(asker, :vote(stamp, _, _) | :decided(stamp, _))]
+      and asker == coordinator
+      and stamp == change.stamp
+  }
+
+  claim if request is :vote(stamp, voter, vote)
+      and (old @rounds).get(stamp) is some(round)
+      and (vote is :no(_) or every node in round.waiting { node == voter }) {
+    result.last() is some(:to_scheduler(author, :decided(about, _)))
+      and author == stamp.author
+      and about == stamp
+  }
+
+  claim if request is :decided(stamp, _) { @shard.outcomes.has(stamp) }
+
   match request {
     :look(at, slots) => @answer_look(at, slots)
     :submit(change) => @coordinate(change)
@@ -134,6 +159,17 @@ pub fn Node.time_out(edit self) -> List<Envelope> {
   }
 
   claim only_takes_over(@shard, old @rounds, @rounds)
+
+  // So by its second timeout, it's asking for the votes on a change whose coordinator has died.
+  claim every stamp in @shard.in_doubt {
+    @overdue.has(stamp) and if (old @overdue).has(stamp) { @rounds.has(stamp) }
+  }
+
+  claim every _, round in @rounds {
+    every voter in round.waiting {
+      result.has(:to_node(voter, :prepare(round.change, @shard.id)))
+    }
+  }
 
   for stamp in @shard.in_doubt {
     invariant only_takes_over(@shard, old @rounds, @rounds)

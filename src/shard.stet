@@ -138,7 +138,7 @@ pub fn Shard.look(edit self, at: Stamp, slots: [Slot]) -> Snapshot? {
   read_all(edit @histories, at, slots)
 }
 
-fn must_wait(histories: Histories, slot: Slot, at: Stamp) -> Bool {
+pub fn must_wait(histories: Histories, slot: Slot, at: Stamp) -> Bool {
   histories.get(slot) is some(history) and history.is_unsettled(at)
 }
 
