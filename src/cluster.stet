@@ -106,6 +106,7 @@ pub fn Cluster.admit(edit self, change: Change) {
 pub fn Cluster.post(edit self, outbox: [Envelope]) {
   proved require every envelope in outbox { is_truthful(@nodes, @changes, envelope) }
   claim identical(@nodes, old @nodes) and identical(@changes, old @changes)
+  claim @sent == old @sent + outbox
 
   @sent.extend(outbox)
 }
