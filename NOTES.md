@@ -3,7 +3,12 @@
 ## Open questions
 - **Must a change finish while one of its shards is down?** The spec gives each slot one owner, so
   nothing is replicated. A dead coordinator holds nothing up. But if a node that owns one of the
-  change's slots dies, the others may have to wait for it to restart.
+  change's slots dies, the others may have to wait for it to restart. They ask only each other, so
+  they wait even if a live coordinator knows the outcome, and so does any job that needs a slot that
+  they hold. Asking the coordinator too would shorten some waits. Only replicas would end them all.
+- **Must one of two rivals win, and may a view abort a change?** Here two bookings of the same teacher
+  and room may both be aborted, and a scheduler who views a period without a pause can abort every
+  change to it. The alternative is to try an aborted change again, or to give changes priority.
 - **Does a read "still hold" if the slot was changed and then changed back?** Here it doesn't, and
   the change is aborted.
 
@@ -50,3 +55,5 @@
 - The printed timetable is that of the changes that some node or scheduler knows to have committed.
   Its periods are in alphabetical order, whatever their capitals and accents, so p10 comes before p2.
   Those with no lesson are left out. A free slot is a dot, so a lesson called `.` is put in quotes.
+- A script's lines end with LF or CR LF. A CR alone is just a space.
+- In a school with no teachers or rooms, a view reads nothing, and is printed without its periods.

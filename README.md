@@ -18,7 +18,7 @@ crash and restart, and then audits the run.
 
 The same command and seed always give the same run. `--runs` tries seeds in turn, and names the first
 that breaks a rule. The exit code is 0 if every rule held, 1 if one broke, 2 for a bad option or
-script, and 3 if output was lost.
+script, and 3 if a run's output was lost. A closed pipe, as after `| head`, ends it quietly with 141.
 
 | Default | `--loss` | `--repeat` | `--crash` | `--delay` | `--until` |
 |-|-|-|-|-|-|
@@ -55,8 +55,9 @@ periods are any words, and `#` starts a comment.
   only part of a lesson (src/audit.stet).
 
 Votes and old versions are never discarded, and the audit keeps the whole run, so memory grows by
-about 4 KB a job. A run of 230,000 jobs and 5 million messages takes about 12 seconds. Retries don't
-back off, but the simulator plays only the first 100,000 timeouts of a standstill.
+about 4 KB a job in the default school, and by megabytes a view with thousands of teachers. A run of
+230,000 jobs and 5 million messages takes about 12 seconds. Retries don't back off, but the simulator
+plays only the first 100,000 timeouts of a standstill.
 
 ## What's proved
 
@@ -94,7 +95,12 @@ Along the way:
   her change's outcome or the last answer that she needs (src/scheduler.stet).
 - A refusal names the first obstacle: the start before the destination, and the teacher before the
   room (src/moves.stet).
-- A shard votes yes to any new change in which `History.conflict` finds nothing wrong (src/shard.stet).
+- A shard votes yes to a new change unless one of its slots has changed since it was read, is held by
+  another change, or is to be written but is marked as read at that timestamp or later (src/shard.stet
+  and src/history.stet).
+- A node answers every call for its vote, and every read that no earlier change in doubt holds up. A
+  coordinator tells the scheduler as soon as a vote decides her change. At each timeout a node asks
+  again for the missing votes, and takes over what was already in doubt at the last one (src/node.stet).
 
 ### Where the proofs stop
 
@@ -103,19 +109,22 @@ Along the way:
 - They're about jobs that name a declared teacher and a declared room in one period, and views that
   leave nobody out, in a school where no two teachers or rooms share a name. That's proved of every
   script that's accepted (src/script.stet). For `random`, it's only tested.
-- They don't say that anything ever happens. Nodes that never answered would keep them all.
+- They don't say that a job ever ends. A scheduler who never sent her requests, or a node that ignored
+  a submitted change, would keep them all.
 - They aren't about the simulator, or the words that are printed.
 
 ## What's only tested
 
 - That changes do commit, and that every job ends once the faults stop and the shards are up, even if
-  a coordinator never comes back.
+  a coordinator never comes back. And that a dead shard holds up only the work that waits for it.
 - That a job sees every commit that was reported before it began. The proofs allow an earlier moment.
 - That the simulator takes only the steps that the proofs cover. src/run.tests replays its events on
   their network, and compares the reports and the disks.
 - The words of a refusal and a view. src/model.tests compares them with a plain list of lessons.
+- That an abort names the right slot and reason.
 - That a seed replays its run. The compiler does check that a run uses no real clock or randomness.
-- The simulator's faults, the audit, the rest of a script's meaning, the output, and exit codes 0 to 2.
+- The simulator's faults, the audit, the rest of a script's meaning, the output, and exit codes 0 to 3.
 
-On every run, the audit also checks that jobs ended and saw earlier commits. It checks again that
-outcomes agree, that reads and disks fit the committed changes, and that lessons are whole.
+On every run, the audit also checks that jobs saw earlier commits, and ended unless they wait for a
+dead shard. It checks again that outcomes agree, that reads and disks fit the committed changes, and
+that lessons are whole.
