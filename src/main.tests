@@ -435,3 +435,45 @@ test "lessons of the same name stay apart through crashes, and are listed in the
 
   expect_story(lines, stdout)
 }
+
+test "a script whose lines end in CR alone is played, although it begins with a comment"
+    with scenarios {
+  lines = """
+    # Monday
+    node staff teachers Ada Ben
+    node rooms rooms Hall Lab
+    scheduler ann via staff
+    scheduler bob via rooms
+    10 ann book Maths Ada Hall mon-9 # first
+    30 bob move Maths Ada Hall mon-9 to Ben Lab mon-9
+
+    """
+
+  stdout = """
+        16  ann: book Maths Ada Hall mon-9: 12.ann committed
+        36  bob: move Maths Ada Hall mon-9 to Ben Lab mon-9: 32.bob committed
+
+          mon-9
+    Ada   .
+    Ben   Maths
+    Hall  .
+    Lab   Maths
+
+    jobs: 2 committed, 0 aborted, 0 not submitted, 0 viewed, 0 unfinished
+    messages: 22 sent, 0 lost, 0 repeated
+    crashes: 0
+    audit: every rule held
+
+    """
+
+  expect_story(lines.replace("\n", "\r"), stdout)
+}
+
+test "an error's line number counts LF, CR LF and a lone CR once each" with scenarios {
+  input = "# Monday\rnode staff teachers Ada Ben\r\nnode rooms rooms Hall Lab\n"
+    + "scheduler ann via staff\r\r\n10 ann book Maths Ada Gym mon-9\r"
+  with_tool(() => {
+    expect run_command("play -", input: input)
+      == CommandResult { exit_code: 2, stderr: "lessons: line 6: there's no room called Gym\n" }
+  })
+}
