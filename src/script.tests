@@ -62,3 +62,16 @@ test "a bad line is refused, with its number" {
 }
 
 expect parse(head + "1 crash office\nnode late") fails BadLine { number: 8, .. }
+
+test "each line may end in LF, CR LF or CR, whatever its neighbors end in" {
+  lines = ["# Monday", "node staff teachers Ada  # a comment", "", "5 crash staff"]
+  endings: List<Text> = List.filled_by(lines.size, _ => each("\n", "\r\n", "\r"))
+
+  // A CR and then a blank line's LF would be one CR LF.
+  if endings[1] == "\r" and endings[2] == "\n" { return }
+
+  var text = ""
+  for index, line in lines { text.add("{line}{endings[index]}") }
+  expect parse(text) == parse(lines.join("\n"))
+  expect parse(text + "oops") fails BadLine { number: 5, .. }
+}
