@@ -55,5 +55,5 @@
 - The printed timetable is that of the changes that some node or scheduler knows to have committed.
   Its periods are in alphabetical order, whatever their capitals and accents, so p10 comes before p2.
   Those with no lesson are left out. A free slot is a dot, so a lesson called `.` is put in quotes.
-- A script's lines end with LF or CR LF. A CR alone is just a space.
+- LF, CR LF and a lone CR each end one line of a script, even mixed.
 - In a school with no teachers or rooms, a view reads nothing, and is printed without its periods.

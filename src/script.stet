@@ -36,7 +36,8 @@ pub fn parse(script: Str) -> Scenario {
   }
 
   var parser = Parser {}
-  for index, line in script.lines() {
+  with_lf = script.replace("\r\n", "\n").replace("\r", "\n")
+  for index, line in with_lf.lines() {
     (content, _comment) = line.cut('#')
     parser.add_line(content.words().list()) catch Problem(problem) {
       fail BadLine { number: index + 1, problem: problem.text }
