@@ -477,3 +477,33 @@ test "an error's line number counts LF, CR LF and a lone CR once each" with scen
       == CommandResult { exit_code: 2, stderr: "lessons: line 6: there's no room called Gym\n" }
   })
 }
+
+// In the scripts below, jobs get in each other's way.
+const small_school = """
+  node staff teachers Ada Ben
+  node rooms rooms Hall Lab
+  scheduler ann via staff
+  scheduler bob via rooms
+
+  """
+
+test "a view doesn't abort a booking, whose first try shows only in a trace" with scenarios {
+  input = small_school + "10 ann book Maths Ada Hall mon-9\n12 bob view mon-9"
+  with_tool(() => {
+    stdout = run_command("play -", input: input).stdout
+    expect stdout.contains("jobs: 1 committed, 0 aborted, 0 not submitted, 1 viewed, 0 unfinished")
+    expect stdout.count("ann: book") == 1 and not stdout.contains("12.ann")
+    expect run_command("play - --trace", input: input).stdout
+      .contains("12.ann aborted, as Ada mon-9 was already used at a later timestamp\n")
+  })
+}
+
+test "one of two rivals commits, on every seed" with scenarios {
+  input = small_school + "10 ann book Maths Ada Hall mon-9\n10 bob book Art Ada Hall mon-9"
+  with_tool(() => {
+    expect run_command("play - --delay 5 --seed 2", input: input).stdout
+      .contains("jobs: 1 committed")
+    expect run_command("play - --delay 5 --runs 1000", input: input).stdout
+      .starts_with("jobs: 1000 committed")
+  })
+}
