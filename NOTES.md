@@ -29,6 +29,7 @@
    one period.
 9. **A view shows each teacher with the room that she's really in.**
 10. **A move is refused only if it can't be made** in the timetable that its scheduler read.
+11. **My job is aborted only if someone's committed change wrote one of its slots after I read it.**
 
 ## Other rules that a user would notice
 - A scheduler does one job at a time, in the order that she's given them.

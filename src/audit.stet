@@ -21,6 +21,8 @@ pub type Violation =
   | half_move(Stamp, lesson: Text)
   // The reading at this stamp missed a change whose author had already heard that it committed.
   | missed_commit(Stamp, Slot)
+  // A job ended with this change's abort, but nothing was written to the slot after she read it.
+  | needless_abort(Stamp, Slot)
   // The slot's history on disk isn't just the committed writes, in order.
   | wrong_disk(Slot)
   | unfinished_jobs(Int)
@@ -49,6 +51,7 @@ pub fn audit(resources: [Resource], recording: Recording) -> Verdict {
   check_double_bookings(committed, edit violations)
   check_changes(kinds, committed, edit violations)
   check_readings(recording.jobs, writes, edit violations)
+  check_aborts(recording.jobs, writes, edit violations)
   check_views(kinds, recording.jobs, edit violations)
   check_freshness(recording.jobs, committed, edit violations)
   check_disks(recording, writes, edit violations)
@@ -117,15 +120,23 @@ fn check_readings(jobs: [Finished], writes: Writes, edit violations: List<Violat
   for job in jobs {
     at = job.report.reading.at
     for slot, seen in job.report.reading.versions {
-      expected = if writes.get(slot) is some(versions) {
-        latest(versions[..versions.partition_point(version => version.stamp < at)])
-      } else {
-        never_booked
-      }
-
-      if seen != expected { violations.push(:wrong_read(at, slot)) }
+      if seen != last_write_before(writes, slot, at) { violations.push(:wrong_read(at, slot)) }
     }
   }
+}
+
+fn check_aborts(jobs: [Finished], writes: Writes, edit violations: List<Violation>) {
+  for job in jobs {
+    :decided(stamp, :aborted(refusal)) = job.report.ending else continue
+    if last_write_before(writes, refusal.slot, stamp).stamp < job.report.reading.at {
+      violations.push(:needless_abort(stamp, refusal.slot))
+    }
+  }
+}
+
+fn last_write_before(writes: Writes, slot: Slot, at: Stamp) -> Version {
+  versions = writes.get(slot) else return never_booked
+  latest(versions[..versions.partition_point(version => version.stamp < at)])
 }
 
 // A view has all of a period's slots, so each lesson in it must be whole. This doesn't rely on the

@@ -2,6 +2,7 @@
 import ./samples {
   ada, ada_in_hall, ben, ben_in_lab, booking, hall, lab, lesson, move_at, school, view_at,
 }
+import ./scheduler { Reading }
 import ./shard { Shard }
 import ./simulation { Stuck }
 import ./timetable { Access, Refusal }
@@ -34,7 +35,20 @@ test "a good run passes" {
 test "a scheduler is told that a committed change was aborted" {
   var run = good_run()
   run.jobs[1].report.ending = :decided(moved, :aborted(Refusal { slot: ada, conflict: :held }))
-  expect violations(run) == [:split_outcome(moved)]
+  expect violations(run) == [:split_outcome(moved), :needless_abort(moved, ada)]
+}
+
+test "an abort must name a slot that was written between her reading and her change" {
+  var run = good_run()
+  (read_at, tick, slot, is_fair) =
+    each((10, 13, hall, true), (10, 13, lab, false), (10, 11, hall, false), (13, 14, hall, false))
+
+  stamp = samples.stamp(tick)
+  run.jobs[2].began_after = 0
+  edit report = run.jobs[2].report
+  report.reading = Reading { ..report.reading, at: samples.stamp(read_at), versions: Map() }
+  report.ending = :decided(stamp, :aborted(Refusal { slot, conflict: :changed }))
+  expect violations(run) == if is_fair { [] } else { [:needless_abort(stamp, slot)] }
 }
 
 test "a change commits on a read that didn't hold" {

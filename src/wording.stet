@@ -36,6 +36,8 @@ pub fn Names.violation(self, violation: Violation) -> Text {
     :reused_id(stamp, lesson) => "{@stamp(stamp)} didn't book {lesson} as a lesson of its own"
     :half_move(stamp, lesson) => "{@stamp(stamp)} saw half of {lesson}"
     :missed_commit(stamp, slot) => "{@stamp(stamp)} missed an earlier commit in {slot_text(slot)}"
+    :needless_abort(stamp, slot) =>
+      "{@stamp(stamp)} was aborted, but {slot_text(slot)} hadn't changed"
     :wrong_disk(slot) => "the history of {slot_text(slot)} isn't the committed writes"
     :unfinished_jobs(count) => "{count.with_noun("job", "jobs")} never finished"
     :left_in_doubt(id) => "{@nodes[id]} was left in doubt"
