@@ -6,9 +6,6 @@
   change's slots dies, the others may have to wait for it to restart. They ask only each other, so
   they wait even if a live coordinator knows the outcome, and so does any job that needs a slot that
   they hold. Asking the coordinator too would shorten some waits. Only replicas would end them all.
-- **Must one of two rivals win, and may a view abort a change?** Here two bookings of the same teacher
-  and room may both be aborted, and a scheduler who views a period without a pause can abort every
-  change to it. The alternative is to try an aborted change again, or to give changes priority.
 - **Does a read "still hold" if the slot was changed and then changed back?** Here it doesn't, and
   the change is aborted.
 
@@ -33,10 +30,9 @@
 
 ## Other rules that a user would notice
 - A scheduler does one job at a time, in the order that she's given them.
-- An aborted change isn't tried again. A move that her reading already rules out isn't submitted.
-- Two changes that compete on more than one shard may both be aborted.
-- Reading a slot, even just to view it, aborts any change to it with an earlier timestamp that its
-  shard hasn't yet voted on.
+- If a slot was only held by another change, or used at a later timestamp, she reads again and tries
+  again, ahead of her queued jobs. A move that her latest reading rules out isn't submitted.
+- A job has one ending, which is printed and counted once. Earlier tries show only under `--trace`.
 - The timetable starts empty. Each booking makes a lesson of its own, which stays that lesson through
   every move. Its name is only a label, and may repeat.
 - A move or a cancel means whichever lesson of that name has the teacher and the room that it starts

@@ -77,14 +77,15 @@ test "moves that can't be made, and a job that waits for a dead shard" with scen
   })
 }
 
-test "an abort gives its true reason" with scenarios {
+test "a trace gives the true reason for a refused try" with scenarios {
   (rival, reason) = each(
     ("9 bob book Biology Ben Hall mon", "Hall mon is held by another change"),
     ("12 bob view mon", "Ada mon was already used at a later timestamp"),
   )
 
   with_tool(() => {
-    stdout = run_command("play -", input: "{head}10 ann book Art Ada Hall mon\n{rival}").stdout
+    input = "{head}10 ann book Art Ada Hall mon\n{rival}"
+    stdout = run_command("play - --trace", input: input).stdout
     expect stdout.contains("12.ann aborted, as {reason}\n")
   })
 }

@@ -134,7 +134,9 @@ test "each job takes or shows whole lessons, as a plain list does" (seed: u64, i
 }
 
 test "the runs that are compared with the list have every kind of ending" {
-  lines = [1, 2, 3].flat_map(seed => compare_run(u64(seed), rough))
+  // Only about one run in ten has an aborted move.
+  var lines = List<Text>()
+  for seed in 1..=80 { lines.append(compare_run(u64(seed), rough)) }
   for (job, ending) in [
     ("move", "committed"),
     ("move", "aborted"),

@@ -1,5 +1,6 @@
 // A scheduler at her desk. She does one job at a time: she reads its slots at one timestamp, and
-// then submits her change at a later one.
+// then submits her change at a later one. If a slot was only held, or used at a later timestamp,
+// she reads them again and tries again.
 import ./messages { Envelope, Reply }
 import ./moves { Move, Obstacle }
 import ./timetable { Change, NodeId, Outcome, SchedulerId, Slot, Snapshot, Stamp, Version, origin }
@@ -110,8 +111,13 @@ pub spec fn Scheduler.may_have(self, reply: Reply?, reading: Reading) -> Bool {
       })
 }
 
-// Whether a step may submit or report this. A job submits at most one change, with a new stamp, and
-// then only that change's outcome can end it.
+// Whether a change with this outcome is its job's last.
+pub spec fn ends_job(outcome: Outcome) -> Bool {
+  if outcome is :aborted(refusal) { refusal.conflict is :changed }
+}
+
+// Whether a step may submit or report this. A job submits one change at a time, each with a new
+// stamp. Only that change's outcome can end the job, and only its abort can make her read again.
 pub spec fn Scheduler.may_act(self, reply: Reply?, step: Step, now: Scheduler) -> Bool {
   if @phase is :submitting(reading, change, _) {
     step.submitted is none
@@ -119,7 +125,10 @@ pub spec fn Scheduler.may_act(self, reply: Reply?, step: Step, now: Scheduler) -
         identical(report.reading, reading)
           and reply is some(:decided(stamp, outcome))
           and stamp == change.stamp
+          and ends_job(outcome)
           and report.ending == :decided(stamp, outcome)
+      } else if now.phase is :reading(again, _, _) {
+        @latest < again.at and reply is some(:decided(stamp, :aborted(_))) and stamp == change.stamp
       } else {
         now.phase is :submitting(kept, same, _)
           and identical(kept, reading)
@@ -159,7 +168,8 @@ pub fn Scheduler.start(edit self, job: Job, clock: Int) -> Step {
   claim is_sound_step(old self, none, result, self)
   claim result.reading(self)?.job == job
 
-  @look(job, clock, is_second_look: false)
+  if not job.slots().is_empty() { return @look(job, clock, is_second_look: false) }
+  @act_on(Reading { job, at: @issue_stamp(clock), versions: Map() }, clock)
 }
 
 pub fn Scheduler.receive(edit self, reply: Reply, clock: Int) -> Step {
@@ -167,8 +177,9 @@ pub fn Scheduler.receive(edit self, reply: Reply, clock: Int) -> Step {
   claim result.reading(self)?.job == (old self).reading()?.job
 
   // She doesn't ignore her change's outcome, or the last answer that a reading needs.
-  claim if old @phase is :submitting(_, change, _) and reply is :decided(stamp, _) {
-    (result.finished is not none) == (stamp == change.stamp)
+  claim if old @phase is :submitting(_, change, _) and reply is :decided(stamp, outcome) {
+    (result.finished is not none) == (stamp == change.stamp and ends_job(outcome))
+      and (@phase is :reading(_, _, _)) == (stamp == change.stamp and not ends_job(outcome))
   }
 
   claim if old @phase is :reading(reading, missing, is_second_look)
@@ -182,10 +193,7 @@ pub fn Scheduler.receive(edit self, reply: Reply, clock: Int) -> Step {
 
   match reply {
     :seen(snapshot) => @add_snapshot(snapshot, clock)
-    :decided(stamp, outcome) => {
-      :submitting(reading, change, _) = @phase else return Step {}
-      if stamp == change.stamp { @finish(reading, :decided(stamp, outcome)) } else { Step {} }
-    }
+    :decided(stamp, outcome) => @hear_outcome(stamp, outcome, clock)
   }
 }
 
@@ -214,7 +222,6 @@ fn Scheduler.issue_stamp(edit self, clock: Int) -> Stamp {
 fn Scheduler.look(edit self, job: Job, clock: Int, is_second_look: Bool) -> Step {
   reading = Reading { job, at: @issue_stamp(clock), versions: Map() }
   missing = Set.of(job.slots())
-  if missing.is_empty() { return @act_on(reading, clock) }
   outbox = ask_for(missing, reading.at)
   @phase = :reading(reading, missing, is_second_look)
   Step { outbox }
@@ -261,6 +268,16 @@ fn Scheduler.act_on(edit self, reading: Reading, clock: Int) -> Step {
       Step { outbox: [@submit(reading, change, @home)], submitted: change }
     }
   }
+}
+
+fn Scheduler.hear_outcome(edit self, stamp: Stamp, outcome: Outcome, clock: Int) -> Step {
+  :submitting(reading, change, _) = @phase else return Step {}
+  if stamp != change.stamp { return Step {} }
+  if outcome is :aborted(refusal) and refusal.conflict is :held | :overtaken {
+    return @look(reading.job, clock, is_second_look: false)
+  }
+
+  @finish(reading, :decided(stamp, outcome))
 }
 
 fn Scheduler.submit(edit self, reading: Reading, change: Change, coordinator: NodeId) -> Envelope {

@@ -1,6 +1,6 @@
 import ./moves { Place }
 import ./samples { ada, booking, hall, lesson, stamp }
-import ./timetable { never_booked }
+import ./timetable { Conflict, Refusal, never_booked }
 
 const book_art =
   Job.move(Move { lesson: "Art", from: none, to: Place { teacher: ada, room: hall } })
@@ -85,4 +85,34 @@ test "a second look keeps nothing from the first, even if an answer is repeated"
   expect ann.receive(seen(10, ada, before), 14) == Step {}
   expect ann.receive(seen(71, hall, after), 14).finished?.reading.versions
     == Map.of_pairs([(ada, after), (hall, after)])
+}
+
+// Her booking of Art was read at 10 and submitted at 12.
+fn waiting_scheduler() -> Scheduler {
+  var ann = new_scheduler()
+  _ = ann.start(book_art, 10)
+  for slot in [ada, hall] { _ = ann.receive(seen(10, slot), 12) }
+  ann
+}
+
+fn refused(tick: Size, conflict: Conflict) -> Reply {
+  :decided(stamp(tick), :aborted(Refusal { slot: hall, conflict }))
+}
+
+test "a refusal ends her job only if the slot has changed" {
+  var ann = waiting_scheduler()
+  conflict = each(Conflict.all)
+  step = ann.receive(refused(12, conflict), 16)
+  expect (step.finished is not none) == (conflict is :changed)
+  expect ann.is_busy() == (conflict is not :changed)
+}
+
+test "she reads again before she tries again, and ignores more news of her first try" {
+  var ann = waiting_scheduler()
+  expect ann.receive(refused(12, :overtaken), 16) == Step { outbox: looks(16) }
+  expect ann.receive(refused(12, each(Conflict.all)), 17) == Step {}
+
+  _ = ann.receive(seen(16, ada), 18)
+  step = ann.receive(seen(16, hall, Version { stamp: stamp(14), booking: lesson("Biology") }), 18)
+  expect step.finished?.ending == :blocked(Obstacle { slot: hall, found: lesson("Biology") })
 }

@@ -41,8 +41,11 @@ test "a long, rough run has every kind of ending, and many commits" {
   endings = recording.jobs.map(job => job.report.ending)
   expect endings.count(ending => ending is :decided(_, :committed)) * 5 > endings.size
   expect endings.has(:viewed) and endings.any(ending => ending is :blocked(_))
+  outcomes = recording.shards.flat_map(shard => shard.outcomes.values())
   for conflict in timetable.Conflict.all {
+    expect outcomes.any(outcome => outcome is :aborted(why) and why.conflict == conflict)
     expect endings.any(ending => ending is :decided(_, :aborted(why)) and why.conflict == conflict)
+      == (conflict is :changed)
   }
 
   expect recording.traffic.crashes > 20
@@ -53,6 +56,7 @@ test "a scheduler who works alone on a sound network is never aborted" {
   faults = Faults { repeat: 20, until: 2000 }
   recording = audited_run(School { schedulers: 1 }, faults, u64(each(1..=5)))
   expect not recording.jobs.any(job => job.report.ending is :decided(_, :aborted(_)))
+  expect recording.shards.all(shard => shard.outcomes.all((_, outcome) => outcome is :committed))
 }
 
 test "every job finishes although everyone's coordinator dies for good" (seed: u64, at: u8) {
