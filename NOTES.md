@@ -19,7 +19,7 @@
 5. **What I'm told is true.** If I hear "committed" my change is never lost, and if I hear "aborted"
    it leaves no trace.
 6. **Nothing stays stuck.** Once the network works and the nodes are up, every scheduler gets her
-   answer and no slot stays held.
+   answer, even among rivals who all began together, and no slot stays held.
 7. **A run can be replayed.** The same command and seed give the same run.
 8. **A move or a cancel takes one whole lesson,** its teacher and its room, and leaves every other
    lesson as it was, whatever they're called. So every lesson is always one teacher and one room, in
@@ -32,6 +32,7 @@
 - A scheduler does one job at a time, in the order that she's given them.
 - If a slot was only held by another change, or used at a later timestamp, she reads again and tries
   again, ahead of her queued jobs. A move that her latest reading rules out isn't submitted.
+- A retry's timestamp is ahead of her clock, and so are those of the jobs that come after it.
 - A job has one ending, which is printed and counted once. Earlier tries show only under `--trace`.
 - The timetable starts empty. Each booking makes a lesson of its own, which stays that lesson through
   every move. Its name is only a label, and may repeat.

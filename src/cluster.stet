@@ -70,7 +70,8 @@ spec fn knows_only_truth(nodes: [Node], changes: Changes, node: Node) -> Bool {
 pub spec fn is_truthful(nodes: [Node], changes: Changes, envelope: Envelope) -> Bool {
   match envelope {
     :to_node(id, :look(_, slots)) => every slot in slots { slot.node == id }
-    :to_node(_, :submit(change) | :prepare(change, _)) => was_submitted(changes, change)
+    :to_node(_, :submit(change) | :offer(change) | :prepare(change, _)) =>
+      was_submitted(changes, change)
     :to_node(_, :vote(stamp, voter, vote)) => vote_of(nodes, voter, stamp) == vote
     :to_node(_, :decided(stamp, outcome)) | :to_scheduler(_, :decided(stamp, outcome)) => {
       is_true_outcome(nodes, changes, stamp, outcome)

@@ -5,6 +5,7 @@ import ./timetable { Change, NodeId, Outcome, SchedulerId, Slot, Snapshot, Stamp
 pub type Request =
   | look(at: Stamp, slots: List<Slot>)
   | submit(Change)
+  | offer(Change)  // Vote on this, and if it's yes, pass it to the next shard.
   | prepare(Change, coordinator: NodeId)
   | vote(Stamp, voter: NodeId, Vote)
   | decided(Stamp, Outcome)

@@ -4,6 +4,10 @@
 // shards vote yes, and each keeps its vote on disk. So a coordinator only counts the votes, any
 // number of nodes may count them at once, and a shard that's left waiting counts them itself.
 //
+// Rivals who ask all of their shards at once may each get some, and all lose, time after time. So a
+// retry is offered to its shards one by one, in order of id, and only the last counts the votes.
+// Whoever loses at one shard then takes nothing at the later ones, and leaves those to the winner.
+//
 // Each call is one step. Whoever runs a node must save its shard before sending what a step
 // returns.
 import ./messages { Envelope, Request }
@@ -28,6 +32,7 @@ pub spec fn Node.stands_by(self, envelope: Envelope) -> Bool {
     :to_node(_, :prepare(change, _)) => {
       @rounds.get(change.stamp) is some(round) and identical(round.change, change)
     }
+    :to_node(_, :offer(change)) => @shard.ballots.get(change.stamp)?.vote == :yes
     :to_node(_, :vote(stamp, voter, vote)) => {
       voter == @shard.id and @shard.ballots.get(stamp)?.vote == vote
     }
@@ -52,7 +57,7 @@ pub spec fn Node.may_conclude(self, request: Request, stamp: Stamp, outcome: Out
         and @rounds.get(stamp) is some(round)
         and every node in round.waiting { node == voter }
     }
-    :submit(change) =>
+    :submit(change) | :offer(change) =>
       change.stamp == stamp and outcome is :committed and change.accesses.is_empty()
     :look(_, _) | :prepare(_, _) => false
   }
@@ -72,7 +77,7 @@ pub spec fn Node.may_have(self, request: Request, stamp: Stamp, round: Round) ->
         or (request is :vote(about, voter, :yes) and about == stamp and voter == node)
     }
   } else {
-    request is :submit(change) and is_new_round(round, change)
+    request is :submit(change) | :offer(change) and is_new_round(round, change)
   }
 }
 
@@ -104,13 +109,21 @@ pub fn Node.receive(edit self, request: Request) -> List<Envelope> {
     }
   }
 
+  claim every envelope in result {
+    if envelope is :to_node(_, :offer(passed)) {
+      request is :offer(change) and identical(passed, change)
+    }
+  }
+
   claim every stamp, ballot in @shard.ballots {
     (old @shard).ballots.has(stamp)
-      or (request is :prepare(change, _) and identical(ballot.change, change))
+      or (request is :prepare(change, _) | :offer(change) and identical(ballot.change, change))
   }
 
   claim every stamp, outcome in @shard.outcomes {
-    (old @shard).outcomes.has(stamp) or (old self).may_conclude(request, stamp, outcome)
+    (old @shard).outcomes.has(stamp)
+      or (old self).may_conclude(request, stamp, outcome)
+      or (outcome is :aborted(refusal) and @shard.ballots.get(stamp)?.vote == :no(refusal))
   }
 
   claim every stamp, round in @rounds { (old self).may_have(request, stamp, round) }
@@ -130,6 +143,10 @@ pub fn Node.receive(edit self, request: Request) -> List<Envelope> {
       and stamp == change.stamp
   }
 
+  claim if request is :offer(change) {
+    @shard.ballots.has(change.stamp) or @shard.outcomes.has(change.stamp)
+  }
+
   claim if request is :vote(stamp, voter, vote)
       and (old @rounds).get(stamp) is some(round)
       and (vote is :no(_) or every node in round.waiting { node == voter }) {
@@ -143,6 +160,7 @@ pub fn Node.receive(edit self, request: Request) -> List<Envelope> {
   match request {
     :look(at, slots) => @answer_look(at, slots)
     :submit(change) => @coordinate(change)
+    :offer(change) => @answer_offer(change)
     :prepare(change, coordinator) => [:to_node(coordinator, @answer_prepare(change))]
     :vote(stamp, voter, vote) => @count_vote(stamp, voter, vote)
     :decided(stamp, outcome) => @conclude(stamp, outcome)
@@ -211,6 +229,17 @@ fn Node.coordinate(edit self, change: Change) -> List<Envelope> {
   round.ask_for_votes(@shard.id)
 }
 
+fn Node.answer_offer(edit self, change: Change) -> List<Envelope> {
+  if @shard.outcomes.has(change.stamp) { return @coordinate(change) }
+  if @shard.vote(change) is :no(refusal) {
+    @shard.settle(change.stamp, :aborted(refusal))
+    return @announce(change, :aborted(refusal))
+  }
+
+  next = change.shard_after(@shard.id) else return @coordinate(change)
+  [:to_node(next, :offer(change))]
+}
+
 // A shard that knows the outcome passes it on, so the asker needn't reach the others.
 fn Node.answer_prepare(edit self, change: Change) -> Request {
   if @shard.outcomes.get(change.stamp) is some(outcome) { return :decided(change.stamp, outcome) }
@@ -230,10 +259,13 @@ fn Node.conclude(edit self, stamp: Stamp, news: Outcome) -> List<Envelope> {
   round = @rounds.swap_remove(stamp) else return []
 
   // If two shards refused, it may already have an abort on record, with the other's reason.
-  outcome = @shard.outcomes[stamp]
+  @announce(round.change, @shard.outcomes[stamp])
+}
 
+fn Node.announce(self, change: Change, outcome: Outcome) -> List<Envelope> {
+  stamp = change.stamp
   var outbox = List<Envelope>()
-  for node in round.change.shards() {
+  for node in change.shards() {
     if node != @shard.id { outbox.push(:to_node(node, :decided(stamp, outcome))) }
   }
 

@@ -144,3 +144,42 @@ test "a coordinator that owns nothing asks again for just the votes that were lo
   _ = node.receive(:vote(art.stamp, teachers, :yes))
   expect node.is_waiting() and node.time_out() == [:to_node(rooms, :prepare(art, office))]
 }
+
+test "of two rivals that are offered, one commits, and the other never reaches the second shard" {
+  rival = booking(7, "Biology", [ada, hall])
+  var bench = Bench {
+    in_flight: [art, rival].map(change => Envelope.to_node(teachers, :offer(change))),
+  }
+
+  bench.deliver()
+  expect bench.replies == [
+    :decided(rival.stamp, :aborted(Refusal { slot: ada, conflict: :held })),
+    :decided(art.stamp, :committed),
+  ]
+
+  expect not bench.nodes[rooms].shard.ballots.has(rival.stamp)
+  expect not bench.nodes.any(node => node.is_waiting())
+}
+
+test "an offer that the second shard refuses is dropped by the first" {
+  var bench = Bench {}
+  bench.submit(art, office)
+  bench.deliver()
+  bench.in_flight.push(:to_node(teachers, :offer(biology)))
+  bench.deliver()
+  expect bench.replies[1..]
+    == [:decided(biology.stamp, :aborted(Refusal { slot: hall, conflict: :changed }))]
+  expect bench.bookings([ben]) == [:free] and not bench.nodes.any(node => node.is_waiting())
+}
+
+test "an offered change is made once, wherever it's lost or repeated" {
+  offer = Envelope.to_node(teachers, :offer(art))
+  var bench = Bench { in_flight: [offer] }
+  bench.deliver(each(1..=8))
+  if each(false, true) { bench.in_flight.clear() } else { bench.in_flight.push(offer) }
+  bench.deliver()
+  bench.wait()
+  expect bench.replies.all(reply => reply == :decided(art.stamp, :committed))
+  expect [ada, hall].all(slot => bench.nodes[slot.node].shard.histories[slot].versions.size == 1)
+  expect not bench.nodes.any(node => node.is_waiting())
+}

@@ -92,13 +92,13 @@ spec fn is_true_report(cluster: Cluster, grounds: Grounds, report: Report) -> Bo
 }
 
 // There's a scheduler for each of `homes`, who asks that node first.
-pub fn Run.new(resources: [Resource], node_count: NodeCount, homes: [NodeId]) -> Run {
+pub fn Run.new(resources: [Resource], node_count: NodeCount, homes: [NodeId], pace: Size) -> Run {
   require has_distinct_names(resources)
 
   Run {
     resources,
     cluster: Cluster(node_count),
-    schedulers: List.filled_by(homes.size, id => Scheduler(id, homes[id], node_count)),
+    schedulers: List.filled_by(homes.size, id => Scheduler(id, homes[id], node_count, pace)),
   }
 }
 

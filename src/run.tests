@@ -32,7 +32,7 @@ fn Run.follow(edit self, scenario: Scenario, at: Int, event: Event) {
 
 fn replayed(scenario: Scenario, seed: u64) -> Run {
   homes = scenario.desks.map(desk => desk.home)
-  var run = Run(scenario.resources, scenario.node_names.size, homes)
+  var run = Run(scenario.resources, scenario.node_names.size, homes, scenario.faults.timeout())
   recording = simulation.run(scenario, seed, (at, event) => run.follow(scenario, at, event))
   expect run.reports == recording.jobs.map(job => job.report)
   expect run.cluster.changes.values() == recording.changes

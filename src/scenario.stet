@@ -21,6 +21,9 @@ pub data Faults {
   until: Int = 0,
 }
 
+// Just longer than the four messages from a submit to its answer.
+pub fn Faults.timeout(self) -> Size { 4 * @delay + 1 }
+
 pub type Kind = teacher | room
 pub data Resource { name: Text, kind: Kind, node: NodeId }
 

@@ -33,9 +33,16 @@ pub type Scheduler {
   // The node that she asks first to coordinate a change.
   home: NodeId,
   node_count: NodeCount,
+  // About how many ticks a try takes.
+  pace: Size,
   // The latest stamp that she has issued or heard of.
   pub readonly latest: Stamp = origin,
   pub readonly phase: Phase = :idle,
+  // How many changes have been refused for the job in hand.
+  refusals: Size = 0,
+  // A held slot, which she reads before any other. Its shard won't answer until the change that
+  // holds it has ended, so her reads can't overtake that change at the shards it has yet to reach.
+  gate: Slot? = none,
 }
   claim if @phase is :reading(reading, missing, _) {
     reading.at.author == @id and reading.at <= @latest and every slot: Slot {
@@ -92,7 +99,8 @@ pub spec fn Step.reading(self, now: Scheduler) -> Reading? { @finished?.reading 
 pub spec fn Scheduler.stands_by(self, envelope: Envelope) -> Bool {
   match envelope {
     :to_node(node, :look(_, slots)) => every slot in slots { slot.node == node }
-    :to_node(_, :submit(change)) => @phase is :submitting(_, own, _) and identical(own, change)
+    :to_node(_, :submit(change) | :offer(change)) =>
+      @phase is :submitting(_, own, _) and identical(own, change)
     else => false
   }
 }
@@ -156,8 +164,13 @@ pub spec fn is_sound_step(was: Scheduler, reply: Reply?, step: Step, now: Schedu
     and every envelope in step.outbox { now.stands_by(envelope) }
 }
 
-pub fn Scheduler.new(id: SchedulerId, home: NodeId, node_count: NodeCount) -> Scheduler {
-  Scheduler { id, home, node_count }
+pub fn Scheduler.new(
+  id: SchedulerId,
+  home: NodeId,
+  node_count: NodeCount,
+  pace: Size,
+) -> Scheduler {
+  Scheduler { id, home, node_count, pace }
 }
 
 pub fn Scheduler.is_busy(self) -> Bool { @phase is not :idle }
@@ -168,6 +181,7 @@ pub fn Scheduler.start(edit self, job: Job, clock: Int) -> Step {
   claim is_sound_step(old self, none, result, self)
   claim result.reading(self)?.job == job
 
+  @refusals = 0
   if not job.slots().is_empty() { return @look(job, clock, is_second_look: false) }
   @act_on(Reading { job, at: @issue_stamp(clock), versions: Map() }, clock)
 }
@@ -204,27 +218,37 @@ pub fn Scheduler.time_out(edit self) -> Step {
 
   match @phase {
     :idle => Step {}
-    :reading(reading, missing, _) => Step { outbox: ask_for(missing, reading.at) }
+    :reading(reading, missing, _) => Step { outbox: @ask_next(missing, reading.at) }
     :submitting(reading, change, coordinator) => {
-      Step { outbox: [@submit(reading, change, (coordinator + 1) % @node_count)] }
+      next = (coordinator + 1) % @node_count
+      outbox: List<Envelope> = [:to_node(next, :submit(change))]
+      @phase = :submitting(reading, change, next)
+      Step { outbox }
     }
   }
 }
 
 // A hybrid logical clock: the stamp follows her clock, unless that would repeat or go back.
-fn Scheduler.issue_stamp(edit self, clock: Int) -> Stamp {
+fn Scheduler.issue_stamp(edit self, clock: Int, lead: Size = 0) -> Stamp {
   claim result.author == @id and result == @latest and old @latest < result
 
-  @latest = Stamp { tick: max(@latest.tick + 1, clock), author: @id }
+  @latest = Stamp { tick: max(@latest.tick + 1, clock) + lead, author: @id }
   @latest
 }
+
+// How far ahead she stamps a change, so that reads made while it's on its way don't overtake it.
+fn Scheduler.lead(self) -> Size { 2 * @pace * @refusals }
 
 fn Scheduler.look(edit self, job: Job, clock: Int, is_second_look: Bool) -> Step {
   reading = Reading { job, at: @issue_stamp(clock), versions: Map() }
   missing = Set.of(job.slots())
-  outbox = ask_for(missing, reading.at)
+  outbox = @ask_next(missing, reading.at)
   @phase = :reading(reading, missing, is_second_look)
   Step { outbox }
+}
+
+fn Scheduler.ask_next(self, missing: Set<Slot>, at: Stamp) -> List<Envelope> {
+  if @gate is some(slot) { ask_for(Set.of([slot]), at) } else { ask_for(missing, at) }
 }
 
 fn Scheduler.add_snapshot(edit self, snapshot: Snapshot, clock: Int) -> Step {
@@ -240,13 +264,14 @@ fn Scheduler.add_snapshot(edit self, snapshot: Snapshot, clock: Int) -> Step {
     missing.swap_remove(slot)
   }
 
+  was_at_gate = @gate.take() is not none
   if @latest < snapshot.read_mark { @latest = snapshot.read_mark }
   if not missing.is_empty() {
     prove any slot in wanted { not snapshot.versions.has(slot) } by {
       prove missing.has(missing.keys()[0])
     }
 
-    return Step {}
+    return Step { outbox: if was_at_gate { ask_for(missing, reading.at) } else { [] } }
   }
 
   // If her clock was behind, she may have read the past. It has now caught up with all that
@@ -264,27 +289,32 @@ fn Scheduler.act_on(edit self, reading: Reading, clock: Int) -> Step {
   match move.plan(reading.versions, reading.at) {
     :blocked(obstacle) => @finish(reading, :blocked(obstacle))
     :go(accesses) => {
-      change = Change { stamp: @issue_stamp(clock), accesses }
-      Step { outbox: [@submit(reading, change, @home)], submitted: change }
+      change = Change { stamp: @issue_stamp(clock, @lead()), accesses }
+      @phase = :submitting(reading, change, @home)
+      Step { outbox: [@hand_in(change)], submitted: change }
     }
   }
+}
+
+// A first try goes to all of its shards at once, which is quicker. A retry goes to them in turn.
+fn Scheduler.hand_in(self, change: Change) -> Envelope {
+  if @refusals > 0 and change.shard_after(none) is some(first) {
+    return :to_node(first, :offer(change))
+  }
+
+  :to_node(@home, :submit(change))
 }
 
 fn Scheduler.hear_outcome(edit self, stamp: Stamp, outcome: Outcome, clock: Int) -> Step {
   :submitting(reading, change, _) = @phase else return Step {}
   if stamp != change.stamp { return Step {} }
   if outcome is :aborted(refusal) and refusal.conflict is :held | :overtaken {
+    @refusals += 1
+    if refusal.conflict is :held { @gate = refusal.slot }
     return @look(reading.job, clock, is_second_look: false)
   }
 
   @finish(reading, :decided(stamp, outcome))
-}
-
-fn Scheduler.submit(edit self, reading: Reading, change: Change, coordinator: NodeId) -> Envelope {
-  proved require reading.leads_to(change) and change.stamp.author == @id and change.stamp <= @latest
-
-  @phase = :submitting(reading, change, coordinator)
-  :to_node(coordinator, :submit(change))
 }
 
 fn Scheduler.finish(edit self, reading: Reading, ending: Ending) -> Step {

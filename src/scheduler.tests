@@ -5,7 +5,7 @@ import ./timetable { Conflict, Refusal, never_booked }
 const book_art =
   Job.move(Move { lesson: "Art", from: none, to: Place { teacher: ada, room: hall } })
 
-fn new_scheduler() -> Scheduler { Scheduler(0, home: 2, node_count: 3) }
+fn new_scheduler() -> Scheduler { Scheduler(0, home: 2, node_count: 3, pace: 5) }
 
 fn seen(at: Size, slot: Slot, version: Version = never_booked, read_mark: Stamp? = none) -> Reply {
   versions = Map.of_pairs([(slot, version)])
@@ -115,4 +115,17 @@ test "she reads again before she tries again, and ignores more news of her first
   _ = ann.receive(seen(16, ada), 18)
   step = ann.receive(seen(16, hall, Version { stamp: stamp(14), booking: lesson("Biology") }), 18)
   expect step.finished?.ending == :blocked(Obstacle { slot: hall, found: lesson("Biology") })
+}
+
+test "she waits at a held slot before she reads any other, and then offers her change" {
+  var ann = waiting_scheduler()
+  expect ann.receive(refused(12, :held), 16).outbox == looks(16)[1..]
+  expect ann.time_out().outbox == looks(16)[1..]
+  expect ann.receive(seen(16, hall), 23).outbox == looks(16)[..1]
+  expect ann.receive(seen(16, hall), 24) == Step {}
+
+  step = ann.receive(seen(16, ada), 25)
+  change = step.submitted else panic("both slots are free")
+  expect change.stamp == stamp(25 + 10) and step.outbox == [:to_node(0, :offer(change))]
+  expect ann.time_out().outbox == [:to_node(0, :submit(change))]
 }

@@ -102,7 +102,9 @@ fn World.new(scenario: Scenario, seed: u64) -> World {
     rng: random.new(seed),
     machines: List.filled_by(node_count, id => Machine { node: Node(Shard(id)) }),
     workers: List.filled_by(scenario.desks.size, id => {
-      Worker { scheduler: Scheduler(id, scenario.desks[id].home, node_count) }
+      Worker {
+        scheduler: Scheduler(id, scenario.desks[id].home, node_count, scenario.faults.timeout()),
+      }
     }),
     improviser: if scenario.improvised_periods.is_empty() { none } else { Improviser(scenario) },
     turning_points: (scenario.cues.map(cue => Int(cue.at)) + [0, scenario.faults.until]).sorted(),
@@ -131,8 +133,7 @@ fn World.into_recording(take self) -> Recording {
   recording
 }
 
-// Just longer than the four messages from a submit to its answer.
-fn World.timeout(self) -> Int { 4 * @scenario.faults.delay + 1 }
+fn World.timeout(self) -> Int { @scenario.faults.timeout() }
 
 fn World.last_progress(self) -> Int { @recording.jobs.last()?.ended_at else 0 }
 

@@ -42,6 +42,11 @@ pub fn Change.shards(self) -> Set<NodeId> {
   nodes
 }
 
+// The next of those nodes in order of id, or the first if `node` is none.
+pub fn Change.shard_after(self, node: NodeId?) -> NodeId? {
+  @shards().keys().filter(other => node is not some(last) or last < other).min()
+}
+
 // Why a slot can't take part in a change.
 pub table Conflict | text: Str {
   changed          | "has changed since it was read"
