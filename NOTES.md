@@ -27,6 +27,8 @@
 9. **A view shows each teacher with the room that she's really in.**
 10. **A move is refused only if it can't be made** in the timetable that its scheduler read.
 11. **My job is aborted only if someone's committed change wrote one of its slots after I read it.**
+12. **Views can't hold off a change** for as long as they keep coming, whatever the number of viewers
+    and their clocks, if the network works and the nodes are up. Views still end too.
 
 ## Other rules that a user would notice
 - A scheduler does one job at a time, in the order that she's given them.

@@ -1,6 +1,6 @@
 // Whole runs in which jobs keep getting in each other's way, and must all end anyway.
 import ./audit
-import ./scenario { Faults, Scenario }
+import ./scenario { ClockError, Faults, Scenario }
 import ./script
 import ./simulation { Finished }
 
@@ -61,4 +61,59 @@ test "exactly one of any rivals commits, whatever their clocks and the faults" (
   chance = if is_rough { 20 } else { 0 }
   faults = Faults { loss: chance, repeat: chance, crash: chance / 4, delay, until: 101_000 }
   expect play(crowd(size, skew), faults, seed).count(job => is_commit(job)) == 2
+}
+
+// Ann books a lesson, and then moves it in each way that there is, while the viewers keep looking.
+// They each have `views` views to do, and viewer n begins at tick n * `stagger`.
+fn audience(clocks: [Int], views: Int, stagger: Int = 0) -> Text {
+  var text = "{four_shards}scheduler ann via east\n"
+  for who, clock in clocks {
+    text.add("scheduler v{who} via {nodes[who % 4]} clock {clock}\n")
+  }
+
+  for who in 0..clocks.size {
+    text.add("{who * stagger} v{who} view mon tue\n".repeat(views))
+  }
+
+  text + """
+    10 ann book Maths Ben Lab mon
+    10 ann move Maths Ben Lab mon to Ada Hall tue
+    10 ann move Maths Ada Hall tue to Ada Lab tue
+    10 ann move Maths Ada Lab tue to Ben Lab tue
+    10 ann cancel Maths Ben Lab tue
+    """
+}
+
+// Expects all of ann's jobs to commit before half of the views are over.
+fn expect_commits_among_views(jobs: [Finished]) {
+  expect jobs[..jobs.size / 2].count(job => is_commit(job)) == 5
+}
+
+test "50 bookings all commit while someone with a fast clock views without a pause" {
+  periods = List.filled_by(50, index => "p{index}")
+  text = "{four_shards}scheduler ann via east\nscheduler bob via west clock 20\n"
+    + periods.map(period => "10 ann book Maths Ada Hall {period}\n").join("")
+    + "0 bob view {periods.join(" ")}\n".repeat(600)
+  jobs = play(text, Faults { delay: each(1, 5) }, seed: 1)
+  expect jobs.count(job => is_commit(job)) == 50 and jobs.last()?.report.ending == :viewed
+}
+
+type Viewers = List<ClockError> where 1 <= it.size <= 8
+
+test "views can't hold off a change, whatever the viewers' clocks" (
+  seed: u64,
+  clocks: Viewers,
+  delay: ShortDelay,
+) {
+  expect_commits_among_views(play(audience(clocks, views: 150), Faults { delay }, seed))
+}
+
+test "nor can 600 viewers, who hear of a retry's timestamp before some of its shards do" {
+  clocks = List.filled_by(600, who => who * 10)
+  expect_commits_among_views(play(audience(clocks, views: 70), Faults { delay: 3 }, seed: 1))
+}
+
+test "nor can a new viewer at every tick, each with a far faster clock than the last" {
+  clocks = List.filled_by(2000, who => who * 500_000_000)
+  expect_commits_among_views(play(audience(clocks, views: 1, stagger: 1), Faults {}, seed: 1))
 }

@@ -28,6 +28,9 @@ pub type Phase =
 
 pub type NodeCount = Size where it >= 1
 
+// More than any two schedulers' clocks can differ by, so a longer lead would gain nothing.
+const max_lead = 4_000_000_000_000
+
 pub type Scheduler {
   pub readonly id: SchedulerId,
   // The node that she asks first to coordinate a change.
@@ -38,8 +41,9 @@ pub type Scheduler {
   // The latest stamp that she has issued or heard of.
   pub readonly latest: Stamp = origin,
   pub readonly phase: Phase = :idle,
-  // How many changes have been refused for the job in hand.
-  refusals: Size = 0,
+  // How far ahead she stamps a retry, so that reads made while it's on its way don't overtake it.
+  // It doubles at each refusal, and so soon outruns any reader's clock. It's 0 for a first try.
+  lead: Size = 0,
   // A held slot, which she reads before any other. Its shard won't answer until the change that
   // holds it has ended, so her reads can't overtake that change at the shards it has yet to reach.
   gate: Slot? = none,
@@ -181,7 +185,7 @@ pub fn Scheduler.start(edit self, job: Job, clock: Int) -> Step {
   claim is_sound_step(old self, none, result, self)
   claim result.reading(self)?.job == job
 
-  @refusals = 0
+  @lead = 0
   if not job.slots().is_empty() { return @look(job, clock, is_second_look: false) }
   @act_on(Reading { job, at: @issue_stamp(clock), versions: Map() }, clock)
 }
@@ -218,7 +222,7 @@ pub fn Scheduler.time_out(edit self) -> Step {
 
   match @phase {
     :idle => Step {}
-    :reading(reading, missing, _) => Step { outbox: @ask_next(missing, reading.at) }
+    :reading(reading, missing, _) => Step { outbox: @ask_next(reading, missing) }
     :submitting(reading, change, coordinator) => {
       next = (coordinator + 1) % @node_count
       outbox: List<Envelope> = [:to_node(next, :submit(change))]
@@ -236,24 +240,26 @@ fn Scheduler.issue_stamp(edit self, clock: Int, lead: Size = 0) -> Stamp {
   @latest
 }
 
-// How far ahead she stamps a change, so that reads made while it's on its way don't overtake it.
-fn Scheduler.lead(self) -> Size { 2 * @pace * @refusals }
-
 fn Scheduler.look(edit self, job: Job, clock: Int, is_second_look: Bool) -> Step {
   reading = Reading { job, at: @issue_stamp(clock), versions: Map() }
   missing = Set.of(job.slots())
-  outbox = @ask_next(missing, reading.at)
+  outbox = @ask_next(reading, missing)
   @phase = :reading(reading, missing, is_second_look)
   Step { outbox }
 }
 
-fn Scheduler.ask_next(self, missing: Set<Slot>, at: Stamp) -> List<Envelope> {
-  if @gate is some(slot) { ask_for(Set.of([slot]), at) } else { ask_for(missing, at) }
+fn Scheduler.ask_next(self, reading: Reading, missing: Set<Slot>) -> List<Envelope> {
+  if @gate is some(slot) and reading.versions.is_empty() {
+    return ask_for(Set.of([slot]), reading.at)
+  }
+
+  ask_for(missing, reading.at)
 }
 
 fn Scheduler.add_snapshot(edit self, snapshot: Snapshot, clock: Int) -> Step {
   :reading(reading, missing, is_second_look) = edit @phase else return Step {}
   if snapshot.at != reading.at { return Step {} }
+  was_at_gate = reading.versions.is_empty() and @gate.take() is not none
   spec wanted = missing
   for slot, version in snapshot.versions {
     invariant every other in missing {
@@ -264,8 +270,12 @@ fn Scheduler.add_snapshot(edit self, snapshot: Snapshot, clock: Int) -> Step {
     missing.swap_remove(slot)
   }
 
-  was_at_gate = @gate.take() is not none
-  if @latest < snapshot.read_mark { @latest = snapshot.read_mark }
+  // She takes up a stamp that comes with a gate only if her next look will begin there.
+  if @latest < snapshot.read_mark and (snapshot.gate is none or not is_second_look) {
+    @latest = snapshot.read_mark
+    @gate = snapshot.gate
+  }
+
   if not missing.is_empty() {
     prove any slot in wanted { not snapshot.versions.has(slot) } by {
       prove missing.has(missing.keys()[0])
@@ -289,7 +299,7 @@ fn Scheduler.act_on(edit self, reading: Reading, clock: Int) -> Step {
   match move.plan(reading.versions, reading.at) {
     :blocked(obstacle) => @finish(reading, :blocked(obstacle))
     :go(accesses) => {
-      change = Change { stamp: @issue_stamp(clock, @lead()), accesses }
+      change = Change { stamp: @issue_stamp(clock, @lead), accesses, is_retry: @lead > 0 }
       @phase = :submitting(reading, change, @home)
       Step { outbox: [@hand_in(change)], submitted: change }
     }
@@ -298,7 +308,7 @@ fn Scheduler.act_on(edit self, reading: Reading, clock: Int) -> Step {
 
 // A first try goes to all of its shards at once, which is quicker. A retry goes to them in turn.
 fn Scheduler.hand_in(self, change: Change) -> Envelope {
-  if @refusals > 0 and change.shard_after(none) is some(first) {
+  if change.is_retry and change.shard_after(none) is some(first) {
     return :to_node(first, :offer(change))
   }
 
@@ -309,7 +319,7 @@ fn Scheduler.hear_outcome(edit self, stamp: Stamp, outcome: Outcome, clock: Int)
   :submitting(reading, change, _) = @phase else return Step {}
   if stamp != change.stamp { return Step {} }
   if outcome is :aborted(refusal) and refusal.conflict is :held | :overtaken {
-    @refusals += 1
+    @lead = min(2 * max(@lead, @pace), max_lead)
     if refusal.conflict is :held { @gate = refusal.slot }
     return @look(reading.job, clock, is_second_look: false)
   }

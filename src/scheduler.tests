@@ -129,3 +129,50 @@ test "she waits at a held slot before she reads any other, and then offers her c
   expect change.stamp == stamp(25 + 10) and step.outbox == [:to_node(0, :offer(change))]
   expect ann.time_out().outbox == [:to_node(0, :submit(change))]
 }
+
+test "her lead doubles at each refusal, and is gone by her next job" {
+  var ann = waiting_scheduler(), tick: Size = 12
+  for lead in [10, 20, 40] {
+    _ = ann.receive(refused(tick, :overtaken), 0)
+    _ = ann.receive(seen(tick + 1, ada), 0)
+    change = ann.receive(seen(tick + 1, hall), 0).submitted else panic("both slots are free")
+    expect change.is_retry and change.stamp == stamp(tick + 2 + lead)
+    tick = change.stamp.tick
+  }
+
+  _ = ann.receive(:decided(stamp(tick), :committed), 0)
+  _ = ann.start(book_art, 200)
+  _ = ann.receive(seen(200, ada), 202)
+  expect ann.receive(seen(200, hall), 202).submitted
+    == booking(202, "Art", [ada, hall], read_at: 200)
+}
+
+test "a hundred refusals don't overflow her stamps" {
+  var ann = waiting_scheduler()
+  for _ in 0..100 {
+    _ = ann.receive(refused(ann.latest.tick, :overtaken), 0)
+    at = ann.latest.tick
+    for slot in [ada, hall] { _ = ann.receive(seen(at, slot), 0) }
+    expect ann.phase is :submitting(_, _, _)
+  }
+}
+
+// An answer about a slot that's held by a retry with a later stamp.
+fn seen_held(at: Size, slot: Slot, held_at: Size) -> Reply {
+  versions = Map.of_pairs([(slot, never_booked)])
+  :seen(Snapshot { at: stamp(at), versions, read_mark: stamp(held_at), gate: slot })
+}
+
+test "she takes a retry's stamp to no other slot until the retry has ended" {
+  var ann = new_scheduler()
+  _ = ann.start(:view([ada, hall]), 10)
+  _ = ann.receive(seen_held(10, ada, held_at: 70), 12)
+  expect ann.time_out().outbox == looks(10)[1..]
+  expect ann.receive(seen(10, hall), 12).outbox == looks(71)[..1]
+  expect ann.time_out().outbox == looks(71)[..1]
+  expect ann.receive(seen(71, ada), 20).outbox == looks(71)[1..]
+
+  // Her view ends although there's another retry, and her next job doesn't overtake that one.
+  expect ann.receive(seen_held(71, hall, held_at: 200), 22).finished?.ending == :viewed
+  expect ann.start(:view([ada, hall]), 22).outbox == looks(72)
+}

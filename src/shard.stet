@@ -135,7 +135,29 @@ pub fn Shard.look(edit self, at: Stamp, slots: [Slot]) -> Snapshot? {
   }
 
   if slots.any(slot => must_wait(@histories, slot, at)) { return none }
-  read_all(edit @histories, at, slots)
+  var snapshot = read_all(edit @histories, at, slots)
+  if @in_doubt.has(snapshot.read_mark) and @ballots[snapshot.read_mark].change.is_retry {
+    // A reader who took up that stamp could overtake the retry at its other shards. So she's told
+    // only of the writes, which she mustn't miss, and where to wait for one that's in doubt.
+    (snapshot.read_mark, snapshot.gate) = @last_write(at, slots)
+  }
+
+  snapshot
+}
+
+// The stamp of the latest write to these slots, or `at` if that's later, and its slot if it's held.
+fn Shard.last_write(self, at: Stamp, slots: [Slot]) -> (Stamp, Slot?) {
+  var latest = at, held: Slot? = none
+  for slot in slots {
+    history = @histories[slot]
+    write = history.pending else history.newest()
+    if latest < write.stamp {
+      latest = write.stamp
+      held = if history.pending is none { none } else { slot }
+    }
+  }
+
+  (latest, held)
 }
 
 pub fn must_wait(histories: Histories, slot: Slot, at: Stamp) -> Bool {

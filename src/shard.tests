@@ -65,3 +65,27 @@ test "a repeated outcome doesn't touch the next change's hold" {
   expect rooms.histories[hall].pending?.stamp == biology.stamp
   expect rooms.in_doubt.keys() == [biology.stamp]
 }
+
+test "a reader is told where to wait for a retry, but only while it's in doubt" {
+  var rooms = Shard(1)
+  is_retry = each(false, true)
+  _ = rooms.vote(Change { ..art, is_retry })
+  answer = rooms.look(stamp(4), [lab, hall]) else panic("the change is later")
+  expect answer.read_mark == art.stamp and answer.gate == if is_retry { hall } else { none }
+
+  rooms.settle(art.stamp, :committed)
+  later = rooms.look(stamp(4), [lab, hall]) else panic("nothing is held")
+  expect later.read_mark == art.stamp and later.gate is none
+}
+
+test "a reader isn't told of a retry that only reads here, but is told of the write before it" {
+  var rooms = Shard(1)
+  _ = rooms.vote(art)
+  rooms.settle(art.stamp, :committed)
+  kept = Access { seen: rooms.histories[hall].newest(), write: none }
+  retry = Change { stamp: stamp(90), accesses: Map.of_pairs([(hall, kept)]), is_retry: true }
+  expect rooms.vote(retry) == :yes
+
+  answer = rooms.look(stamp(4), [hall]) else panic("nothing is held")
+  expect answer.read_mark == art.stamp and answer.gate is none
+}

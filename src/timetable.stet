@@ -31,7 +31,7 @@ pub const never_booked = Version { stamp: origin, booking: :free }
 pub data Access { seen: Version, write: Booking? }
 
 // An edit to the timetable, which commits on every shard or on none.
-pub data Change { stamp: Stamp, accesses: Map<Slot, Access> }
+pub data Change { stamp: Stamp, accesses: Map<Slot, Access>, is_retry: Bool = false }
 
 // The nodes that have a vote on this change.
 pub fn Change.shards(self) -> Set<NodeId> {
@@ -58,5 +58,12 @@ pub data Refusal { slot: Slot, conflict: Conflict }
 pub type Vote = yes | no(Refusal)
 pub type Outcome = committed | aborted(Refusal)
 
-// A shard's answer to a read. `read_mark` is the latest stamp that any of those slots has met.
-pub data Snapshot { at: Stamp, versions: Map<Slot, Version>, read_mark: Stamp }
+// A shard's answer to a read.
+pub data Snapshot {
+  at: Stamp,
+  versions: Map<Slot, Version>,
+  // The stamp for her to catch up with. No write to those slots, made or in doubt, is later.
+  read_mark: Stamp,
+  // If that may be the stamp of a retry that's still on its way, a slot that the retry holds.
+  gate: Slot? = none,
+}
