@@ -29,6 +29,8 @@
 11. **My job is aborted only if someone's committed change wrote one of its slots after I read it.**
 12. **Views can't hold off a change** for as long as they keep coming, whatever the number of viewers
     and their clocks, if the network works and the nodes are up. Views still end too.
+13. **A job takes effect at most once,** whatever is lost, repeated or crashes, and not at all if I
+    hear "aborted" or "not submitted". A commit's timestamp is the one at which it took effect.
 
 ## Other rules that a user would notice
 - A scheduler does one job at a time, in the order that she's given them.

@@ -23,6 +23,8 @@ pub type Violation =
   | missed_commit(Stamp, Slot)
   // A job ended with this change's abort, but nothing was written to the slot after she read it.
   | needless_abort(Stamp, Slot)
+  // This change committed, but its job went on without it, to try again or to end some other way.
+  | stray_commit(Stamp)
   // The slot's history on disk isn't just the committed writes, in order.
   | wrong_disk(Slot)
   | unfinished_jobs(Int)
@@ -52,6 +54,7 @@ pub fn audit(resources: [Resource], recording: Recording) -> Verdict {
   check_changes(kinds, committed, edit violations)
   check_readings(recording.jobs, writes, edit violations)
   check_aborts(recording.jobs, writes, edit violations)
+  check_commits(recording, committed, edit violations)
   check_views(kinds, recording.jobs, edit violations)
   check_freshness(recording.jobs, committed, edit violations)
   check_disks(recording, writes, edit violations)
@@ -131,6 +134,18 @@ fn check_aborts(jobs: [Finished], writes: Writes, edit violations: List<Violatio
     if last_write_before(writes, refusal.slot, stamp).stamp < job.report.reading.at {
       violations.push(:needless_abort(stamp, refusal.slot))
     }
+  }
+}
+
+// Each job accounts for one committed change at most.
+fn check_commits(recording: Recording, committed: [read Change], edit violations: List<Violation>) {
+  var owned = Set.of(recording.stuck.filter_map(stuck => stuck.awaited))
+  for job in recording.jobs {
+    if job.report.ending is :decided(stamp, :committed) { owned.add(stamp) }
+  }
+
+  for change in committed {
+    if not owned.has(change.stamp) { violations.push(:stray_commit(change.stamp)) }
   }
 }
 

@@ -1,4 +1,5 @@
 // Each test spoils a good run in one way, and expects the audit to say so.
+import ./moves { Obstacle }
 import ./samples {
   ada, ada_in_hall, ben, ben_in_lab, booking, hall, lab, lesson, move_at, school, view_at,
 }
@@ -35,7 +36,23 @@ test "a good run passes" {
 test "a scheduler is told that a committed change was aborted" {
   var run = good_run()
   run.jobs[1].report.ending = :decided(moved, :aborted(Refusal { slot: ada, conflict: :held }))
-  expect violations(run) == [:split_outcome(moved), :needless_abort(moved, ada)]
+  expect violations(run)
+    == [:split_outcome(moved), :needless_abort(moved, ada), :stray_commit(moved)]
+}
+
+test "a change commits, but its job ends without it" {
+  var run = good_run()
+  run.jobs[1].report.ending = :blocked(Obstacle { slot: ben, found: lesson("Art") })
+  expect violations(run) == [:stray_commit(moved)]
+}
+
+test "a change commits, and its scheduler is cut off before she hears" {
+  var run = simulation.run(school([move_at(10, 0, "Art", none, ada_in_hall)]), 1, (_, _) => {})
+  job = run.jobs.pop()?.report.reading.job else panic("the booking ended")
+  awaited: Stamp? = each(some(booked), none)
+  run.stuck = [Stuck { job, awaited }]
+  run.dead_nodes = [0, 1, 2]
+  expect violations(run) == if awaited is none { [:stray_commit(booked)] } else { [] }
 }
 
 test "an abort must name a slot that was written between her reading and her change" {

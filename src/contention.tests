@@ -117,3 +117,24 @@ test "nor can a new viewer at every tick, each with a far faster clock than the 
   clocks = List.filled_by(2000, who => who * 500_000_000)
   expect_commits_among_views(play(audience(clocks, views: 1, stagger: 1), Faults {}, seed: 1))
 }
+
+test "a job waits for a slot that's held by a change with a dead shard, at a bounded cost" {
+  // Bob reads Ada before ann's change holds her, and needs nothing from the shard that dies.
+  text = """
+    {four_shards}scheduler ann via north
+    scheduler bob via north clock {each(-5, 0)}
+    20 ann book Maths Ada Hall mon
+    {each(20, 21)} bob book Art Ada Lab mon
+    23 crash south
+
+    """
+
+  stuck = script.parse(text)
+  recording = simulation.run(stuck, 1, (_, _) => {})
+  expect audit.audit(stuck.resources, recording).violations == []
+  expect recording.jobs.is_empty() and recording.unfinished_jobs() == 2
+  expect recording.changes.size == 2
+
+  jobs = play(text + "1000000000000 restart south", Faults {}, seed: 1)
+  expect jobs.count(job => is_commit(job)) == 1
+}

@@ -6,7 +6,7 @@ import ./node { Node }
 import ./scenario { Action, Scenario }
 import ./scheduler { Job, Report, Scheduler, Step }
 import ./shard { Shard }
-import ./timetable { Change, NodeId, SchedulerId }
+import ./timetable { Change, NodeId, SchedulerId, Stamp }
 import ./workload { Improviser }
 
 // A node that crashed by chance is down for up to this many timeouts.
@@ -36,8 +36,9 @@ pub type Event =
 // `began_after` counts the jobs that had ended when this one began. Ticks would tie.
 pub data Finished { began_after: Size, ended_at: Int, report: Report }
 
-// The job that a scheduler was still doing when the run ended, and how many were queued behind it.
-pub data Stuck { job: Job, queued: Int = 0 }
+// The job that a scheduler was still doing when the run ended, how many were queued behind it, and
+// the change whose outcome she was waiting for, if any.
+pub data Stuck { job: Job, queued: Int = 0, awaited: Stamp? = none }
 
 pub data Traffic { sent: Int = 0, lost: Int = 0, repeated: Int = 0, crashes: Int = 0 }
 
@@ -119,7 +120,13 @@ fn World.into_recording(take self) -> Recording {
   var recording = take @recording
   for worker in @workers {
     if worker.scheduler.phase is :reading(reading, _, _) | :submitting(reading, _, _) {
-      recording.stuck.push(Stuck { job: reading.job, queued: worker.backlog.size })
+      awaited = if worker.scheduler.phase is :submitting(_, change, _) {
+        change.stamp
+      } else {
+        none
+      }
+
+      recording.stuck.push(Stuck { job: reading.job, queued: worker.backlog.size, awaited })
     } else if not worker.backlog.is_empty() {
       panic("a scheduler who's free starts her next job at once")
     }

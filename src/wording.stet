@@ -38,6 +38,7 @@ pub fn Names.violation(self, violation: Violation) -> Text {
     :missed_commit(stamp, slot) => "{@stamp(stamp)} missed an earlier commit in {slot_text(slot)}"
     :needless_abort(stamp, slot) =>
       "{@stamp(stamp)} was aborted, but {slot_text(slot)} hadn't changed"
+    :stray_commit(stamp) => "{@stamp(stamp)} took effect, but its job didn't end with it"
     :wrong_disk(slot) => "the history of {slot_text(slot)} isn't the committed writes"
     :unfinished_jobs(count) => "{count.with_noun("job", "jobs")} never finished"
     :left_in_doubt(id) => "{@nodes[id]} was left in doubt"
