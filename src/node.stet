@@ -217,6 +217,18 @@ fn Node.answer_look(edit self, at: Stamp, slots: [Slot]) -> List<Envelope> {
 }
 
 fn Node.coordinate(edit self, change: Change) -> List<Envelope> {
+  claim keeps_its_word(old @shard, @shard) and identical(@shard.ballots, (old @shard).ballots)
+  claim every envelope in result {
+    @stands_by(envelope) and envelope is not :to_scheduler(_, :seen(_)) | :to_node(_, :offer(_))
+  }
+
+  claim every stamp, outcome in @shard.outcomes {
+    (old @shard).outcomes.has(stamp)
+      or (stamp == change.stamp and outcome is :committed and change.accesses.is_empty())
+  }
+
+  claim every stamp, round in @rounds { (old self).may_have(:submit(change), stamp, round) }
+
   stamp = change.stamp
   if @shard.outcomes.get(stamp) is some(outcome) {
     return [:to_scheduler(stamp.author, :decided(stamp, outcome))]
@@ -225,7 +237,14 @@ fn Node.coordinate(edit self, change: Change) -> List<Envelope> {
   if @rounds.has(stamp) { return [] }
   round = Round(change)
   @rounds[stamp] = round
-  if round.waiting.is_empty() { return @conclude(stamp, :committed) }
+  if round.waiting.is_empty() {
+    prove change.accesses.is_empty() by {
+      prove if not change.accesses.is_empty() { change.accesses.has(change.accesses.keys()[0]) }
+    }
+
+    return @conclude(stamp, :committed)
+  }
+
   round.ask_for_votes(@shard.id)
 }
 

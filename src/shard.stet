@@ -249,6 +249,12 @@ fn accept_all(edit histories: Histories, id: NodeId, change: Change) {
 
 // Learns how a change ended. Only the first time counts. An abort may come before the change does.
 pub fn Shard.settle(edit self, stamp: Stamp, outcome: Outcome) {
+  claim identical(@ballots, old @ballots)
+  claim every other: Stamp {
+    @outcomes.get(other)
+      == ((old @outcomes).get(other) else if other == stamp { outcome } else { none })
+  }
+
   if @outcomes.has(stamp) { return }
   @outcomes[stamp] = outcome
   if @in_doubt.swap_remove(stamp) {
