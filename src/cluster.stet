@@ -35,6 +35,11 @@ pub spec fn is_committed(nodes: [Node], change: Change) -> Bool {
   every slot, _ in change.accesses { vote_of(nodes, slot.node, change.stamp) == :yes }
 }
 
+// Whether one of its shards has voted no, so that it can never commit.
+pub spec fn is_refused(nodes: [Node], change: Change) -> Bool {
+  any slot, _ in change.accesses { vote_of(nodes, slot.node, change.stamp) is some(:no(_)) }
+}
+
 pub spec fn is_true_outcome(
   nodes: [Node],
   changes: Changes,

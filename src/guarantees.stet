@@ -1,8 +1,8 @@
-// Rules 1 to 5 of NOTES.md, which hold in every state that a Run, and so its Cluster, can reach.
-// Rule 8 is here for one planned change, and lessons.stet carries it through a run.
+// Rules 1 to 5 and 13 of NOTES.md, which hold in every state that a Run, and so its Cluster, can
+// reach. Rule 8 is here for one planned change, and lessons.stet carries it through a run.
 import ./cluster { Cluster, is_committed }
 import ./moves { Move, Place, is_part_of }
-import ./run { Run }
+import ./run { Run, is_awaited, is_reported }
 import ./shard { stays }
 import ./timetable { Booking, Lesson, Outcome, Slot, Stamp, Version, never_booked }
 
@@ -120,6 +120,13 @@ pub proof fn what_i_am_told_is_true(run: Run, index: Size) {
       and run.reports[index].reading.leads_to(change)
       and (outcome is :committed) == is_committed(run.cluster.nodes, change)
   }
+}
+
+// Rule 13. However many changes a job submits, the only one that can commit is the one that she's
+// still waiting on, or that ended the job as committed.
+pub proof fn a_job_takes_effect_at_most_once(run: Run, stamp: Stamp) {
+  require run.cluster.changes.get(stamp) is some(change) and is_committed(run.cluster.nodes, change)
+  claim is_awaited(run.schedulers, stamp) or is_reported(run.reports, stamp)
 }
 
 // Rule 8. Take any lesson that was whole at `home`, in the timetable that a scheduler read from. If

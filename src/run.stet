@@ -4,7 +4,7 @@
 // A scheduler who's free may start any job that a script could give her, and she may time out, or
 // get any reply that was ever sent, between any two steps. Her clock may say anything. The claims
 // on Run hold after every such sequence, for any number of schedulers and jobs.
-import ./cluster { Cluster, is_true_outcome, is_truthful, was_submitted }
+import ./cluster { Cluster, is_refused, is_true_outcome, is_truthful, was_submitted }
 import ./messages { Reply }
 import ./scenario { Resource, has_distinct_names, is_proper }
 import ./scheduler { Job, NodeCount, Reading, Report, Scheduler, Step, is_sound_step }
@@ -41,6 +41,12 @@ pub type Run {
   claim every stamp, _ in @cluster.changes {
     @grounds.get(stamp) is some(reading) and is_after_own_changes(@cluster, reading, stamp)
   }
+  // A job goes on without a change only once a shard has refused it.
+  claim every stamp, change in @cluster.changes {
+    is_refused(@cluster.nodes, change)
+      or is_awaited(@schedulers, stamp)
+      or is_reported(@reports, stamp)
+  }
   claim every report in @reports {
     is_true_report(@cluster, @grounds, report) and is_proper(@resources, report.reading.job)
   }
@@ -56,6 +62,18 @@ pub spec fn is_final(cluster: Cluster, reading: Reading) -> Bool {
     slot.node < cluster.nodes.size
       and stays(cluster.nodes[slot.node].shard.histories, slot, reading.at, version)
   }
+}
+
+// Whether the change's author is waiting to hear its outcome.
+pub spec fn is_awaited(schedulers: [Scheduler], stamp: Stamp) -> Bool {
+  stamp.author < schedulers.size
+    and schedulers[stamp.author].phase is :submitting(_, change, _)
+    and change.stamp == stamp
+}
+
+// Whether a job ended with the news that this change committed.
+pub spec fn is_reported(reports: [Report], stamp: Stamp) -> Bool {
+  any report in reports { report.ending == :decided(stamp, :committed) }
 }
 
 // Whether the reading began after each change that its author made, up to the stamp `until`.
