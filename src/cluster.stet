@@ -8,7 +8,7 @@
 // by `admit` and `post`, and run.stet proves that of the real ones.
 import ./messages { Envelope }
 import ./node { Node, Round }
-import ./shard { Shard, keeps_its_word, stays }
+import ./shard { Shard, is_in_the_way, keeps_its_word, stays }
 import ./timetable { Change, NodeId, Outcome, Slot, Stamp, Version, Vote }
 
 pub type Changes = Map<Stamp, Change>
@@ -87,8 +87,19 @@ pub spec fn is_truthful(nodes: [Node], changes: Changes, envelope: Envelope) -> 
   }
 }
 
+// Whether each new no vote names something that was then in its change's way.
+pub spec fn refuses_truly(was: [Node], now: [Node], changes: Changes) -> Bool {
+  every stamp, change in changes {
+    every id in 0..was.size {
+      if vote_of(was, id, stamp) is none and vote_of(now, id, stamp) is some(:no(refusal)) {
+        is_in_the_way(was[id].shard.histories, change, refusal)
+      }
+    }
+  }
+}
+
 // Whether no node has gone back on its word.
-spec fn follows(was: [Node], now: [Node]) -> Bool {
+pub spec fn follows(was: [Node], now: [Node]) -> Bool {
   was.size == now.size and every id in 0..was.size { keeps_its_word(was[id].shard, now[id].shard) }
 }
 
@@ -119,6 +130,7 @@ pub fn Cluster.post(edit self, outbox: [Envelope]) {
 
 pub fn Cluster.deliver(edit self, index: Size) {
   require index < @sent.size
+  claim identical(@changes, old @changes) and refuses_truly(old @nodes, @nodes, @changes)
 
   :to_node(id, request) = @sent[index] else return
   if id >= @nodes.size { return }

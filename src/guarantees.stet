@@ -1,8 +1,8 @@
-// Rules 1 to 5 and 13 of NOTES.md, which hold in every state that a Run, and so its Cluster, can
-// reach. Rule 8 is here for one planned change, and lessons.stet carries it through a run.
+// Rules 1 to 5, 11 and 13 of NOTES.md, which hold in every state that a Run, and so its Cluster,
+// can reach. Rule 8 is here for one planned change, and lessons.stet carries it through a run.
 import ./cluster { Cluster, is_committed }
 import ./moves { Move, Place, is_part_of }
-import ./run { Run, is_awaited, is_reported }
+import ./run { Run, is_awaited, is_reported, was_written }
 import ./shard { stays }
 import ./timetable { Booking, Lesson, Outcome, Slot, Stamp, Version, never_booked }
 
@@ -119,6 +119,19 @@ pub proof fn what_i_am_told_is_true(run: Run, index: Size) {
     run.cluster.changes.get(stamp) is some(change)
       and run.reports[index].reading.leads_to(change)
       and (outcome is :committed) == is_committed(run.cluster.nodes, change)
+  }
+}
+
+// Rule 11. A job ends as aborted only for a slot of its own that it says has changed, and that a
+// committed change really wrote after the job's last reading.
+pub proof fn only_a_real_write_aborts_a_job(run: Run, index: Size) {
+  require index < run.reports.size
+
+  spec reading = run.reports[index].reading
+  claim if run.reports[index].ending is :decided(stamp, :aborted(refusal)) {
+    refusal.conflict is :changed
+      and reading.job.needs(refusal.slot)
+      and was_written(run.cluster, refusal.slot, reading.at, stamp)
   }
 }
 

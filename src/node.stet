@@ -11,7 +11,7 @@
 // Each call is one step. Whoever runs a node must save its shard before sending what a step
 // returns.
 import ./messages { Envelope, Request }
-import ./shard { Shard, keeps_its_word, must_wait, stays }
+import ./shard { Shard, is_in_the_way, keeps_its_word, must_wait, stays }
 import ./timetable { Change, NodeId, Outcome, Slot, Stamp, Vote }
 
 // A change that this node is coordinating, and the shards that haven't yet said yes.
@@ -118,6 +118,12 @@ pub fn Node.receive(edit self, request: Request) -> List<Envelope> {
   claim every stamp, ballot in @shard.ballots {
     (old @shard).ballots.has(stamp)
       or (request is :prepare(change, _) | :offer(change) and identical(ballot.change, change))
+  }
+
+  claim every stamp, ballot in @shard.ballots {
+    if not (old @shard).ballots.has(stamp) and ballot.vote is :no(refusal) {
+      is_in_the_way((old @shard).histories, ballot.change, refusal)
+    }
   }
 
   claim every stamp, outcome in @shard.outcomes {

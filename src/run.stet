@@ -4,12 +4,15 @@
 // A scheduler who's free may start any job that a script could give her, and she may time out, or
 // get any reply that was ever sent, between any two steps. Her clock may say anything. The claims
 // on Run hold after every such sequence, for any number of schedulers and jobs.
-import ./cluster { Cluster, is_refused, is_true_outcome, is_truthful, was_submitted }
+import ./cluster {
+  Cluster, follows, is_refused, is_true_outcome, is_truthful, refuses_truly, vote_of, was_submitted,
+}
+import ./guarantees { an_abort_is_nowhere, committed_write }
 import ./messages { Reply }
 import ./scenario { Resource, has_distinct_names, is_proper }
-import ./scheduler { Job, NodeCount, Reading, Report, Scheduler, Step, is_sound_step }
+import ./scheduler { Job, NodeCount, Reading, Report, Scheduler, Step, ends_job, is_sound_step }
 import ./shard { stays }
-import ./timetable { NodeId, SchedulerId, Stamp }
+import ./timetable { NodeId, Refusal, SchedulerId, Slot, Stamp }
 
 // The reading that each change was planned from, by the change's stamp.
 pub type Grounds = Map<Stamp, Reading>
@@ -47,6 +50,7 @@ pub type Run {
       or is_awaited(@schedulers, stamp)
       or is_reported(@reports, stamp)
   }
+  claim has_fair_refusals(@cluster, @grounds)
   claim every report in @reports {
     is_true_report(@cluster, @grounds, report) and is_proper(@resources, report.reading.job)
   }
@@ -61,6 +65,31 @@ pub spec fn is_final(cluster: Cluster, reading: Reading) -> Bool {
   every slot, version in reading.versions {
     slot.node < cluster.nodes.size
       and stays(cluster.nodes[slot.node].shard.histories, slot, reading.at, version)
+  }
+}
+
+// Whether a committed change wrote the slot too late for a reading at `from`, and before `until`.
+pub spec fn was_written(cluster: Cluster, slot: Slot, from: Stamp, until: Stamp) -> Bool {
+  any stamp: Stamp {
+    from <= stamp < until and committed_write(cluster, stamp, slot) is not none
+  }
+}
+
+spec fn is_refused_as_changed(cluster: Cluster, slot: Slot, stamp: Stamp) -> Bool {
+  vote_of(cluster.nodes, slot.node, stamp) == :no(Refusal { slot, conflict: :changed })
+}
+
+// Whether each change's reading holds for good, and a shard has only said that one of its slots
+// changed if it did.
+spec fn has_fair_refusals(cluster: Cluster, grounds: Grounds) -> Bool {
+  every stamp, change in cluster.changes {
+    grounds.get(stamp) is some(reading)
+      and is_final(cluster, reading)
+      and every slot, _ in change.accesses {
+        if is_refused_as_changed(cluster, slot, stamp) {
+          was_written(cluster, slot, reading.at, stamp)
+        }
+      }
   }
 }
 
@@ -104,6 +133,7 @@ spec fn is_true_report(cluster: Cluster, grounds: Grounds, report: Report) -> Bo
     and if report.ending is :decided(stamp, outcome) {
       identical(grounds.get(stamp), some(report.reading))
         and is_true_outcome(cluster.nodes, cluster.changes, stamp, outcome)
+        and ends_job(outcome)
     } else {
       report.reading.ends_in(report.ending)
     }
@@ -132,7 +162,13 @@ pub fn Run.start(edit self, id: SchedulerId, job: Job, clock: Int) {
 pub fn Run.deliver(edit self, index: Size, clock: Int) {
   require index < @cluster.sent.size
 
-  :to_scheduler(id, reply) = @cluster.sent[index] else return @cluster.deliver(index)
+  :to_scheduler(id, reply) = @cluster.sent[index] else {
+    spec was = @cluster
+    @cluster.deliver(index)
+    proof refusals_stay_fair(was, @cluster, @grounds)
+    return
+  }
+
   if id >= @schedulers.size { return }
   var scheduler = copy @schedulers[id]
   step = scheduler.receive(reply, clock)
@@ -167,4 +203,30 @@ fn Run.record(edit self, id: SchedulerId, reply: Reply?, step: Step, now: Schedu
   @cluster.post(step.outbox)
   if step.finished is some(report) { @reports.push(report) }
   @schedulers[id] = now
+}
+
+proof fn refusals_stay_fair(was: Cluster, now: Cluster, grounds: Grounds) {
+  require follows(was.nodes, now.nodes) and identical(was.changes, now.changes)
+  require refuses_truly(was.nodes, now.nodes, now.changes) and has_fair_refusals(was, grounds)
+  require every stamp, change in was.changes { grounds[stamp].leads_to(change) }
+  claim has_fair_refusals(now, grounds)
+
+  prove every stamp, change in now.changes {
+    every slot, _ in change.accesses {
+      if is_refused_as_changed(now, slot, stamp) {
+        was_written(now, slot, grounds[stamp].at, stamp)
+      }
+    }
+  } by {
+    if is_refused_as_changed(now, slot, stamp) {
+      if not is_refused_as_changed(was, slot, stamp) {
+        found = was.nodes[slot.node].shard.histories[slot].version_before(stamp)
+        prove found != grounds[stamp].versions[slot]
+        prove grounds[stamp].at <= found.stamp < stamp
+        an_abort_is_nowhere(was, slot, found)
+      }
+
+      prove was_written(was, slot, grounds[stamp].at, stamp)
+    }
+  }
 }

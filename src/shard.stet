@@ -118,6 +118,12 @@ pub spec fn is_clear(histories: Histories, id: NodeId, change: Change) -> Bool {
   }
 }
 
+// Whether the slot that a refusal names is one of the change's, and has the conflict that it names.
+pub spec fn is_in_the_way(histories: Histories, change: Change, refusal: Refusal) -> Bool {
+  change.accesses.get(refusal.slot) is some(access)
+    and conflict_in(histories, refusal.slot, change.stamp, access) == refusal.conflict
+}
+
 pub fn Shard.new(id: NodeId) -> Shard { Shard { id } }
 
 // Reads the slots as they were just before `at`. Returns none while the answer depends on a change
@@ -193,6 +199,7 @@ pub fn Shard.vote(edit self, change: Change) -> Vote {
   claim @ballots.get(change.stamp)?.vote == result
   claim if not (old @ballots).has(change.stamp) {
     (result is :yes) == is_clear(old @histories, @id, change)
+      and if result is :no(refusal) { is_in_the_way(old @histories, change, refusal) }
   }
 
   if @ballots.get(change.stamp) is some(ballot) { return ballot.vote }
@@ -210,7 +217,7 @@ pub fn Shard.vote(edit self, change: Change) -> Vote {
 fn Shard.refusal(self, change: Change) -> Refusal? {
   claim (result is none) == is_clear(@histories, @id, change)
   claim if result is some(refusal) {
-    refusal.slot.node == @id and change.accesses.has(refusal.slot)
+    refusal.slot.node == @id and is_in_the_way(@histories, change, refusal)
   }
 
   unused = History()
