@@ -100,6 +100,14 @@ spec fn versions_of(histories: Histories, slot: Slot) -> [Version] {
 
 spec fn pending_of(histories: Histories, slot: Slot) -> Version? { histories.get(slot)?.pending }
 
+// Whether no write to these slots, committed or in doubt, has a later stamp than `mark`.
+spec fn is_past_writes(mark: Stamp, histories: Histories, slots: [Slot]) -> Bool {
+  every slot in slots {
+    (every version in versions_of(histories, slot) { version.stamp <= mark })
+      and if pending_of(histories, slot) is some(write) { write.stamp <= mark }
+  }
+}
+
 // The version that the change would add to this slot, if the slot is this node's.
 spec fn write_to(change: Change, id: NodeId, slot: Slot) -> Version? {
   if slot.node != id { return none }
@@ -140,6 +148,9 @@ pub fn Shard.look(edit self, at: Stamp, slots: [Slot]) -> Snapshot? {
     every slot, _ in snapshot.versions { slots.has(slot) }
   }
 
+  // She can always catch up with the writes, even when she isn't told of the reads.
+  claim if result is some(snapshot) { is_past_writes(snapshot.read_mark, @histories, slots) }
+
   if slots.any(slot => must_wait(@histories, slot, at)) { return none }
   var snapshot = read_all(edit @histories, at, slots)
   if @in_doubt.has(snapshot.read_mark) and @ballots[snapshot.read_mark].change.is_retry {
@@ -153,6 +164,8 @@ pub fn Shard.look(edit self, at: Stamp, slots: [Slot]) -> Snapshot? {
 
 // The stamp of the latest write to these slots, or `at` if that's later, and its slot if it's held.
 fn Shard.last_write(self, at: Stamp, slots: [Slot]) -> (Stamp, Slot?) {
+  claim is_past_writes(result.0, @histories, slots)
+
   var latest = at, held: Slot? = none
   for slot in slots {
     history = @histories[slot]
@@ -182,6 +195,7 @@ fn read_all(edit histories: Histories, at: Stamp, slots: [Slot]) -> Snapshot {
   }
 
   claim every slot, _ in result.versions { slots.has(slot) }
+  claim is_past_writes(result.read_mark, histories, slots)
 
   var snapshot = Snapshot { at, versions: Map(), read_mark: at }
   for slot in slots {
