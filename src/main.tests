@@ -508,3 +508,103 @@ test "one of two rivals commits, on every seed" with scenarios {
       .starts_with("jobs: 1000 committed")
   })
 }
+
+test "a slot that was changed and changed back has changed" with scenarios {
+  lines = """
+    node staff teachers Ada Ben
+    node north rooms Hall
+    node south rooms Lab
+    scheduler ann via staff
+    scheduler bob via south
+    5 crash north
+    10 ann book Maths Ada Hall mon-9
+    20 bob book Art Ada Lab mon-9
+    40 bob cancel Art Ada Lab mon-9
+    58 restart north
+    """
+
+  stdout = """
+         5  north crashes
+        26  bob: book Art Ada Lab mon-9: 22.bob committed
+        46  bob: cancel Art Ada Lab mon-9: 42.bob committed
+        58  north restarts
+        66  ann: book Maths Ada Hall mon-9: 62.ann aborted, as Ada mon-9 has changed since it was read
+
+    The timetable is empty.
+
+    jobs: 2 committed, 1 aborted, 0 not submitted, 0 viewed, 0 unfinished
+    messages: 43 sent, 0 lost, 0 repeated
+    crashes: 1
+    audit: every rule held
+
+    """
+
+  expect_story(lines, stdout)
+}
+
+test "a slot that really changed aborts a job, which isn't tried again" with scenarios {
+  lines = """
+    node staff teachers Ada Ben
+    node north rooms Hall
+    node south rooms Lab
+    scheduler ann via staff
+    scheduler bob via south
+    5 crash north
+    10 ann book Maths Ada Hall mon-9
+    20 bob book Art Ada Lab mon-9
+    58 restart north
+    80 ann book Maths Ada Hall mon-9
+    """
+
+  stdout = """
+         5  north crashes
+        26  bob: book Art Ada Lab mon-9: 22.bob committed
+        58  north restarts
+        66  ann: book Maths Ada Hall mon-9: 62.ann aborted, as Ada mon-9 has changed since it was read
+        82  ann: book Maths Ada Hall mon-9: not submitted, as Ada mon-9 has Art
+
+          mon-9
+    Ada   Art
+    Ben   .
+    Hall  .
+    Lab   Art
+
+    jobs: 1 committed, 1 aborted, 1 not submitted, 0 viewed, 0 unfinished
+    messages: 36 sent, 0 lost, 0 repeated
+    crashes: 1
+    audit: every rule held
+
+    """
+
+  expect_story(lines, stdout)
+}
+
+test "a view that comes after a change's votes waits for it" with scenarios {
+  lines = """
+    node staff teachers Ada Ben
+    node rooms rooms Hall Lab
+    scheduler ann via staff
+    scheduler bob via rooms
+    10 ann book Maths Ada Hall mon-9
+    14 bob view mon-9
+    """
+
+  stdout = """
+        16  ann: book Maths Ada Hall mon-9: 12.ann committed
+        21  bob: view mon-9: as of 14.bob, Maths (Ada Hall mon-9)
+
+          mon-9
+    Ada   Maths
+    Ben   .
+    Hall  Maths
+    Lab   .
+
+    jobs: 1 committed, 0 aborted, 0 not submitted, 1 viewed, 0 unfinished
+    messages: 17 sent, 0 lost, 0 repeated
+    crashes: 0
+    audit: every rule held
+
+    """
+
+  expect_story(lines, stdout)
+}

@@ -36,6 +36,19 @@ BEGIN {
 audited play maths.txt --loss 10 --repeat 10 --crash 1 --delay 3
 grep -q 'has another Maths$' out
 
+# 5,000 rivals make the same move across four shards at once, while 100 others keep viewing.
+awk 'BEGIN {
+  print "node a teachers Ben\nnode b rooms Lab\nnode c teachers Ada\nnode d rooms Hall"
+  for (who = 0; who < 5100; who++) print "scheduler s" who " via a clock " who % 100
+  print "0 s0 book Maths Ben Lab mon"
+  for (who = 0; who < 5000; who++) print "1000 s" who " move Maths Ben Lab mon to Ada Hall tue"
+  for (view = 0; view < 5000; view++) print "1000 s" 5000 + view % 100 " view mon tue"
+}' > crowd.txt
+audited play crowd.txt --delay 20
+grep -q '^jobs: 2 committed' out
+sed -n '/ move .* committed$/,$p' out | grep -c ': view ' > later
+test "$(cat later)" -gt 2500
+
 # Two processes replay the same run.
 "$PROGRAM" random --seed 42 --trace > first
 "$PROGRAM" random --seed 42 --trace > second
