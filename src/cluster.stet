@@ -140,6 +140,11 @@ pub fn Cluster.deliver(edit self, index: Size) {
   proof truth_lasts(was, @nodes, @changes)
   prove knows_only_truth(@nodes, @changes, was[id])
   prove is_truthful(@nodes, @changes, :to_node(id, request))
+  prove every _, ballot in @nodes[id].shard.ballots { was_submitted(@changes, ballot.change) }
+  prove every stamp, outcome in @nodes[id].shard.outcomes {
+    is_true_outcome(@nodes, @changes, stamp, outcome)
+  }
+
   prove knows_only_truth(@nodes, @changes, @nodes[id])
   prove every envelope in outbox { is_truthful(@nodes, @changes, envelope) }
   @sent.append(outbox)

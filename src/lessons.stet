@@ -83,7 +83,15 @@ pub proof fn only_possible_moves_commit(run: Run, stamp: Stamp) {
 
   a_commit_saw_the_timetable(run, stamp)
   reading = run.grounds[stamp]
-  if reading.job is :move(move) { objection_is_fair(run, move, reading.versions, stamp) }
+  if reading.job is :move(move) {
+    nothing_objects_to_a_plan(
+      move,
+      run.cluster.changes[stamp].accesses,
+      reading.versions,
+      reading.at,
+    )
+    objection_is_fair(run, move, reading.versions, stamp)
+  }
 }
 
 // Rule 10. A scheduler refuses a move if, and only if, it's impossible at the moment that she read.

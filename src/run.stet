@@ -82,6 +82,8 @@ spec fn is_refused_as_changed(cluster: Cluster, slot: Slot, stamp: Stamp) -> Boo
 // Whether each change's reading holds for good, and a shard has only said that one of its slots
 // changed if it did.
 spec fn has_fair_refusals(cluster: Cluster, grounds: Grounds) -> Bool {
+  opaque
+
   every stamp, change in cluster.changes {
     grounds.get(stamp) is some(reading)
       and is_final(cluster, reading)
