@@ -1,13 +1,7 @@
 # Notes
 
 ## Open questions
-- **Must a change finish while one of its shards is down?** The spec gives each slot one owner, so
-  nothing is replicated. A dead coordinator holds nothing up. But if a node that owns one of the
-  change's slots dies, the others may have to wait for it to restart. They ask only each other, so
-  they wait even if a live coordinator knows the outcome, and so does any job that needs a slot that
-  they hold. Asking the coordinator too would shorten some waits. Only replicas would end them all.
-- **Does a read "still hold" if the slot was changed and then changed back?** Here it doesn't, and
-  the change is aborted.
+None.
 
 ## Rules that must always hold
 1. **Changes happen in order.** The timetable is what you'd get by making the committed changes one
@@ -36,8 +30,11 @@
 - A scheduler does one job at a time, in the order that she's given them.
 - If a slot was only held by another change, or used at a later timestamp, she reads again and tries
   again, ahead of her queued jobs. A move that her latest reading rules out isn't submitted.
-- A retry's timestamp is ahead of her clock, and so are those of the jobs that come after it.
+- A retry's timestamp may be well ahead of every clock, and later jobs' timestamps follow on from it.
 - A job has one ending, which is printed and counted once. Earlier tries show only under `--trace`.
+- A slot that was changed and changed back has changed.
+- Nothing is replicated. A change may wait for a dead shard of its own, even if a live coordinator
+  knows its outcome, and so does any job that needs a slot that it holds.
 - The timetable starts empty. Each booking makes a lesson of its own, which stays that lesson through
   every move. Its name is only a label, and may repeat.
 - A move or a cancel means whichever lesson of that name has the teacher and the room that it starts
@@ -53,6 +50,7 @@
   shard's slots or one that such a change holds, and the jobs that are queued behind that one.
 - If no job ends and no timed line comes for 100,000 timeouts, nobody retries until the next such
   line or the end of the faults. A timeout is four times `--delay`, plus one tick.
+- There's no cap on a run's size, and nothing is discarded.
 - A control character in a name is printed as U+FFFD.
 - The printed timetable is that of the changes that some node or scheduler knows to have committed.
   Its periods are in alphabetical order, whatever their capitals and accents, so p10 comes before p2.

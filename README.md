@@ -40,7 +40,7 @@ periods are any words, and `#` starts a comment.
 ## How it works
 
 - **Timestamps** come from each scheduler's hybrid logical clock, and are printed as `52.ann`. A wrong
-  clock can cost an abort or a second read, but nothing worse (src/scheduler.stet).
+  clock can cost a retry or a second read, but nothing worse (src/scheduler.stet).
 - **A lesson** has an id, the timestamp at which its booking read the timetable, and keeps it through
   every move. Its teacher's slot and its room's both hold that id, so names may repeat (src/moves.stet).
 - **A scheduler reads** all of her slots as of one timestamp. A shard holds its answer back while an
@@ -50,13 +50,21 @@ periods are any words, and `#` starts a comment.
   shard checks those reads, saves its vote, and holds the slots to be written (src/shard.stet).
 - **A change commits exactly when all of its shards vote yes.** The coordinator only counts the votes.
   If it dies, the scheduler asks another node, or a waiting shard counts them itself (src/node.stet).
+- **She tries again** if a slot was only held, or used at a later timestamp, and reads again first. Only
+  a slot that has changed aborts her job. Three things get a retry through:
+  - It's offered to its shards one by one, in a fixed order, so rivals can't each hold a part of what
+    the others need (src/node.stet).
+  - Its timestamp is ahead of hers, by twice as much at each refusal, so it soon outruns any viewer's
+    clock (src/scheduler.stet).
+  - A reader who meets it at one slot waits there before she takes its timestamp to any other, so she
+    can't overtake it at a shard that it has yet to reach (src/shard.stet and src/scheduler.stet).
 - **The audit** replays the committed changes one at a time, and compares that with what every
   scheduler read and heard, and with the disks. It also checks that no committed change and no view has
   only part of a lesson (src/audit.stet).
 
 Votes and old versions are never discarded, and the audit keeps the whole run, so memory grows by
 about 4 KB a job in the default school, and by megabytes a view with thousands of teachers. A run of
-230,000 jobs and 5 million messages takes about 12 seconds. Retries don't back off, but the simulator
+210,000 jobs and 5 million messages takes about 10 seconds. Timeouts don't back off, but the simulator
 plays only the first 100,000 timeouts of a standstill.
 
 ## What's proved
@@ -76,6 +84,10 @@ Of changes and readings (src/guarantees.stet):
   never have half a change.
 - The outcome that a scheduler reports is the true outcome of her own change, which is the move that
   she was asked to make.
+- A job ends as aborted only for a slot of its own that a committed change wrote after the job's last
+  reading, in timestamp order. The reason is never that the slot was held, or used later.
+- A job takes effect at most once, and not at all if it ends as aborted or not submitted. Each
+  committed change is one that its author is still waiting on, or that ended her job as committed.
 
 Of lessons, whatever they're called (src/lessons.stet):
 
@@ -91,13 +103,15 @@ Of lessons, whatever they're called (src/lessons.stet):
 Along the way:
 
 - No two changes share a timestamp, and each read goes to the slot's owner.
-- A job submits at most one change, and none if it ends as "not submitted". A scheduler doesn't ignore
-  her change's outcome or the last answer that she needs (src/scheduler.stet).
+- A job submits one change at a time, and another only after that one is aborted. A scheduler doesn't
+  ignore her change's outcome or the last answer that she needs (src/scheduler.stet).
 - A refusal names the first obstacle: the start before the destination, and the teacher before the
   room (src/moves.stet).
 - A shard votes yes to a new change unless one of its slots has changed since it was read, is held by
-  another change, or is to be written but is marked as read at that timestamp or later (src/shard.stet
-  and src/history.stet).
+  another change, or is to be written but is marked as read at that timestamp or later. Its no names
+  such a slot, and the true reason (src/shard.stet and src/history.stet).
+- A shard's answer to a read gives a timestamp that no write to those slots, committed or in doubt,
+  is later than (src/shard.stet).
 - A node answers every call for its vote, and every read that no earlier change in doubt holds up. A
   coordinator tells the scheduler as soon as a vote decides her change. At each timeout a node asks
   again for the missing votes, and takes over what was already in doubt at the last one (src/node.stet).
@@ -117,14 +131,16 @@ Along the way:
 
 - That changes do commit, and that every job ends once the faults stop and the shards are up, even if
   a coordinator never comes back. And that a dead shard holds up only the work that waits for it.
+- That one of a crowd of rivals commits, that views can't hold off a change, and that views still end.
+  src/contention.tests and test/run.sh try thousands of rivals and viewers, and all sorts of clocks.
 - That a job sees every commit that was reported before it began. The proofs allow an earlier moment.
 - That the simulator takes only the steps that the proofs cover. src/run.tests replays its events on
   their network, and compares the reports and the disks.
 - The words of a refusal and a view. src/model.tests compares them with a plain list of lessons.
-- That an abort names the right slot and reason.
+- The words of an abort.
 - That a seed replays its run. The compiler does check that a run uses no real clock or randomness.
 - The simulator's faults, the audit, the rest of a script's meaning, the output, and exit codes 0 to 3.
 
 On every run, the audit also checks that jobs saw earlier commits, and ended unless they wait for a
-dead shard. It checks again that outcomes agree, that reads and disks fit the committed changes, and
-that lessons are whole.
+dead shard. It checks again that outcomes agree, that reads and disks fit the committed changes, that
+each abort had a real write behind it, that no job took effect unreported, and that lessons are whole.

@@ -1,7 +1,7 @@
 // All that crosses the network. Any message may be lost, delayed or repeated.
 import ./timetable { Change, NodeId, Outcome, SchedulerId, Slot, Snapshot, Stamp, Vote }
 
-// What a node receives. The answer to a look or a submit goes to its stamp's author.
+// What a node receives. The answer to a look, a submit or an offer goes to its stamp's author.
 pub type Request =
   | look(at: Stamp, slots: List<Slot>)
   | submit(Change)
