@@ -224,10 +224,7 @@ pub fn Scheduler.time_out(edit self) -> Step {
     :idle => Step {}
     :reading(reading, missing, _) => Step { outbox: @ask_next(reading, missing) }
     :submitting(reading, change, coordinator) => {
-      next = (coordinator + 1) % @node_count
-      outbox: List<Envelope> = [:to_node(next, :submit(change))]
-      @phase = :submitting(reading, change, next)
-      Step { outbox }
+      Step { outbox: [@submit(reading, change, (coordinator + 1) % @node_count)] }
     }
   }
 }
@@ -300,19 +297,23 @@ fn Scheduler.act_on(edit self, reading: Reading, clock: Int) -> Step {
     :blocked(obstacle) => @finish(reading, :blocked(obstacle))
     :go(accesses) => {
       change = Change { stamp: @issue_stamp(clock, @lead), accesses, is_retry: @lead > 0 }
-      @phase = :submitting(reading, change, @home)
-      Step { outbox: [@hand_in(change)], submitted: change }
+      to_home = @submit(reading, change, @home)
+      Step { outbox: [offer_if_retry(change) else to_home], submitted: change }
     }
   }
 }
 
-// A first try goes to all of its shards at once, which is quicker. A retry goes to them in turn.
-fn Scheduler.hand_in(self, change: Change) -> Envelope {
-  if change.is_retry and change.shard_after(none) is some(first) {
-    return :to_node(first, :offer(change))
-  }
+fn Scheduler.submit(edit self, reading: Reading, change: Change, coordinator: NodeId) -> Envelope {
+  proved require reading.leads_to(change) and change.stamp.author == @id and change.stamp <= @latest
 
-  :to_node(@home, :submit(change))
+  @phase = :submitting(reading, change, coordinator)
+  :to_node(coordinator, :submit(change))
+}
+
+// A first try goes to all of its shards at once, which is quicker. A retry goes to them in turn.
+fn offer_if_retry(change: Change) -> Envelope? {
+  if not change.is_retry { return none }
+  Envelope.to_node(try change.shard_after(none), :offer(change))
 }
 
 fn Scheduler.hear_outcome(edit self, stamp: Stamp, outcome: Outcome, clock: Int) -> Step {
