@@ -7,9 +7,11 @@ None.
 1. **Changes happen in order.** The timetable is what you'd get by making the committed changes one
    at a time in timestamp order, and each of them read just what the earlier ones left.
 2. **Nobody is double-booked.** Of two schedulers who both saw a room or a teacher free, at most one
-   gets it.
-3. **A lesson moves everywhere or nowhere,** whichever nodes crash, the coordinator included.
-4. **Nobody sees half a move.** Whatever a scheduler reads is the timetable at one moment.
+   gets it, and so does at most one part of a job.
+3. **A lesson moves everywhere or nowhere,** and all parts of a job take effect at one timestamp or
+   none does, whatever is lost or repeated and whichever nodes crash, the coordinator included.
+4. **Nobody sees half a move,** or only some parts of a job. Whatever a scheduler reads is the
+   timetable at one moment.
 5. **What I'm told is true.** If I hear "committed" my change is never lost, and if I hear "aborted"
    it leaves no trace.
 6. **Nothing stays stuck.** Once the network works and the nodes are up, every scheduler gets her
@@ -19,7 +21,8 @@ None.
    lesson as it was, whatever they're called. So every lesson is always one teacher and one room, in
    one period.
 9. **A view shows each teacher with the room that she's really in.**
-10. **A move is refused only if it can't be made** in the timetable that its scheduler read.
+10. **A job is refused only if it can't be made** in the timetable that its scheduler read. Its parts
+    happen together, so their order never decides that.
 11. **My job is aborted only if someone's committed change wrote one of its slots after I read it.**
 12. **Views can't hold off a change** for as long as they keep coming, whatever the number of viewers
     and their clocks, if the network works and the nodes are up. Views still end too.
@@ -36,10 +39,16 @@ None.
 - Nothing is replicated. A change may wait for a dead shard of its own, even if a live coordinator
   knows its outcome, and so does any job that needs a slot that it holds.
 - The timetable starts empty. Each booking makes a lesson of its own, which stays that lesson through
-  every move. Its name is only a label, and may repeat.
+  every move. Its name is only a label, and may repeat, even within a job. A lesson that's canceled
+  and booked again is a new one, so its slots have changed. A slot that keeps its lesson is only read.
 - A move or a cancel means whichever lesson of that name has the teacher and the room that it starts
   from. If they belong to two lessons of that name, it isn't submitted, "as Hall mon-9 has another
   Maths". That comes before any obstacle at the destination, where such a room just "has Maths".
+- A refusal names the first obstacle: every part's start in written order, then every destination,
+  and each time the teacher before the room. At one slot, what it holds comes before "is given up
+  twice" or "is wanted twice". Only a job of several parts adds "(part N)", and an abort never does.
+- `and` joins parts only after a whole book, move or cancel, or as a line's first word. Anywhere else
+  it's a name or a period, so every word after `view` is a period. A part can't span two lines.
 - A view lists each lesson by itself: by period as they were asked for, and then in the order that
   the teachers and rooms were declared. The printed timetable shows only names.
 - A node owns teachers, or rooms, or nothing. No teacher has the same name as a room.
