@@ -4,7 +4,9 @@
 import ./scenario { Kind, Resource }
 import ./shard { Shard }
 import ./simulation { Finished, Recording }
-import ./timetable { Booking, Change, Lesson, NodeId, Outcome, Slot, Stamp, Version, never_booked }
+import ./timetable {
+  Booking, Change, Lesson, LessonId, NodeId, Outcome, Slot, Stamp, Version, never_booked,
+}
 
 pub type Violation =
   // One party took the change as committed, and another as aborted.
@@ -171,7 +173,7 @@ fn check_views(kinds: Kinds, jobs: [Finished], edit violations: List<Violation>)
 
 // Each lesson in a change's slots must be whole there, both before the change and after it.
 fn check_changes(kinds: Kinds, committed: [read Change], edit violations: List<Violation>) {
-  var booked = Set<Stamp>()
+  var booked = Set<LessonId>()
   for change in committed {
     var before: Spread = Map(), after: Spread = Map()
     for slot, access in change.accesses {

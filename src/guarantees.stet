@@ -1,10 +1,10 @@
 // Rules 1 to 5, 11 and 13 of NOTES.md, which hold in every state that a Run, and so its Cluster,
 // can reach. Rule 8 is here for one planned change, and lessons.stet carries it through a run.
 import ./cluster { Cluster, is_committed }
-import ./moves { Move, Place, is_part_of }
+import ./moves { Move, Place, Seen, are_made_by, is_part_of }
 import ./run { Run, is_awaited, is_reported, was_written }
 import ./shard { stays }
-import ./timetable { Booking, Lesson, Outcome, Slot, Stamp, Version, never_booked }
+import ./timetable { Access, Lesson, Outcome, Slot, Stamp, Version, never_booked }
 
 // Whether a node has this outcome on record, or a scheduler has been sent it.
 pub spec fn is_announced(cluster: Cluster, stamp: Stamp, outcome: Outcome) -> Bool {
@@ -112,7 +112,7 @@ pub proof fn a_reading_is_one_moment(run: Run, index: Size, slot: Slot) {
 }
 
 // Rule 5. The outcome that a scheduler reports is the one that the votes give to her own change,
-// which is the move that she was asked to make.
+// which is every part of the job that she was given.
 pub proof fn what_i_am_told_is_true(run: Run, index: Size) {
   require index < run.reports.size
   claim if run.reports[index].ending is :decided(stamp, outcome) {
@@ -142,33 +142,47 @@ pub proof fn a_job_takes_effect_at_most_once(run: Run, stamp: Stamp) {
   claim is_awaited(run.schedulers, stamp) or is_reported(run.reports, stamp)
 }
 
-// Rule 8. Take any lesson that was whole at `home`, in the timetable that a scheduler read from. If
-// her move starts there, it leaves that lesson at its destination and nowhere else. If not, it
-// leaves the lesson just where it was.
-pub proof fn lessons_stay_whole(
-  timetable: Map<Slot, Booking>,
-  lesson: Lesson,
-  home: Place,
-  move: Move,
-  seen: Map<Slot, Version>,
-  at: Stamp,
-) {
-  require lesson.id < at
-  require every slot: Slot {
-    (timetable.get(slot) == :lesson(lesson)) == is_part_of(home, slot)
+// Where a job that was read at `at` leaves a lesson that was at `home`, or nowhere if that's none:
+// at the destination of the part that books it or starts from there, or else just where it was.
+pub spec fn place_after(parts: [Move], at: Stamp, lesson: Lesson, home: Place?) -> Place? {
+  if home is none {
+    move = try parts.get(lesson.id.part)
+    is_booked = move.from is none and move.lesson == lesson.name and lesson.id.read_at == at
+    return if is_booked { move.to } else { none }
   }
 
-  require every slot in move.slots() {
-    seen.get(slot) is some(version) and timetable.get(slot) == version.booking
+  part = parts.find_where(move => move.from == home) else return home
+  parts[part].to
+}
+
+// Rule 8. Take any lesson that was whole at `home`, or was nowhere, in the timetable that a
+// scheduler read from. Her change leaves it whole where her job says, and nowhere else.
+pub proof fn lessons_stay_whole(
+  lesson: Lesson,
+  home: Place?,
+  parts: [Move],
+  accesses: Map<Slot, Access>,
+  seen: Seen,
+  at: Stamp,
+) {
+  require are_made_by(parts, accesses, seen, at)
+  require home is none or lesson.id.read_at != at
+  require every slot, access in accesses {
+    (access.seen.booking == :lesson(lesson)) == is_part_of(home, slot)
   }
 
   // A script can't give a room as a teacher, or a teacher as a room.
-  require if move.from is some(from) { from.teacher != home.room and from.room != home.teacher }
-  claim if move.plan(seen, at) returns :go(accesses) {
-    every slot: Slot {
-      ((accesses.get(slot)?.write else timetable.get(slot)) == :lesson(lesson))
-        == is_part_of(if move.from == home { move.to } else { home }, slot)
-    }
+  require every move in parts {
+    if move.from is some(from) { from.teacher != home?.room and from.room != home?.teacher }
+  }
+
+  claim every slot: Slot {
+    is_part_of(place_after(parts, at, lesson, home), slot)
+      == if accesses.get(slot)?.write is some(booking) {
+        booking == :lesson(lesson)
+      } else {
+        is_part_of(home, slot)
+      }
   }
 }
 

@@ -2,12 +2,12 @@
 //
 // `place_of` follows a lesson through the committed jobs as a person would, with its teacher and
 // its room kept together, and never looks at a slot. The slots are proved to agree with it.
-import ./guarantees { a_reading_is_one_moment, changes_happen_in_order }
-import ./moves { Move, Place, booking_of, is_part_of }
+import ./guarantees { a_reading_is_one_moment, changes_happen_in_order, place_after }
+import ./moves { Move, Place, Seen, booking_of, has_no_obstacle, is_part_of, touches }
 import ./run { Run }
 import ./scenario { is_place, is_proper }
 import ./serial { commit_before, has_committed, serial_is_version_at, version_at }
-import ./timetable { Access, Lesson, Slot, Stamp, Version }
+import ./timetable { Lesson, Slot, Stamp }
 
 // Where a lesson is just before `at`, or none if it hasn't been booked or has been canceled.
 pub spec fn place_of(run: Run, lesson: Lesson, at: Stamp) -> Place? {
@@ -15,15 +15,8 @@ pub spec fn place_of(run: Run, lesson: Lesson, at: Stamp) -> Place? {
 
   last = try commit_before(run.cluster, at)
   reading = try run.grounds.get(last)
-  :move(move) = reading.job else return none
-  was = place_of(run, lesson, last)
-  is_meant = if move.from is none {
-    lesson == Lesson { id: reading.at, name: move.lesson }
-  } else {
-    move.from == was
-  }
-
-  if is_meant { move.to } else { was }
+  :moves(parts) = reading.job else return none
+  place_after(parts, reading.at, lesson, place_of(run, lesson, last))
 }
 
 pub spec fn holds(run: Run, slot: Slot, lesson: Lesson, at: Stamp) -> Bool {
@@ -60,15 +53,28 @@ pub proof fn lessons_never_clash(run: Run, one: Lesson, other: Lesson, at: Stamp
   lessons_are_always_whole(run, other, at)
 }
 
-// Whether a move starts from a lesson of its name, and no other lesson is where it's going.
-pub spec fn is_possible(run: Run, move: Move, at: Stamp) -> Bool {
+// Whether each move or cancel starts from a lesson of its name, any lesson that's where a part is
+// going is one that some part starts from, and no two parts share a start or a destination. None
+// of that depends on the order of the parts.
+pub spec fn is_possible(run: Run, parts: [Move], at: Stamp) -> Bool {
   opaque
 
-  (move.from is none or any lesson: Lesson {
-    lesson.name == move.lesson and place_of(run, lesson, at) == move.from
+  (every move in parts {
+    move.from is none or any lesson: Lesson {
+      lesson.name == move.lesson and place_of(run, lesson, at) == move.from
+    }
   })
-    and every lesson: Lesson {
-      place_of(run, lesson, at) == move.from or not overlaps(place_of(run, lesson, at), move.to)
+    and (every move in parts {
+      every lesson: Lesson {
+        if overlaps(place_of(run, lesson, at), move.to) {
+          any other in parts { other.from == place_of(run, lesson, at) }
+        }
+      }
+    })
+    and every i, one in parts {
+      every j, other in parts {
+        i == j or not (overlaps(one.from, other.from) or overlaps(one.to, other.to))
+      }
     }
 }
 
@@ -76,46 +82,28 @@ spec fn overlaps(one: Place?, other: Place?) -> Bool {
   one is some(place) and (is_part_of(other, place.teacher) or is_part_of(other, place.room))
 }
 
-// Rule 8. A move that commits is still possible at its own stamp, so it takes one whole lesson.
+// Rule 8. A job that commits is still possible at its own stamp, so each part takes one whole
+// lesson.
 pub proof fn only_possible_moves_commit(run: Run, stamp: Stamp) {
   require has_committed(run.cluster, stamp)
-  claim run.grounds.get(stamp)?.job is some(:move(move)) and is_possible(run, move, stamp)
+  claim run.grounds.get(stamp)?.job is some(:moves(parts)) and is_possible(run, parts, stamp)
 
   a_commit_saw_the_timetable(run, stamp)
   reading = run.grounds[stamp]
-  if reading.job is :move(move) {
-    nothing_objects_to_a_plan(
-      move,
-      run.cluster.changes[stamp].accesses,
-      reading.versions,
-      reading.at,
-    )
-    objection_is_fair(run, move, reading.versions, stamp)
-  }
+  if reading.job is :moves(parts) { objection_is_fair(run, parts, reading.versions, stamp) }
 }
 
-// Rule 10. A scheduler refuses a move if, and only if, it's impossible at the moment that she read.
+// Rule 10. A scheduler refuses a job if, and only if, it's impossible at the moment that she read.
 pub proof fn only_impossible_moves_are_refused(run: Run, index: Size) {
   require index < run.reports.size
-  claim if run.reports[index].reading.job is :move(move) {
+  claim if run.reports[index].reading.job is :moves(parts) {
     (run.reports[index].ending is :blocked(_))
-      == not is_possible(run, move, run.reports[index].reading.at)
+      == not is_possible(run, parts, run.reports[index].reading.at)
   }
 
   a_job_saw_the_timetable(run, index)
   reading = run.reports[index].reading
-  if reading.job is :move(move) {
-    if run.reports[index].ending is :decided(stamp, _) {
-      nothing_objects_to_a_plan(
-        move,
-        run.cluster.changes[stamp].accesses,
-        reading.versions,
-        reading.at,
-      )
-    }
-
-    objection_is_fair(run, move, reading.versions, reading.at)
-  }
+  if reading.job is :moves(parts) { objection_is_fair(run, parts, reading.versions, reading.at) }
 }
 
 // Rule 9. If a lesson is in one of a view's periods, the view has it in its own teacher's slot and
@@ -162,24 +150,14 @@ proof fn a_job_saw_the_timetable(run: Run, index: Size) {
   }
 }
 
-proof fn nothing_objects_to_a_plan(
-  move: Move,
-  accesses: Map<Slot, Access>,
-  seen: Map<Slot, Version>,
-  at: Stamp,
-) {
-  require move.is_made_by(accesses, seen, at)
-  claim move.objection(seen) is none
-}
-
 // What the planner makes of the slots is what a person would make of the lessons.
-proof fn objection_is_fair(run: Run, move: Move, seen: Map<Slot, Version>, at: Stamp) {
-  require is_proper(run.resources, :move(move))
+proof fn objection_is_fair(run: Run, parts: List<Move>, seen: Seen, at: Stamp) {
+  require is_proper(run.resources, :moves(parts))
   require every slot: Slot {
-    if move.touches(slot) { seen.get(slot) == version_at(run.cluster, slot, at) }
+    if touches(parts, slot) { seen.get(slot) == version_at(run.cluster, slot, at) }
   }
 
-  claim (move.objection(seen) is none) == is_possible(run, move, at)
+  claim has_no_obstacle(parts, seen) == is_possible(run, parts, at)
 
   prove every lesson: Lesson {
     (every slot: Slot {
@@ -195,7 +173,9 @@ proof fn was_booked(run: Run, lesson: Lesson, at: Stamp) {
   require place_of(run, lesson, at) is not none
   decreases (at.tick, at.author)
   claim any stamp: Stamp {
-    stamp < at and has_committed(run.cluster, stamp) and run.grounds.get(stamp)?.at == lesson.id
+    stamp < at
+      and has_committed(run.cluster, stamp)
+      and run.grounds.get(stamp)?.at == lesson.id.read_at
   }
 
   if commit_before(run.cluster, at) is some(last) and place_of(run, lesson, last) is not none {

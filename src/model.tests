@@ -109,7 +109,8 @@ fn compare_run(seed: u64, faults: Faults) -> List<Text> {
     line = names.event(:finished(report.reading.at.author, report))
     match report.reading.job {
       :view(slots) => expect line.cut_text(", ").1 == model.sight(slots)
-      :move(move) => {
+      :moves(parts) => {
+        move = parts[0]
         expect line.cut_text("not submitted, as ").1 == model.objection(move)
         if report.ending is :decided(_, :committed) { model.make(move) }
       }

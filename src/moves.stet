@@ -1,5 +1,6 @@
-// Turns a scheduler's wish, and what she read, into the accesses of a change.
-import ./timetable { Access, Booking, Lesson, Slot, Stamp, Version }
+// Turns a scheduler's wish, and what she read, into the accesses of a change. A wish is a list of
+// moves, its parts, which happen together and not in turn.
+import ./timetable { Access, Booking, Lesson, LessonId, Slot, Stamp, Version }
 
 // A lesson takes up a teacher and a room, in one period.
 pub data Place { teacher: Slot, room: Slot }
@@ -7,163 +8,228 @@ pub data Place { teacher: Slot, room: Slot }
 // `lesson` is a name. A new lesson has no `from`, and a canceled one has no `to`.
 pub data Move { lesson: Text, from: Place?, to: Place? }
 
-// The slot that's in a move's way, and what was read there.
-pub data Obstacle {
-  slot: Slot,
-  found: Booking,
-  // The move starts from this room, whose lesson has the right name but isn't the teacher's.
-  is_namesake: Bool = false,
-}
+// What's wrong with a slot.
+pub type Snag =
+  | contents        // It lacks the lesson that starts there, or has one that's staying.
+  | namesake        // The room's lesson has the right name, but isn't the teacher's.
+  | given_up_twice  // An earlier part starts there too.
+  | wanted_twice    // An earlier part goes there too.
+
+// The slot that's in a part's way, and what was read there. Parts are counted from 0.
+pub data Obstacle { slot: Slot, found: Booking, snag: Snag = :contents, part: Size = 0 }
 
 pub type Plan = go(Map<Slot, Access>) | blocked(Obstacle)
+
+// What a scheduler read in each slot.
+pub type Seen = Map<Slot, Version>
 
 // The spec functions here share no code with the planner, so a slip in it can't hide in them too.
 pub spec fn is_part_of(place: Place?, slot: Slot) -> Bool {
   slot == place?.teacher or slot == place?.room
 }
 
-pub spec fn Move.touches(self, slot: Slot) -> Bool {
-  is_part_of(@from, slot) or is_part_of(@to, slot)
+// Whether one of the first `count` parts starts from this slot.
+pub spec fn is_start(parts: [Move], count: Int, slot: Slot) -> Bool {
+  any part, move in parts { part < count and is_part_of(move.from, slot) }
 }
 
-pub spec fn booking_of(seen: Map<Slot, Version>, slot: Slot) -> Booking {
-  seen.get(slot)?.booking else :free
+// Whether one of the first `count` parts goes to this slot.
+pub spec fn is_destination(parts: [Move], count: Int, slot: Slot) -> Bool {
+  any part, move in parts { part < count and is_part_of(move.to, slot) }
 }
+
+pub spec fn touches(parts: [Move], slot: Slot) -> Bool {
+  is_start(parts, parts.size, slot) or is_destination(parts, parts.size, slot)
+}
+
+pub spec fn booking_of(seen: Seen, slot: Slot) -> Booking { seen.get(slot)?.booking else :free }
 
 spec fn is_called(booking: Booking, name: Str) -> Bool {
   booking is :lesson(lesson) and lesson.name == name
 }
 
-// The first thing that rules a move out: the teacher and then the room that it starts from, which
-// must have one lesson of its name, and then those that it goes to, which must be free or its own.
-pub spec fn Move.objection(self, seen: Map<Slot, Version>) -> Obstacle? {
-  if @from is some(from) {
-    taught = booking_of(seen, from.teacher)
-    housed = booking_of(seen, from.room)
-    if not is_called(taught, @lesson) { return Obstacle { slot: from.teacher, found: taught } }
-    if housed != taught {
-      return Obstacle { slot: from.room, found: housed, is_namesake: is_called(housed, @lesson) }
-    }
+// What's wrong with the teacher, or else the room, that a part starts from. They must have one
+// lesson of its name, and no earlier part may start from either.
+spec fn start_objection(parts: [Move], part: Size, seen: Seen) -> Obstacle? {
+  move = try parts.get(part)
+  Place { teacher, room } = try move.from
+  taught = booking_of(seen, teacher)
+  housed = booking_of(seen, room)
+  if not is_called(taught, move.lesson) {
+    Obstacle { slot: teacher, found: taught, part }
+  } else if is_start(parts, part, teacher) {
+    Obstacle { slot: teacher, found: taught, snag: :given_up_twice, part }
+  } else if not is_called(housed, move.lesson) {
+    Obstacle { slot: room, found: housed, part }
+  } else if housed != taught {
+    Obstacle { slot: room, found: housed, snag: :namesake, part }
+  } else if is_start(parts, part, room) {
+    Obstacle { slot: room, found: housed, snag: :given_up_twice, part }
+  } else {
+    none
   }
-
-  to = try @to
-  @clash(seen, to.teacher) else @clash(seen, to.room)
 }
 
-spec fn Move.clash(self, seen: Map<Slot, Version>, slot: Slot) -> Obstacle? {
+// What's wrong with the teacher, or else the room, that a part goes to. Each must be free or be
+// some part's start, and no earlier part may go there.
+spec fn destination_objection(parts: [Move], part: Size, seen: Seen) -> Obstacle? {
+  to = try parts.get(part)?.to
+  clash(parts, part, seen, to.teacher) else clash(parts, part, seen, to.room)
+}
+
+spec fn clash(parts: [Move], part: Size, seen: Seen, slot: Slot) -> Obstacle? {
   found = booking_of(seen, slot)
-  if found is :free or is_part_of(@from, slot) { none } else { Obstacle { slot, found } }
+  if found is not :free and not is_start(parts, parts.size, slot) {
+    Obstacle { slot, found, part }
+  } else if is_destination(parts, part, slot) {
+    Obstacle { slot, found, snag: :wanted_twice, part }
+  } else {
+    none
+  }
 }
 
-// What the move carries: what its teacher has where it starts, or a new lesson if it's a booking.
-pub spec fn Move.cargo(self, seen: Map<Slot, Version>, at: Stamp) -> Booking {
-  from = @from else return :lesson(Lesson { id: at, name: @lesson })
+spec fn can_start(parts: [Move], count: Int, seen: Seen) -> Bool {
+  every part: Size {
+    if part < count { start_objection(parts, part, seen) is none }
+  }
+}
+
+spec fn can_arrive(parts: [Move], count: Int, seen: Seen) -> Bool {
+  every part: Size {
+    if part < count { destination_objection(parts, part, seen) is none }
+  }
+}
+
+pub spec fn has_no_obstacle(parts: [Move], seen: Seen) -> Bool {
+  opaque
+
+  can_start(parts, parts.size, seen) and can_arrive(parts, parts.size, seen)
+}
+
+// Whether this is the first thing that rules the job out. Every start comes before any destination.
+pub spec fn is_first_obstacle(parts: [Move], seen: Seen, obstacle: Obstacle) -> Bool {
+  opaque
+
+  part = obstacle.part
+  (can_start(parts, part, seen) and start_objection(parts, part, seen) == obstacle)
+    or (can_start(parts, parts.size, seen)
+      and can_arrive(parts, part, seen)
+      and destination_objection(parts, part, seen) == obstacle)
+}
+
+// What a part carries: what its teacher has where it starts, or a new lesson if it's a booking.
+pub spec fn Move.cargo(self, seen: Seen, read_at: Stamp, part: Size) -> Booking {
+  from = @from else return :lesson(Lesson { id: LessonId { read_at, part }, name: @lesson })
   booking_of(seen, from.teacher)
 }
 
-// Whether these accesses are the whole move and nothing else. They record what was read, and never
-// replace or remove another lesson.
-pub spec fn Move.is_made_by(
-  self,
-  accesses: Map<Slot, Access>,
-  seen: Map<Slot, Version>,
-  at: Stamp,
-) -> Bool {
-  cargo = @cargo(seen, at)
-  is_called(cargo, @lesson)
-    and (every slot: Slot { accesses.has(slot) == @touches(slot) })
+// Whether these accesses are every part of a job that nothing rules out, and nothing else. They
+// record what was read, and write no slot that keeps its lesson.
+pub spec fn are_made_by(parts: [Move], accesses: Map<Slot, Access>, seen: Seen, at: Stamp) -> Bool {
+  has_no_obstacle(parts, seen)
+    and (every slot: Slot { accesses.has(slot) == touches(parts, slot) })
     and every slot, access in accesses {
-      seen.get(slot) == access.seen and @carries(cargo, slot, access)
+      seen.get(slot) == access.seen
+        and access.write != access.seen.booking
+        and ends_up_with(parts, seen, at, slot, access.write else access.seen.booking)
     }
 }
 
-spec fn Move.carries(self, cargo: Booking, slot: Slot, access: Access) -> Bool {
-  access.seen.booking == (if is_part_of(@from, slot) { cargo } else { Booking.free })
-    and (access.write else access.seen.booking)
-      == if is_part_of(@to, slot) { cargo } else { Booking.free }
+// Whether a slot is left with the cargo of each part that goes there, or free if none does.
+spec fn ends_up_with(parts: [Move], seen: Seen, at: Stamp, slot: Slot, booking: Booking) -> Bool {
+  opaque
+
+  (booking is :free or is_destination(parts, parts.size, slot)) and every part: Size {
+    if parts.get(part) is some(move) and is_part_of(move.to, slot) {
+      booking == move.cargo(seen, at, part)
+    }
+  }
 }
 
-// The order in which a move's slots are checked.
-spec fn Move.turn(self, slot: Slot) -> Int {
-  if slot == @from?.teacher { return 0 }
-  if slot == @from?.room { return 1 }
-  if slot == @to?.teacher { 2 } else { 3 }
-}
+// Each slot once, in the order that they're checked.
+pub fn slots_of(parts: [Move]) -> List<Slot> {
+  claim every slot: Slot { result.has(slot) == touches(parts, slot) }
 
-pub fn Move.slots(self) -> List<Slot> {
-  claim every slot: Slot { result.has(slot) == @touches(slot) }
-  claim every j in 0..result.size {
-    every i in 0..j { @turn(result[i]) < @turn(result[j]) }
+  var slots = Set<Slot>()
+  for move in parts {
+    if move.from is some(from) { slots.extend([from.teacher, from.room]) }
   }
 
-  var slots = List<Slot>()
-  for end in [@from, @to] {
-    place = end else continue
-    slots.push_unique(place.teacher)
-    slots.push_unique(place.room)
+  for move in parts {
+    if move.to is some(to) { slots.extend([to.teacher, to.room]) }
   }
 
-  slots
+  slots.keys()
 }
 
-// A slot that the lesson keeps, such as its teacher's when only the room changes, is just read.
+// A slot that keeps its lesson, such as a teacher's when only the room changes, is just read.
 // `at` is the stamp at which `seen` was read.
-pub fn Move.plan(self, seen: Map<Slot, Version>, at: Stamp) -> Plan {
+pub fn plan(parts: [Move], seen: Seen, at: Stamp) -> Plan {
   proved require every slot: Slot {
-    if @touches(slot) { seen.has(slot) }
+    if touches(parts, slot) { seen.has(slot) }
   }
 
   // It's refused just when what was read rules it out, and for the first reason.
-  claim (result is :go(_)) == (@objection(seen) is none)
-  claim if result is :blocked(obstacle) { @objection(seen) == obstacle }
-  claim if result is :go(accesses) { @is_made_by(accesses, seen, at) }
+  claim (result is :go(_)) == has_no_obstacle(parts, seen)
+  claim if result is :blocked(obstacle) { is_first_obstacle(parts, seen, obstacle) }
+  claim if result is :go(accesses) { are_made_by(parts, accesses, seen, at) }
 
-  lesson = @subject(seen, at)
-  var accesses = Map<Slot, Access>()
-  slots = @slots()
-  for done, slot in slots {
-    invariant every other: Slot { accesses.has(other) == slots[..done].has(other) }
-    invariant every other, access in accesses {
-      seen.get(other) == access.seen and @carries(:lesson(lesson), other, access)
-    }
-
-    version = seen.get(slot) else panic("a move's slots are all read before it's planned")
-    was = booking_in(@from, slot, lesson)
-    wanted = booking_in(@to, slot, lesson)
-    if version.booking != was {
-      prove every other: Slot {
-        if @touches(other) and @turn(other) < @turn(slot) { accesses.has(other) }
+  var given_up = Set<Slot>()
+  for part, move in parts {
+    from = move.from else continue
+    taught = seen[from.teacher].booking
+    for slot in [from.teacher, from.room] {
+      found = seen[slot].booking
+      if start_snag(move.lesson, taught, found, given_up.has(slot)) is some(snag) {
+        return :blocked(Obstacle { slot, found, snag, part })
       }
-
-      is_namesake =
-        takes_up(@from, slot) and version.booking is :lesson(other) and other.name == @lesson
-      return :blocked(Obstacle { slot, found: version.booking, is_namesake })
     }
 
-    accesses[slot] = Access { seen: version, write: if wanted == was { none } else { wanted } }
+    given_up.extend([from.teacher, from.room])
+  }
+
+  var arrivals = Map<Slot, Booking>()
+  for part, move in parts {
+    to = move.to else continue
+    for slot in [to.teacher, to.room] {
+      found = seen[slot].booking
+      if destination_snag(found, given_up.has(slot), arrivals.has(slot)) is some(snag) {
+        return :blocked(Obstacle { slot, found, snag, part })
+      }
+    }
+
+    booking = move.subject(seen, LessonId { read_at: at, part })
+    arrivals[to.teacher] = booking
+    arrivals[to.room] = booking
+  }
+
+  var accesses = Map<Slot, Access>()
+  for slot in slots_of(parts) {
+    version = seen[slot]
+    wanted = arrivals.get(slot) else :free
+    accesses[slot] = Access {
+      seen: version,
+      write: if wanted == version.booking { none } else { wanted },
+    }
   }
 
   :go(accesses)
 }
 
-// The lesson of this name that the teacher has where the move starts, or else a new one.
-fn Move.subject(self, seen: Map<Slot, Version>, at: Stamp) -> Lesson {
-  claim result.name == @lesson
-  claim if @from is none { result.id == at }
-
-  if @from is some(from)
-      and seen[from.teacher].booking is :lesson(lesson)
-      and lesson.name == @lesson {
-    return lesson
-  }
-
-  Lesson { id: at, name: @lesson }
+// `taught` is what the part's teacher has, and `found` is what this slot has.
+fn start_snag(name: Str, taught: Booking, found: Booking, is_given_up: Bool) -> Snag? {
+  if found is not :lesson(lesson) or lesson.name != name { return :contents }
+  if found != taught { return :namesake }
+  if is_given_up { :given_up_twice } else { none }
 }
 
-fn takes_up(place: Place?, slot: Slot) -> Bool {
-  place is some(known) and (known.teacher == slot or known.room == slot)
+fn destination_snag(found: Booking, is_given_up: Bool, is_wanted: Bool) -> Snag? {
+  if found is :lesson(_) and not is_given_up { return :contents }
+  if is_wanted { :wanted_twice } else { none }
 }
 
-fn booking_in(place: Place?, slot: Slot, lesson: Lesson) -> Booking {
-  if takes_up(place, slot) { :lesson(lesson) } else { :free }
+// The lesson that the teacher has where the move starts, or a new one if it's a booking.
+fn Move.subject(self, seen: Seen, new_id: LessonId) -> Booking {
+  from = @from else return :lesson(Lesson { id: new_id, name: @lesson })
+  seen[from.teacher].booking
 }

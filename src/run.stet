@@ -32,7 +32,7 @@ pub type Run {
   claim every scheduler in @schedulers {
     if scheduler.reading() is some(reading) { is_proper(@resources, reading.job) }
   }
-  // Each change is its job's move, and has a stamp that its author can't issue again.
+  // Each change is its whole job, and has a stamp that its author can't issue again.
   claim every stamp, change in @cluster.changes {
     @grounds.get(stamp) is some(reading)
       and reading.leads_to(change)

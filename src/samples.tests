@@ -1,7 +1,9 @@
 // Slots, changes and scenarios for the tests. Node 0 has the teachers, and node 1 has the rooms.
 import ./moves { Move, Place }
 import ./scenario { Cue, Desk, Resource, Scenario, Ticks, view_of }
-import ./timetable { Access, Booking, Change, Lesson, SchedulerId, Slot, Stamp, never_booked }
+import ./timetable {
+  Access, Booking, Change, Lesson, LessonId, SchedulerId, Slot, Stamp, never_booked,
+}
 
 pub const ada = Slot { node: 0, resource: "Ada", period: "mon-9" }
 pub const ben = Slot { node: 0, resource: "Ben", period: "mon-9" }
@@ -11,8 +13,8 @@ pub const lab = Slot { node: 1, resource: "Lab", period: "mon-9" }
 pub fn stamp(tick: Size) -> Stamp { Stamp { tick, author: 0 } }
 
 // What a slot holds of the lesson whose booking read the timetable at this tick.
-pub fn lesson(name: Str, read_at: Size = 1) -> Booking {
-  :lesson(Lesson { id: stamp(read_at), name })
+pub fn lesson(name: Str, read_at: Size = 1, part: Size = 0) -> Booking {
+  :lesson(Lesson { id: LessonId { read_at: stamp(read_at), part }, name })
 }
 
 // Puts a lesson in slots that were all seen empty.
@@ -39,7 +41,7 @@ pub fn school(cues: [Cue]) -> Scenario {
 }
 
 pub fn move_at(at: Ticks, who: SchedulerId, name: Str, from: Place?, to: Place?) -> Cue {
-  Cue { at, action: :assign(who, :move(Move { lesson: name, from, to })) }
+  Cue { at, action: :assign(who, :moves([Move { lesson: name, from, to }])) }
 }
 
 pub fn view_at(at: Ticks, who: SchedulerId) -> Cue {

@@ -1,5 +1,5 @@
 // All that decides a simulated run, apart from its seed.
-import ./moves { Place }
+import ./moves { Move, Place }
 import ./scheduler { Job }
 import ./timetable { NodeId, SchedulerId, Slot }
 
@@ -70,13 +70,15 @@ pub fn is_place(resources: [Resource], place: Place) -> Bool {
 
 pub fn Resource.has(self, slot: Slot) -> Bool { slot.resource == @name and slot.node == @node }
 
-// Whether a move is between such places, or a view has everyone's slot in each of its periods.
+pub fn is_proper_move(resources: [Resource], move: Move) -> Bool {
+  (if move.from is some(from) { is_place(resources, from) } else { true })
+    and if move.to is some(to) { is_place(resources, to) } else { true }
+}
+
+// Whether each part is between such places, or a view has everyone's slot in each of its periods.
 pub fn is_proper(resources: [Resource], job: Job) -> Bool {
   match job {
-    :move(move) => {
-      (if move.from is some(from) { is_place(resources, from) } else { true })
-        and if move.to is some(to) { is_place(resources, to) } else { true }
-    }
+    :moves(parts) => parts.all(move => is_proper_move(resources, move))
     :view(slots) => {
       slots.all(slot => resources.all(resource => slots.has(resource.slot(slot.period))))
     }

@@ -2,15 +2,15 @@
 // then submits her change at a later one. If a slot was only held, or used at a later timestamp,
 // she reads them again and tries again.
 import ./messages { Envelope, Reply }
-import ./moves { Move, Obstacle }
+import ./moves { Move, Obstacle, are_made_by, is_first_obstacle, plan, slots_of, touches }
 import ./timetable { Change, NodeId, Outcome, SchedulerId, Slot, Snapshot, Stamp, Version, origin }
 
-pub type Job = move(Move) | view(List<Slot>)
+pub type Job = moves(parts: List<Move>) | view(List<Slot>)
 
 // How a job ended.
 pub type Ending =
   | viewed
-  | blocked(Obstacle)  // What she read ruled the move out, so she submitted nothing.
+  | blocked(Obstacle)  // What she read ruled a part out, so she submitted nothing.
   | decided(Stamp, Outcome)
 
 // A job, and the slots that she has read for it, as they were just before `at`.
@@ -60,7 +60,7 @@ pub type Scheduler {
 
 pub spec fn Job.needs(self, slot: Slot) -> Bool {
   match self {
-    :move(move) => move.touches(slot)
+    :moves(parts) => touches(parts, slot)
     :view(slots) => slots.has(slot)
   }
 }
@@ -71,20 +71,20 @@ pub spec fn Reading.is_whole(self) -> Bool {
   }
 }
 
-// Whether the change is this job's move, planned from this reading and stamped later by its author.
+// Whether the change is this whole job, planned from this reading and stamped later by its author.
 pub spec fn Reading.leads_to(self, change: Change) -> Bool {
   @is_whole()
     and @at < change.stamp
     and @at.author == change.stamp.author
-    and @job is :move(move)
-    and move.is_made_by(change.accesses, @versions, @at)
+    and @job is :moves(parts)
+    and are_made_by(parts, change.accesses, @versions, @at)
 }
 
 // Whether this is how the job should end with nothing submitted.
 pub spec fn Reading.ends_in(self, ending: Ending) -> Bool {
   match @job {
     :view(_) => ending is :viewed
-    :move(move) => ending is :blocked(obstacle) and move.objection(@versions) == obstacle
+    :moves(parts) => ending is :blocked(obstacle) and is_first_obstacle(parts, @versions, obstacle)
   }
 }
 
@@ -292,8 +292,8 @@ fn Scheduler.add_snapshot(edit self, snapshot: Snapshot, clock: Int) -> Step {
 fn Scheduler.act_on(edit self, reading: Reading, clock: Int) -> Step {
   proved require reading.is_whole() and reading.at.author == @id and reading.at <= @latest
 
-  :move(move) = reading.job else return @finish(reading, :viewed)
-  match move.plan(reading.versions, reading.at) {
+  :moves(parts) = reading.job else return @finish(reading, :viewed)
+  match plan(parts, reading.versions, reading.at) {
     :blocked(obstacle) => @finish(reading, :blocked(obstacle))
     :go(accesses) => {
       change = Change { stamp: @issue_stamp(clock, @lead), accesses, is_retry: @lead > 0 }
@@ -337,7 +337,7 @@ pub fn Job.slots(self) -> List<Slot> {
   claim every slot: Slot { result.has(slot) == @needs(slot) }
 
   match self {
-    :move(move) => move.slots()
+    :moves(parts) => slots_of(parts)
     :view(slots) => slots
   }
 }

@@ -3,7 +3,7 @@ import ./samples { ada, booking, hall, lesson, stamp }
 import ./timetable { Conflict, Refusal, never_booked }
 
 const book_art =
-  Job.move(Move { lesson: "Art", from: none, to: Place { teacher: ada, room: hall } })
+  Job.moves([Move { lesson: "Art", from: none, to: Place { teacher: ada, room: hall } }])
 
 fn new_scheduler() -> Scheduler { Scheduler(0, home: 2, node_count: 3, pace: 5) }
 

@@ -118,10 +118,10 @@ fn Parser.job(self, words: [Str]) -> Job {
   claim if succeeds { is_proper(@scenario.resources, result) }
 
   match words {
-    ["book", lesson, _, _, _] => :move(Move { lesson, from: none, to: @place(words[2..]) })
-    ["cancel", lesson, _, _, _] => :move(Move { lesson, from: @place(words[2..]), to: none })
+    ["book", lesson, _, _, _] => :moves([Move { lesson, from: none, to: @place(words[2..]) }])
+    ["cancel", lesson, _, _, _] => :moves([Move { lesson, from: @place(words[2..]), to: none }])
     ["move", lesson, _, _, _, "to", _, _, _] => {
-      :move(Move { lesson, from: @place(words[2..5]), to: @place(words[6..]) })
+      :moves([Move { lesson, from: @place(words[2..5]), to: @place(words[6..]) }])
     }
     ["view", ..] => view_of(@scenario.resources, Set.of(words[1..].map(word => "{word}")).keys())
     ["book" | "cancel", ..] => fail expected("{words[0]} LESSON TEACHER ROOM PERIOD")

@@ -14,9 +14,12 @@ pub const origin = Stamp { tick: 0, author: 0 }
 // One period of one teacher or one room, and the node that owns it.
 pub data Slot { node: NodeId, resource: Text, period: Text }
 
-// Names may repeat, so a lesson is known by its id, which it keeps through every move. That's the
-// stamp of the reading that led to its booking, and no two readings share a stamp.
-pub data Lesson { id: Stamp, name: Text }
+// The stamp of the reading that led to a lesson's booking, and which part of that job booked it,
+// counted from 0. No two readings share a stamp.
+pub data LessonId { read_at: Stamp, part: Size }
+
+// Names may repeat, so a lesson is known by its id, which it keeps through every move.
+pub data Lesson { id: LessonId, name: Text }
 
 pub type Booking = free | lesson(Lesson)
 

@@ -2,7 +2,7 @@
 import unicode
 import ./audit { Violation }
 import ./messages { Envelope }
-import ./moves { Obstacle, Place }
+import ./moves { Move, Obstacle, Place }
 import ./scenario { Scenario }
 import ./scheduler { Job, Report }
 import ./simulation { Event, Packet, Party }
@@ -57,7 +57,7 @@ fn Names.party(self, party: Party) -> Str {
 fn Names.report(self, report: Report) -> Text {
   ending = match report.ending {
     :viewed => "as of {@stamp(report.reading.at)}, {sight(report)}"
-    :blocked(obstacle) => "not submitted, as {slot_text(obstacle.slot)} {found(obstacle)}"
+    :blocked(obstacle) => "not submitted, as {obstacle_text(report.reading.job, obstacle)}"
     :decided(stamp, outcome) => "{@stamp(stamp)} {outcome_text(outcome)}"
   }
 
@@ -98,11 +98,18 @@ fn place_text(place: Place) -> Text { "{place.teacher.resource} {slot_text(place
 
 fn reason(refusal: Refusal) -> Text { "{slot_text(refusal.slot)} {refusal.conflict.text}" }
 
+fn obstacle_text(job: Job, obstacle: Obstacle) -> Text {
+  text = "{slot_text(obstacle.slot)} {found(obstacle)}"
+  if job is :moves([_]) { text } else { "{text} (part {obstacle.part + 1})" }
+}
+
 fn found(obstacle: Obstacle) -> Text {
-  match obstacle.found {
-    :free => "is empty"
-    :lesson(lesson) if obstacle.is_namesake => "has another {lesson.name}"
-    :lesson(lesson) => "has {lesson.name}"
+  match (obstacle.snag, obstacle.found) {
+    (:given_up_twice, _) => "is given up twice"
+    (:wanted_twice, _) => "is wanted twice"
+    (_, :free) => "is empty"
+    (:namesake, :lesson(lesson)) => "has another {lesson.name}"
+    (:contents, :lesson(lesson)) => "has {lesson.name}"
   }
 }
 
@@ -117,12 +124,14 @@ fn outcome_text(outcome: Outcome) -> Text {
 fn job_text(job: Job) -> Text {
   match job {
     :view(slots) => "view {Set.of(slots.map(slot => slot.period)).keys().join(" ")}"
-    :move(move) => {
-      verb = if move.from is none { "book" } else if move.to is none { "cancel" } else { "move" }
-      places = [move.from, move.to].filter_map(end => end.map(place => place_text(place)))
-      "{verb} {move.lesson} {places.join(" to ")}"
-    }
+    :moves(parts) => parts.map(move => move_text(move)).join(" and ")
   }
+}
+
+fn move_text(move: Move) -> Text {
+  verb = if move.from is none { "book" } else if move.to is none { "cancel" } else { "move" }
+  places = [move.from, move.to].filter_map(end => end.map(place => place_text(place)))
+  "{verb} {move.lesson} {places.join(" to ")}"
 }
 
 // The lessons in a view, in the order of its slots, as in "Art (Ada Hall mon-9)".

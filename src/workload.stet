@@ -79,7 +79,7 @@ pub fn Improviser.next_job(edit self, edit rng: random.Rng) -> Job {
   capacity = min(@teachers.size, @rooms.size) * @periods.size
   if @board.is_empty() or (@board.size * 3 < capacity and happens(edit rng, 50)) {
     @lessons_made += 1
-    return :move(Move { lesson: "L{@lessons_made}", from: none, to: anywhere })
+    return :moves([Move { lesson: "L{@lessons_made}", from: none, to: anywhere }])
   }
 
   index = rng.below(@board.size)
@@ -92,7 +92,7 @@ pub fn Improviser.next_job(edit self, edit rng: random.Rng) -> Job {
     else => @place(edit rng, teacher, from.teacher.period)
   }
 
-  :move(Move { lesson: @board.key_at(index), from, to })
+  :moves([Move { lesson: @board.key_at(index), from, to }])
 }
 
 fn Improviser.place(self, edit rng: random.Rng, teacher: Resource, period: Str) -> Place {
@@ -105,7 +105,7 @@ fn pick<T: Copy>(edit rng: random.Rng, items: [T]) -> T {
 
 pub fn Improviser.hear(edit self, report: Report) {
   :decided(stamp, :committed) = report.ending else return
-  :move(move) = report.reading.job else return
+  :moves([move]) = report.reading.job else return
 
   // Reports may come out of order.
   is_news = move.from is none or (@board.get(move.lesson) is some(notice) and notice.stamp < stamp)
