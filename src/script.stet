@@ -2,7 +2,7 @@
 import ./moves { Move, Place }
 import ./scenario {
   Action, ClockError, Cue, Desk, Kind, Resource, Scenario, Ticks, has_distinct_names, is_place,
-  is_proper, view_of,
+  is_proper, is_proper_move, view_of,
 }
 import ./scheduler { Job }
 import ./timetable { NodeId, SchedulerId, Slot }
@@ -62,6 +62,7 @@ fn Parser.add_line(edit self, words: [Str]) {
     ["scheduler", name, "via", home] => @add_scheduler(name, home, "0")
     ["scheduler", name, "via", home, "clock", error] => @add_scheduler(name, home, error)
     ["scheduler", ..] => fail expected("scheduler NAME via NODE [clock TICKS]")
+    ["and", ..] => @continue_job(words[1..])
     else => {
       number = first.to_int() else fail expected("node, scheduler or a tick")
       at = Ticks.of(number) else fail expected("a tick from 0 to 10^12")
@@ -118,15 +119,54 @@ fn Parser.job(self, words: [Str]) -> Job {
   claim if succeeds { is_proper(@scenario.resources, result) }
 
   match words {
-    ["book", lesson, _, _, _] => :moves([Move { lesson, from: none, to: @place(words[2..]) }])
-    ["cancel", lesson, _, _, _] => :moves([Move { lesson, from: @place(words[2..]), to: none }])
-    ["move", lesson, _, _, _, "to", _, _, _] => {
-      :moves([Move { lesson, from: @place(words[2..5]), to: @place(words[6..]) }])
-    }
     ["view", ..] => view_of(@scenario.resources, Set.of(words[1..].map(word => "{word}")).keys())
+    ["book" | "move" | "cancel", ..] => :moves(@parts(words))
+    else => fail expected("book, move, cancel or view")
+  }
+}
+
+// Adds the parts on an `and` line to the job before it.
+fn Parser.continue_job(edit self, words: [Str]) {
+  if @scenario.cues.last()?.action is not some(:assign(_, :moves(_))) {
+    fail Problem { text: "a line that begins with `and` must follow a book, move or cancel" }
+  }
+
+  more = @parts(words)
+  last = @scenario.cues.size - 1
+  :assign(_, :moves(parts)) = edit @scenario.cues[last].action else panic("that was just checked")
+  parts.append(more)
+}
+
+// `and` may be a name or a period too, so it joins two parts only where the first is complete.
+fn Parser.parts(self, words: [Str]) -> List<Move> {
+  claim if succeeds {
+    every move in result { is_proper_move(@scenario.resources, move) }
+  }
+
+  var parts = List<Move>(), rest = words
+  loop {
+    size = if rest is ["move", ..] { 9 } else { 5 }
+    if rest.get(size) != "and" { break }
+    parts.push(@move(rest[..size]))
+    rest = rest[size + 1..]
+  }
+
+  parts.push(@move(rest))
+  parts
+}
+
+fn Parser.move(self, words: [Str]) -> Move {
+  claim if succeeds { is_proper_move(@scenario.resources, result) }
+
+  match words {
+    ["book", lesson, _, _, _] => Move { lesson, from: none, to: @place(words[2..]) }
+    ["cancel", lesson, _, _, _] => Move { lesson, from: @place(words[2..]), to: none }
+    ["move", lesson, _, _, _, "to", _, _, _] => {
+      Move { lesson, from: @place(words[2..5]), to: @place(words[6..]) }
+    }
     ["book" | "cancel", ..] => fail expected("{words[0]} LESSON TEACHER ROOM PERIOD")
     ["move", ..] => fail expected("move LESSON TEACHER ROOM PERIOD to TEACHER ROOM PERIOD")
-    else => fail expected("book, move, cancel or view")
+    else => fail expected("book, move or cancel after `and`")
   }
 }
 

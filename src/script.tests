@@ -75,3 +75,76 @@ test "each line may end in LF, CR LF or CR, whatever its neighbors end in" {
   expect parse(text) == parse(lines.join("\n"))
   expect parse(text + "oops") fails BadLine { number: 5, .. }
 }
+
+test "parts are joined on one line or several, across blank lines and comments" {
+  joints: List<Text> = List.filled_by(2, _ => each(" ", "\n", "\r  ", " # and\n\n# more\r\n\t"))
+  lines = "5 crash office\n10 ann move Art Ada Hall mon-9 to Ben Lab mon-9"
+    + "{joints[0]}and cancel Drama Ben Lab mon-9{joints[1]}and book Art Ada Hall mon-9"
+  job = Job.moves([
+    Move { lesson: "Art", from: ada_in_hall, to: ben_in_lab },
+    Move { lesson: "Drama", from: ben_in_lab, to: none },
+    Move { lesson: "Art", from: none, to: ada_in_hall },
+  ])
+
+  expect parse(head + lines)
+    == school([Cue { at: 5, action: :crash(2) }, Cue { at: 10, action: :assign(0, job) }])
+}
+
+test "`and` is still a good name or period" {
+  declared = "node and teachers and\nnode rooms rooms book\nscheduler and via and\n"
+  place = Place {
+    teacher: Slot { node: 0, resource: "and", period: "and" },
+    room: Slot { node: 1, resource: "book", period: "and" },
+  }
+
+  booking = Move { lesson: "and", from: none, to: place }
+  expect parse(declared + "1 and book and and book and").cues[0].action
+    == :assign(0, :moves([booking]))
+  expect parse(declared + "1 and book and and book and and book and and book and").cues[0].action
+    == :assign(0, :moves([booking, booking]))
+
+  viewing = parse(head + "1 ann view mon and book Art Ada Hall and")
+  expect viewing.cues[0].action
+    == :assign(0, view_of(viewing.resources, ["mon", "and", "book", "Art", "Ada", "Hall"]))
+}
+
+fn bad_line(script: Str) -> BadLine? {
+  _ = parse(script) catch bad { return bad }
+  none
+}
+
+test "a bad part is refused with its own line's number, whatever follows it" {
+  no_part = "expected book, move or cancel after `and`"
+  (words, problem) = each(
+    ("and", no_part),
+    ("and book Art Ben Lab mon and", no_part),
+    ("and and book Art Ben Lab mon", no_part),
+    ("and view mon", no_part),
+    ("and book Art Ben Lab", "expected book LESSON TEACHER ROOM PERIOD"),
+    (
+      "and cancel Art Ben Lab and book Art Ben Lab mon",
+      "expected cancel LESSON TEACHER ROOM PERIOD",
+    ),
+    ("and move Art Ben Lab mon", "expected move LESSON TEACHER ROOM PERIOD to TEACHER ROOM PERIOD"),
+    ("and book Art Ben Gym mon", "there's no room called Gym"),
+  )
+
+  (joint, number) = each((" ", 7), ("\n\n", 9))
+  expect bad_line("{head}1 ann book Art Ada Hall mon{joint}{words}\nand book Art Ada Hall tue")
+    == BadLine { number, problem }
+}
+
+test "an `and` line can follow only a book, move or cancel" {
+  problem = "a line that begins with `and` must follow a book, move or cancel"
+  booked = "1 ann book Art Ada Hall mon\n"
+  before = each(
+    "\n",
+    "\nnode attic",
+    "{booked}2 ann view mon",
+    "{booked}2 crash office",
+    "{booked}2 restart office",
+  )
+
+  expect bad_line("{head}{before}\nand book Art Ben Lab mon") == BadLine { number: 9, problem }
+  expect bad_line("and book Art Ben Lab mon") == BadLine { number: 1, problem }
+}
