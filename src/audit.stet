@@ -17,6 +17,8 @@ pub type Violation =
   | double_booking(Stamp, Slot)
   // This change found or left a lesson that isn't one teacher and one room, in one period.
   | torn_lesson(Stamp, lesson: Text)
+  // A job ended with this change's commit, but this part of it, counted from 0, didn't take effect.
+  | lost_part(Stamp, part: Size)
   // This change booked a lesson with the id of an earlier one.
   | reused_id(Stamp, lesson: Text)
   // The view at this stamp has a lesson that isn't one teacher and one room, in one period.
@@ -57,6 +59,7 @@ pub fn audit(resources: [Resource], recording: Recording) -> Verdict {
   check_readings(recording.jobs, writes, edit violations)
   check_aborts(recording.jobs, writes, edit violations)
   check_commits(recording, committed, edit violations)
+  check_parts(recording.jobs, writes, edit violations)
   check_views(kinds, recording.jobs, edit violations)
   check_freshness(recording.jobs, committed, edit violations)
   check_disks(recording, writes, edit violations)
@@ -148,6 +151,32 @@ fn check_commits(recording: Recording, committed: [read Change], edit violations
 
   for change in committed {
     if not owned.has(change.stamp) { violations.push(:stray_commit(change.stamp)) }
+  }
+}
+
+// Just after a job's commit, each part's lesson must be where it was going, and not where it was.
+fn check_parts(jobs: [Finished], writes: Writes, edit violations: List<Violation>) {
+  for job in jobs {
+    reading = job.report.reading
+    :decided(stamp, :committed) = job.report.ending else continue
+    :moves(parts) = reading.job else continue
+    just_after = Stamp { ..stamp, author: stamp.author + 1 }
+    for part, move in parts {
+      lesson: Booking? = if move.from is some(from) {
+        reading.versions.get(from.teacher)?.booking
+      } else {
+        Booking.lesson(Lesson { id: LessonId { read_at: reading.at, part }, name: move.lesson })
+      }
+
+      is_done = lesson is not none and [move.from, move.to].all(end => {
+        end is not some(place) or [place.teacher, place.room].all(slot => {
+          (last_write_before(writes, slot, just_after).booking == lesson)
+            == (slot == move.to?.teacher or slot == move.to?.room)
+        })
+      })
+
+      if not is_done { violations.push(:lost_part(stamp, part)) }
+    }
   }
 }
 

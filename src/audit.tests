@@ -1,8 +1,9 @@
 // Each test spoils a good run in one way, and expects the audit to say so.
-import ./moves { Obstacle }
+import ./moves { Move, Obstacle, Place }
 import ./samples {
   ada, ada_in_hall, ben, ben_in_lab, booking, hall, lab, lesson, move_at, school, view_at,
 }
+import ./scenario { Cue }
 import ./scheduler { Reading }
 import ./shard { Shard }
 import ./simulation { Stuck }
@@ -259,4 +260,38 @@ test "a view has the teacher of one lesson and the room of its namesake" {
   var run = run_with_namesakes()
   for slot in [hall, ben] { run.jobs[2].report.reading.versions[slot] = never_booked }
   expect violations(run).count(violation => violation == :half_move(viewed, "Art")) == 2
+}
+
+const book_art = Move { lesson: "Art", from: none, to: ada_in_hall }
+
+// One job books two lessons called Art, and the next cancels Ben's.
+fn run_with_parts() -> Recording {
+  both = Cue { at: 10, action: :assign(0, :moves([book_art, Move { ..book_art, to: ben_in_lab }])) }
+  run = simulation.run(school([both, move_at(40, 0, "Art", ben_in_lab, none)]), 1, (_, _) => {})
+  expect run.changes.size == 2 and violations(run).is_empty()
+  run
+}
+
+test "a job commits without one of its parts" {
+  var run = run_with_parts()
+  part = each(
+    Move { lesson: "Art", from: none, to: ben_in_lab },
+    Move { lesson: "Art", from: ada_in_hall, to: Place { teacher: ada, room: lab } },
+    Move { lesson: "Art", from: ada_in_hall, to: none },
+  )
+
+  if edit run.jobs[1].report.reading.job is :moves(parts) { parts.push(part) }
+  expect violations(run) == [:lost_part(canceled, 1)]
+}
+
+test "two parts of one job both get a place" {
+  var run = run_with_parts()
+  if edit run.jobs[0].report.reading.job is :moves(parts) { parts.push(book_art) }
+  expect violations(run) == [:lost_part(booked, 2)]
+}
+
+test "two parts of one job book the same lesson" {
+  var run = run_with_parts()
+  run.changes[0] = booking(12, "Art", [ada, hall, ben, lab], read_at: 10)
+  expect violations(run).has(:torn_lesson(booked, "Art"))
 }

@@ -33,6 +33,7 @@ pub fn Names.violation(self, violation: Violation) -> Text {
     :wrong_read(stamp, slot) => "{@stamp(stamp)} read {slot_text(slot)} out of timestamp order"
     :double_booking(stamp, slot) => "{@stamp(stamp)} double-booked {slot_text(slot)}"
     :torn_lesson(stamp, lesson) => "{@stamp(stamp)} had only part of {lesson}"
+    :lost_part(stamp, part) => "{@stamp(stamp)} committed without its part {part + 1}"
     :reused_id(stamp, lesson) => "{@stamp(stamp)} didn't book {lesson} as a lesson of its own"
     :half_move(stamp, lesson) => "{@stamp(stamp)} saw half of {lesson}"
     :missed_commit(stamp, slot) => "{@stamp(stamp)} missed an earlier commit in {slot_text(slot)}"
