@@ -155,6 +155,8 @@ test "bad input exits with 2" with scenarios {
     expect run_command("play race.txt --loss 101").exit_code == 2
     expect run_command("play race.txt --delay 0").exit_code == 2
     expect run_command("random --rooms 0").exit_code == 2
+    expect run_command("random --parts 0").exit_code == 2
+    expect run_command("random --parts 1001").exit_code == 2
     expect run_command("random --runs 2 --trace").exit_code == 2
   })
 }
@@ -875,5 +877,22 @@ test "a line can't end in a joining `and`" with scenarios {
   stderr = "lessons: line 7: expected book, move or cancel after `and`\n"
   with_tool(() => {
     expect run_command("play -", input: input) == CommandResult { exit_code: 2, stderr }
+  })
+}
+
+test "made-up jobs have several parts only if that's asked for" with scenarios {
+  // This is what was printed before a job could have parts.
+  stdout = """
+    jobs: 629 committed, 17 aborted, 468 not submitted, 206 viewed, 0 unfinished
+    messages: 30373 sent, 3031 lost, 2759 repeated
+    crashes: 210
+    audit: every rule held in 3 runs
+
+    """
+
+  with_tool(() => {
+    expect run_command("random --runs 3") == CommandResult { stdout }
+    expect run_command("random --runs 3 --parts 1") == CommandResult { stdout }
+    expect run_command("random --until 1000 --trace --parts 2").stdout.contains(" and move ")
   })
 }

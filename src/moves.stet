@@ -229,7 +229,7 @@ fn destination_snag(found: Booking, is_given_up: Bool, is_wanted: Bool) -> Snag?
 }
 
 // The lesson that the teacher has where the move starts, or a new one if it's a booking.
-fn Move.subject(self, seen: Seen, new_id: LessonId) -> Booking {
+pub fn Move.subject(self, seen: Seen, new_id: LessonId) -> Booking {
   from = @from else return :lesson(Lesson { id: new_id, name: @lesson })
   seen[from.teacher].booking
 }

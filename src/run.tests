@@ -2,7 +2,7 @@
 // events in a Run, to show that it takes no step that the proofs leave out, and that a Run does the
 // work.
 import ./messages { Envelope }
-import ./scenario { Faults, Percent, Scenario, Ticks }
+import ./scenario { Faults, PartCount, Percent, Scenario, Ticks }
 import ./simulation { Event }
 import ./workload { School, scenario_for }
 
@@ -50,9 +50,10 @@ test "the simulator takes only the steps of a Run, whatever the faults" (
   seed: u64,
   skew: Ticks,
   chances: [Percent; 3],
+  parts: PartCount?,
 ) {
   faults = Faults { loss: chances[0], repeat: chances[1], crash: chances[2], delay: 2, until: 150 }
-  _ = replayed(scenario_for(School { periods: 2, skew }, faults, seed), seed)
+  _ = replayed(scenario_for(School { periods: 2, skew, parts: parts else 1 }, faults, seed), seed)
 }
 
 test "a Run can reach every kind of ending" {

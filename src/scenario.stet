@@ -35,6 +35,8 @@ pub data Desk { name: Text, home: NodeId, clock_error: ClockError = 0 }
 pub type Action = assign(SchedulerId, Job) | crash(NodeId) | restart(NodeId)
 pub data Cue { at: Ticks, action: Action }
 
+pub type PartCount = Int where 1 <= it <= 1000
+
 pub data Scenario {
   node_names: List<Text> = [],
   resources: List<Resource> = [],
@@ -43,6 +45,8 @@ pub data Scenario {
   faults: Faults = Faults {},
   // If there are any, the schedulers make up jobs in these periods for as long as the faults last.
   improvised_periods: List<Text> = [],
+  // The most parts that a made-up change has.
+  improvised_parts: PartCount = 1,
 }
 
 pub fn Scenario.last_cue(self) -> Ticks { @cues.map(cue => cue.at).max() else 0 }

@@ -21,6 +21,7 @@ test "every rule holds, for any small school and any faults" (
   skew: Ticks,
   chances: [Percent; 3],
   delay: Few,
+  parts: PartCount?,
 ) {
   school = School {
     campuses: sizes[0],
@@ -29,6 +30,7 @@ test "every rule holds, for any small school and any faults" (
     periods: sizes[3],
     schedulers: sizes[4] + 1,
     skew,
+    parts: parts else 1,
   }
 
   faults = Faults { loss: chances[0], repeat: chances[1], crash: chances[2], delay, until: 150 }
@@ -59,9 +61,13 @@ test "a scheduler who works alone on a sound network is never aborted" {
   expect recording.shards.all(shard => shard.outcomes.all((_, outcome) => outcome is :committed))
 }
 
-test "every job finishes although everyone's coordinator dies for good" (seed: u64, at: u8) {
+test "every job finishes although everyone's coordinator dies for good" (
+  seed: u64,
+  at: u8,
+  parts: PartCount?,
+) {
   faults = Faults { loss: 20, repeat: 20, crash: 2, delay: 2, until: 300 }
-  var scenario = scenario_for(School { periods: 2 }, faults, seed)
+  var scenario = scenario_for(School { periods: 2, parts: parts else 1 }, faults, seed)
   for edit desk in scenario.desks { desk.home = 0 }
   scenario.cues.push(Cue { at, action: :crash(0) })
 
@@ -73,9 +79,10 @@ test "every job finishes although everyone's coordinator dies for good" (seed: u
 test "nodes that die for good hold up only the work that needs their slots" (
   seed: u64,
   deaths: [(u8, u8); 2],
+  parts: PartCount?,
 ) {
   faults = Faults { loss: 20, repeat: 20, crash: 2, delay: 2, until: 300 }
-  var scenario = scenario_for(School { campuses: 3, periods: 2 }, faults, seed)
+  var scenario = scenario_for(School { campuses: 3, periods: 2, parts: parts else 1 }, faults, seed)
   for (at, node) in deaths {
     scenario.cues.push(Cue { at, action: :crash(Int(node) % scenario.node_names.size) })
   }
@@ -87,4 +94,44 @@ test "nodes that die for good hold up only the work that needs their slots" (
 test "made-up clocks are off in both directions, by no more than the skew" {
   desks = scenario_for(School { schedulers: 100, skew: 2 }, Faults {}, 1).desks
   expect Set.of(desks.map(desk => desk.clock_error)) == Set.of([-2, -1, 0, 1, 2])
+}
+
+const usual_faults = Faults { loss: 10, repeat: 10, crash: 1, delay: 5, until: 10_000 }
+
+// The parts of each committed job. No job, committed or not, may have more than the school allows.
+fn committed_parts(school: School, faults: Faults, seed: u64) -> List<List<Move>> {
+  audited_run(school, faults, seed).jobs.filter_map(job => {
+    :moves(parts) = job.report.reading.job else return none
+    expect 1 <= parts.size <= school.parts
+    if job.report.ending is :decided(_, :committed) { parts } else { none }
+  })
+}
+
+fn is_ring(parts: [Move]) -> Bool {
+  parts.all(move => {
+    move.from is some(from)
+      and move.to is some(to)
+      and to.room != from.room
+      and parts.any(other => other.from?.room == to.room)
+  })
+}
+
+test "swaps, rings, mixed parts and lessons of one name all commit, whatever the most parts" {
+  most: PartCount = each(2, 3, 10, 1000)
+  jobs = committed_parts(School { parts: most }, usual_faults, u64(each(1..=5)))
+  expect jobs.any(parts => parts.size == 1)
+  expect jobs.any(parts => parts.size == 2 and is_ring(parts))
+  expect jobs.any(parts => parts.size > 2 and is_ring(parts)) == (most > 2)
+  expect jobs.any(
+    parts => parts.any(move => move.from is none) and parts.any(move => move.to is none)
+  )
+  expect jobs.any(parts => {
+    parts.size > 1 and parts.all(move => move.from is none and move.lesson == parts[0].lesson)
+  })
+}
+
+test "a large school has jobs with hundreds of parts" {
+  school = School { teachers: 50, rooms: 50, periods: 40, schedulers: 1, parts: 1000 }
+  jobs = committed_parts(school, Faults { until: 1000 }, 1)
+  expect jobs.any(parts => parts.size > 500 and is_ring(parts))
 }
