@@ -1,7 +1,11 @@
 # Notes
 
 ## Open questions
-None.
+- May a crowded job on many shards slow down? Jobs of several parts were to wait and try again by the
+  old rules, but then a few hundred rivals on dozens of shards never finished, which breaks rule 6. So
+  once a job on more than four shards has found a slot held three times, its scheduler and its shards
+  allow each retry one timeout for every four shards, and she pauses for twice that after each such
+  refusal. No job of one part has that many shards.
 
 ## Rules that must always hold
 1. **Changes happen in order.** The timetable is what you'd get by making the committed changes one

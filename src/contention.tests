@@ -1,4 +1,5 @@
 // Whole runs in which jobs keep getting in each other's way, and must all end anyway.
+import random
 import ./audit
 import ./scenario { ClockError, Faults, Scenario }
 import ./script
@@ -137,4 +138,73 @@ test "a job waits for a slot that's held by a change with a dead shard, at a bou
 
   jobs = play(text + "1000000000000 restart south", Faults {}, seed: 1)
   expect jobs.count(job => is_commit(job)) == 1
+}
+
+// Each campus has a node for its one teacher, and another for its one room.
+fn campuses(count: Size) -> Text {
+  List.filled_by(count, n => "node a{n} teachers t{n}\nnode b{n} rooms r{n}\n").join("")
+}
+
+// Everyone books a lesson on each campus at once. On the first six, each has a period to herself,
+// so a retry has been on its way for more than a timeout before it meets a rival.
+fn wide_crowd(size: Size, campus_count: Size, skew: Int) -> Text {
+  var text = campuses(campus_count)
+  for who in 0..size {
+    text.add("scheduler s{who} via a{who % campus_count} clock {who % 7 * skew}\n")
+  }
+
+  for who in 0..size {
+    parts = List.filled_by(campus_count, n => "book Maths t{n} r{n} p{if n < 6 { who } else { 0 }}")
+    text.add("10 s{who} {parts.join(" and ")}\n")
+  }
+
+  text
+}
+
+test "one of 300 rivals commits, and soon, although they meet only on the last 20 of 32 shards" {
+  set_time_limit(120s)
+  faults = Faults { delay: 20 }
+  jobs = play(wide_crowd(300, campus_count: 16, skew: 0), faults, seed: 1)
+  expect jobs.count(job => is_commit(job)) == 1
+  expect jobs.all(job => job.ended_at < 40 * faults.timeout())
+}
+
+test "300 rivals all end soon, although each wants a different half of 40 shards" {
+  set_time_limit(120s)
+  seed = u64(each(1..=2))
+  var text = campuses(20), rng = random.stream(seed, 1)
+  for who in 0..300 {
+    text.add("scheduler s{who} via a{who % 20} clock {who % 7 * 50}\n")
+  }
+
+  parts = List.filled_by(20, n => "book Maths t{n} r{n} mon")
+  for who in 0..300 {
+    text.add("10 s{who} {rng.sample(parts, 10).join(" and ")}\n")
+  }
+
+  faults = Faults { delay: 20 }
+  jobs = play(text, faults, seed)
+  expect jobs.any(job => is_commit(job))
+  expect jobs.all(job => job.ended_at < 60 * faults.timeout())
+}
+
+test "exactly one of any rivals on many shards commits, whatever their clocks and the faults" (
+  seed: u64,
+  size: Rivals,
+  skew: i32,
+  delay: ShortDelay,
+  is_rough: Bool,
+) {
+  chance = if is_rough { 20 } else { 0 }
+  faults = Faults { loss: chance, repeat: chance, crash: chance / 4, delay, until: 1000 }
+  expect play(wide_crowd(size, 10, skew), faults, seed).count(job => is_commit(job)) == 1
+}
+
+test "views can't hold off a job on many shards" (seed: u64, clocks: Viewers, delay: ShortDelay) {
+  var text = "{campuses(5)}scheduler ann via a0\n"
+  for who, clock in clocks { text.add("scheduler v{who} via a0 clock {clock}\n") }
+  for who in 0..clocks.size { text.add("0 v{who} view mon\n".repeat(100)) }
+  parts = List.filled_by(5, n => "book Maths t{n} r{n} mon")
+  jobs = play("{text}10 ann {parts.join(" and ")}", Faults { delay }, seed)
+  expect jobs[..jobs.size / 2].any(job => is_commit(job))
 }

@@ -100,6 +100,14 @@ pub fn Node.crash(edit self) {
 // Whether it's waiting for other nodes, and so needs `time_out` to be called now and then.
 pub fn Node.is_waiting(self) -> Bool { not (@rounds.is_empty() and @shard.in_doubt.is_empty()) }
 
+// The factor by which to stretch its next timeout, so that it doesn't take over a retry that's
+// still on its way.
+pub fn Node.stretch(self) -> Size {
+  var longest: Size = 1
+  for stamp in @shard.in_doubt { longest = max(longest, @shard.ballots[stamp].change.stretch) }
+  longest
+}
+
 pub fn Node.receive(edit self, request: Request) -> List<Envelope> {
   claim keeps_its_word(old @shard, @shard)
   claim every envelope in result { @stands_by(envelope) }

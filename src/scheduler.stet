@@ -19,7 +19,13 @@ pub data Reading { job: Job, at: Stamp, versions: Map<Slot, Version> }
 pub data Report { reading: Reading, ending: Ending }
 
 // What she does in one step.
-pub data Step { outbox: List<Envelope> = [], submitted: Change? = none, finished: Report? = none }
+pub data Step {
+  outbox: List<Envelope> = [],
+  submitted: Change? = none,
+  finished: Report? = none,
+  // She sends nothing now, and goes on when she's timed out after this many timeouts.
+  pause: Size? = none,
+}
 
 pub type Phase =
   | idle
@@ -30,6 +36,12 @@ pub type NodeCount = Size where it >= 1
 
 // More than any two schedulers' clocks can differ by, so a longer lead would gain nothing.
 const max_lead = 4_000_000_000_000
+
+// One timeout is long enough for a retry to pass this many shards, which is all that one move has.
+const shards_per_timeout = 4
+
+// A job that has found a slot held this many times is taken to be in a crowd of rivals.
+const crowded_after = 3
 
 pub type Scheduler {
   pub readonly id: SchedulerId,
@@ -44,6 +56,8 @@ pub type Scheduler {
   // How far ahead she stamps a retry, so that reads made while it's on its way don't overtake it.
   // It doubles at each refusal, and so soon outruns any reader's clock. It's 0 for a first try.
   lead: Size = 0,
+  // How many of this job's tries were refused for a held slot.
+  times_held: Size = 0,
   // A held slot, which she reads before any other. Its shard won't answer until the change that
   // holds it has ended, so her reads can't overtake that change at the shards it has yet to reach.
   gate: Slot? = none,
@@ -186,6 +200,7 @@ pub fn Scheduler.start(edit self, job: Job, clock: Int) -> Step {
   claim result.reading(self)?.job == job
 
   @lead = 0
+  @times_held = 0
   if not job.slots().is_empty() { return @look(job, clock, is_second_look: false) }
   @act_on(Reading { job, at: @issue_stamp(clock), versions: Map() }, clock)
 }
@@ -296,11 +311,19 @@ fn Scheduler.act_on(edit self, reading: Reading, clock: Int) -> Step {
   match plan(parts, reading.versions, reading.at) {
     :blocked(obstacle) => @finish(reading, :blocked(obstacle))
     :go(accesses) => {
-      change = Change { stamp: @issue_stamp(clock, @lead), accesses, is_retry: @lead > 0 }
+      var change = Change { stamp: @issue_stamp(clock, @lead), accesses, is_retry: @lead > 0 }
+      change.stretch = @stretch_for(change)
       to_home = @submit(reading, change, @home)
       Step { outbox: [offer_if_retry(change) else to_home], submitted: change }
     }
   }
+}
+
+// After a timeout, all of a retry's shards are asked at once. That's usually quicker, but a crowd
+// could then share out the later shards forever. So there, it's given time to pass them all in
+// turn.
+fn Scheduler.stretch_for(self, change: Change) -> Size {
+  if @times_held < crowded_after { 1 } else { change.shards().size.ceil_div(shards_per_timeout) }
 }
 
 fn Scheduler.submit(edit self, reading: Reading, change: Change, coordinator: NodeId) -> Envelope {
@@ -321,8 +344,20 @@ fn Scheduler.hear_outcome(edit self, stamp: Stamp, outcome: Outcome, clock: Int)
   if stamp != change.stamp { return Step {} }
   if outcome is :aborted(refusal) and refusal.conflict is :held | :overtaken {
     @lead = min(2 * max(@lead, @pace), max_lead)
-    if refusal.conflict is :held { @gate = refusal.slot }
-    return @look(reading.job, clock, is_second_look: false)
+    if refusal.conflict is :held {
+      @gate = refusal.slot
+      @times_held += 1
+    }
+
+    // A rival with many shards is on its way for long enough that a crowd of losers, reading again
+    // at ever later stamps, would always overtake it. So she first leaves it time to get through.
+    stretch = @stretch_for(change)
+    step = @look(reading.job, clock, is_second_look: false)
+    return if refusal.conflict is :held and stretch > 1 {
+      Step { pause: 2 * stretch }
+    } else {
+      step
+    }
   }
 
   @finish(reading, :decided(stamp, outcome))

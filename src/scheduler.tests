@@ -176,3 +176,29 @@ test "she takes a retry's stamp to no other slot until the retry has ended" {
   expect ann.receive(seen_held(71, hall, held_at: 200), 22).finished?.ending == :viewed
   expect ann.start(:view([ada, hall]), 22).outbox == looks(72)
 }
+
+test "she slows down only for a job on over four shards that has found slots held three times" {
+  (campus_count, stretch) = each((1, 1), (2, 1), (3, 2), (4, 2), (5, 3))
+  conflict = each(Conflict.held, Conflict.overtaken)
+  job = Job.moves(List.filled_by(campus_count, n => {
+    to = Place { teacher: Slot { ..ada, node: 2 * n }, room: Slot { ..hall, node: 2 * n + 1 } }
+    Move { lesson: "Art", from: none, to }
+  }))
+
+  // Her second job starts afresh.
+  var ann = new_scheduler()
+  for _ in 0..2 {
+    _ = ann.start(job, 0)
+    for refusals in 0..=3 {
+      at = ann.latest.tick
+      for slot in job.slots() { _ = ann.receive(seen(at, slot), 0) }
+      :submitting(_, change, _) = ann.phase else panic("every slot is free")
+      is_crowded = refusals == 3 and conflict is :held
+      expect change.stretch == if is_crowded { stretch } else { 1 }
+      step =
+        ann.receive(refused(ann.latest.tick, if refusals == 3 { :changed } else { conflict }), 0)
+      expect (step == Step { pause: 2 * stretch })
+        == (refusals == 2 and conflict is :held and stretch > 1)
+    }
+  }
+}

@@ -13,7 +13,8 @@ import ./workload { Improviser }
 const max_downtime = 10
 
 // Once the cues and the faults are over, a run is given up if no job ends for this many timeouts,
-// and one more for each node that a scheduler may have to try.
+// and one more for each node that a scheduler may have to try. If any timeout has been
+// stretched, so is that wait.
 const patience = 100
 
 // Until then, whoever has waited this many timeouts in which no job ended rests until the next cue
@@ -72,6 +73,7 @@ type World {
   agenda: Agenda<Due> = Agenda(),
   // When each party next times out. An alarm on the agenda for any other time is out of date.
   alarms: Map<Party, Int> = Map(),
+  longest_stretch: Size = 1,
   // What has happened in the current step.
   events: List<Event> = [],
   recording: Recording = Recording {},
@@ -86,7 +88,7 @@ pub fn run<E>(scenario: Scenario, seed: u64, watch: fn(Int, Event) fails E) -> R
   longest_lull = (patience + world.machines.size) * world.timeout()
 
   while world.agenda.next() is some((at, due)) {
-    if at > max(calm_from, world.last_progress()) + longest_lull { break }
+    if at > max(calm_from, world.last_progress()) + longest_lull * world.longest_stretch { break }
     world.now = at
     world.handle(due)
     for event in world.events { watch(at, event) }
@@ -182,14 +184,15 @@ fn World.time_out(edit self, party: Party) {
   }
 }
 
-fn World.set_alarm(edit self, party: Party) {
-  at = @next_alarm()
+fn World.set_alarm(edit self, party: Party, stretch: Size) {
+  @longest_stretch = max(@longest_stretch, stretch)
+  at = @next_alarm(stretch)
   @alarms[party] = at
   @agenda.add(at, :alarm(party))
 }
 
-fn World.next_alarm(self) -> Int {
-  usual = @now + @timeout()
+fn World.next_alarm(self, stretch: Size) -> Int {
+  usual = @now + stretch * @timeout()
   passed = @turning_points.partition_point(at => at <= @now)
   next_turn = @turning_points.get(passed) else return usual
   lull = @now - max(@turning_points[passed - 1], @last_progress())
@@ -238,7 +241,7 @@ fn World.keep_alarm(edit self, id: NodeId) {
   if not @machines[id].node.is_waiting() {
     @alarms.swap_remove(party)
   } else if not @alarms.has(party) {
-    @set_alarm(party)
+    @set_alarm(party, @machines[id].node.stretch())
   }
 }
 
@@ -279,9 +282,10 @@ fn World.start_jobs(edit self, id: SchedulerId) {
 }
 
 fn World.end_scheduler_step(edit self, id: SchedulerId, take step: Step) {
-  Step { outbox, submitted, finished } = take step
+  Step { outbox, submitted, finished, pause } = take step
   party = Party.scheduler(id)
-  if not outbox.is_empty() { @set_alarm(party) }
+  if not outbox.is_empty() { @set_alarm(party, submitted?.stretch else 1) }
+  if pause is some(timeouts) { @set_alarm(party, timeouts) }
   @send(party, outbox)
 
   if submitted is some(change) { @recording.changes.push(change) }

@@ -34,7 +34,13 @@ pub const never_booked = Version { stamp: origin, booking: :free }
 pub data Access { seen: Version, write: Booking? }
 
 // An edit to the timetable, which commits on every shard or on none.
-pub data Change { stamp: Stamp, accesses: Map<Slot, Access>, is_retry: Bool = false }
+pub data Change {
+  stamp: Stamp,
+  accesses: Map<Slot, Access>,
+  is_retry: Bool = false,
+  // Whoever waits for it to pass from shard to shard stretches a timeout by this factor.
+  stretch: Size = 1,
+}
 
 // The nodes that have a vote on this change.
 pub fn Change.shards(self) -> Set<NodeId> {
