@@ -71,7 +71,7 @@ test "an abort must name a slot that was written between her reading and her cha
 
 test "a change commits on a read that didn't hold" {
   var run = good_run()
-  run.changes[1].accesses[ada].seen.booking = :free
+  run.changes[1].accesses.edit_value(accesses => { accesses[ada].seen.booking = :free })
   expect violations(run) == [:wrong_read(moved, ada), :torn_lesson(moved, "Art")]
 }
 
@@ -213,7 +213,8 @@ test "stuck work is excused just when it waits for a dead shard, whichever nodes
 test "a shard is left in doubt about a change that only read there" {
   var run = good_run()
   only_read = Map.of_pairs([(hall, Access { seen: never_booked, write: none })])
-  expect run.shards[1].vote(Change { stamp: samples.stamp(1), accesses: only_read }) == :yes
+  expect run.shards[1].vote(Change { stamp: samples.stamp(1), accesses: Frozen.of(only_read) })
+    == :yes
   expect violations(run) == [:left_in_doubt(1)]
 }
 
@@ -236,9 +237,9 @@ const canceled = Stamp { tick: 42, author: 0 }
 test "a change has the teacher of one lesson and the room of its namesake, even just to read" {
   var run = run_with_namesakes()
   write: Booking? = each(some(Booking.free), none)
-  run.changes[2].accesses = Map.of([ada, lab], slot => {
+  run.changes[2].accesses = Frozen.of(Map.of([ada, lab], slot => {
     (slot, Access { seen: run.jobs[2].report.reading.versions[slot], write })
-  })
+  }))
 
   expect violations(run).count(violation => violation == :torn_lesson(canceled, "Art")) == 2
 }

@@ -1,8 +1,8 @@
 // The proofs say what can't happen. These show that the model they're about does the work.
 import ./samples { ada, ben, booking, hall, stamp }
 
-const art = booking(5, "Art", [ada, hall])
-const biology = booking(7, "Biology", [ben, hall])
+fn art() -> Change { booking(5, "Art", [ada, hall]) }
+fn biology() -> Change { booking(7, "Biology", [ben, hall]) }
 
 type Id = Size where it < 3
 type Move = deliver(age: u8) | time_out(Id) | crash(Id) | submit(is_art: Bool, Id)
@@ -22,19 +22,19 @@ fn Cluster.deliver_from(edit self, first: Size) {
 
 test "after any turmoil, a sound network gives the room to exactly one" (moves: List<Move>) {
   var cluster = Cluster(3)
-  cluster.submit(art, 2)
+  cluster.submit(art(), 2)
   for move in moves {
     match move {
       :deliver(age) => cluster.deliver(cluster.sent.size - 1 - age % cluster.sent.size)
       :time_out(id) => cluster.time_out(id)
       :crash(id) => cluster.crash(id)
-      :submit(is_art, id) => cluster.submit(if is_art { art } else { biology }, id)
+      :submit(is_art, id) => cluster.submit(if is_art { art() } else { biology() }, id)
     }
   }
 
   // What's in flight is lost, and both schedulers try again.
   calm = cluster.sent.size
-  for change in [art, biology] { cluster.submit(change, 2) }
+  for change in [art(), biology()] { cluster.submit(change, 2) }
   cluster.deliver_from(calm)
   for _ in 0..2 {
     first = cluster.sent.size
@@ -42,8 +42,9 @@ test "after any turmoil, a sound network gives the room to exactly one" (moves: 
     cluster.deliver_from(first)
   }
 
-  winners =
-    [art, biology].filter(change => { cluster.nodes[2].shard.outcomes[change.stamp] is :committed })
+  winners = [art(), biology()].filter(change => {
+    cluster.nodes[2].shard.outcomes[change.stamp] is :committed
+  })
 
   expect winners.size == 1 and not cluster.nodes.any(node => node.is_waiting())
 

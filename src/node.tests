@@ -5,8 +5,8 @@ import ./timetable { Booking, Refusal }
 const teachers = 0
 const rooms = 1
 const office = 2
-const art = booking(5, "Art", [ada, hall])
-const biology = booking(7, "Biology", [ben, hall])
+fn art() -> Change { booking(5, "Art", [ada, hall]) }
+fn biology() -> Change { booking(7, "Biology", [ben, hall]) }
 
 // Three nodes, and a network that delivers in order, one message at a time.
 type Bench {
@@ -47,19 +47,19 @@ fn Bench.bookings(self, slots: [Slot]) -> List<Booking> {
 
 test "a change commits on both shards, whoever coordinates it" {
   var bench = Bench {}
-  bench.submit(art, each(teachers, rooms, office))
+  bench.submit(art(), each(teachers, rooms, office))
   bench.deliver()
-  expect bench.replies == [:decided(art.stamp, :committed)]
+  expect bench.replies == [:decided(art().stamp, :committed)]
   expect bench.bookings([ada, hall]) == [lesson("Art"), lesson("Art")]
   expect not bench.nodes.any(node => node.is_waiting())
 }
 
 test "one shard's no undoes the other's yes" {
   var bench = Bench {}
-  bench.submit(art, office)
-  bench.submit(biology, teachers)
+  bench.submit(art(), office)
+  bench.submit(biology(), teachers)
   bench.deliver()
-  expect bench.replies.has(:decided(biology.stamp, :aborted(Refusal {
+  expect bench.replies.has(:decided(biology().stamp, :aborted(Refusal {
     slot: hall,
     conflict: :held,
   })))
@@ -70,7 +70,7 @@ test "one shard's no undoes the other's yes" {
 
 test "the shards finish a change whose coordinator dies for good, at any point" {
   var bench = Bench {}
-  bench.submit(art, office)
+  bench.submit(art(), office)
   delivered = each(1..=7)
   bench.deliver(delivered)
   bench.dead = office
@@ -78,7 +78,7 @@ test "the shards finish a change whose coordinator dies for good, at any point" 
   // It dies partway through sending.
   bench.in_flight.truncate(each(0..=3))
   bench.deliver()
-  has_spread = bench.nodes[..office].any(node => node.shard.ballots.has(art.stamp))
+  has_spread = bench.nodes[..office].any(node => node.shard.ballots.has(art().stamp))
   bench.wait()
 
   expected: Booking = if has_spread { lesson("Art") } else { :free }
@@ -88,12 +88,12 @@ test "the shards finish a change whose coordinator dies for good, at any point" 
 
 test "a shard that crashes after its vote keeps its promise" {
   var bench = Bench {}
-  bench.submit(art, office)
+  bench.submit(art(), office)
   bench.deliver(3)
   bench.dead = rooms
   bench.nodes[rooms].crash()
   bench.deliver()
-  expect bench.replies == [:decided(art.stamp, :committed)]
+  expect bench.replies == [:decided(art().stamp, :committed)]
 
   // It missed the outcome, and learns it from the other shard.
   bench.dead = office
@@ -103,9 +103,9 @@ test "a shard that crashes after its vote keeps its promise" {
 
 test "a shard never gives up on a change while another shard is down" {
   var bench = Bench { dead: rooms }
-  bench.submit(art, office)
+  bench.submit(art(), office)
   for _ in 0..10 { bench.wait() }
-  expect bench.replies.is_empty() and bench.nodes[teachers].shard.in_doubt.has(art.stamp)
+  expect bench.replies.is_empty() and bench.nodes[teachers].shard.in_doubt.has(art().stamp)
 
   bench.dead = none
   bench.wait()
@@ -114,19 +114,19 @@ test "a shard never gives up on a change while another shard is down" {
 
 test "a change that's submitted again is made once" {
   var bench = Bench {}
-  bench.submit(art, office)
+  bench.submit(art(), office)
   bench.deliver(each(0..=8))
-  bench.submit(art, each(teachers, rooms, office))
+  bench.submit(art(), each(teachers, rooms, office))
   bench.deliver()
-  expect bench.replies.all(reply => reply == :decided(art.stamp, :committed))
+  expect bench.replies.all(reply => reply == :decided(art().stamp, :committed))
   expect bench.nodes[rooms].shard.histories[hall].versions.size == 1
 }
 
 test "a change that arrives after its abort holds nothing" {
   var node = Node(Shard(rooms))
   aborted = Outcome.aborted(Refusal { slot: ada, conflict: :changed })
-  expect node.receive(:decided(art.stamp, aborted)).is_empty()
-  expect node.receive(:prepare(art, office)) == [:to_node(office, :decided(art.stamp, aborted))]
+  expect node.receive(:decided(art().stamp, aborted)).is_empty()
+  expect node.receive(:prepare(art(), office)) == [:to_node(office, :decided(art().stamp, aborted))]
   expect not node.is_waiting()
 }
 
@@ -140,21 +140,21 @@ test "a change with no slots commits at once" {
 
 test "a coordinator that owns nothing asks again for just the votes that were lost" {
   var node = Node(Shard(office))
-  _ = node.receive(:submit(art))
-  _ = node.receive(:vote(art.stamp, teachers, :yes))
-  expect node.is_waiting() and node.time_out() == [:to_node(rooms, :prepare(art, office))]
+  _ = node.receive(:submit(art()))
+  _ = node.receive(:vote(art().stamp, teachers, :yes))
+  expect node.is_waiting() and node.time_out() == [:to_node(rooms, :prepare(art(), office))]
 }
 
 test "of two rivals that are offered, one commits, and the other never reaches the second shard" {
   rival = booking(7, "Biology", [ada, hall])
   var bench = Bench {
-    in_flight: [art, rival].map(change => Envelope.to_node(teachers, :offer(change))),
+    in_flight: [art(), rival].map(change => Envelope.to_node(teachers, :offer(change))),
   }
 
   bench.deliver()
   expect bench.replies == [
     :decided(rival.stamp, :aborted(Refusal { slot: ada, conflict: :held })),
-    :decided(art.stamp, :committed),
+    :decided(art().stamp, :committed),
   ]
 
   expect not bench.nodes[rooms].shard.ballots.has(rival.stamp)
@@ -163,23 +163,23 @@ test "of two rivals that are offered, one commits, and the other never reaches t
 
 test "an offer that the second shard refuses is dropped by the first" {
   var bench = Bench {}
-  bench.submit(art, office)
+  bench.submit(art(), office)
   bench.deliver()
-  bench.in_flight.push(:to_node(teachers, :offer(biology)))
+  bench.in_flight.push(:to_node(teachers, :offer(biology())))
   bench.deliver()
   expect bench.replies[1..]
-    == [:decided(biology.stamp, :aborted(Refusal { slot: hall, conflict: :changed }))]
+    == [:decided(biology().stamp, :aborted(Refusal { slot: hall, conflict: :changed }))]
   expect bench.bookings([ben]) == [:free] and not bench.nodes.any(node => node.is_waiting())
 }
 
 test "an offered change is made once, wherever it's lost or repeated" {
-  offer = Envelope.to_node(teachers, :offer(art))
+  offer = Envelope.to_node(teachers, :offer(art()))
   var bench = Bench { in_flight: [offer] }
   bench.deliver(each(1..=8))
   if each(false, true) { bench.in_flight.clear() } else { bench.in_flight.push(offer) }
   bench.deliver()
   bench.wait()
-  expect bench.replies.all(reply => reply == :decided(art.stamp, :committed))
+  expect bench.replies.all(reply => reply == :decided(art().stamp, :committed))
   expect [ada, hall].all(slot => bench.nodes[slot.node].shard.histories[slot].versions.size == 1)
   expect not bench.nodes.any(node => node.is_waiting())
 }

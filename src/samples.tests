@@ -20,7 +20,7 @@ pub fn lesson(name: Str, read_at: Size = 1, part: Size = 0) -> Booking {
 // Puts a lesson in slots that were all seen empty.
 pub fn booking(tick: Size, name: Str, slots: [Slot], read_at: Size = 1) -> Change {
   access = Access { seen: never_booked, write: lesson(name, read_at) }
-  Change { stamp: stamp(tick), accesses: Map.of(slots, slot => (slot, access)) }
+  Change { stamp: stamp(tick), accesses: Frozen.of(Map.of(slots, slot => (slot, access))) }
 }
 
 const resources: List<Resource> = [

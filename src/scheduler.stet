@@ -311,7 +311,12 @@ fn Scheduler.act_on(edit self, reading: Reading, clock: Int) -> Step {
   match plan(parts, reading.versions, reading.at) {
     :blocked(obstacle) => @finish(reading, :blocked(obstacle))
     :go(accesses) => {
-      var change = Change { stamp: @issue_stamp(clock, @lead), accesses, is_retry: @lead > 0 }
+      var change = Change {
+        stamp: @issue_stamp(clock, @lead),
+        accesses: Frozen.of(accesses),
+        is_retry: @lead > 0,
+      }
+
       change.stretch = @stretch_for(change)
       to_home = @submit(reading, change, @home)
       Step { outbox: [offer_if_retry(change) else to_home], submitted: change }

@@ -36,7 +36,8 @@ pub data Access { seen: Version, write: Booking? }
 // An edit to the timetable, which commits on every shard or on none.
 pub data Change {
   stamp: Stamp,
-  accesses: Map<Slot, Access>,
+  // Every shard is sent these and keeps them, so they're shared and not copied.
+  accesses: Frozen<Map<Slot, Access>>,
   is_retry: Bool = false,
   // Whoever waits for it to pass from shard to shard stretches a timeout by this factor.
   stretch: Size = 1,

@@ -17,6 +17,26 @@ audited random --runs 100 --loss 50 --repeat 50 --crash 10 --skew 1000000000000
 audited random --campuses 10 --teachers 20 --rooms 20 --periods 40 --schedulers 50 --until 5000
 audited random --until 500000
 
+# Jobs of several parts: as they come, crowded, on a dreadful network, and as large as they can be.
+audited random --parts 5 --runs 100
+audited random --parts 4 --runs 200 --until 2000 --campuses 1 --teachers 2 --rooms 2 --periods 2 --schedulers 8
+audited random --parts 8 --runs 100 --loss 50 --repeat 50 --crash 10 --skew 1000000000000
+audited random --parts 1000 --campuses 10 --teachers 20 --rooms 20 --periods 40 --schedulers 50 --until 2000
+
+# One job books 5,000 lessons on 100 shards, and another moves them all. That should take under two
+# seconds. The limit here leaves room for a slow machine, and still catches quadratic work.
+awk 'function place(n) { return "t" n % 50 " r" n % 50 " p" int(n / 50) }
+BEGIN {
+  for (n = 0; n < 50; n++) print "node a" n " teachers t" n "\nnode b" n " rooms r" n
+  print "scheduler ann via a0"
+  for (n = 0; n < 5000; n++) print (n ? "and" : "10 ann") " book Maths " place(n)
+  for (n = 0; n < 5000; n++) printf "%s move Maths %s to %s", n ? " and" : "50 ann", place(n), place(n + 2501)
+}' > week.txt
+began=$(date +%s)
+audited play week.txt
+test $(($(date +%s) - began)) -le 4
+grep -q '^jobs: 2 committed' out
+
 # A long script in which every lesson is called Maths.
 awk 'function any(count) { seed = seed * 16807 % 2147483647; return seed % count }
 function place() { return "t" any(3) " r" any(3) " p" any(2) }
