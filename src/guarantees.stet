@@ -1,7 +1,7 @@
 // Rules 1 to 5, 11 and 13 of NOTES.md, which hold in every state that a Run, and so its Cluster,
 // can reach. Rule 8 is here for one planned change, and lessons.stet carries it through a run.
 import ./cluster { Cluster, is_committed }
-import ./moves { Move, Place, Seen, are_made_by, is_part_of }
+import ./moves { Move, Place, Seen, are_made_by, is_part_of, obstacles_in_any_order }
 import ./run { Run, is_awaited, is_reported, was_written }
 import ./shard { stays }
 import ./timetable { Access, Lesson, Outcome, Slot, Stamp, Version, never_booked }
@@ -183,6 +183,31 @@ pub proof fn lessons_stay_whole(
       } else {
         is_part_of(home, slot)
       }
+  }
+
+  obstacles_in_any_order(parts, seen)
+  prove every part, move in parts {
+    (move.cargo(seen, at, part) == :lesson(lesson))
+      == if move.from is none {
+        move.lesson == lesson.name and lesson.id.read_at == at and lesson.id.part == part
+      } else {
+        move.from == home
+      }
+  } by {
+    if move.from is some(from) { prove accesses.has(from.teacher) and accesses.has(from.room) }
+  }
+
+  spec place = place_after(parts, at, lesson, home)
+  prove every slot, access in accesses {
+    if (access.write else access.seen.booking) == :lesson(lesson) { is_part_of(place, slot) }
+  }
+
+  prove every slot, access in accesses {
+    if is_part_of(place, slot) { (access.write else access.seen.booking) == :lesson(lesson) }
+  }
+
+  prove every slot: Slot {
+    if not accesses.has(slot) { is_part_of(place, slot) == is_part_of(home, slot) }
   }
 }
 

@@ -2,8 +2,13 @@
 //
 // `place_of` follows a lesson through the committed jobs as a person would, with its teacher and
 // its room kept together, and never looks at a slot. The slots are proved to agree with it.
-import ./guarantees { a_reading_is_one_moment, changes_happen_in_order, place_after }
-import ./moves { Move, Place, Seen, booking_of, has_no_obstacle, is_part_of, touches }
+import ./guarantees {
+  a_reading_is_one_moment, changes_happen_in_order, lessons_stay_whole, place_after,
+}
+import ./moves {
+  Move, Place, Seen, are_apart, booking_of, has_no_obstacle, is_part_of, obstacles_in_any_order,
+  overlaps, touches,
+}
 import ./run { Run }
 import ./scenario { is_place, is_proper }
 import ./serial { commit_before, has_committed, serial_is_version_at, version_at }
@@ -35,8 +40,15 @@ pub proof fn lessons_are_always_whole(run: Run, lesson: Lesson, at: Stamp) {
 
   if commit_before(run.cluster, at) is some(last) {
     lessons_are_always_whole(run, lesson, last)
-    if place_of(run, lesson, last) is not none { was_booked(run, lesson, last) }
+    a_booking_is_new(run, lesson, last)
     a_commit_saw_the_timetable(run, last)
+    reading = run.grounds[last]
+    if reading.job is :moves(parts) {
+      accesses = run.cluster.changes[last].accesses
+      home = place_of(run, lesson, last)
+      lessons_stay_whole(lesson, home, parts, accesses, reading.versions, reading.at)
+      prove place_of(run, lesson, at) == place_after(parts, reading.at, lesson, home)
+    }
   }
 }
 
@@ -60,26 +72,68 @@ pub spec fn is_possible(run: Run, parts: [Move], at: Stamp) -> Bool {
   opaque
 
   (every move in parts {
-    move.from is none or any lesson: Lesson {
-      lesson.name == move.lesson and place_of(run, lesson, at) == move.from
-    }
-  })
-    and (every move in parts {
-      every lesson: Lesson {
-        if overlaps(place_of(run, lesson, at), move.to) {
-          any other in parts { other.from == place_of(run, lesson, at) }
-        }
-      }
-    })
-    and every i, one in parts {
-      every j, other in parts {
-        i == j or not (overlaps(one.from, other.from) or overlaps(one.to, other.to))
-      }
-    }
+    has_its_lesson(run, move, at) and has_room(run, parts, move, at)
+  }) and are_apart(parts)
 }
 
-spec fn overlaps(one: Place?, other: Place?) -> Bool {
-  one is some(place) and (is_part_of(other, place.teacher) or is_part_of(other, place.room))
+spec fn has_its_lesson(run: Run, move: Move, at: Stamp) -> Bool {
+  move.from is none or any lesson: Lesson {
+    lesson.name == move.lesson and place_of(run, lesson, at) == move.from
+  }
+}
+
+spec fn has_room(run: Run, parts: [Move], move: Move, at: Stamp) -> Bool {
+  every lesson: Lesson {
+    if overlaps(place_of(run, lesson, at), move.to) {
+      any other in parts { other.from == place_of(run, lesson, at) }
+    }
+  }
+}
+
+// Rule 10. A job that's possible is possible with any two of its parts exchanged, so in any order.
+pub proof fn order_never_decides(run: Run, parts: [Move], i: Size, j: Size, at: Stamp) {
+  require i < parts.size and j < parts.size and is_possible(run, parts, at)
+
+  spec exchanged = parts.with_item_at(i, parts[j]).with_item_at(j, parts[i])
+  claim is_possible(run, exchanged, at)
+
+  prove are_apart(exchanged)
+  prove exchanged[i] == parts[j] and exchanged[j] == parts[i]
+  prove every move in parts { exchanged.has(move) }
+  prove every move in exchanged { parts.has(move) }
+}
+
+// Rules 3 and 4. Each part of a committed job has a lesson of its name, which is at the part's
+// start until the job's stamp, and at its destination from then until the next commit.
+pub proof fn all_parts_take_effect_at_once(run: Run, stamp: Stamp, later: Stamp, part: Size) {
+  require commit_before(run.cluster, later) == stamp
+
+  spec reading = run.grounds[stamp]
+  claim reading.job is :moves(parts)
+    and if parts.get(part) is some(move) {
+      move.cargo(reading.versions, reading.at, part) is :lesson(lesson)
+        and lesson.name == move.lesson
+        and place_of(run, lesson, stamp) == move.from
+        and place_of(run, lesson, later) == move.to
+    }
+
+  if reading.job is :moves(parts) and parts.get(part) is some(move) {
+    prove move.finds_its_lesson(reading.versions) and are_apart(parts) by {
+      obstacles_in_any_order(parts, reading.versions)
+    }
+
+    if move.cargo(reading.versions, reading.at, part) is :lesson(lesson) {
+      prove place_of(run, lesson, stamp) == move.from by {
+        if move.from is some(from) {
+          a_commit_read_the_slot(run, stamp, from.teacher)
+          a_commit_read_the_slot(run, stamp, from.room)
+          lessons_are_always_whole(run, lesson, stamp)
+        } else {
+          a_booking_is_new(run, lesson, stamp)
+        }
+      }
+    }
+  }
 }
 
 // Rule 8. A job that commits is still possible at its own stamp, so each part takes one whole
@@ -136,6 +190,15 @@ proof fn a_commit_saw_the_timetable(run: Run, stamp: Stamp) {
   }
 }
 
+proof fn a_commit_read_the_slot(run: Run, stamp: Stamp, slot: Slot) {
+  require has_committed(run.cluster, stamp) and run.grounds[stamp].job.needs(slot)
+  claim run.grounds[stamp].versions.get(slot) == version_at(run.cluster, slot, stamp)
+
+  prove run.cluster.changes[stamp].accesses.has(slot)
+
+  a_commit_saw_the_timetable(run, stamp)
+}
+
 proof fn a_job_saw_the_timetable(run: Run, index: Size) {
   require index < run.reports.size
 
@@ -166,6 +229,30 @@ proof fn objection_is_fair(run: Run, parts: List<Move>, seen: Seen, at: Stamp) {
   } by {
     lessons_are_always_whole(run, lesson, at)
   }
+
+  prove every move in parts { move.finds_its_lesson(seen) == has_its_lesson(run, move, at) } by {
+    if move.from is some(from) {
+      prove touches(parts, from.teacher) and touches(parts, from.room)
+    }
+  }
+
+  if every move in parts { has_its_lesson(run, move, at) } {
+    prove every move in parts {
+      move.finds_room(parts, seen) == has_room(run, parts, move, at)
+    } by {
+      if move.to is some(to) { prove touches(parts, to.teacher) and touches(parts, to.room) }
+    }
+  }
+
+  obstacles_in_any_order(parts, seen)
+}
+
+// No lesson that's in the timetable before a change has an id from that change's reading.
+proof fn a_booking_is_new(run: Run, lesson: Lesson, stamp: Stamp) {
+  require has_committed(run.cluster, stamp)
+  claim place_of(run, lesson, stamp) is none or lesson.id.read_at != run.grounds[stamp].at
+
+  if place_of(run, lesson, stamp) is not none { was_booked(run, lesson, stamp) }
 }
 
 // A lesson's id is that of a reading whose change has committed.

@@ -117,6 +117,62 @@ pub spec fn is_first_obstacle(parts: [Move], seen: Seen, obstacle: Obstacle) -> 
       and destination_objection(parts, part, seen) == obstacle)
 }
 
+// Whether a move's teacher and room have one lesson of its name.
+pub spec fn Move.finds_its_lesson(self, seen: Seen) -> Bool {
+  if @from is some(from) {
+    is_called(booking_of(seen, from.teacher), @lesson)
+      and booking_of(seen, from.room) == booking_of(seen, from.teacher)
+  }
+}
+
+pub spec fn Move.finds_room(self, parts: [Move], seen: Seen) -> Bool {
+  if @to is some(to) {
+    is_open(parts, seen, to.teacher) and is_open(parts, seen, to.room)
+  }
+}
+
+pub spec fn is_open(parts: [Move], seen: Seen, slot: Slot) -> Bool {
+  booking_of(seen, slot) is :free or is_start(parts, parts.size, slot)
+}
+
+pub spec fn overlaps(one: Place?, other: Place?) -> Bool {
+  one is some(place) and (is_part_of(other, place.teacher) or is_part_of(other, place.room))
+}
+
+// Whether no two parts start from the same slot, or go to the same slot.
+pub spec fn are_apart(parts: [Move]) -> Bool {
+  every i, one in parts {
+    every j, other in parts {
+      i == j or not (overlaps(one.from, other.from) or overlaps(one.to, other.to))
+    }
+  }
+}
+
+// The order of the parts decides which obstacle is first, but not whether there is one.
+pub proof fn obstacles_in_any_order(parts: [Move], seen: Seen) {
+  claim has_no_obstacle(parts, seen)
+    == (are_apart(parts)
+      and every move in parts { move.finds_its_lesson(seen) and move.finds_room(parts, seen) })
+
+  if has_no_obstacle(parts, seen) {
+    prove every part, move in parts {
+      move.finds_its_lesson(seen) and move.finds_room(parts, seen)
+    } by {
+      prove start_objection(parts, part, seen) is none
+        and destination_objection(parts, part, seen) is none
+    }
+
+    prove every i, one in parts {
+      every j in 0..i {
+        not (overlaps(one.from, parts[j].from) or overlaps(one.to, parts[j].to))
+      }
+    } by {
+      prove start_objection(parts, i, seen) is none
+        and destination_objection(parts, i, seen) is none
+    }
+  }
+}
+
 // What a part carries: what its teacher has where it starts, or a new lesson if it's a booking.
 pub spec fn Move.cargo(self, seen: Seen, read_at: Stamp, part: Size) -> Booking {
   from = @from else return :lesson(Lesson { id: LessonId { read_at, part }, name: @lesson })
@@ -151,11 +207,17 @@ pub fn slots_of(parts: [Move]) -> List<Slot> {
   claim every slot: Slot { result.has(slot) == touches(parts, slot) }
 
   var slots = Set<Slot>()
-  for move in parts {
+  for part, move in parts {
+    invariant every slot: Slot { slots.has(slot) == is_start(parts, part, slot) }
+
     if move.from is some(from) { slots.extend([from.teacher, from.room]) }
   }
 
-  for move in parts {
+  for part, move in parts {
+    invariant every slot: Slot {
+      slots.has(slot) == (is_start(parts, parts.size, slot) or is_destination(parts, part, slot))
+    }
+
     if move.to is some(to) { slots.extend([to.teacher, to.room]) }
   }
 
@@ -176,6 +238,9 @@ pub fn plan(parts: [Move], seen: Seen, at: Stamp) -> Plan {
 
   var given_up = Set<Slot>()
   for part, move in parts {
+    invariant can_start(parts, part, seen)
+    invariant every slot: Slot { given_up.has(slot) == is_start(parts, part, slot) }
+
     from = move.from else continue
     taught = seen[from.teacher].booking
     for slot in [from.teacher, from.room] {
@@ -190,6 +255,16 @@ pub fn plan(parts: [Move], seen: Seen, at: Stamp) -> Plan {
 
   var arrivals = Map<Slot, Booking>()
   for part, move in parts {
+    invariant can_arrive(parts, part, seen)
+    invariant every slot: Slot { arrivals.has(slot) == is_destination(parts, part, slot) }
+    invariant every done in 0..part {
+      every slot: Slot {
+        if is_part_of(parts[done].to, slot) {
+          arrivals.get(slot) == parts[done].cargo(seen, at, done)
+        }
+      }
+    }
+
     to = move.to else continue
     for slot in [to.teacher, to.room] {
       found = seen[slot].booking
@@ -203,8 +278,24 @@ pub fn plan(parts: [Move], seen: Seen, at: Stamp) -> Plan {
     arrivals[to.room] = booking
   }
 
+  prove every slot: Slot {
+    ends_up_with(parts, seen, at, slot, arrivals.get(slot) else :free)
+  }
+
+  :go(accesses_for(slots_of(parts), seen, arrivals))
+}
+
+// Leaves each slot with the lesson that arrives there, or free if none does.
+fn accesses_for(slots: [Slot], seen: Seen, arrivals: Map<Slot, Booking>) -> Map<Slot, Access> {
+  claim every slot: Slot { result.has(slot) == slots.has(slot) }
+  claim every slot, access in result {
+    seen.get(slot) == access.seen
+      and access.write != access.seen.booking
+      and (access.write else access.seen.booking) == (arrivals.get(slot) else :free)
+  }
+
   var accesses = Map<Slot, Access>()
-  for slot in slots_of(parts) {
+  for slot in slots {
     version = seen[slot]
     wanted = arrivals.get(slot) else :free
     accesses[slot] = Access {
@@ -213,7 +304,7 @@ pub fn plan(parts: [Move], seen: Seen, at: Stamp) -> Plan {
     }
   }
 
-  :go(accesses)
+  accesses
 }
 
 // `taught` is what the part's teacher has, and `found` is what this slot has.
