@@ -186,6 +186,8 @@ pub proof fn lessons_stay_whole(
   }
 
   obstacles_in_any_order(parts, seen)
+
+  // Only the part that books the lesson, or starts from its place, carries it.
   prove every part, move in parts {
     (move.cargo(seen, at, part) == :lesson(lesson))
       == if move.from is none {
@@ -199,15 +201,7 @@ pub proof fn lessons_stay_whole(
 
   spec place = place_after(parts, at, lesson, home)
   prove every slot, access in accesses {
-    if (access.write else access.seen.booking) == :lesson(lesson) { is_part_of(place, slot) }
-  }
-
-  prove every slot, access in accesses {
     if is_part_of(place, slot) { (access.write else access.seen.booking) == :lesson(lesson) }
-  }
-
-  prove every slot: Slot {
-    if not accesses.has(slot) { is_part_of(place, slot) == is_part_of(home, slot) }
   }
 }
 

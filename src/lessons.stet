@@ -96,11 +96,6 @@ pub proof fn order_never_decides(run: Run, parts: [Move], i: Size, j: Size, at: 
 
   spec exchanged = parts.with_item_at(i, parts[j]).with_item_at(j, parts[i])
   claim is_possible(run, exchanged, at)
-
-  prove are_apart(exchanged)
-  prove exchanged[i] == parts[j] and exchanged[j] == parts[i]
-  prove every move in parts { exchanged.has(move) }
-  prove every move in exchanged { parts.has(move) }
 }
 
 // Rules 3 and 4. Each part of a committed job has a lesson of its name, which is at the part's

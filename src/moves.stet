@@ -153,24 +153,6 @@ pub proof fn obstacles_in_any_order(parts: [Move], seen: Seen) {
   claim has_no_obstacle(parts, seen)
     == (are_apart(parts)
       and every move in parts { move.finds_its_lesson(seen) and move.finds_room(parts, seen) })
-
-  if has_no_obstacle(parts, seen) {
-    prove every part, move in parts {
-      move.finds_its_lesson(seen) and move.finds_room(parts, seen)
-    } by {
-      prove start_objection(parts, part, seen) is none
-        and destination_objection(parts, part, seen) is none
-    }
-
-    prove every i, one in parts {
-      every j in 0..i {
-        not (overlaps(one.from, parts[j].from) or overlaps(one.to, parts[j].to))
-      }
-    } by {
-      prove start_objection(parts, i, seen) is none
-        and destination_objection(parts, i, seen) is none
-    }
-  }
 }
 
 // What a part carries: what its teacher has where it starts, or a new lesson if it's a booking.
