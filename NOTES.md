@@ -53,6 +53,8 @@
   twice" or "is wanted twice". Only a job of several parts adds "(part N)", and an abort never does.
 - `and` joins parts only after a whole book, move or cancel, or as a line's first word. Anywhere else
   it's a name or a period, so every word after `view` is a period. A part can't span two lines.
+- With `--parts` above 1, up to half of the made-up changes have several parts, and most of those have
+  four at most. A small school limits them further.
 - A view lists each lesson by itself: by period as they were asked for, and then in the order that
   the teachers and rooms were declared. The printed timetable shows only names.
 - A node owns teachers, or rooms, or nothing. No teacher has the same name as a room.

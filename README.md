@@ -12,8 +12,10 @@ crash and restart, and then audits the run.
     tmp/main play examples/race.txt              # a race for a room, and a coordinator that dies
     tmp/main play examples/race.txt --trace      # the same, message by message
     tmp/main play examples/race.txt --loss 30 --crash 5 --delay 4 --runs 1000
+    tmp/main play examples/swap.txt              # two lessons swap, as one change
     tmp/main random --seed 7                     # a made-up school, with every kind of fault
     tmp/main random --campuses 3 --schedulers 8 --runs 50
+    tmp/main random --parts 6                    # with swaps, rings and other jobs of up to 6 parts
     tmp/main random --help
 
 The same command and seed always give the same run. `--runs` tries seeds in turn, and names the first
@@ -37,12 +39,28 @@ periods are any words, and `#` starts a comment.
     TICK crash NODE
     TICK restart NODE
 
+A job may have any number of books, moves and cancels, joined by `and`. A line that begins with `and`
+continues the job before it. This is a swap:
+
+    50 ann move Maths Ada Hall mon-9 to Ada Hall mon-10
+       and move Art Ben Hall mon-10 to Ben Hall mon-9
+
+The parts happen together or not at all. Each move or cancel names a lesson where it is before the job.
+Each slot that a part goes to must be empty, or be one that some part starts from. No two parts may
+start from the same slot, or go to the same slot. A refusal names the first obstacle, and its part:
+
+    not submitted, as Hall mon-9 is wanted twice (part 3)
+
+`random` makes up such jobs too, if `--parts` is above its default of 1. The most is 1000.
+
 ## How it works
 
 - **Timestamps** come from each scheduler's hybrid logical clock, and are printed as `52.ann`. A wrong
   clock can cost a retry or a second read, but nothing worse (src/scheduler.stet).
-- **A lesson** has an id, the timestamp at which its booking read the timetable, and keeps it through
-  every move. Its teacher's slot and its room's both hold that id, so names may repeat (src/moves.stet).
+- **A lesson** has an id, the timestamp at which its booking read the timetable and the number of
+  the part that booked it, and keeps it through every move. Its teacher's slot and its room's both hold
+  that id, so names may repeat (src/moves.stet).
+- **A job of several parts** is one change to all of their slots. The nodes know nothing of parts.
 - **A scheduler reads** all of her slots as of one timestamp. A shard holds its answer back while an
   earlier change to those slots is in doubt, and once it has answered, it refuses any write with an
   earlier timestamp. Empty slots are treated like any other (src/history.stet).
@@ -51,16 +69,18 @@ periods are any words, and `#` starts a comment.
 - **A change commits exactly when all of its shards vote yes.** The coordinator only counts the votes.
   If it dies, the scheduler asks another node, or a waiting shard counts them itself (src/node.stet).
 - **She tries again** if a slot was only held, or used at a later timestamp, and reads again first. Only
-  a slot that has changed aborts her job. Three things get a retry through:
+  a slot that has changed aborts her job. Four things get a retry through:
   - It's offered to its shards one by one, in a fixed order, so rivals can't each hold a part of what
     the others need (src/node.stet).
   - Its timestamp is ahead of hers, by twice as much at each refusal, so it soon outruns any viewer's
     clock (src/scheduler.stet).
   - A reader who meets it at one slot waits there before she takes its timestamp to any other, so she
     can't overtake it at a shard that it has yet to reach (src/shard.stet and src/scheduler.stet).
+  - If a job on more than four shards keeps finding slots held, its retries get time to pass every
+    shard, and she pauses between them so as not to overtake a rival's (src/scheduler.stet).
 - **The audit** replays the committed changes one at a time, and compares that with what every
   scheduler read and heard, and with the disks. It also checks that no committed change and no view has
-  only part of a lesson (src/audit.stet).
+  only part of a lesson, and that every part of a committed job took effect (src/audit.stet).
 
 Votes and old versions are never discarded, and the audit keeps the whole run, so memory grows by
 about 4 KB a job in the default school, and by megabytes a view with thousands of teachers. A run of
@@ -82,8 +102,8 @@ Of changes and readings (src/guarantees.stet):
   hears. No other write is ever applied.
 - A job that has ended read all of its slots, and they're the timetable as of one timestamp, so they
   never have half a change.
-- The outcome that a scheduler reports is the true outcome of her own change, which is the move that
-  she was asked to make.
+- The outcome that a scheduler reports is the true outcome of her own change, which is every part
+  of the job that she was given.
 - A job ends as aborted only for a slot of its own that a committed change wrote after the job's last
   reading, in timestamp order. The reason is never that the slot was held, or used later.
 - A job takes effect at most once, and not at all if it ends as aborted or not submitted. Each
@@ -94,6 +114,9 @@ Of lessons, whatever they're called (src/lessons.stet):
 - At every timestamp, each lesson in the timetable is one teacher and one room, in one period. It's
   where its booking, or its last committed move, put it, and a canceled one is nowhere.
 - No teacher and no room ever has two lessons in one period.
+- All parts of a committed job take effect at its timestamp. Each part's lesson is at the part's start
+  just before, or nowhere if it's a booking, and at its destination just after, or nowhere if it's a
+  cancel.
 - A scheduler refuses a move if, and only if, it's impossible at the timestamp that she read: there's
   no lesson of that name just where it starts, or another lesson has a slot that it's going to. A move
   that commits is still possible at its own timestamp.
@@ -105,8 +128,9 @@ Along the way:
 - No two changes share a timestamp, and each read goes to the slot's owner.
 - A job submits one change at a time, and another only after that one is aborted. A scheduler doesn't
   ignore her change's outcome or the last answer that she needs (src/scheduler.stet).
-- A refusal names the first obstacle: the start before the destination, and the teacher before the
-  room (src/moves.stet).
+- A refusal names the first obstacle and its part: every start before any destination, the parts in
+  written order, and the teacher before the room. A slot that keeps its lesson is only read
+  (src/moves.stet).
 - A shard votes yes to a new change unless one of its slots has changed since it was read, is held by
   another change, or is to be written but is marked as read at that timestamp or later. Its no names
   such a slot, and the true reason (src/shard.stet and src/history.stet).
@@ -120,7 +144,7 @@ Along the way:
 
 - They assume that messages aren't forged or damaged, that schedulers have different ids and don't
   crash, and that a node's disk saves a step whole, before its messages go out, and keeps it.
-- They're about jobs that name a declared teacher and a declared room in one period, and views that
+- They're about jobs whose places are each a declared teacher and room in one period, and views that
   leave nobody out, in a school where no two teachers or rooms share a name. That's proved of every
   script that's accepted (src/script.stet). For `random`, it's only tested.
 - They don't say that a job ever ends. A scheduler who never sent her requests, or a node that ignored
@@ -133,6 +157,8 @@ Along the way:
   a coordinator never comes back. And that a dead shard holds up only the work that waits for it.
 - That one of a crowd of rivals commits, that views can't hold off a change, and that views still end.
   src/contention.tests and test/run.sh try thousands of rivals and viewers, and all sorts of clocks.
+  For jobs on dozens of shards, they try 300 rivals.
+- That `random --parts` commits each kind of job, and how many ticks, messages and seconds a job takes.
 - That a job sees every commit that was reported before it began. The proofs allow an earlier moment.
 - That the simulator takes only the steps that the proofs cover. src/run.tests replays its events on
   their network, and compares the reports and the disks.
@@ -143,4 +169,5 @@ Along the way:
 
 On every run, the audit also checks that jobs saw earlier commits, and ended unless they wait for a
 dead shard. It checks again that outcomes agree, that reads and disks fit the committed changes, that
-each abort had a real write behind it, that no job took effect unreported, and that lessons are whole.
+each abort had a real write behind it, that no job took effect unreported or only in part, and that
+lessons are whole.

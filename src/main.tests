@@ -4,6 +4,7 @@ import ./samples { ada_in_hall, hall, lab, move_at, school }
 import ./timetable { Stamp }
 
 const race: [u8] = embed "../examples/race.txt"
+const swap_example: [u8] = embed "../examples/swap.txt"
 
 fn with_tool(scene: fn()) {
   scenarios.run(main, autostart: false, () => {
@@ -894,5 +895,14 @@ test "made-up jobs have several parts only if that's asked for" with scenarios {
     expect run_command("random --runs 3") == CommandResult { stdout }
     expect run_command("random --runs 3 --parts 1") == CommandResult { stdout }
     expect run_command("random --until 1000 --trace --parts 2").stdout.contains(" and move ")
+  })
+}
+
+test "the example of a swap" with scenarios {
+  with_tool(() => {
+    scenarios.write_file("swap.txt", swap_example)
+    result = run_command("play swap.txt")
+    expect result.exit_code == 0
+    expect result.stdout.contains("55.bob, Art (Ben Hall mon-9), Maths (Ada Hall mon-10)\n")
   })
 }
