@@ -117,9 +117,10 @@ Of lessons, whatever they're called (src/lessons.stet):
 - All parts of a committed job take effect at its timestamp. Each part's lesson is at the part's start
   just before, or nowhere if it's a booking, and at its destination just after, or nowhere if it's a
   cancel.
-- A scheduler refuses a move if, and only if, it's impossible at the timestamp that she read: there's
-  no lesson of that name just where it starts, or another lesson has a slot that it's going to. A move
-  that commits is still possible at its own timestamp.
+- A scheduler refuses a job if, and only if, it's impossible at the timestamp that she read: there's no
+  lesson of the right name just where a part starts, a lesson that no part starts from has a slot that
+  a part is going to, or two parts start from one slot or go to one. Exchanging two parts never changes
+  that. A job that commits is still possible at its own timestamp.
 - What a view read has each lesson of its periods with its own teacher and its own room, and nowhere
   else.
 

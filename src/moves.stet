@@ -184,15 +184,39 @@ spec fn ends_up_with(parts: [Move], seen: Seen, at: Stamp, slot: Slot, booking: 
   }
 }
 
+// The order in which a job's slots are checked.
+spec fn turn(parts: [Move], slot: Slot) -> Int {
+  if parts.find_where(move => is_part_of(move.from, slot)) is some(part) {
+    return 2 * part + (if slot == parts[part].from?.teacher { 0 } else { 1 })
+  }
+
+  part = parts.find_where(move => is_part_of(move.to, slot)) else return 4 * parts.size
+  2 * (parts.size + part) + (if slot == parts[part].to?.teacher { 0 } else { 1 })
+}
+
+spec fn are_in_turn(parts: [Move], slots: [Slot]) -> Bool {
+  opaque
+
+  every j in 0..slots.size {
+    every i in 0..j { turn(parts, slots[i]) < turn(parts, slots[j]) }
+  }
+}
+
 // Each slot once, in the order that they're checked.
 pub fn slots_of(parts: [Move]) -> List<Slot> {
   claim every slot: Slot { result.has(slot) == touches(parts, slot) }
+  claim are_in_turn(parts, result)
 
   var slots = Set<Slot>()
   for part, move in parts {
     invariant every slot: Slot { slots.has(slot) == is_start(parts, part, slot) }
+    invariant are_in_turn(parts, slots.keys())
 
-    if move.from is some(from) { slots.extend([from.teacher, from.room]) }
+    prove every slot in slots.keys() { turn(parts, slot) < 2 * part }
+    if move.from is some(from) {
+      slots.add(from.teacher)
+      slots.add(from.room)
+    }
   }
 
   for part, move in parts {
@@ -200,7 +224,13 @@ pub fn slots_of(parts: [Move]) -> List<Slot> {
       slots.has(slot) == (is_start(parts, parts.size, slot) or is_destination(parts, part, slot))
     }
 
-    if move.to is some(to) { slots.extend([to.teacher, to.room]) }
+    invariant are_in_turn(parts, slots.keys())
+
+    prove every slot in slots.keys() { turn(parts, slot) < 2 * (parts.size + part) }
+    if move.to is some(to) {
+      slots.add(to.teacher)
+      slots.add(to.room)
+    }
   }
 
   slots.keys()
@@ -303,6 +333,9 @@ fn destination_snag(found: Booking, is_given_up: Bool, is_wanted: Bool) -> Snag?
 
 // The lesson that the teacher has where the move starts, or a new one if it's a booking.
 pub fn Move.subject(self, seen: Seen, new_id: LessonId) -> Booking {
+  claim if @finds_its_lesson(seen) { is_called(result, @lesson) }
+  claim if @from is none { result is :lesson(lesson) and lesson.id == new_id }
+
   from = @from else return :lesson(Lesson { id: new_id, name: @lesson })
   seen[from.teacher].booking
 }
