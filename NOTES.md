@@ -1,11 +1,11 @@
 # Notes
 
 ## Open questions
-- May a crowded job on many shards slow down? Jobs of several parts were to wait and try again by the
-  old rules, but then a few hundred rivals on dozens of shards never finished, which breaks rule 6. So
-  once a job on more than four shards has found a slot held three times, its scheduler and its shards
-  allow each retry one timeout for every four shards, and she pauses for twice that after each such
-  refusal. No job of one part has that many shards.
+- May a job outlast its patience while its change is undecided? Once she has submitted a change, the
+  shards may commit it without her, and a dead one may already have voted yes. "With nothing changed"
+  could then be false, against rules 5 and 13. So "as soon as she can" is taken to mean once she has
+  heard the outcome, and a shard that dies after her reading can still hold up her queue. To get on
+  sooner, she'd need another ending, such as "outcome unknown".
 
 ## Rules that must always hold
 1. **Changes happen in order.** The timetable is what you'd get by making the committed changes one
@@ -17,7 +17,7 @@
 4. **Nobody sees half a move,** or only some parts of a job. Whatever a scheduler reads is the
    timetable at one moment.
 5. **What I'm told is true.** If I hear "committed" my change is never lost, and if I hear "aborted"
-   it leaves no trace.
+   or "dropped" it leaves no trace.
 6. **Nothing stays stuck.** Once the network works and the nodes are up, every scheduler gets her
    answer, even among rivals who all began together, and no slot stays held.
 7. **A run can be replayed.** The same command and seed give the same run.
@@ -31,12 +31,22 @@
 12. **Views can't hold off a change** for as long as they keep coming, whatever the number of viewers
     and their clocks, if the network works and the nodes are up. Views still end too.
 13. **A job takes effect at most once,** whatever is lost, repeated or crashes, and not at all if I
-    hear "aborted" or "not submitted". A commit's timestamp is the one at which it took effect.
+    hear "aborted", "not submitted" or "dropped". A commit's timestamp is the one at which it took
+    effect.
+14. **No job is dropped before its patience has run out.** Where nobody has a patience, it plays no
+    part in a run.
+15. **A dropped job never holds up its scheduler's later ones.**
 
 ## Other rules that a user would notice
 - A scheduler does one job at a time, in the order that she's given them.
 - If a slot was only held by another change, or used at a later timestamp, she reads again and tries
   again, ahead of her queued jobs. A move that her latest reading rules out isn't submitted.
+- A crowded job on many shards may slow down. Once a job on more than four shards has found a slot held
+  three times, its scheduler and its shards allow each retry one timeout for every four shards, and
+  she pauses for twice that after each such refusal.
+- If her patience runs out while her change is undecided, she keeps asking for its outcome. The job
+  ends as committed or aborted if it would have anyway, and is dropped where she'd have tried again.
+- In `random`, she makes up her next job after the usual pause, however the last one ended.
 - A retry's timestamp may be well ahead of every clock, and later jobs' timestamps follow on from it.
 - A job has one ending, which is printed and counted once. Earlier tries show only under `--trace`.
 - A slot that was changed and changed back has changed.
