@@ -1,9 +1,9 @@
 // The real schedulers, joined to the real nodes of a Cluster. This is for the proofs, and isn't in
 // the program.
 //
-// A scheduler who's free may start any job that a script could give her, and she may time out, or
-// get any reply that was ever sent, between any two steps. Her clock may say anything. The claims
-// on Run hold after every such sequence, for any number of schedulers and jobs.
+// A scheduler who's free may start any job that a script could give her, and she may time out, lose
+// patience or get any reply that was ever sent, between any two steps. Her clock may say anything.
+// The claims on Run hold after every such sequence, for any number of schedulers and jobs.
 import ./cluster {
   Cluster, follows, is_refused, is_true_outcome, is_truthful, refuses_truly, vote_of, was_submitted,
 }
@@ -182,6 +182,14 @@ pub fn Run.time_out_scheduler(edit self, id: SchedulerId) {
 
   var scheduler = copy @schedulers[id]
   step = scheduler.time_out()
+  @record(id, none, step, scheduler)
+}
+
+pub fn Run.lose_patience(edit self, id: SchedulerId) {
+  require id < @schedulers.size
+
+  var scheduler = copy @schedulers[id]
+  step = scheduler.lose_patience()
   @record(id, none, step, scheduler)
 }
 

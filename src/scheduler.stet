@@ -1,6 +1,6 @@
 // A scheduler at her desk. She does one job at a time: she reads its slots at one timestamp, and
 // then submits her change at a later one. If a slot was only held, or used at a later timestamp,
-// she reads them again and tries again.
+// she reads them again and tries again, unless her patience has run out.
 import ./messages { Envelope, Reply }
 import ./moves { Move, Obstacle, are_made_by, is_first_obstacle, plan, slots_of, touches }
 import ./timetable { Change, NodeId, Outcome, SchedulerId, Slot, Snapshot, Stamp, Version, origin }
@@ -12,6 +12,7 @@ pub type Ending =
   | viewed
   | blocked(Obstacle)  // What she read ruled a part out, so she submitted nothing.
   | decided(Stamp, Outcome)
+  | dropped  // Her patience ran out. Her reading may be unfinished, and any tries were refused.
 
 // A job, and the slots that she has read for it, as they were just before `at`.
 pub data Reading { job: Job, at: Stamp, versions: Map<Slot, Version> }
@@ -61,6 +62,8 @@ pub type Scheduler {
   // A held slot, which she reads before any other. Its shard won't answer until the change that
   // holds it has ended, so her reads can't overtake that change at the shards it has yet to reach.
   gate: Slot? = none,
+  // Whether she'll drop this job if its change is refused, and not try again.
+  pub readonly is_out_of_patience: Bool = false,
 }
   claim if @phase is :reading(reading, missing, _) {
     reading.at.author == @id and reading.at <= @latest and every slot: Slot {
@@ -244,6 +247,19 @@ pub fn Scheduler.time_out(edit self) -> Step {
   }
 }
 
+// Drops the job in hand. A change that she has submitted may commit without her, though, so she
+// can't say that nothing changed until she has heard its outcome.
+pub fn Scheduler.lose_patience(edit self) -> Step {
+  match @phase {
+    :idle => Step {}
+    :reading(reading, _, _) => @drop_job(reading)
+    :submitting(_, _, _) => {
+      @is_out_of_patience = true
+      Step {}
+    }
+  }
+}
+
 // A hybrid logical clock: the stamp follows her clock, unless that would repeat or go back.
 fn Scheduler.issue_stamp(edit self, clock: Int, lead: Size = 0) -> Stamp {
   claim result.author == @id and result == @latest and old @latest < result
@@ -348,6 +364,7 @@ fn Scheduler.hear_outcome(edit self, stamp: Stamp, outcome: Outcome, clock: Int)
   :submitting(reading, change, _) = @phase else return Step {}
   if stamp != change.stamp { return Step {} }
   if outcome is :aborted(refusal) and refusal.conflict is :held | :overtaken {
+    if @is_out_of_patience { return @drop_job(reading) }
     @lead = min(2 * max(@lead, @pace), max_lead)
     if refusal.conflict is :held {
       @gate = refusal.slot
@@ -368,8 +385,14 @@ fn Scheduler.hear_outcome(edit self, stamp: Stamp, outcome: Outcome, clock: Int)
   @finish(reading, :decided(stamp, outcome))
 }
 
+fn Scheduler.drop_job(edit self, reading: Reading) -> Step {
+  @gate = none  // Her next job mustn't wait there.
+  @finish(reading, :dropped)
+}
+
 fn Scheduler.finish(edit self, reading: Reading, ending: Ending) -> Step {
   @phase = :idle
+  @is_out_of_patience = false
   Step { finished: Report { reading, ending } }
 }
 

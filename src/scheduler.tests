@@ -202,3 +202,45 @@ test "she slows down only for a job on over four shards that has found slots hel
     }
   }
 }
+
+test "she drops a job that she's reading for, asks no more, and ignores late answers" {
+  var ann = new_scheduler()
+  _ = ann.start(each(book_art, Job.view([ada, hall])), 10)
+  _ = ann.receive(seen(10, ada), 12)
+  step = ann.lose_patience()
+  expect step.finished?.ending == :dropped and step.outbox.is_empty()
+  expect ann.time_out() == Step {} and ann.receive(seen(10, hall), 13) == Step {}
+
+  expect ann.start(book_art, 10).outbox == looks(11)
+  for slot in [ada, hall] { expect ann.receive(seen(10, slot), 14) == Step {} }
+}
+
+test "out of patience, she still waits for her change's outcome, but doesn't try again" {
+  var ann = waiting_scheduler()
+  expect ann.lose_patience() == Step {}
+  expect ann.time_out().outbox is [:to_node(0, :submit(_))]
+
+  changed = Outcome.aborted(Refusal { slot: hall, conflict: :changed })
+  (reply, ending) = each(
+    (Reply.decided(stamp(12), :committed), Ending.decided(stamp(12), :committed)),
+    (refused(12, :changed), Ending.decided(stamp(12), changed)),
+    (refused(12, :held), Ending.dropped),
+    (refused(12, :overtaken), Ending.dropped),
+  )
+
+  step = ann.receive(reply, 20)
+  expect step.finished?.ending == ending and step.outbox.is_empty()
+
+  // Her next job has a patience of its own.
+  expect ann.start(book_art, 30).outbox.size == 2
+  for slot in [ada, hall] { _ = ann.receive(seen(30, slot), 32) }
+  expect ann.receive(refused(32, :overtaken), 36).finished is none
+}
+
+test "her next job doesn't wait at the slot that a dropped one found held" {
+  var ann = waiting_scheduler()
+  _ = ann.receive(refused(12, :held), 16)
+  _ = ann.lose_patience()
+  studio = Slot { ..hall, node: 2, resource: "Studio" }
+  expect ann.start(:view([studio]), 20).outbox == [:to_node(2, :look(stamp(20), [studio]))]
+}

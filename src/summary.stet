@@ -7,6 +7,7 @@ pub type Summary {
   blocked: Int = 0,
   viewed: Int = 0,
   unfinished: Int = 0,
+  dropped: Int = 0,
   sent: Int = 0,
   lost: Int = 0,
   repeated: Int = 0,
@@ -22,6 +23,7 @@ pub fn Summary.add(edit self, recording: Recording) {
       :decided(_, :aborted(_)) => @aborted += 1
       :blocked(_) => @blocked += 1
       :viewed => @viewed += 1
+      :dropped => @dropped += 1
     }
   }
 
@@ -33,8 +35,9 @@ pub fn Summary.add(edit self, recording: Recording) {
 }
 
 pub fn Summary.text(self) -> Text {
+  dropped = if @dropped > 0 { ", {@dropped} dropped" } else { "" }
   "jobs: {@committed} committed, {@aborted} aborted, {@blocked} not submitted, {@viewed} viewed, "
-    + "{@unfinished} unfinished\n"
+    + "{@unfinished} unfinished{dropped}\n"
     + "messages: {@sent} sent, {@lost} lost, {@repeated} repeated\n"
     + "crashes: {@crashes}\n"
 }

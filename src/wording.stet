@@ -60,6 +60,7 @@ fn Names.report(self, report: Report) -> Text {
     :viewed => "as of {@stamp(report.reading.at)}, {sight(report)}"
     :blocked(obstacle) => "not submitted, as {obstacle_text(report.reading.job, obstacle)}"
     :decided(stamp, outcome) => "{@stamp(stamp)} {outcome_text(outcome)}"
+    :dropped => "dropped as too slow, with nothing changed"
   }
 
   "{job_text(report.reading.job)}: {ending}"
