@@ -255,6 +255,8 @@ fn check_freshness(jobs: [Finished], committed: [read Change], edit violations: 
   }
 
   for job in jobs {
+    // She may have dropped it before her second look, and she's told nothing of what she read.
+    if job.report.ending is :dropped { continue }
     for slot, seen in job.report.reading.versions {
       if outdated_by.get((slot, seen.stamp)) is some(index) and index < job.began_after {
         violations.push(:missed_commit(job.report.reading.at, slot))

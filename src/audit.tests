@@ -47,6 +47,12 @@ test "a change commits, but its job ends without it" {
   expect violations(run) == [:stray_commit(moved)]
 }
 
+test "a change commits, but its job is dropped" {
+  var run = good_run()
+  run.jobs[1].report.ending = :dropped
+  expect violations(run) == [:stray_commit(moved)]
+}
+
 test "a change commits, and its scheduler is cut off before she hears" {
   var run = simulation.run(school([move_at(10, 0, "Art", none, ada_in_hall)]), 1, (_, _) => {})
   job = run.jobs.pop()?.report.reading.job else panic("the booking ended")
@@ -102,6 +108,13 @@ test "a view is whole, but from before a commit that was already reported" {
 fn Finished.read_the_past(edit self) {
   @report.reading.at = samples.stamp(1)
   for slot in [ada, ben, hall, lab] { @report.reading.versions[slot] = never_booked }
+}
+
+test "a job may be dropped before its reading has caught up" {
+  var run = good_run()
+  run.jobs[2].read_the_past()
+  run.jobs[2].report.ending = :dropped
+  expect violations(run) == []
 }
 
 const missed_art: List<Violation> = [

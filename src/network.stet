@@ -20,15 +20,15 @@ pub fn fate(edit rng: random.Rng, faults: Faults, now: Int) -> Fate {
   }
 }
 
-type Entry<T> { at: Int, order: Int, item: T }
+type Entry<T> { at: Int, rank: Size, order: Int, item: T }
 
-// Items come out by their tick, and those that tie come out in the order that they went in.
+// Items come out by their tick, then by their rank, and then in the order that they went in.
 pub type Agenda<T> { entries: Heap<Entry<T>> = Heap(), added: Int = 0 }
 
 pub fn Agenda.new<T>() -> Agenda<T> { Agenda {} }
 
-pub fn Agenda.add(edit self, at: Int, take item: T) {
-  @entries.push(Entry { at, order: @added, item }, (a, b) => a.is_before(b))
+pub fn Agenda.add(edit self, at: Int, take item: T, rank: Size = 0) {
+  @entries.push(Entry { at, rank, order: @added, item }, (a, b) => a.is_before(b))
   @added += 1
 }
 
@@ -37,4 +37,6 @@ pub fn Agenda.next(edit self) -> (Int, T)? {
   (entry.at, take entry.item)
 }
 
-fn Entry.is_before(self, other: Entry<T>) -> Bool { (@at, @order) < (other.at, other.order) }
+fn Entry.is_before(self, other: Entry<T>) -> Bool {
+  (@at, @rank, @order) < (other.at, other.rank, other.order)
+}

@@ -26,3 +26,12 @@ test "the agenda is a stable sort by tick" (ticks: List<u8>) {
   while agenda.next() is some(entry) { taken.push(entry) }
   expect taken == added.sorted()
 }
+
+test "within a tick, a lower rank comes first, even if it's added later" {
+  var agenda = Agenda<Text>()
+  agenda.add(2, "next tick")
+  agenda.add(1, "third", rank: 2)
+  agenda.add(1, "second", rank: 1)
+  agenda.add(1, "first")
+  for item in ["first", "second", "third", "next tick"] { expect agenda.next()?.1 == item }
+}

@@ -24,6 +24,7 @@ fn Run.follow(edit self, scenario: Scenario, at: Int, event: Event) {
     }
     :timed_out(:node(id)) => @time_out_node(id)
     :timed_out(:scheduler(id)) => @time_out_scheduler(id)
+    :lost_patience(id) => @lose_patience(id)
     :crashed(id) => @crash(id)
     :finished(id, report) => expect @reports.last() == report and report.reading.at.author == id
     :lost(_) | :missed(_) | :restarted(_) => {}

@@ -7,6 +7,7 @@ import ./timetable { NodeId, SchedulerId, Slot }
 pub type Ticks = Int where 0 <= it <= 1_000_000_000_000
 pub type Delay = Int where 1 <= it <= 1_000_000_000
 pub type ClockError = Int where -1_000_000_000_000 <= it <= 1_000_000_000_000
+pub type Patience = Int where 1 <= it <= 1_000_000_000_000
 pub type Percent = Int where 0 <= it <= 100
 
 pub data Faults {
@@ -29,8 +30,9 @@ pub data Resource { name: Text, kind: Kind, node: NodeId }
 
 pub fn Resource.slot(self, period: Str) -> Slot { Slot { node: @node, resource: @name, period } }
 
-// A scheduler, the node that she asks first, and how far ahead her clock is.
-pub data Desk { name: Text, home: NodeId, clock_error: ClockError = 0 }
+// A scheduler, the node that she asks first, how far ahead her clock is, and how many ticks she
+// gives a job.
+pub data Desk { name: Text, home: NodeId, clock_error: ClockError = 0, patience: Patience? = none }
 
 pub type Action = assign(SchedulerId, Job) | crash(NodeId) | restart(NodeId)
 pub data Cue { at: Ticks, action: Action }

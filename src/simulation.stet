@@ -14,11 +14,12 @@ const max_downtime = 10
 
 // Once the cues and the faults are over, a run is given up if no job ends for this many timeouts,
 // and one more for each node that a scheduler may have to try. If any timeout has been
-// stretched, so is that wait.
-const patience = 100
+// stretched, so is that wait. It's never given up while a job's patience has yet to run out.
+const max_lull = 100
 
-// Until then, whoever has waited this many timeouts in which no job ended rests until the next cue
-// or the end of the faults. Otherwise a long outage would take days to play.
+// Until then, whoever has waited this many timeouts in which no job ended rests until the next cue,
+// the end of the faults or the end of someone's patience. Otherwise a long outage would take days
+// to play.
 const stamina = 100_000
 
 pub type Party = node(NodeId) | scheduler(SchedulerId)
@@ -31,6 +32,7 @@ pub type Event =
   | lost(Packet)
   | missed(Packet)  // It reached a node that was down.
   | timed_out(Party)
+  | lost_patience(SchedulerId)
   | crashed(NodeId)
   | restarted(NodeId)
 
@@ -56,7 +58,14 @@ pub data Recording {
 
 pub fn Recording.unfinished_jobs(self) -> Int { @stuck.sum(stuck => 1 + stuck.queued) }
 
-type Due = cue(Action) | arrival(Packet) | alarm(Party) | recovery(NodeId) | new_job(SchedulerId)
+type Due =
+  | cue(Action)
+  | arrival(Packet)
+  | alarm(Party)
+  | deadline(SchedulerId)
+  | recovery(NodeId)
+  | new_job(SchedulerId)
+
 type Power = on | off | off_until(Int)
 type Machine { node: Node, power: Power = :on }
 type Worker { scheduler: Scheduler, backlog: Deque<Job> = Deque(), began_after: Size = 0 }
@@ -73,6 +82,8 @@ type World {
   agenda: Agenda<Due> = Agenda(),
   // When each party next times out. An alarm on the agenda for any other time is out of date.
   alarms: Map<Party, Int> = Map(),
+  // Likewise, when each scheduler's patience with her job runs out, if it has yet to.
+  deadlines: Map<SchedulerId, Int> = Map(),
   longest_stretch: Size = 1,
   // What has happened in the current step.
   events: List<Event> = [],
@@ -85,10 +96,11 @@ pub fn run<E>(scenario: Scenario, seed: u64, watch: fn(Int, Event) fails E) -> R
     uses nothing {
   var world = World(scenario, seed)
   calm_from = max(scenario.faults.until, scenario.last_cue())
-  longest_lull = (patience + world.machines.size) * world.timeout()
+  longest_lull = (max_lull + world.machines.size) * world.timeout()
 
   while world.agenda.next() is some((at, due)) {
-    if at > max(calm_from, world.last_progress()) + longest_lull * world.longest_stretch { break }
+    give_up_at = max(calm_from, world.last_progress()) + longest_lull * world.longest_stretch
+    if at > give_up_at and world.deadlines.is_empty() { break }
     world.now = at
     world.handle(due)
     for event in world.events { watch(at, event) }
@@ -157,6 +169,7 @@ fn World.handle(edit self, take due: Due) {
     }
     :arrival(packet) => @deliver(packet)
     :alarm(party) => if @alarms.get(party) == @now { @time_out(party) }
+    :deadline(id) => if @deadlines.get(id) == @now { @lose_patience(id) }
   }
 }
 
@@ -184,6 +197,21 @@ fn World.time_out(edit self, party: Party) {
   }
 }
 
+// A deadline comes after all else at its tick, and ties go in the order of the desks.
+fn World.set_deadline(edit self, id: SchedulerId) {
+  patience = @scenario.desks[id].patience else return
+  at = @now + patience
+  @deadlines[id] = at
+  @agenda.add(at, :deadline(id), rank: 1 + id)
+}
+
+fn World.lose_patience(edit self, id: SchedulerId) {
+  @deadlines.swap_remove(id)
+  @events.push(:lost_patience(id))
+  @end_scheduler_step(id, @workers[id].scheduler.lose_patience())
+  @start_jobs(id)
+}
+
 fn World.set_alarm(edit self, party: Party, stretch: Size) {
   @longest_stretch = max(@longest_stretch, stretch)
   at = @next_alarm(stretch)
@@ -194,9 +222,11 @@ fn World.set_alarm(edit self, party: Party, stretch: Size) {
 fn World.next_alarm(self, stretch: Size) -> Int {
   usual = @now + stretch * @timeout()
   passed = @turning_points.partition_point(at => at <= @now)
-  next_turn = @turning_points.get(passed) else return usual
   lull = @now - max(@turning_points[passed - 1], @last_progress())
-  if lull > stamina * @timeout() { max(usual, next_turn) } else { usual }
+  if lull <= stamina * @timeout() { return usual }
+  next_turn =
+    (@deadlines.values() + @turning_points[passed..].first_items(1)).min() else return usual
+  max(usual, next_turn)
 }
 
 fn World.send(edit self, from: Party, take outbox: List<Envelope>) {
@@ -277,6 +307,7 @@ fn World.start_jobs(edit self, id: SchedulerId) {
   while not @workers[id].scheduler.is_busy() and @workers[id].backlog.pop_front() is some(job) {
     @workers[id].began_after = @recording.jobs.size
     @events.push(:started(id, job))
+    @set_deadline(id)
     @end_scheduler_step(id, @workers[id].scheduler.start(job, @clock(id)))
   }
 }
@@ -291,6 +322,7 @@ fn World.end_scheduler_step(edit self, id: SchedulerId, take step: Step) {
   if submitted is some(change) { @recording.changes.push(change) }
   if finished is some(report) {
     @alarms.swap_remove(party)
+    @deadlines.swap_remove(id)
     @events.push(:finished(id, report))
     if edit @improviser is some(improviser) { improviser.hear(report) }
     @plan_new_job(id)

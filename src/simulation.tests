@@ -1,5 +1,5 @@
 import ./samples { ada, ada_in_hall, ben_in_hall, hall, lesson, move_at, school, view_at }
-import ./scenario { Cue, Faults }
+import ./scenario { ClockError, Cue, Faults, Patience }
 
 const book_art = move_at(10, 0, "Art", none, ada_in_hall)
 const race: List<Cue> = [book_art, move_at(10, 1, "Biology", none, ben_in_hall)]
@@ -107,4 +107,56 @@ test "a crash can come before, between or after the messages of a step" {
   }
 
   expect counts == Set.of([0, 1, 2])
+}
+
+fn impatient_school(patience: Patience, cues: [Cue]) -> Scenario {
+  var scenario = school(cues)
+  scenario.desks[0].patience = patience
+  scenario
+}
+
+const rooms_die = Cue { at: 0, action: :crash(1) }
+
+test "each job gets its whole patience from its own start, whatever her clock says" (
+  clock_error: ClockError,
+) {
+  var scenario = impatient_school(7, [rooms_die, book_art, view_at(11, 0), view_at(100, 0)])
+  scenario.desks[0].clock_error = clock_error
+  expect play(scenario).jobs.map(job => (job.ended_at, job.report.ending))
+    == [17, 24, 107].map(at => (at, scheduler.Ending.dropped))
+}
+
+test "a job's deadline doesn't touch the next one" {
+  cues = [book_art, Cue { at: 17, action: :crash(1) }, view_at(20, 0)]
+  expect play(impatient_school(20, cues)).jobs.map(job => job.ended_at) == [16, 40]
+}
+
+test "a job is dropped only until its change has been submitted" {
+  patience: Patience = each(1..=7)
+  [job] = play(impatient_school(patience, [book_art])).jobs else panic("it ends once")
+  expect (job.report.ending is :dropped) == (patience == 1)
+  expect job.ended_at == if patience == 1 { 11 } else { 16 }
+}
+
+test "a change that a dead shard may have voted for isn't dropped" {
+  stuck = [book_art, Cue { at: each(13..=15), action: :crash(1) }]
+  restart = Cue { at: 5000, action: :restart(1) }
+  expect play(impatient_school(4, stuck + [restart])).commit_count() == 1
+  expect not play(impatient_school(4, stuck)).jobs.any(job => job.report.ending is :dropped)
+}
+
+test "a run lasts until the longest patience runs out, at a bounded cost" {
+  patience = 1_000_000_000_000
+  (death, dropped_at, unfinished) = each((0, some(10 + patience), 1), (14, none, 2))
+  cues = [book_art, Cue { at: death, action: :crash(1) }, view_at(20, 1)]
+
+  var event_count = 0, ran_out_at: Int? = none
+  recording = run(impatient_school(patience, cues), 1, (at, event) => {
+    event_count += 1
+    expect event_count < 2_000_000
+    if event is :lost_patience(_) { ran_out_at = at }
+  })
+
+  expect ran_out_at == 10 + patience and recording.jobs.first()?.ended_at == dropped_at
+  expect recording.unfinished_jobs() == unfinished
 }

@@ -22,6 +22,7 @@ pub fn Names.event(self, event: Event) -> Text {
     :lost(packet) => "{@packet(packet)} (lost)"
     :missed(packet) => "{@packet(packet)} (node is down)"
     :timed_out(party) => "{@party(party)} times out"
+    :lost_patience(id) => "{@schedulers[id]} runs out of patience"
     :crashed(id) => "{@nodes[id]} crashes"
     :restarted(id) => "{@nodes[id]} restarts"
   }
