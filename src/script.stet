@@ -1,8 +1,8 @@
 // Reads a scenario from a script. README.md describes the lines.
 import ./moves { Move, Place }
 import ./scenario {
-  Action, ClockError, Cue, Desk, Kind, Resource, Scenario, Ticks, has_distinct_names, is_place,
-  is_proper, is_proper_move, view_of,
+  Action, ClockError, Cue, Desk, Kind, Patience, Resource, Scenario, Ticks, has_distinct_names,
+  is_place, is_proper, is_proper_move, view_of,
 }
 import ./scheduler { Job }
 import ./timetable { NodeId, SchedulerId, Slot }
@@ -59,9 +59,12 @@ fn Parser.add_line(edit self, words: [Str]) {
     ["node", name, "teachers", _, ..] => @add_resources(@add_node(name), :teacher, words[3..])
     ["node", name, "rooms", _, ..] => @add_resources(@add_node(name), :room, words[3..])
     ["node", ..] => fail expected("node NAME [teachers NAME... | rooms NAME...]")
-    ["scheduler", name, "via", home] => @add_scheduler(name, home, "0")
-    ["scheduler", name, "via", home, "clock", error] => @add_scheduler(name, home, error)
-    ["scheduler", ..] => fail expected("scheduler NAME via NODE [clock TICKS]")
+    ["scheduler", name, "via", home] => @add_scheduler(name, home, "0", none)
+    ["scheduler", name, "via", home, "clock", error] => @add_scheduler(name, home, error, none)
+    ["scheduler", name, "via", home, "patience", ticks] => @add_scheduler(name, home, "0", ticks)
+    ["scheduler", name, "via", home, "clock", error, "patience", ticks] =>
+      @add_scheduler(name, home, error, ticks)
+    ["scheduler", ..] => fail expected("scheduler NAME via NODE [clock TICKS] [patience TICKS]")
     ["and", ..] => @continue_job(words[1..])
     else => {
       number = first.to_int() else fail expected("node, scheduler or a tick")
@@ -95,12 +98,19 @@ fn Parser.add_resources(edit self, node: NodeId, kind: Kind, names: [Str]) {
   }
 }
 
-fn Parser.add_scheduler(edit self, name: Str, home: Str, error: Str) {
+fn Parser.add_scheduler(edit self, name: Str, home: Str, error: Str, ticks: Str?) {
   range = "a clock error from -10^12 to 10^12"
   number = error.to_int() else fail expected(range)
   clock_error = ClockError.of(number) else fail expected(range)
+  patience = ticks.map(word => parse_patience(word))
   if @schedulers.put(name, @scenario.desks.size) is not none { fail taken(name) }
-  @scenario.desks.push(Desk { name, home: @node(home), clock_error })
+  @scenario.desks.push(Desk { name, home: @node(home), clock_error, patience })
+}
+
+fn parse_patience(word: Str) -> Patience {
+  range = "a patience from 1 to 10^12"
+  number = word.to_int() else fail expected(range)
+  Patience.of(number) else fail expected(range)
 }
 
 fn Parser.action(self, words: [Str]) -> Action {

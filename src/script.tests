@@ -33,14 +33,28 @@ test "each kind of line" {
   expect parse("") == Scenario {}
 }
 
+test "a scheduler may have a patience, with or without a clock, and be called that" {
+  patience = each(1, 1_000_000_000_000)
+  (clock, clock_error) = each(("", 0), ("clock -40", -40))
+  expect parse("node patience\nscheduler patience via patience {clock} patience {patience}").desks
+    == [Desk { name: "patience", home: 0, clock_error, patience }]
+}
+
 test "a bad line is refused, with its number" {
+  desk_form = "expected scheduler NAME via NODE [clock TICKS] [patience TICKS]"
   (line, problem) = each(
     ("node office", "office is declared twice"),
     ("node more rooms Ada", "Ada is declared twice"),
     ("node more rooms", "expected node NAME [teachers NAME... | rooms NAME...]"),
     ("scheduler ann via staff", "ann is declared twice"),
     ("scheduler cy via attic", "there's no node called attic"),
-    ("scheduler cy", "expected scheduler NAME via NODE [clock TICKS]"),
+    ("scheduler cy", desk_form),
+    ("scheduler cy via staff patience", desk_form),
+    ("scheduler cy via staff patience 5 clock 5", desk_form),
+    ("scheduler cy via staff patience 5 patience 5", desk_form),
+    ("scheduler cy via staff patience 0", "expected a patience from 1 to 10^12"),
+    ("scheduler cy via staff patience 1000000000001", "expected a patience from 1 to 10^12"),
+    ("scheduler cy via staff clock 5 patience long", "expected a patience from 1 to 10^12"),
     ("scheduler cy via staff clock 1000000000001", "expected a clock error from -10^12 to 10^12"),
     ("soon crash office", "expected node, scheduler or a tick"),
     ("-1 crash office", "expected a tick from 0 to 10^12"),
