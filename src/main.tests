@@ -158,6 +158,8 @@ test "bad input exits with 2" with scenarios {
     expect run_command("random --rooms 0").exit_code == 2
     expect run_command("random --parts 0").exit_code == 2
     expect run_command("random --parts 1001").exit_code == 2
+    expect run_command("random --patience 0").exit_code == 2
+    expect run_command("random --patience 1000000000001").exit_code == 2
     expect run_command("random --runs 2 --trace").exit_code == 2
   })
 }
@@ -1135,5 +1137,26 @@ test "a patience of 0 is a bad script" with scenarios {
   with_tool(() => {
     expect run_command("play -", input: two_campuses + lines)
       == CommandResult { exit_code: 2, stderr }
+  })
+}
+
+fn jobs_dropped(arguments: Str) -> Int {
+  (_, some(rest)) = run_command(arguments).stdout.cut_text(" unfinished, ") else panic("no drops")
+  rest.cut_text(" dropped\nmessages: ").0.to_int() else panic("no count")
+}
+
+test "made-up jobs are dropped, and many runs add them up" with scenarios {
+  with_tool(() => {
+    command = "random --until 300 --patience 20"
+    expect jobs_dropped("{command} --seed 7 --runs 2")
+      == jobs_dropped("{command} --seed 7") + jobs_dropped("{command} --seed 8")
+    expect run_command("{command} --trace").stdout.contains("  s4 runs out of patience\n")
+  })
+}
+
+test "a patience that never runs out changes nothing" with scenarios {
+  with_tool(() => {
+    command = "random --until 1000 --trace --parts 3 --seed {each(1..=3)}"
+    expect run_command("{command} --patience 1000000000000") == run_command(command)
   })
 }

@@ -2,7 +2,7 @@
 // events in a Run, to show that it takes no step that the proofs leave out, and that a Run does the
 // work.
 import ./messages { Envelope }
-import ./scenario { Faults, PartCount, Percent, Scenario, Ticks }
+import ./scenario { Faults, PartCount, Patience, Percent, Scenario, Ticks }
 import ./simulation { Event }
 import ./workload { School, scenario_for }
 
@@ -47,20 +47,26 @@ fn replayed(scenario: Scenario, seed: u64) -> Run {
   run
 }
 
+type ShortPatience = Int where 1 <= it <= 60
+
 test "the simulator takes only the steps of a Run, whatever the faults" (
   seed: u64,
   skew: Ticks,
   chances: [Percent; 3],
   parts: PartCount?,
+  patience: ShortPatience?,
 ) {
   faults = Faults { loss: chances[0], repeat: chances[1], crash: chances[2], delay: 2, until: 150 }
-  _ = replayed(scenario_for(School { periods: 2, skew, parts: parts else 1 }, faults, seed), seed)
+  school = School { periods: 2, skew, parts: parts else 1, patience }
+  _ = replayed(scenario_for(school, faults, seed), seed)
 }
 
 test "a Run can reach every kind of ending" {
   faults = Faults { loss: 10, repeat: 10, crash: 1, delay: 3, until: 1500 }
-  run = replayed(scenario_for(School {}, faults, 1), 1)
+  patience: Patience? = each(none, some(60))
+  run = replayed(scenario_for(School { patience }, faults, 1), 1)
   endings = run.reports.map(report => report.ending)
+  expect endings.has(:dropped) == (patience is not none)
   expect endings.has(:viewed) and endings.any(ending => ending is :blocked(_))
   expect endings.any(ending => ending is :decided(_, :committed))
   expect endings.any(ending => ending is :decided(_, :aborted(_)))

@@ -3,7 +3,7 @@ import cli
 import random
 import ./moves { Move, Place }
 import ./network { happens }
-import ./scenario { Desk, Faults, Kind, PartCount, Resource, Scenario, Ticks, view_of }
+import ./scenario { Desk, Faults, Kind, PartCount, Patience, Resource, Scenario, Ticks, view_of }
 import ./scheduler { Job, Report }
 import ./timetable { Lesson, LessonId, Slot, Stamp }
 
@@ -11,16 +11,17 @@ pub type Count = Int where 1 <= it <= 1_000_000
 
 // The defaults are small, so that schedulers often want the same slots.
 pub data School {
-  campuses: Count = 2,    // each has a node for its teachers and one for its rooms
-  teachers: Count = 3,    // on each campus
-  rooms: Count = 3,       // on each campus
-  periods: Count = 5,     // in the timetable
-  schedulers: Count = 4,  // who all work at once
-  skew: Ticks = 100,      // the most that a scheduler's clock is off
-  parts: PartCount = 1,   // the most parts that a made-up change has
+  campuses: Count = 2,         // each has a node for its teachers and one for its rooms
+  teachers: Count = 3,         // on each campus
+  rooms: Count = 3,            // on each campus
+  periods: Count = 5,          // in the timetable
+  schedulers: Count = 4,       // who all work at once
+  skew: Ticks = 100,           // the most that a scheduler's clock is off
+  parts: PartCount = 1,        // the most parts that a made-up change has
+  patience: Patience? = none,  // how long each scheduler gives a job before she drops it
 }
 
-pub School is cli.Cli { skew as "--skew TICKS" }
+pub School is cli.Cli { skew as "--skew TICKS", patience as "--patience TICKS" }
 
 pub fn scenario_for(school: School, faults: Faults, seed: u64) -> Scenario uses nothing {
   periods = List.filled_by(school.periods, index => "p{index + 1}")
@@ -41,7 +42,7 @@ pub fn scenario_for(school: School, faults: Faults, seed: u64) -> Scenario uses 
   for number in 1..=school.schedulers {
     home = rng.below(scenario.node_names.size)
     clock_error = rng.between(-school.skew, school.skew)
-    scenario.desks.push(Desk { name: "s{number}", home, clock_error })
+    scenario.desks.push(Desk { name: "s{number}", home, clock_error, patience: school.patience })
   }
 
   scenario

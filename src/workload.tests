@@ -2,6 +2,7 @@
 import ./audit
 import ./scenario { Cue, Percent, has_distinct_names, is_proper }
 import ./simulation { Recording }
+import ./messages
 
 fn audited_run(school: School, faults: Faults, seed: u64) -> Recording {
   scenario = scenario_for(school, faults, seed)
@@ -35,6 +36,44 @@ test "every rule holds, for any small school and any faults" (
 
   faults = Faults { loss: chances[0], repeat: chances[1], crash: chances[2], delay, until: 150 }
   _ = audited_run(school, faults, seed)
+}
+
+// About as long as a few tries, so that it runs out in every phase of a job.
+type ShortPatience = Int where 1 <= it <= 60
+
+test "every rule holds with any patience, and only an undecided change outlasts it" (
+  seed: u64,
+  patience: ShortPatience,
+  chances: [Percent; 3],
+  deaths: (u8, u8)?,
+  parts: PartCount?,
+) {
+  faults = Faults {
+    loss: chances[0] / 2,
+    repeat: chances[1],
+    crash: chances[2] / 10,
+    delay: 2,
+    until: 300,
+  }
+
+  var scenario = scenario_for(School { periods: 2, parts: parts else 1, patience }, faults, seed)
+  if deaths is some((at, node)) {
+    scenario.cues.push(Cue { at, action: :crash(Int(node) % scenario.node_names.size) })
+  }
+
+  var deadlines = Map<Int, Int>(), last_heard = Map<Int, messages.Reply>()
+  recording = simulation.run(scenario, seed, (at, event) => match event {
+    :started(id, _) => deadlines[id] = at + patience
+    :delivered(packet) => if packet.envelope is :to_scheduler(id, reply) { last_heard[id] = reply }
+    :finished(id, report) => {
+      if report.ending is :dropped { expect at >= deadlines[id] }
+      if at > deadlines[id] { expect last_heard[id] is :decided(_, _) }
+    }
+    else => {}
+  })
+
+  expect audit.audit(scenario.resources, recording).violations == []
+  expect recording.stuck.all(stuck => stuck.awaited is not none)
 }
 
 test "a long, rough run has every kind of ending, and many commits" {
