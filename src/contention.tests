@@ -66,10 +66,11 @@ test "exactly one of any rivals commits, whatever their clocks and the faults" (
 
 // Ann books a lesson, and then moves it in each way that there is, while the viewers keep looking.
 // They each have `views` views to do, and viewer n begins at tick n * `stagger`.
-fn audience(clocks: [Int], views: Int, stagger: Int = 0) -> Text {
+fn audience(clocks: [Int], views: Int, stagger: Int = 0, patience: Int? = none) -> Text {
+  ending = if patience is some(ticks) { " patience {ticks}" } else { "" }
   var text = "{four_shards}scheduler ann via east\n"
   for who, clock in clocks {
-    text.add("scheduler v{who} via {nodes[who % 4]} clock {clock}\n")
+    text.add("scheduler v{who} via {nodes[who % 4]} clock {clock}{ending}\n")
   }
 
   for who in 0..clocks.size {
@@ -117,6 +118,12 @@ test "nor can 600 viewers, who hear of a retry's timestamp before some of its sh
 test "nor can a new viewer at every tick, each with a far faster clock than the last" {
   clocks = List.filled_by(2000, who => who * 500_000_000)
   expect_commits_among_views(play(audience(clocks, views: 1, stagger: 1), Faults {}, seed: 1))
+}
+
+test "nor can viewers who drop their views while they wait for a retry" {
+  clocks = List.filled_by(each(3, 40), who => 20 + who * 10)
+  text = audience(clocks, views: 400, patience: each(2, 3))
+  expect_commits_among_views(play(text, Faults { delay: each(1, 2, 3) }, seed: 1))
 }
 
 test "a job waits for a slot that's held by a change with a dead shard, at a bounded cost" {

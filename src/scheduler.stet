@@ -33,6 +33,14 @@ pub type Phase =
   | reading(Reading, missing: Set<Slot>, is_second_look: Bool)
   | submitting(Reading, Change, coordinator: NodeId)
 
+// A held slot, which she reads before any other. Its shard won't answer until the change that holds
+// it has ended, so her reads can't overtake that change at the shards it has yet to reach.
+type Gate {
+  slot: Slot,
+  // A stamp that she heard of there. It's hers to follow on from only once she's through.
+  mark: Stamp = origin,
+}
+
 pub type NodeCount = Size where it >= 1
 
 // More than any two schedulers' clocks can differ by, so a longer lead would gain nothing.
@@ -51,7 +59,7 @@ pub type Scheduler {
   node_count: NodeCount,
   // About how many ticks a try takes.
   pace: Size,
-  // The latest stamp that she has issued or heard of.
+  // The latest stamp that she has issued or heard of, leaving out any that's beyond her gate.
   pub readonly latest: Stamp = origin,
   pub readonly phase: Phase = :idle,
   // How far ahead she stamps a retry, so that reads made while it's on its way don't overtake it.
@@ -59,14 +67,15 @@ pub type Scheduler {
   lead: Size = 0,
   // How many of this job's tries were refused for a held slot.
   times_held: Size = 0,
-  // A held slot, which she reads before any other. Its shard won't answer until the change that
-  // holds it has ended, so her reads can't overtake that change at the shards it has yet to reach.
-  gate: Slot? = none,
+  gate: Gate? = none,
+  // The ticks of the readings that she dropped at a gate, ahead of `latest`. She skips them, or she
+  // could take a late answer for a new one.
+  spent_ticks: Set<Size> = Set(),
   // Whether she'll drop this job if its change is refused, and not try again.
   pub readonly is_out_of_patience: Bool = false,
 }
   claim if @phase is :reading(reading, missing, _) {
-    reading.at.author == @id and reading.at <= @latest and every slot: Slot {
+    reading.at.author == @id and every slot: Slot {
       if reading.job.needs(slot) { reading.versions.has(slot) or missing.has(slot) }
     }
   }
@@ -264,12 +273,25 @@ pub fn Scheduler.lose_patience(edit self) -> Step {
 fn Scheduler.issue_stamp(edit self, clock: Int, lead: Size = 0) -> Stamp {
   claim result.author == @id and result == @latest and old @latest < result
 
-  @latest = Stamp { tick: max(@latest.tick + 1, clock) + lead, author: @id }
+  @latest = @unspent_stamp(max(@latest.tick + 1, clock) + lead)
   @latest
 }
 
+fn Scheduler.unspent_stamp(self, from: Size) -> Stamp {
+  claim result.author == @id and from <= result.tick
+
+  var tick = from
+  while @spent_ticks.has(tick) { tick += 1 }
+  Stamp { tick, author: @id }
+}
+
+// The stamp that her next look must come after.
+fn horizon(latest: Stamp, gate: Gate?) -> Stamp { max(latest, gate?.mark else origin) }
+
 fn Scheduler.look(edit self, job: Job, clock: Int, is_second_look: Bool) -> Step {
-  reading = Reading { job, at: @issue_stamp(clock), versions: Map() }
+  var at = @issue_stamp(clock)
+  if @gate is some(gate) and at.tick <= gate.mark.tick { at = @unspent_stamp(gate.mark.tick + 1) }
+  reading = Reading { job, at, versions: Map() }
   missing = Set.of(job.slots())
   outbox = @ask_next(reading, missing)
   @phase = :reading(reading, missing, is_second_look)
@@ -277,8 +299,8 @@ fn Scheduler.look(edit self, job: Job, clock: Int, is_second_look: Bool) -> Step
 }
 
 fn Scheduler.ask_next(self, reading: Reading, missing: Set<Slot>) -> List<Envelope> {
-  if @gate is some(slot) and reading.versions.is_empty() {
-    return ask_for(Set.of([slot]), reading.at)
+  if @gate is some(gate) and reading.versions.is_empty() {
+    return ask_for(Set.of([gate.slot]), reading.at)
   }
 
   ask_for(missing, reading.at)
@@ -288,6 +310,7 @@ fn Scheduler.add_snapshot(edit self, snapshot: Snapshot, clock: Int) -> Step {
   :reading(reading, missing, is_second_look) = edit @phase else return Step {}
   if snapshot.at != reading.at { return Step {} }
   was_at_gate = reading.versions.is_empty() and @gate.take() is not none
+  @latest = max(@latest, reading.at)
   spec wanted = missing
   for slot, version in snapshot.versions {
     invariant every other in missing {
@@ -299,9 +322,10 @@ fn Scheduler.add_snapshot(edit self, snapshot: Snapshot, clock: Int) -> Step {
   }
 
   // She takes up a stamp that comes with a gate only if her next look will begin there.
-  if @latest < snapshot.read_mark and (snapshot.gate is none or not is_second_look) {
-    @latest = snapshot.read_mark
-    @gate = snapshot.gate
+  if horizon(@latest, @gate) < snapshot.read_mark
+      and (snapshot.gate is none or not is_second_look) {
+    @gate = snapshot.gate.map(slot => Gate { slot, mark: snapshot.read_mark })
+    if @gate is none { @latest = snapshot.read_mark }
   }
 
   if not missing.is_empty() {
@@ -314,7 +338,7 @@ fn Scheduler.add_snapshot(edit self, snapshot: Snapshot, clock: Int) -> Step {
 
   // If her clock was behind, she may have read the past. It has now caught up with all that
   // happened before she began, so one more look is enough.
-  is_behind = reading.at < @latest
+  is_behind = reading.at < horizon(@latest, @gate)
   done = copy reading
   if is_behind and not is_second_look { return @look(done.job, clock, is_second_look: true) }
   @act_on(done, clock)
@@ -367,7 +391,7 @@ fn Scheduler.hear_outcome(edit self, stamp: Stamp, outcome: Outcome, clock: Int)
     if @is_out_of_patience { return @drop_job(reading) }
     @lead = min(2 * max(@lead, @pace), max_lead)
     if refusal.conflict is :held {
-      @gate = refusal.slot
+      @gate = Gate { slot: refusal.slot }
       @times_held += 1
     }
 
@@ -386,7 +410,9 @@ fn Scheduler.hear_outcome(edit self, stamp: Stamp, outcome: Outcome, clock: Int)
 }
 
 fn Scheduler.drop_job(edit self, reading: Reading) -> Step {
-  @gate = none  // Her next job mustn't wait there.
+  // Her next job mustn't wait at the gate, so it mustn't follow on from the gate's mark either.
+  @gate = none
+  if @latest < reading.at { @spent_ticks.add(reading.at.tick) }
   @finish(reading, :dropped)
 }
 

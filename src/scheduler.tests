@@ -244,3 +244,15 @@ test "her next job doesn't wait at the slot that a dropped one found held" {
   studio = Slot { ..hall, node: 2, resource: "Studio" }
   expect ann.start(:view([studio]), 20).outbox == [:to_node(2, :look(stamp(20), [studio]))]
 }
+
+test "a stamp that came with a gate is dropped with the job, and her own there isn't used again" {
+  var ann = new_scheduler()
+  _ = ann.start(book_art, 10)
+  _ = ann.receive(seen_held(10, ada, held_at: 50), 12)
+  expect ann.receive(seen(10, hall), 12).outbox == looks(51)[..1]
+  _ = ann.lose_patience()
+
+  (clock, at) = each((13, 13), (51, 52))
+  expect ann.start(book_art, clock).outbox == looks(at)
+  for slot in [ada, hall] { expect ann.receive(seen(51, slot), 53) == Step {} }
+}
