@@ -6,7 +6,7 @@
 //
 // It assumes that a step's writes to disk are atomic. What it needs of the schedulers is required
 // by `admit` and `post`, and run.stet proves that of the real ones.
-import ./messages { Envelope }
+import ./messages { Abort, Envelope }
 import ./node { Node, Round }
 import ./shard { Shard, is_in_the_way, keeps_its_word, stays }
 import ./timetable { Change, NodeId, Outcome, Slot, Stamp, Version, Vote }
@@ -54,6 +54,12 @@ pub spec fn is_true_outcome(
   }
 }
 
+pub spec fn is_true_abort(nodes: [Node], changes: Changes, abort: Abort?) -> Bool {
+  if abort is some(known) {
+    is_true_outcome(nodes, changes, known.stamp, :aborted(known.refusal))
+  }
+}
+
 pub spec fn was_submitted(changes: Changes, change: Change) -> Bool {
   changes.get(change.stamp) is some(original) and identical(original, change)
 }
@@ -74,7 +80,9 @@ spec fn knows_only_truth(nodes: [Node], changes: Changes, node: Node) -> Bool {
 
 pub spec fn is_truthful(nodes: [Node], changes: Changes, envelope: Envelope) -> Bool {
   match envelope {
-    :to_node(id, :look(_, slots)) => every slot in slots { slot.node == id }
+    :to_node(id, :look(_, slots, dropped)) => {
+      (every slot in slots { slot.node == id }) and is_true_abort(nodes, changes, dropped)
+    }
     :to_node(_, :submit(change) | :offer(change) | :prepare(change, _)) =>
       was_submitted(changes, change)
     :to_node(_, :vote(stamp, voter, vote)) => vote_of(nodes, voter, stamp) == vote

@@ -1160,3 +1160,30 @@ test "a patience that never runs out changes nothing" with scenarios {
     expect run_command("{command} --patience 1000000000000") == run_command(command)
   })
 }
+
+test "a dropped job's refused try doesn't hold her next one up, although its shard has nobody to ask"
+    with scenarios {
+  // Bob's read has the lab refuse her first try. Staff has voted yes, and misses the outcome.
+  // Her next job loses only the one timeout that her dead coordinator costs.
+  lines = """
+    node office
+    scheduler ann via office patience 18
+    scheduler bob via staff
+    10 ann book Maths Ada Lab mon-9
+    10 ann book Art Ada Hall mon-9
+    12 bob cancel Art Ben Lab mon-9
+    15 crash staff
+    17 crash south
+    17 crash office
+    18 restart staff
+    """
+
+  with_tool(() => {
+    result = run_command("play -", input: two_campuses + lines)
+    expect result.exit_code == 0
+    expect result.stdout.contains("""
+          28  ann: book Maths Ada Lab mon-9: dropped as too slow, with nothing changed
+          39  ann: book Art Ada Hall mon-9: 30.ann committed
+      """)
+  })
+}

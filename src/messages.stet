@@ -1,9 +1,13 @@
 // All that crosses the network. Any message may be lost, delayed or repeated.
-import ./timetable { Change, NodeId, Outcome, SchedulerId, Slot, Snapshot, Stamp, Vote }
+import ./timetable { Change, NodeId, Outcome, Refusal, SchedulerId, Slot, Snapshot, Stamp, Vote }
+
+// A try that was refused. Its other shards may hold slots for it until they hear so.
+pub data Abort { stamp: Stamp, refusal: Refusal }
 
 // What a node receives. The answer to a look, a submit or an offer goes to its stamp's author.
 pub type Request =
-  | look(at: Stamp, slots: List<Slot>)
+  // First release what her dropped job holds.
+  | look(at: Stamp, slots: List<Slot>, dropped: Abort?)
   | submit(Change)
   | offer(Change)  // Vote on this, and if it's yes, pass it to the next shard.
   | prepare(Change, coordinator: NodeId)

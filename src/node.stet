@@ -10,7 +10,7 @@
 //
 // Each call is one step. Whoever runs a node must save its shard before sending what a step
 // returns.
-import ./messages { Envelope, Request }
+import ./messages { Abort, Envelope, Request }
 import ./shard { Shard, is_in_the_way, keeps_its_word, must_wait, stays }
 import ./timetable { Change, NodeId, Outcome, Slot, Stamp, Vote }
 
@@ -42,7 +42,7 @@ pub spec fn Node.stands_by(self, envelope: Envelope) -> Bool {
     :to_scheduler(_, :seen(snapshot)) => every slot, version in snapshot.versions {
       stays(@shard.histories, slot, snapshot.at, version)
     }
-    :to_node(_, :look(_, _) | :submit(_)) => false
+    :to_node(_, :look(_, _, _) | :submit(_)) => false
   }
 }
 
@@ -59,7 +59,9 @@ pub spec fn Node.may_conclude(self, request: Request, stamp: Stamp, outcome: Out
     }
     :submit(change) | :offer(change) =>
       change.stamp == stamp and outcome is :committed and change.accesses.is_empty()
-    :look(_, _) | :prepare(_, _) => false
+    :look(_, _, dropped) =>
+      dropped is some(abort) and abort.stamp == stamp and outcome == :aborted(abort.refusal)
+    :prepare(_, _) => false
   }
 }
 
@@ -113,7 +115,7 @@ pub fn Node.receive(edit self, request: Request) -> List<Envelope> {
   claim every envelope in result { @stands_by(envelope) }
   claim every envelope in result {
     if envelope is :to_scheduler(_, :seen(snapshot)) {
-      request is :look(_, slots) and every slot, _ in snapshot.versions { slots.has(slot) }
+      request is :look(_, slots, _) and every slot, _ in snapshot.versions { slots.has(slot) }
     }
   }
 
@@ -143,7 +145,7 @@ pub fn Node.receive(edit self, request: Request) -> List<Envelope> {
   claim every stamp, round in @rounds { (old self).may_have(request, stamp, round) }
 
   // It doesn't ignore a read that can be answered, a call for its vote, or a vote that decides.
-  claim if request is :look(at, slots)
+  claim if request is :look(at, slots, _)
       and not any slot in slots { must_wait((old @shard).histories, slot, at) } {
     result is [:to_scheduler(reader, :seen(snapshot))]
       and reader == at.author
@@ -172,7 +174,7 @@ pub fn Node.receive(edit self, request: Request) -> List<Envelope> {
   claim if request is :decided(stamp, _) { @shard.outcomes.has(stamp) }
 
   match request {
-    :look(at, slots) => @answer_look(at, slots)
+    :look(at, slots, dropped) => @answer_look(at, slots, dropped)
     :submit(change) => @coordinate(change)
     :offer(change) => @answer_offer(change)
     :prepare(change, coordinator) => [:to_node(coordinator, @answer_prepare(change))]
@@ -225,7 +227,8 @@ fn Round.ask_for_votes(self, coordinator: NodeId) -> List<Envelope> {
 }
 
 // A read that has to wait gets no answer, and the scheduler asks again.
-fn Node.answer_look(edit self, at: Stamp, slots: [Slot]) -> List<Envelope> {
+fn Node.answer_look(edit self, at: Stamp, slots: [Slot], dropped: Abort?) -> List<Envelope> {
+  if dropped is some(abort) { @shard.settle(abort.stamp, :aborted(abort.refusal)) }
   snapshot = @shard.look(at, slots) else return []
   [:to_scheduler(at.author, :seen(snapshot))]
 }

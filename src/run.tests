@@ -4,6 +4,7 @@
 import ./messages { Envelope }
 import ./scenario { Faults, PartCount, Patience, Percent, Scenario, Ticks }
 import ./simulation { Event }
+import ./timetable { SchedulerId, Slot, Stamp }
 import ./workload { School, scenario_for }
 
 // `==` ignores the order of an answer's slots, but a scheduler's next request depends on it.
@@ -76,4 +77,47 @@ test "a run is replayed although two answers differ only in the order of their s
   seed: u64 = 4701214580629976954
   faults = Faults { repeat: 99, crash: 8, delay: 2, until: 150 }
   _ = replayed(scenario_for(School { periods: 2, skew: 0 }, faults, seed), seed)
+}
+
+// Whether any of these slots is held by one of these changes.
+fn Run.holds_any(self, slots: [Slot], tries: Set<Stamp>) -> Bool {
+  slots.any(slot => {
+    @cluster.nodes[slot.node].shard.histories.get(slot)?.pending is some(write)
+      and tries.has(write.stamp)
+  })
+}
+
+test "no read finds a slot held by a job that its scheduler had dropped" (
+  seed: u64,
+  patience: ShortPatience,
+) {
+  faults = Faults { loss: 25, repeat: 20, crash: 3, delay: 2, until: 500 }
+  scenario = scenario_for(School { campuses: 1, periods: 1, patience }, faults, seed)
+  homes = scenario.desks.map(desk => desk.home)
+  var run = Run(scenario.resources, scenario.node_names.size, homes, faults.timeout())
+
+  // For each job in hand, how many changes there were when it began. For each stamp that a
+  // scheduler reads at, the tries of the jobs that she had dropped by then.
+  var began = Map<SchedulerId, Size>()
+  var dropped = homes.map(_ => Set<Stamp>())
+  var before = Map<Stamp, Set<Stamp>>()
+  _ = simulation.run(scenario, seed, (at, event) => {
+    run.follow(scenario, at, event)
+    match event {
+      :started(id, _) => began[id] = run.cluster.changes.size
+      :finished(id, report) => if report.ending is :dropped {
+        dropped[id].extend(
+          run.cluster.changes.keys()[began[id]..].filter(stamp => stamp.author == id)
+        )
+      }
+      :delivered(packet) => if packet.envelope is :to_node(_, :look(stamp, slots, _)) {
+        expect not run.holds_any(slots, before[stamp])
+      }
+      else => {}
+    }
+
+    for scheduler in run.schedulers {
+      if scheduler.phase is :reading(reading, _, _) { before[reading.at] = dropped[scheduler.id] }
+    }
+  })
 }

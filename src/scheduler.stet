@@ -1,7 +1,7 @@
 // A scheduler at her desk. She does one job at a time: she reads its slots at one timestamp, and
 // then submits her change at a later one. If a slot was only held, or used at a later timestamp,
 // she reads them again and tries again, unless her patience has run out.
-import ./messages { Envelope, Reply }
+import ./messages { Abort, Envelope, Reply }
 import ./moves { Move, Obstacle, are_made_by, is_first_obstacle, plan, slots_of, touches }
 import ./timetable { Change, NodeId, Outcome, SchedulerId, Slot, Snapshot, Stamp, Version, origin }
 
@@ -71,6 +71,11 @@ pub type Scheduler {
   // The ticks of the readings that she dropped at a gate, ahead of `latest`. She skips them, or she
   // could take a late answer for a new one.
   spent_ticks: Set<Size> = Set(),
+  // This job's last refused try. Each earlier one was read past, so it can hold nothing.
+  last_abort: Abort? = none,
+  // For each shard, that of the last job that she dropped there. The shard may have missed the
+  // news, and have nobody left to ask, so it goes with her reads.
+  dropped_tries: Map<NodeId, Abort> = Map(),
   // Whether she'll drop this job if its change is refused, and not try again.
   pub readonly is_out_of_patience: Bool = false,
 }
@@ -128,7 +133,7 @@ pub spec fn Step.reading(self, now: Scheduler) -> Reading? { @finished?.reading 
 // Whether a message asks a slot's owner to read it, or submits the change that she's waiting on.
 pub spec fn Scheduler.stands_by(self, envelope: Envelope) -> Bool {
   match envelope {
-    :to_node(node, :look(_, slots)) => every slot in slots { slot.node == node }
+    :to_node(node, :look(_, slots, _)) => every slot in slots { slot.node == node }
     :to_node(_, :submit(change) | :offer(change)) =>
       @phase is :submitting(_, own, _) and identical(own, change)
     else => false
@@ -300,10 +305,10 @@ fn Scheduler.look(edit self, job: Job, clock: Int, is_second_look: Bool) -> Step
 
 fn Scheduler.ask_next(self, reading: Reading, missing: Set<Slot>) -> List<Envelope> {
   if @gate is some(gate) and reading.versions.is_empty() {
-    return ask_for(Set.of([gate.slot]), reading.at)
+    return @ask_for(Set.of([gate.slot]), reading.at)
   }
 
-  ask_for(missing, reading.at)
+  @ask_for(missing, reading.at)
 }
 
 fn Scheduler.add_snapshot(edit self, snapshot: Snapshot, clock: Int) -> Step {
@@ -333,7 +338,9 @@ fn Scheduler.add_snapshot(edit self, snapshot: Snapshot, clock: Int) -> Step {
       prove missing.has(missing.keys()[0])
     }
 
-    return Step { outbox: if was_at_gate { ask_for(missing, reading.at) } else { [] } }
+    if not was_at_gate { return Step {} }
+    rest = copy missing
+    return Step { outbox: @ask_for(rest, snapshot.at) }
   }
 
   // If her clock was behind, she may have read the past. It has now caught up with all that
@@ -388,6 +395,7 @@ fn Scheduler.hear_outcome(edit self, stamp: Stamp, outcome: Outcome, clock: Int)
   :submitting(reading, change, _) = @phase else return Step {}
   if stamp != change.stamp { return Step {} }
   if outcome is :aborted(refusal) and refusal.conflict is :held | :overtaken {
+    @last_abort = Abort { stamp, refusal }
     if @is_out_of_patience { return @drop_job(reading) }
     @lead = min(2 * max(@lead, @pace), max_lead)
     if refusal.conflict is :held {
@@ -413,11 +421,16 @@ fn Scheduler.drop_job(edit self, reading: Reading) -> Step {
   // Her next job mustn't wait at the gate, so it mustn't follow on from the gate's mark either.
   @gate = none
   if @latest < reading.at { @spent_ticks.add(reading.at.tick) }
+  if @last_abort is some(abort) {
+    for slot in reading.job.slots() { @dropped_tries[slot.node] = abort }
+  }
+
   @finish(reading, :dropped)
 }
 
 fn Scheduler.finish(edit self, reading: Reading, ending: Ending) -> Step {
   @phase = :idle
+  @last_abort = none
   @is_out_of_patience = false
   Step { finished: Report { reading, ending } }
 }
@@ -431,11 +444,11 @@ pub fn Job.slots(self) -> List<Slot> {
   }
 }
 
-fn ask_for(missing: Set<Slot>, at: Stamp) -> List<Envelope> {
+fn Scheduler.ask_for(self, missing: Set<Slot>, at: Stamp) -> List<Envelope> {
   claim every envelope in result {
-    envelope is :to_node(node, :look(_, slots)) and every slot in slots { slot.node == node }
+    envelope is :to_node(node, :look(_, slots, _)) and every slot in slots { slot.node == node }
   }
 
   by_node = missing.keys().group_by(slot => slot.node)
-  by_node.map((node, slots) => Envelope.to_node(node, :look(at, slots)))
+  by_node.map((node, slots) => Envelope.to_node(node, :look(at, slots, @dropped_tries.get(node))))
 }

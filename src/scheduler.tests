@@ -12,8 +12,8 @@ fn seen(at: Size, slot: Slot, version: Version = never_booked, read_mark: Stamp?
   :seen(Snapshot { at: stamp(at), versions, read_mark: read_mark else stamp(at) })
 }
 
-fn looks(at: Size) -> List<Envelope> {
-  [:to_node(0, :look(stamp(at), [ada])), :to_node(1, :look(stamp(at), [hall]))]
+fn looks(at: Size, dropped: Abort? = none) -> List<Envelope> {
+  [:to_node(0, :look(stamp(at), [ada], dropped)), :to_node(1, :look(stamp(at), [hall], dropped))]
 }
 
 test "she reads, submits what she read, and tries each node until she hears" {
@@ -242,7 +242,7 @@ test "her next job doesn't wait at the slot that a dropped one found held" {
   _ = ann.receive(refused(12, :held), 16)
   _ = ann.lose_patience()
   studio = Slot { ..hall, node: 2, resource: "Studio" }
-  expect ann.start(:view([studio]), 20).outbox == [:to_node(2, :look(stamp(20), [studio]))]
+  expect ann.start(:view([studio]), 20).outbox == [:to_node(2, :look(stamp(20), [studio], none))]
 }
 
 test "a stamp that came with a gate is dropped with the job, and her own there isn't used again" {
@@ -255,4 +255,20 @@ test "a stamp that came with a gate is dropped with the job, and her own there i
   (clock, at) = each((13, 13), (51, 52))
   expect ann.start(book_art, clock).outbox == looks(at)
   for slot in [ada, hall] { expect ann.receive(seen(51, slot), 53) == Step {} }
+}
+
+test "her later reads tell a dropped job's shards that its last try was refused" {
+  var ann = waiting_scheduler()
+  is_late = each(false, true)
+  if is_late { _ = ann.lose_patience() }
+  _ = ann.receive(refused(12, :overtaken), 16)
+  if not is_late { _ = ann.lose_patience() }
+
+  // A job that's dropped with no try of its own doesn't make her forget.
+  abort = Abort { stamp: stamp(12), refusal: Refusal { slot: hall, conflict: :overtaken } }
+  for clock in [20, 30] {
+    expect ann.start(book_art, clock).outbox == looks(clock, abort)
+    expect ann.time_out().outbox == looks(clock, abort)
+    _ = ann.lose_patience()
+  }
 }

@@ -78,7 +78,7 @@ fn Names.packet(self, packet: Packet) -> Text {
 
 fn Names.message(self, envelope: Envelope) -> Text {
   match envelope {
-    :to_node(_, :look(at, slots)) => "look at {slot_count(slots.size)} as of {@stamp(at)}"
+    :to_node(_, :look(at, slots, _)) => "look at {slot_count(slots.size)} as of {@stamp(at)}"
     :to_node(_, :submit(change)) => "submit {@stamp(change.stamp)}"
     :to_node(_, :offer(change)) => "offer {@stamp(change.stamp)}"
     :to_node(_, :prepare(change, _)) => "prepare {@stamp(change.stamp)}"
