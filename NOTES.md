@@ -74,7 +74,10 @@
   That breaks no rule. It excuses only a change with a slot on that shard, a job that needs one of the
   shard's slots or one that such a change holds, and the jobs that are queued behind that one.
 - If no job ends and no timed line comes for 100,000 timeouts, nobody retries until the next such
-  line or the end of the faults. A timeout is four times `--delay`, plus one tick.
+  line, the end of the faults or the end of someone's patience. A timeout is four times `--delay`, plus
+  one tick. Standstills that outlast a patience share those 100,000. After that, while any patience has
+  yet to run out, the limit is that for giving up a stuck run: 100 timeouts and one for each node, or
+  more if a crowded job has slowed down.
 - There's no cap on a run's size, and nothing is discarded.
 - A control character in a name is printed as U+FFFD.
 - The printed timetable is that of the changes that some node or scheduler knows to have committed.

@@ -85,6 +85,8 @@ type World {
   // Likewise, when each scheduler's patience with her job runs out, if it has yet to.
   deadlines: Map<SchedulerId, Int> = Map(),
   longest_stretch: Size = 1,
+  // The ticks of all the standstills that outlasted the longest lull, and someone's patience.
+  waited_out: Int = 0,
   // What has happened in the current step.
   events: List<Event> = [],
   recording: Recording = Recording {},
@@ -96,10 +98,9 @@ pub fn run<E>(scenario: Scenario, seed: u64, watch: fn(Int, Event) fails E) -> R
     uses nothing {
   var world = World(scenario, seed)
   calm_from = max(scenario.faults.until, scenario.last_cue())
-  longest_lull = (max_lull + world.machines.size) * world.timeout()
 
   while world.agenda.next() is some((at, due)) {
-    give_up_at = max(calm_from, world.last_progress()) + longest_lull * world.longest_stretch
+    give_up_at = max(calm_from, world.last_progress()) + world.longest_lull()
     if at > give_up_at and world.deadlines.is_empty() { break }
     world.now = at
     world.handle(due)
@@ -158,6 +159,15 @@ fn World.timeout(self) -> Int { @scenario.faults.timeout() }
 
 fn World.last_progress(self) -> Int { @recording.jobs.last()?.ended_at else 0 }
 
+fn World.longest_lull(self) -> Int { (max_lull + @machines.size) * @timeout() * @longest_stretch }
+
+fn World.turns_passed(self) -> Size { @turning_points.partition_point(at => at <= @now) }
+
+// How long it has been since a job ended or a turning point came.
+fn World.lull(self) -> Int {
+  @now - max(@turning_points[@turns_passed() - 1], @last_progress())
+}
+
 fn World.handle(edit self, take due: Due) {
   match take due {
     :cue(:assign(id, job)) => @assign(id, job)
@@ -208,6 +218,7 @@ fn World.set_deadline(edit self, id: SchedulerId) {
 fn World.lose_patience(edit self, id: SchedulerId) {
   @deadlines.swap_remove(id)
   @events.push(:lost_patience(id))
+  if @lull() > @longest_lull() { @waited_out += @lull() }
   @end_scheduler_step(id, @workers[id].scheduler.lose_patience())
   @start_jobs(id)
 }
@@ -221,12 +232,16 @@ fn World.set_alarm(edit self, party: Party, stretch: Size) {
 
 fn World.next_alarm(self, stretch: Size) -> Int {
   usual = @now + stretch * @timeout()
-  passed = @turning_points.partition_point(at => at <= @now)
-  lull = @now - max(@turning_points[passed - 1], @last_progress())
-  if lull <= stamina * @timeout() { return usual }
-  next_turn =
-    (@deadlines.values() + @turning_points[passed..].first_items(1)).min() else return usual
-  max(usual, next_turn)
+  if not @is_time_to_rest() { return usual }
+  turns = @deadlines.values() + @turning_points[@turns_passed()..].first_items(1)
+  max(usual, turns.min() else usual)
+}
+
+// A queue of jobs can make one standstill after another, each as long as a patience. So those share
+// one stamina, and once it's spent, they're played only for as long as a run that's stuck.
+fn World.is_time_to_rest(self) -> Bool {
+  is_spent = @waited_out >= stamina * @timeout() and not @deadlines.is_empty()
+  @lull() > stamina * @timeout() or (is_spent and @lull() > @longest_lull())
 }
 
 fn World.send(edit self, from: Party, take outbox: List<Envelope>) {

@@ -160,3 +160,23 @@ test "a run lasts until the longest patience runs out, at a bounded cost" {
   expect ran_out_at == 10 + patience and recording.jobs.first()?.ended_at == dropped_at
   expect recording.unfinished_jobs() == unfinished
 }
+
+test "a long queue of stuck jobs costs little more than one, and each waits its whole patience" {
+  patience: Patience = each(400_000, 1_000_000_000_000)
+  var event_count = 0
+  cues = [rooms_die] + List.filled(300, book_art)
+  recording = run(impatient_school(patience, cues), 1, (_, _) => {
+    event_count += 1
+    expect event_count < 500_000
+  })
+
+  expect recording.jobs.map(job => job.ended_at)
+    == List.filled_by(300, n => 10 + (n + 1) * patience)
+}
+
+test "a job that's resting until its deadline still ends soon after its shard is back" {
+  back_at = 2_500_000_000
+  cues = [rooms_die, Cue { at: back_at, action: :restart(1) }] + List.filled(3, book_art)
+  [_, _, last] = play(impatient_school(1_000_000_000, cues)).jobs else panic("three jobs end")
+  expect last.report.ending is :decided(_, :committed) and last.ended_at < back_at + 20
+}
