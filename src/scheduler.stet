@@ -3,7 +3,9 @@
 // she reads them again and tries again, unless her patience has run out.
 import ./messages { Abort, Envelope, Reply }
 import ./moves { Move, Obstacle, are_made_by, is_first_obstacle, plan, slots_of, touches }
-import ./timetable { Change, NodeId, Outcome, SchedulerId, Slot, Snapshot, Stamp, Version, origin }
+import ./timetable {
+  Change, NodeId, Outcome, SchedulerId, Slot, Snapshot, Stamp, Tick, Version, origin,
+}
 
 pub type Job = moves(parts: List<Move>) | view(List<Slot>)
 
@@ -70,7 +72,7 @@ pub type Scheduler {
   gate: Gate? = none,
   // The ticks of the readings that she dropped at a gate, ahead of `latest`. She skips them, or she
   // could take a late answer for a new one.
-  spent_ticks: Set<Size> = Set(),
+  spent_ticks: Set<Tick> = Set(),
   // This job's last refused try. Each earlier one was read past, so it can hold nothing.
   last_abort: Abort? = none,
   // For each shard, that of the last job that she dropped there. The shard may have missed the
@@ -282,7 +284,7 @@ fn Scheduler.issue_stamp(edit self, clock: Int, lead: Size = 0) -> Stamp {
   @latest
 }
 
-fn Scheduler.unspent_stamp(self, from: Size) -> Stamp {
+fn Scheduler.unspent_stamp(self, from: Tick) -> Stamp {
   claim result.author == @id and from <= result.tick
 
   var tick = from

@@ -3,8 +3,11 @@
 pub type NodeId = Size
 pub type SchedulerId = Size
 
+// A queue of jobs that each wait out the longest patience can take this past any Size.
+pub type Tick = Int where it >= 0
+
 // A timestamp. Its author breaks ties and never uses a tick twice, so it also names a change.
-pub data Stamp { tick: Size, author: SchedulerId }
+pub data Stamp { tick: Tick, author: SchedulerId }
 
 pub Stamp is Ordered
 

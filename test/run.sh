@@ -2,11 +2,17 @@
 # Runs the built program, $PROGRAM, on more and larger runs than the tests do.
 set -eu
 
-audited() {
+# The first argument is what follows "0 unfinished" in the totals.
+audited_with() {
+  ending=$1
+  shift
   "$PROGRAM" "$@" > out || { echo "$*:"; tail -n 20 out; exit 1; }
-  grep -q '^jobs: [1-9][0-9]* committed, .* 0 unfinished$' out
+  grep -q "^jobs: [1-9][0-9]* committed, .* 0 unfinished$ending\$" out
   grep -q '^audit: every rule held' out
 }
+
+audited() { audited_with '' "$@"; }
+audited_with_drops() { audited_with ', [1-9][0-9]* dropped' "$@"; }
 
 # Many seeds: as it comes, crowded, and on a dreadful network.
 audited random --runs 200
@@ -68,6 +74,22 @@ audited play crowd.txt --delay 20
 grep -q '^jobs: 2 committed' out
 sed -n '/ move .* committed$/,$p' out | grep -c ': view ' > later
 test "$(cat later)" -gt 2500
+
+# Impatient schedulers: as they come, crowded, on a dreadful network, and in a long run.
+audited_with_drops random --patience 40 --parts 4 --runs 100
+audited_with_drops random --patience 15 --runs 200 --until 2000 --campuses 1 --teachers 2 --rooms 2 --periods 2 --schedulers 8
+audited_with_drops random --patience 200 --runs 100 --loss 50 --repeat 50 --crash 10 --skew 1000000000000
+audited random --patience 1000000000000 --until 200000
+
+# 80,000 jobs each wait out the longest patience, which takes the run past tick 2^56.
+awk 'BEGIN {
+  print "node staff teachers Ada\nnode north rooms Hall\nnode south rooms Lab"
+  print "scheduler ann via staff patience 1000000000000\n5 crash south"
+  for (n = 0; n < 80000; n++) print "10 ann book Maths Ada Lab mon"
+  print "10 ann book Art Ada Hall mon"
+}' > queue.txt
+audited_with ', 80000 dropped' play queue.txt
+grep -q '^80000000000000016  ann: book Art Ada Hall mon: 80000000000000012.ann committed$' out
 
 # Two processes replay the same run.
 "$PROGRAM" random --seed 42 --trace > first
