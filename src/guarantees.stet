@@ -1,6 +1,6 @@
 // Rules 1 to 5, 11 and 13 of NOTES.md, which hold in every state that a Run, and so its Cluster,
 // can reach. Rule 8 is here for one planned change, and lessons.stet carries it through a run.
-import ./cluster { Cluster, is_committed }
+import ./cluster { Cluster, is_committed, is_refused }
 import ./moves { Move, Place, Seen, are_made_by, is_part_of, obstacles_in_any_order }
 import ./run { Run, is_awaited, is_reported, was_written }
 import ./shard { stays }
@@ -100,10 +100,12 @@ pub proof fn nobody_sees_half_a_move(cluster: Cluster, index: Size, slot: Slot) 
   }
 }
 
-// Rule 4. A job that has ended read every slot that it needed, and all at one moment.
+// Rule 4. A job that has ended read its slots all at one moment. Unless it was dropped, it read
+// every one that it needed.
 pub proof fn a_reading_is_one_moment(run: Run, index: Size, slot: Slot) {
   require index < run.reports.size
-  require run.reports[index].reading.job.needs(slot)
+  require run.reports[index].reading.versions.has(slot)
+    or (run.reports[index].ending is not :dropped and run.reports[index].reading.job.needs(slot))
   claim run.reports[index].reading.versions.get(slot) is some(version)
     and is_serial(run.cluster, slot, run.reports[index].reading.at, version)
 
@@ -140,6 +142,13 @@ pub proof fn only_a_real_write_aborts_a_job(run: Run, index: Size) {
 pub proof fn a_job_takes_effect_at_most_once(run: Run, stamp: Stamp) {
   require run.cluster.changes.get(stamp) is some(change) and is_committed(run.cluster.nodes, change)
   claim is_awaited(run.schedulers, stamp) or is_reported(run.reports, stamp)
+}
+
+// Rules 5 and 13. A step that drops a job leaves its scheduler free. Then each change that she has
+// ever submitted either ended a job as committed, or has a no vote on disk and so can never commit.
+pub proof fn a_dropped_job_changes_nothing(run: Run, stamp: Stamp) {
+  require run.cluster.changes.has(stamp) and not run.schedulers[stamp.author].is_busy()
+  claim is_reported(run.reports, stamp) or is_refused(run.cluster.nodes, run.cluster.changes[stamp])
 }
 
 // Where a job that was read at `at` leaves a lesson that was at `home`, or nowhere if that's none:

@@ -144,7 +144,7 @@ pub proof fn only_possible_moves_commit(run: Run, stamp: Stamp) {
 
 // Rule 10. A scheduler refuses a job if, and only if, it's impossible at the moment that she read.
 pub proof fn only_impossible_moves_are_refused(run: Run, index: Size) {
-  require index < run.reports.size
+  require index < run.reports.size and run.reports[index].ending is not :dropped
   claim if run.reports[index].reading.job is :moves(parts) {
     (run.reports[index].ending is :blocked(_))
       == not is_possible(run, parts, run.reports[index].reading.at)
@@ -158,7 +158,7 @@ pub proof fn only_impossible_moves_are_refused(run: Run, index: Size) {
 // Rule 9. If a lesson is in one of a view's periods, the view has it in its own teacher's slot and
 // its own room's. It has no lesson anywhere else.
 pub proof fn a_view_has_whole_lessons(run: Run, index: Size, lesson: Lesson) {
-  require index < run.reports.size
+  require index < run.reports.size and run.reports[index].ending is not :dropped
 
   spec reading = run.reports[index].reading
   spec place = place_of(run, lesson, reading.at)
@@ -195,7 +195,7 @@ proof fn a_commit_read_the_slot(run: Run, stamp: Stamp, slot: Slot) {
 }
 
 proof fn a_job_saw_the_timetable(run: Run, index: Size) {
-  require index < run.reports.size
+  require index < run.reports.size and run.reports[index].ending is not :dropped
 
   spec reading = run.reports[index].reading
   claim every slot: Slot {

@@ -172,6 +172,7 @@ pub fn Node.receive(edit self, request: Request) -> List<Envelope> {
   }
 
   claim if request is :decided(stamp, _) { @shard.outcomes.has(stamp) }
+  claim if request is :look(_, _, some(abort)) { @shard.outcomes.has(abort.stamp) }
 
   match request {
     :look(at, slots, dropped) => @answer_look(at, slots, dropped)
@@ -228,6 +229,27 @@ fn Round.ask_for_votes(self, coordinator: NodeId) -> List<Envelope> {
 
 // A read that has to wait gets no answer, and the scheduler asks again.
 fn Node.answer_look(edit self, at: Stamp, slots: [Slot], dropped: Abort?) -> List<Envelope> {
+  claim keeps_its_word(old @shard, @shard) and identical(@shard.ballots, (old @shard).ballots)
+  claim identical(@rounds, old @rounds)
+  claim if dropped is some(abort) { @shard.outcomes.has(abort.stamp) }
+  claim every stamp, outcome in @shard.outcomes {
+    (old @shard).outcomes.has(stamp)
+      or (dropped is some(abort) and abort.stamp == stamp and outcome == :aborted(abort.refusal))
+  }
+
+  claim if not any slot in slots { must_wait((old @shard).histories, slot, at) } {
+    result.size == 1
+  }
+
+  claim every envelope in result {
+    @stands_by(envelope)
+      and envelope is :to_scheduler(reader, :seen(snapshot))
+      and reader == at.author
+      and snapshot.at == at
+      and (every slot in slots { snapshot.versions.has(slot) })
+      and every slot, _ in snapshot.versions { slots.has(slot) }
+  }
+
   if dropped is some(abort) { @shard.settle(abort.stamp, :aborted(abort.refusal)) }
   snapshot = @shard.look(at, slots) else return []
   [:to_scheduler(at.author, :seen(snapshot))]
@@ -299,6 +321,14 @@ fn Node.conclude(edit self, stamp: Stamp, news: Outcome) -> List<Envelope> {
 }
 
 fn Node.announce(self, change: Change, outcome: Outcome) -> List<Envelope> {
+  claim every envelope in result {
+    envelope is :to_node(_, :decided(about, told)) | :to_scheduler(_, :decided(about, told))
+      and about == change.stamp
+      and told == outcome
+  }
+
+  claim result.last() == :to_scheduler(change.stamp.author, :decided(change.stamp, outcome))
+
   stamp = change.stamp
   var outbox = List<Envelope>()
   for node in change.shards() {

@@ -5,10 +5,11 @@
 // patience or get any reply that was ever sent, between any two steps. Her clock may say anything.
 // The claims on Run hold after every such sequence, for any number of schedulers and jobs.
 import ./cluster {
-  Cluster, follows, is_refused, is_true_outcome, is_truthful, refuses_truly, vote_of, was_submitted,
+  Cluster, follows, is_refused, is_true_abort, is_true_outcome, is_truthful, refuses_truly, vote_of,
+  was_submitted,
 }
 import ./guarantees { an_abort_is_nowhere, committed_write }
-import ./messages { Reply }
+import ./messages { Abort, Reply }
 import ./scenario { Resource, has_distinct_names, is_proper }
 import ./scheduler { Job, NodeCount, Reading, Report, Scheduler, Step, ends_job, is_sound_step }
 import ./shard { stays }
@@ -31,6 +32,11 @@ pub type Run {
   }
   claim every scheduler in @schedulers {
     if scheduler.reading() is some(reading) { is_proper(@resources, reading.job) }
+  }
+  claim every scheduler in @schedulers {
+    every abort: Abort {
+      if scheduler.remembers(abort) { is_true_abort(@cluster.nodes, @cluster.changes, abort) }
+    }
   }
   // Each change is its whole job, and has a stamp that its author can't issue again.
   claim every stamp, change in @cluster.changes {
@@ -130,6 +136,7 @@ spec fn is_in_step(cluster: Cluster, grounds: Grounds, scheduler: Scheduler) -> 
 }
 
 spec fn is_true_report(cluster: Cluster, grounds: Grounds, report: Report) -> Bool {
+  if report.ending is :dropped { return is_final(cluster, report.reading) }
   report.reading.is_whole()
     and is_final(cluster, report.reading)
     and if report.ending is :decided(stamp, outcome) {
@@ -205,12 +212,15 @@ fn Run.record(edit self, id: SchedulerId, reply: Reply?, step: Step, now: Schedu
     is_truthful(@cluster.nodes, @cluster.changes, :to_scheduler(id, heard))
   }
 
+  spec was = @cluster
+  spec had = @grounds
   if step.submitted is some(change) and now.phase is :submitting(reading, _, _) {
     @cluster.admit(change)
     @grounds[change.stamp] = reading
   }
 
   @cluster.post(step.outbox)
+  proof new_changes_keep_refusals_fair(was, @cluster, had, @grounds)
   if step.finished is some(report) { @reports.push(report) }
   @schedulers[id] = now
 }
@@ -236,6 +246,46 @@ proof fn refusals_stay_fair(was: Cluster, now: Cluster, grounds: Grounds) {
         an_abort_is_nowhere(was, slot, found)
       }
 
+      prove was_written(was, slot, grounds[stamp].at, stamp)
+    }
+  }
+}
+
+proof fn new_changes_keep_refusals_fair(
+  was: Cluster,
+  now: Cluster,
+  had: Grounds,
+  grounds: Grounds,
+) {
+  require identical(was.nodes, now.nodes) and has_fair_refusals(was, had)
+  require every stamp, change in was.changes {
+    identical(now.changes.get(stamp), some(change))
+      and identical(grounds.get(stamp), had.get(stamp))
+  }
+
+  require every stamp, _ in now.changes {
+    was.changes.has(stamp) or (grounds.get(stamp) is some(reading) and is_final(now, reading))
+  }
+
+  claim has_fair_refusals(now, grounds)
+
+  prove every slot: Slot {
+    every stamp: Stamp {
+      if committed_write(was, stamp, slot) is not none {
+        committed_write(now, stamp, slot) is not none
+      }
+    }
+  }
+
+  prove every stamp, change in now.changes {
+    every slot, _ in change.accesses {
+      if is_refused_as_changed(now, slot, stamp) {
+        was_written(now, slot, grounds[stamp].at, stamp)
+      }
+    }
+  } by {
+    if is_refused_as_changed(now, slot, stamp) {
+      prove was.changes.has(stamp)
       prove was_written(was, slot, grounds[stamp].at, stamp)
     }
   }

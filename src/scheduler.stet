@@ -89,6 +89,7 @@ pub type Scheduler {
   claim if @phase is :submitting(reading, change, _) {
     reading.leads_to(change) and change.stamp.author == @id and change.stamp <= @latest
   }
+  claim if @is_out_of_patience { @phase is :submitting(_, _, _) }
   claim every method { @id == old @id and old @latest <= @latest }
 
 pub spec fn Job.needs(self, slot: Slot) -> Bool {
@@ -132,10 +133,20 @@ pub spec fn Scheduler.reading(self) -> Reading? {
 // What she has read by the end of this step, which may have finished her job.
 pub spec fn Step.reading(self, now: Scheduler) -> Reading? { @finished?.reading else now.reading() }
 
+// Whether she has this refusal on record, to pass on.
+pub spec fn Scheduler.remembers(self, abort: Abort) -> Bool {
+  @last_abort == abort or any _, kept in @dropped_tries { kept == abort }
+}
+
+pub spec fn Step.drops(self) -> Bool { @finished?.ending == :dropped }
+
 // Whether a message asks a slot's owner to read it, or submits the change that she's waiting on.
 pub spec fn Scheduler.stands_by(self, envelope: Envelope) -> Bool {
   match envelope {
-    :to_node(node, :look(_, slots, _)) => every slot in slots { slot.node == node }
+    :to_node(node, :look(_, slots, dropped)) => {
+      (every slot in slots { slot.node == node })
+        and if dropped is some(abort) { @remembers(abort) }
+    }
     :to_node(_, :submit(change) | :offer(change)) =>
       @phase is :submitting(_, own, _) and identical(own, change)
     else => false
@@ -162,7 +173,8 @@ pub spec fn ends_job(outcome: Outcome) -> Bool {
 }
 
 // Whether a step may submit or report this. A job submits one change at a time, each with a new
-// stamp. Only that change's outcome can end the job, and only its abort can make her read again.
+// stamp. Only that change's outcome can end the job, and only its abort can make her read again
+// or drop it.
 pub spec fn Scheduler.may_act(self, reply: Reply?, step: Step, now: Scheduler) -> Bool {
   if @phase is :submitting(reading, change, _) {
     step.submitted is none
@@ -170,8 +182,7 @@ pub spec fn Scheduler.may_act(self, reply: Reply?, step: Step, now: Scheduler) -
         identical(report.reading, reading)
           and reply is some(:decided(stamp, outcome))
           and stamp == change.stamp
-          and ends_job(outcome)
-          and report.ending == :decided(stamp, outcome)
+          and report.ending == if ends_job(outcome) { :decided(stamp, outcome) } else { :dropped }
       } else if now.phase is :reading(again, _, _) {
         @latest < again.at and reply is some(:decided(stamp, :aborted(_))) and stamp == change.stamp
       } else {
@@ -184,7 +195,8 @@ pub spec fn Scheduler.may_act(self, reply: Reply?, step: Step, now: Scheduler) -
   } else {
     step.submitted is none
       and if step.finished is some(report) {
-        report.reading.is_whole() and report.reading.ends_in(report.ending)
+        report.ending is :dropped
+          or (report.reading.is_whole() and report.reading.ends_in(report.ending))
       }
   }
 }
@@ -197,6 +209,11 @@ pub spec fn is_sound_step(was: Scheduler, reply: Reply?, step: Step, now: Schedu
     and (if step.finished is not none { now.phase is :idle })
     and (if step.reading(now) is some(reading) {
       reading.at.author == was.id and was.may_have(reply, reading)
+    })
+    and (every abort: Abort {
+      if now.remembers(abort) {
+        was.remembers(abort) or reply == :decided(abort.stamp, :aborted(abort.refusal))
+      }
     })
     and every envelope in step.outbox { now.stands_by(envelope) }
 }
@@ -217,6 +234,7 @@ pub fn Scheduler.start(edit self, job: Job, clock: Int) -> Step {
   require not @is_busy()
   claim is_sound_step(old self, none, result, self)
   claim result.reading(self)?.job == job
+  claim not result.drops() and not @is_out_of_patience
 
   @lead = 0
   @times_held = 0
@@ -230,8 +248,9 @@ pub fn Scheduler.receive(edit self, reply: Reply, clock: Int) -> Step {
 
   // She doesn't ignore her change's outcome, or the last answer that a reading needs.
   claim if old @phase is :submitting(_, change, _) and reply is :decided(stamp, outcome) {
-    (result.finished is not none) == (stamp == change.stamp and ends_job(outcome))
-      and (@phase is :reading(_, _, _)) == (stamp == change.stamp and not ends_job(outcome))
+    spec is_last = ends_job(outcome) or old @is_out_of_patience
+    (result.finished is not none) == (stamp == change.stamp and is_last)
+      and (@phase is :reading(_, _, _)) == (stamp == change.stamp and not is_last)
   }
 
   claim if old @phase is :reading(reading, missing, is_second_look)
@@ -243,6 +262,10 @@ pub fn Scheduler.receive(edit self, reply: Reply, clock: Int) -> Step {
       or (not is_second_look and @phase is :reading(_, _, true))
   }
 
+  // Only `lose_patience` leads to a drop, and no reply brings her patience back during the job.
+  claim if result.drops() { old @is_out_of_patience and result.outbox.is_empty() }
+  claim @is_out_of_patience == (old @is_out_of_patience and result.finished is none)
+
   match reply {
     :seen(snapshot) => @add_snapshot(snapshot, clock)
     :decided(stamp, outcome) => @hear_outcome(stamp, outcome, clock)
@@ -253,6 +276,7 @@ pub fn Scheduler.receive(edit self, reply: Reply, clock: Int) -> Step {
 pub fn Scheduler.time_out(edit self) -> Step {
   claim is_sound_step(old self, none, result, self)
   claim result.reading(self)?.job == (old self).reading()?.job
+  claim result.finished is none and @is_out_of_patience == old @is_out_of_patience
 
   match @phase {
     :idle => Step {}
@@ -266,6 +290,11 @@ pub fn Scheduler.time_out(edit self) -> Step {
 // Drops the job in hand. A change that she has submitted may commit without her, though, so she
 // can't say that nothing changed until she has heard its outcome.
 pub fn Scheduler.lose_patience(edit self) -> Step {
+  claim is_sound_step(old self, none, result, self)
+  claim result.reading(self)?.job == (old self).reading()?.job
+  claim result.drops() == (old @phase is :reading(_, _, _)) and result.outbox.is_empty()
+  claim @is_out_of_patience == (old @phase is :submitting(_, _, _))
+
   match @phase {
     :idle => Step {}
     :reading(reading, _, _) => @drop_job(reading)
@@ -279,6 +308,7 @@ pub fn Scheduler.lose_patience(edit self) -> Step {
 // A hybrid logical clock: the stamp follows her clock, unless that would repeat or go back.
 fn Scheduler.issue_stamp(edit self, clock: Int, lead: Size = 0) -> Stamp {
   claim result.author == @id and result == @latest and old @latest < result
+  claim identical(self, Scheduler { ..old self, latest: result })
 
   @latest = @unspent_stamp(max(@latest.tick + 1, clock) + lead)
   @latest
@@ -296,6 +326,16 @@ fn Scheduler.unspent_stamp(self, from: Tick) -> Stamp {
 fn horizon(latest: Stamp, gate: Gate?) -> Stamp { max(latest, gate?.mark else origin) }
 
 fn Scheduler.look(edit self, job: Job, clock: Int, is_second_look: Bool) -> Step {
+  proved require not @is_out_of_patience
+  claim identical(self, Scheduler { ..old self, latest: @latest, phase: @phase })
+  claim @phase is :reading(reading, _, is_second)
+    and identical(reading.job, job)
+    and reading.versions.is_empty()
+    and old @latest < reading.at
+    and is_second == is_second_look
+  claim result.submitted is none and result.finished is none
+  claim every envelope in result.outbox { @stands_by(envelope) }
+
   var at = @issue_stamp(clock)
   if @gate is some(gate) and at.tick <= gate.mark.tick { at = @unspent_stamp(gate.mark.tick + 1) }
   reading = Reading { job, at, versions: Map() }
@@ -314,12 +354,21 @@ fn Scheduler.ask_next(self, reading: Reading, missing: Set<Slot>) -> List<Envelo
 }
 
 fn Scheduler.add_snapshot(edit self, snapshot: Snapshot, clock: Int) -> Step {
+  claim is_sound_step(old self, :seen(snapshot), result, self) and not result.drops()
+  claim result.reading(self)?.job == (old self).reading()?.job
+
   :reading(reading, missing, is_second_look) = edit @phase else return Step {}
   if snapshot.at != reading.at { return Step {} }
   was_at_gate = reading.versions.is_empty() and @gate.take() is not none
   @latest = max(@latest, reading.at)
   spec wanted = missing
+  spec had = reading
   for slot, version in snapshot.versions {
+    invariant reading.at == had.at and identical(reading.job, had.job)
+    invariant every other, known in reading.versions {
+      had.versions.get(other) == known or snapshot.versions.get(other) == known
+    }
+
     invariant every other in missing {
       wanted.has(other) and (_rest.has(other) or not snapshot.versions.has(other))
     }
@@ -328,11 +377,12 @@ fn Scheduler.add_snapshot(edit self, snapshot: Snapshot, clock: Int) -> Step {
     missing.swap_remove(slot)
   }
 
-  // She takes up a stamp that comes with a gate only if her next look will begin there.
-  if horizon(@latest, @gate) < snapshot.read_mark
-      and (snapshot.gate is none or not is_second_look) {
-    @gate = snapshot.gate.map(slot => Gate { slot, mark: snapshot.read_mark })
-    if @gate is none { @latest = snapshot.read_mark }
+  // She heeds a stamp that comes with a gate only if her next look will begin there.
+  if horizon(@latest, @gate) < snapshot.read_mark {
+    match snapshot.gate {
+      none => (@latest, @gate) = (snapshot.read_mark, none)
+      some(slot) => if not is_second_look { @gate = Gate { slot, mark: snapshot.read_mark } }
+    }
   }
 
   if not missing.is_empty() {
@@ -349,12 +399,14 @@ fn Scheduler.add_snapshot(edit self, snapshot: Snapshot, clock: Int) -> Step {
   // happened before she began, so one more look is enough.
   is_behind = reading.at < horizon(@latest, @gate)
   done = copy reading
+  prove (old self).may_have(:seen(snapshot), done)
   if is_behind and not is_second_look { return @look(done.job, clock, is_second_look: true) }
   @act_on(done, clock)
 }
 
 fn Scheduler.act_on(edit self, reading: Reading, clock: Int) -> Step {
   proved require reading.is_whole() and reading.at.author == @id and reading.at <= @latest
+  claim identical(result.reading(self), some(reading)) and not result.drops()
 
   :moves(parts) = reading.job else return @finish(reading, :viewed)
   match plan(parts, reading.versions, reading.at) {
@@ -420,6 +472,12 @@ fn Scheduler.hear_outcome(edit self, stamp: Stamp, outcome: Outcome, clock: Int)
 }
 
 fn Scheduler.drop_job(edit self, reading: Reading) -> Step {
+  claim identical(result, Step { finished: Report { reading, ending: :dropped } })
+  claim @phase is :idle and @gate is none and @latest == old @latest
+  claim every abort: Abort {
+    if @remembers(abort) { (old self).remembers(abort) }
+  }
+
   // Her next job mustn't wait at the gate, so it mustn't follow on from the gate's mark either.
   @gate = none
   if @latest < reading.at { @spent_ticks.add(reading.at.tick) }
@@ -448,7 +506,9 @@ pub fn Job.slots(self) -> List<Slot> {
 
 fn Scheduler.ask_for(self, missing: Set<Slot>, at: Stamp) -> List<Envelope> {
   claim every envelope in result {
-    envelope is :to_node(node, :look(_, slots, _)) and every slot in slots { slot.node == node }
+    envelope is :to_node(node, :look(_, slots, dropped))
+      and dropped == @dropped_tries.get(node)
+      and every slot in slots { slot.node == node }
   }
 
   by_node = missing.keys().group_by(slot => slot.node)

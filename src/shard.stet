@@ -276,6 +276,11 @@ pub fn Shard.settle(edit self, stamp: Stamp, outcome: Outcome) {
       == ((old @outcomes).get(other) else if other == stamp { outcome } else { none })
   }
 
+  claim every slot: Slot {
+    pending_of(@histories, slot) is none
+      or pending_of(@histories, slot) == pending_of(old @histories, slot)
+  }
+
   if @outcomes.has(stamp) { return }
   @outcomes[stamp] = outcome
   if @in_doubt.swap_remove(stamp) {
