@@ -126,6 +126,17 @@ test "nor can viewers who drop their views while they wait for a retry" {
   expect_commits_among_views(play(text, Faults { delay: each(1, 2, 3) }, seed: 1))
 }
 
+type ShortPatience = Int where 1 <= it <= 12
+
+test "nor can impatient viewers, whatever their clocks" (
+  seed: u64,
+  clocks: Viewers,
+  patience: ShortPatience,
+) {
+  text = audience(clocks, views: 2400 / min(patience, 4), patience: patience)
+  expect_commits_among_views(play(text, Faults { delay: 2 }, seed))
+}
+
 test "a job waits for a slot that's held by a change with a dead shard, at a bounded cost" {
   // Bob reads Ada before ann's change holds her, and needs nothing from the shard that dies.
   text = """

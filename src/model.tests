@@ -185,6 +185,8 @@ fn compare_run(school: Scenario, seed: u64, faults: Faults) -> List<Text> {
   for report in recording.jobs.map(job => job.report).sorted_by(report => moment_of(report)) {
     line = names.event(:finished(report.reading.at.author, report))
     match report.reading.job {
+      _ if report.ending is :dropped =>
+        expect line.ends_with(": dropped as too slow, with nothing changed")
       :view(slots) => expect line.cut_text(", ").1 == model.sight(slots)
       :moves(parts) => {
         expect line.cut_text("not submitted, as ").1 == model.objection(parts)
@@ -213,6 +215,18 @@ test "each job takes or shows whole lessons, as a plain list does" (seed: u64, i
 
 test "so does a job of several parts" (seed: u64, is_rough: Bool) {
   _ = compare_run(school_with_parts(seed), seed, if is_rough { rough } else { Faults {} })
+}
+
+type ShortPatience = Int where 1 <= it <= 60
+
+test "a dropped job leaves the list as it was" (
+  seed: u64,
+  is_rough: Bool,
+  patiences: [ShortPatience?; 3],
+) {
+  var school = school_with_parts(seed)
+  for id, patience in patiences { school.desks[id].patience = patience }
+  _ = compare_run(school, seed, if is_rough { rough } else { Faults {} })
 }
 
 test "the runs that are compared with the list have every kind of ending" {
