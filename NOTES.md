@@ -48,10 +48,12 @@
   ends as committed or aborted if it would have anyway, and is dropped where she'd have tried again.
 - In `random`, she makes up her next job after the usual pause, however the last one ended.
 - A retry's timestamp may be well ahead of every clock, and later jobs' timestamps follow on from it.
+  A scheduler who drops her job while she waits for that retry doesn't follow on from it.
 - A job has one ending, which is printed and counted once. Earlier tries show only under `--trace`.
 - A slot that was changed and changed back has changed.
 - Nothing is replicated. A change may wait for a dead shard of its own, even if a live coordinator
-  knows its outcome, and so does any job that needs a slot that it holds.
+  knows its outcome, and so does any job that needs a slot that it holds. But a dropped job's refused
+  try gives up its slots on a shard as soon as its scheduler next reads there.
 - The timetable starts empty. Each booking makes a lesson of its own, which stays that lesson through
   every move. Its name is only a label, and may repeat, even within a job. A lesson that's canceled
   and booked again is a new one, so its slots have changed. A slot that keeps its lesson is only read.

@@ -16,6 +16,7 @@ crash and restart, and then audits the run.
     tmp/main random --seed 7                     # a made-up school, with every kind of fault
     tmp/main random --campuses 3 --schedulers 8 --runs 50
     tmp/main random --parts 6                    # with swaps, rings and other jobs of up to 6 parts
+    tmp/main random --patience 50                # every scheduler drops a job after 50 ticks
     tmp/main random --help
 
 The same command and seed always give the same run. `--runs` tries seeds in turn, and names the first
@@ -31,13 +32,15 @@ A script declares its nodes and schedulers, and then says what happens at which 
 periods are any words, and `#` starts a comment.
 
     node NAME [teachers NAME... | rooms NAME...]
-    scheduler NAME via NODE [clock TICKS]       # her first coordinator, and her clock's error
+    scheduler NAME via NODE [clock TICKS] [patience TICKS]
     TICK SCHEDULER book LESSON TEACHER ROOM PERIOD
     TICK SCHEDULER move LESSON TEACHER ROOM PERIOD to TEACHER ROOM PERIOD
     TICK SCHEDULER cancel LESSON TEACHER ROOM PERIOD
     TICK SCHEDULER view PERIOD...
     TICK crash NODE
     TICK restart NODE
+
+A scheduler's NODE is her first coordinator, and `clock` is her clock's error.
 
 A job may have any number of books, moves and cancels, joined by `and`. A line that begins with `and`
 continues the job before it. This is a swap:
@@ -52,6 +55,15 @@ start from the same slot, or go to the same slot. A refusal names the first obst
     not submitted, as Hall mon-9 is wanted twice (part 3)
 
 `random` makes up such jobs too, if `--parts` is above its default of 1. The most is 1000.
+
+A scheduler with a `patience`, from 1 to 10^12, drops a job that many ticks after she starts it, and
+gets on with her next. `random --patience TICKS` gives one to every scheduler. By default they have none.
+
+    28  ann: book Maths Ada Lab mon-9: dropped as too slow, with nothing changed
+
+A change that she has already submitted may commit without her, so she first waits for its outcome,
+however long that takes. The job then ends as committed or aborted, or is dropped where she'd have
+tried again. If any job was dropped, the `jobs:` line ends with `, N dropped`.
 
 ## How it works
 
@@ -78,6 +90,9 @@ start from the same slot, or go to the same slot. A refusal names the first obst
     can't overtake it at a shard that it has yet to reach (src/shard.stet and src/scheduler.stet).
   - If a job on more than four shards keeps finding slots held, its retries get time to pass every
     shard, and she pauses between them so as not to overtake a rival's (src/scheduler.stet).
+- **A dropped job leaves nothing in her way.** If it had a refused try, her later reads say so, in case a
+  shard missed the news and still holds its slots. If she was waiting for someone's retry, she forgets
+  both the wait and that retry's timestamp, so she neither stalls nor overtakes it (src/scheduler.stet).
 - **The audit** replays the committed changes one at a time, and compares that with what every
   scheduler read and heard, and with the disks. It also checks that no committed change and no view has
   only part of a lesson, and that every part of a committed job took effect (src/audit.stet).
@@ -85,12 +100,14 @@ start from the same slot, or go to the same slot. A refusal names the first obst
 Votes and old versions are never discarded, and the audit keeps the whole run, so memory grows by
 about 4 KB a job in the default school, and by megabytes a view with thousands of teachers. A run of
 210,000 jobs and 5 million messages takes about 10 seconds. Timeouts don't back off, but the simulator
-plays only the first 100,000 timeouts of a standstill.
+plays only the first 100,000 timeouts of a standstill, and far fewer once it has waited out a long
+patience.
 
 ## What's proved
 
 These are proved of the nodes' and the schedulers' real code, for any number of each, any jobs, any
-clocks, and any order of lost, delayed and repeated messages, timeouts and node crashes.
+clocks, and any order of lost, delayed and repeated messages, timeouts and node crashes, whenever
+anyone's patience runs out.
 src/cluster.stet and src/run.stet are the network that they're about.
 
 Of changes and readings (src/guarantees.stet):
@@ -100,14 +117,16 @@ Of changes and readings (src/guarantees.stet):
 - No two nodes, and no two answers to a scheduler, disagree on whether a change committed.
 - Every write of a committed change is on its shard's disk for good, applied or held until that shard
   hears. No other write is ever applied.
-- A job that has ended read all of its slots, and they're the timetable as of one timestamp, so they
-  never have half a change.
+- A job that has ended read all of its slots, unless it was dropped. What it read is the timetable as
+  of one timestamp, so it never has half a change.
 - The outcome that a scheduler reports is the true outcome of her own change, which is every part
   of the job that she was given.
 - A job ends as aborted only for a slot of its own that a committed change wrote after the job's last
   reading, in timestamp order. The reason is never that the slot was held, or used later.
 - A job takes effect at most once, and not at all if it ends as aborted or not submitted. Each
   committed change is one that its author is still waiting on, or that ended her job as committed.
+- A dropped job changes nothing. By the time that she drops it, a shard has refused for good every
+  change that she submitted for it.
 
 Of lessons, whatever they're called (src/lessons.stet):
 
@@ -117,18 +136,21 @@ Of lessons, whatever they're called (src/lessons.stet):
 - All parts of a committed job take effect at its timestamp. Each part's lesson is at the part's start
   just before, or nowhere if it's a booking, and at its destination just after, or nowhere if it's a
   cancel.
-- A scheduler refuses a job if, and only if, it's impossible at the timestamp that she read: there's no
-  lesson of the right name just where a part starts, a lesson that no part starts from has a slot that
-  a part is going to, or two parts start from one slot or go to one. Exchanging two parts never changes
-  that. A job that commits is still possible at its own timestamp.
-- What a view read has each lesson of its periods with its own teacher and its own room, and nowhere
-  else.
+- Unless she drops it, a scheduler refuses a job if, and only if, it's impossible at the timestamp that
+  she read: there's no lesson of the right name just where a part starts, a lesson that no part starts
+  from has a slot that a part is going to, or two parts start from one slot or go to one. Exchanging two
+  parts never changes that. A job that commits is still possible at its own timestamp.
+- A view that isn't dropped has each lesson of its periods with its own teacher and its own room, and
+  nowhere else.
 
 Along the way:
 
 - No two changes share a timestamp, and each read goes to the slot's owner.
 - A job submits one change at a time, and another only after that one is aborted. A scheduler doesn't
   ignore her change's outcome or the last answer that she needs (src/scheduler.stet).
+- She drops a job only once she's told that her patience with that job has run out: at once if she's
+  reading, and otherwise when she hears a refusal that she'd have retried. She sends nothing as she does
+  (src/scheduler.stet). The tick at which she's told is only tested.
 - A refusal names the first obstacle and its part: every start before any destination, the parts in
   written order, and the teacher before the room. A slot that keeps its lesson is only read
   (src/moves.stet).
@@ -159,6 +181,10 @@ Along the way:
 - That one of a crowd of rivals commits, that views can't hold off a change, and that views still end.
   src/contention.tests and test/run.sh try thousands of rivals and viewers, and all sorts of clocks.
   For jobs on dozens of shards, they try 300 rivals.
+- That a patience runs out at the right tick and in the right order, that a run lasts until then, and
+  that one that never runs out changes nothing.
+- That a dropped job doesn't hold up her later ones, that she ignores late answers to it, and that
+  viewers who drop their views can't hold off a change either.
 - That `random --parts` commits each kind of job, and how many ticks, messages and seconds a job takes.
 - That a job sees every commit that was reported before it began. The proofs allow an earlier moment.
 - That the simulator takes only the steps that the proofs cover. src/run.tests replays its events on
@@ -168,7 +194,7 @@ Along the way:
 - That a seed replays its run. The compiler does check that a run uses no real clock or randomness.
 - The simulator's faults, the audit, the rest of a script's meaning, the output, and exit codes 0 to 3.
 
-On every run, the audit also checks that jobs saw earlier commits, and ended unless they wait for a
-dead shard. It checks again that outcomes agree, that reads and disks fit the committed changes, that
-each abort had a real write behind it, that no job took effect unreported or only in part, and that
-lessons are whole.
+On every run, the audit also checks that jobs saw earlier commits unless they were dropped, and ended
+unless they wait for a dead shard. It checks again that outcomes agree, that reads and disks fit the
+committed changes, that each abort had a real write behind it, that no job took effect unreported or
+only in part, and that lessons are whole.
