@@ -71,8 +71,8 @@ pub type Scheduler {
   times_held: Size = 0,
   gate: Gate? = none,
   // The ticks of the readings that she dropped at a gate, ahead of `latest`. She skips them, or she
-  // could take a late answer for a new one.
-  spent_ticks: Set<Tick> = Set(),
+  // could take a late answer for a new one. Each has a count of spent ticks that begin with it.
+  spent_ticks: Map<Tick, Size> = Map(),
   // This job's last refused try. Each earlier one was read past, so it can hold nothing.
   last_abort: Abort? = none,
   // For each shard, that of the last job that she dropped there. The shard may have missed the
@@ -318,7 +318,7 @@ fn Scheduler.unspent_stamp(self, from: Tick) -> Stamp {
   claim result.author == @id and from <= result.tick
 
   var tick = from
-  while @spent_ticks.has(tick) { tick += 1 }
+  while @spent_ticks.get(tick) is some(count) { tick += count }
   Stamp { tick, author: @id }
 }
 
@@ -479,8 +479,12 @@ fn Scheduler.drop_job(edit self, reading: Reading) -> Step {
   }
 
   // Her next job mustn't wait at the gate, so it mustn't follow on from the gate's mark either.
-  @gate = none
-  if @latest < reading.at { @spent_ticks.add(reading.at.tick) }
+  if @gate.take() is some(gate) and @latest < reading.at {
+    for tick in [gate.mark.tick + 1, reading.at.tick] {
+      @spent_ticks[tick] = reading.at.tick + 1 - tick
+    }
+  }
+
   if @last_abort is some(abort) {
     for slot in reading.job.slots() { @dropped_tries[slot.node] = abort }
   }

@@ -272,3 +272,16 @@ test "her later reads tell a dropped job's shards that its last try was refused"
     _ = ann.lose_patience()
   }
 }
+
+test "each job that's dropped at one gate waits there with a stamp of its own" {
+  var ann = new_scheduler()
+  for n in 0..3 {
+    at = 10 + 5 * n
+    _ = ann.start(book_art, at)
+    _ = ann.receive(seen_held(at, ada, held_at: 50), at + 2)
+    expect ann.receive(seen(at, hall), at + 2).outbox == looks(51 + n)[..1]
+    _ = ann.lose_patience()
+  }
+
+  expect ann.start(book_art, each(51..=54)).outbox == looks(54)
+}
