@@ -105,10 +105,11 @@ patience.
 
 ## What's proved
 
-These are proved of the nodes' and the schedulers' real code, for any number of each, any jobs, any
-clocks, and any order of lost, delayed and repeated messages, timeouts and node crashes, whenever
-anyone's patience runs out.
-src/cluster.stet and src/run.stet are the network that they're about.
+These are proved of the nodes' and the schedulers' real code, for any number of each, any jobs and any
+clocks. Messages may be lost, delayed or repeated, and at any moment a node may crash, anyone may time
+out, or a patience may run out. src/cluster.stet and src/run.stet describe that network.
+
+A change counts as committed once all of its shards have voted yes, even if nobody knows that yet.
 
 Of changes and readings (src/guarantees.stet):
 
@@ -125,8 +126,8 @@ Of changes and readings (src/guarantees.stet):
   reading, in timestamp order. The reason is never that the slot was held, or used later.
 - A job takes effect at most once, and not at all if it ends as aborted or not submitted. Each
   committed change is one that its author is still waiting on, or that ended her job as committed.
-- A dropped job changes nothing. By the time that she drops it, a shard has refused for good every
-  change that she submitted for it.
+- A dropped job never changes the timetable: each change that she submitted for it has been refused for
+  good. A shard that missed the refusal may still hold its slots, though, and keep others waiting.
 
 Of lessons, whatever they're called (src/lessons.stet):
 
@@ -147,21 +148,24 @@ Along the way:
 
 - No two changes share a timestamp, and each read goes to the slot's owner.
 - A job submits one change at a time, and another only after that one is aborted. A scheduler doesn't
-  ignore her change's outcome or the last answer that she needs (src/scheduler.stet).
-- She drops a job only once she's told that her patience with that job has run out: at once if she's
-  reading, and otherwise when she hears a refusal that she'd have retried. She sends nothing as she does
-  (src/scheduler.stet). The tick at which she's told is only tested.
+  ignore her change's outcome, or the answer that completes her reading (src/scheduler.stet).
+- She drops a job only after she's told that her patience with it has run out. If she's reading, she
+  drops it at once. If she has submitted a change, she drops it only on hearing a refusal that she'd have
+  retried. Dropping sends no message (src/scheduler.stet). The tick at which she's told is only tested.
 - A refusal names the first obstacle and its part: every start before any destination, the parts in
   written order, and the teacher before the room. A slot that keeps its lesson is only read
   (src/moves.stet).
 - A shard votes yes to a new change unless one of its slots has changed since it was read, is held by
   another change, or is to be written but is marked as read at that timestamp or later. Its no names
   such a slot, and the true reason (src/shard.stet and src/history.stet).
-- A shard's answer to a read gives a timestamp that no write to those slots, committed or in doubt,
-  is later than (src/shard.stet).
-- A node answers every call for its vote, and every read that no earlier change in doubt holds up. A
-  coordinator tells the scheduler as soon as a vote decides her change. At each timeout a node asks
-  again for the missing votes, and takes over what was already in doubt at the last one (src/node.stet).
+- A shard's answer to a read includes a timestamp for the reader to catch up with. It's at least as late
+  as every write to those slots, committed or in doubt (src/shard.stet).
+- A node answers whenever a coordinator asks for its vote, and a coordinator tells the scheduler as soon
+  as a vote decides her change (src/node.stet). That a retry is passed from shard to shard is only tested.
+- A node answers every read, unless its shard says that the read must wait (src/node.stet). That it waits
+  only for an earlier change in doubt is only tested.
+- At each timeout a node asks again for the missing votes, and takes over any change that was already in
+  doubt at the last one (src/node.stet).
 
 ### Where the proofs stop
 
@@ -170,9 +174,11 @@ Along the way:
 - They're about jobs whose places are each a declared teacher and room in one period, and views that
   leave nobody out, in a school where no two teachers or rooms share a name. That's proved of every
   script that's accepted (src/script.stet). For `random`, it's only tested.
-- They don't say that a job ever ends. A scheduler who never sent her requests, or a node that ignored
-  a submitted change, would keep them all.
-- They aren't about the simulator, or the words that are printed.
+- They don't say that a job ever ends, even if its scheduler has a patience. They'd all still hold of a
+  scheduler who never sent her requests, or a node that ignored a submitted change.
+- They don't say that a reading is up to date. A view or a refusal is right as of its timestamp, which
+  could be before a commit that was already reported.
+- They aren't about the simulator, or what's printed, including the final timetable.
 
 ## What's only tested
 
@@ -186,7 +192,7 @@ Along the way:
 - That a dropped job doesn't hold up her later ones, that she ignores late answers to it, and that
   viewers who drop their views can't hold off a change either.
 - That `random --parts` commits each kind of job, and how many ticks, messages and seconds a job takes.
-- That a job sees every commit that was reported before it began. The proofs allow an earlier moment.
+- That a job sees every commit that was reported before it began.
 - That the simulator takes only the steps that the proofs cover. src/run.tests replays its events on
   their network, and compares the reports and the disks.
 - The words of a refusal and a view. src/model.tests compares them with a plain list of lessons.
