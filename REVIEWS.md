@@ -99,3 +99,86 @@ NOTES.md names each of these, so they aren't counted as bugs.
        15 crash south
        20 restart staff
        30 bob book Art Ada Hall mon-9
+
+## 2027-01-07, of 44d6206
+
+The code is the same as in the review above. This one looked mostly at runs without a patience. I found
+two bugs, and again nothing was lost, double-booked or half moved.
+
+What I tried:
+- A view among schedulers who keep making changes, with 2 to 20 of them and all sorts of clocks.
+- About 12,800 made-up crowds whose jobs only partly overlap, on up to 120 shards in shuffled order, with
+  dead coordinators, wrong clocks and busy viewers. Every job ended, and no change outlasted the views.
+- Long outages, a job of 100,000 parts, one on 4,000 shards, 100,000 schedulers, and 200,000 changes to
+  one slot. Also `random` with a million periods, 100,000 teachers, or each fault at 100%.
+- Control characters in the timetable, a name of a megabyte, odd ways to write a tick, a script given
+  twice or through a link, and the program's output as its script.
+
+### Bug 1. A fast clock stalls a view for as long as other schedulers keep working
+
+Six schedulers each book and cancel a lesson of their own. Nothing is lost, and no node is down.
+
+    { echo "node staff teachers" $(seq -f t%g 6); echo "node north rooms" $(seq -f r%g 6)
+      echo "scheduler head via staff clock 3600 patience 5000"
+      for s in $(seq 6); do echo "scheduler s$s via staff"; done
+      for s in $(seq 6); do for n in $(seq 500); do
+        echo "$s s$s book Maths t$s r$s mon"; echo "$s s$s cancel Maths t$s r$s mon"; done; done
+      echo "50 head view mon"; } | tmp/main play - | grep head
+
+**Right:** the view ends within a few timeouts. README.md says that "a wrong clock can cost a retry or a
+second read, but nothing worse". With a true clock it ends at tick 64, and with `clock -3600` at 59.
+
+**It did** this, and the audit said that every rule held:
+
+    5050  head: view mon: dropped as too slow, with nothing changed
+
+With no patience, she times out 1,191 times, and the view ends at tick 6009, just after the others' last
+job. The wait is about twice her clock's error, unless they stop first: `clock 60` ends at 184, and
+`clock 600` at 1264. With `clock 1000000` and ten times the work, it ends at 60012.
+
+Her own clock needn't be wrong. Give her neither a clock nor a patience, and add these lines, the first
+among the schedulers. Her view of mon then ends at tick 3624:
+
+    scheduler fast via staff clock 3600
+    10 fast view tue
+    20 head view tue
+
+A longer `--delay` eases it. At 5, with 20 busy schedulers, the view ended at ticks 752 to 1259 on three
+seeds, against 103 to 108 with a true clock.
+
+### Bug 2. One large job takes a minute and a half to play through an outage
+
+This is like bug 2 above, but it needs no patience and no view. The job books 5,000 lessons, the size
+that an earlier ticket asked for.
+
+    { echo "node staff teachers" $(seq -f t%g 125); echo "node north rooms" $(seq -f r%g 125)
+      echo "scheduler ann via staff"; echo "13 crash north"; echo "500000 restart north"; printf "10 ann"
+      for n in $(seq 125); do for p in $(seq 40); do echo " book Maths t$n r$n p$p"; done; done |
+        sed '2,$s/^/and/'; } | tmp/main play - | tail -n 4
+
+**Right:** seconds at most, for 200,007 messages. README.md gives 10 seconds for 5 million, and the job
+takes 0.2 seconds if north restarts at tick 1000.
+
+**It did:** the right commit, after 91 seconds. That's with the crash just after her reading. With the
+crash at tick 5, before it, it took 64.
+
+### Gaps for the owner to decide
+
+NOTES.md allows each of these, so they aren't counted as bugs.
+
+1. **One stuck job makes a script with far-apart ticks slow,** since each timed line starts the 100,000
+   timeouts afresh. This takes 98 seconds. Without the crash it takes 0.02, and with the lines 1,000
+   ticks apart, 0.2:
+
+       { echo "node staff teachers Ada Ben"; echo "node north rooms Hall"; echo "node south rooms Lab"
+         echo "scheduler ann via staff"; echo "scheduler bob via staff"
+         echo "5 crash south"; echo "10 ann book Maths Ada Lab mon"
+         for n in $(seq 1000); do echo "${n}000000 bob book Art Ben Hall p$n"; done; } | tmp/main play -
+
+2. **A long run on a very bad network can test almost nothing, and not say so.** After 100,000 timeouts
+   in which no job ends, nobody retries until the faults stop. `random --loss 99 --until 1000000000000`
+   does five jobs in all, and says that every rule held.
+
+3. **There's no cap on a run's size, but some work grows with its square.** A job of 50,000 bookings
+   plays in 0.6 seconds. If only its last part needs a node that dies for good at tick 13, just after
+   her reading, it takes 58, with under 1,000 messages. If that part is written first, it takes 4.
