@@ -1,12 +1,5 @@
 # Notes
 
-## Open questions
-- May a job outlast its patience while its change is undecided? Once she has submitted a change, the
-  shards may commit it without her, and a dead one may already have voted yes. "With nothing changed"
-  could then be false, against rules 5 and 13. So "as soon as she can" is taken to mean once she has
-  heard the outcome, and a shard that dies after her reading can still hold up her queue. To get on
-  sooner, she'd need another ending, such as "outcome unknown".
-
 ## Rules that must always hold
 1. **Changes happen in order.** The timetable is what you'd get by making the committed changes one
    at a time in timestamp order, and each of them read just what the earlier ones left.
@@ -36,6 +29,9 @@
 14. **No job is dropped before its patience has run out.** Where nobody has a patience, it plays no
     part in a run.
 15. **A dropped job never holds up its scheduler's later ones.**
+16. **A job outlasts its patience while its submitted change is undecided,** and no job ends with its
+    outcome unknown. It ends as committed or aborted if it would have anyway, and is dropped where she'd
+    have tried again.
 
 ## Other rules that a user would notice
 - A scheduler does one job at a time, in the order that she's given them.
@@ -44,8 +40,6 @@
 - A crowded job on many shards may slow down. Once a job on more than four shards has found a slot held
   three times, its scheduler and its shards allow each retry one timeout for every four shards, and
   she pauses for twice that after each such refusal.
-- If her patience runs out while her change is undecided, she keeps asking for its outcome. The job
-  ends as committed or aborted if it would have anyway, and is dropped where she'd have tried again.
 - In `random`, she makes up her next job after the usual pause, however the last one ended.
 - A retry's timestamp may be well ahead of every clock, and later jobs' timestamps follow on from it.
   A scheduler who drops her job while she waits for that retry doesn't follow on from it.

@@ -1187,3 +1187,164 @@ test "a dropped job's refused try doesn't hold her next one up, although its sha
       """)
   })
 }
+
+test "a fast clock's view costs a later booking one more read" with scenarios {
+  lines = """
+    node staff teachers Ada Ben
+    node north rooms Hall Lab
+    scheduler head via staff clock 3600
+    scheduler bob via staff
+    10 head view mon
+    20 bob book Maths Ada Hall mon
+    40 head view mon
+    """
+
+  stdout = """
+        12  head: view mon: as of 3610.head, no lessons
+        28  bob: book Maths Ada Hall mon: 3612.bob committed
+        42  head: view mon: as of 3640.head, Maths (Ada Hall mon)
+
+          mon
+    Ada   Maths
+    Ben   .
+    Hall  Maths
+    Lab   .
+
+    jobs: 1 committed, 0 aborted, 0 not submitted, 2 viewed, 0 unfinished
+    messages: 23 sent, 0 lost, 0 repeated
+    crashes: 0
+    audit: every rule held
+
+    """
+
+  expect_story(lines, stdout)
+}
+
+test "a queue of jobs is dropped in turn until their campus is back" with scenarios {
+  lines = """
+    scheduler ann via staff patience 1000
+    5 crash south
+    10 ann book Maths Ada Lab mon
+    10 ann book Art Ben Lab mon
+    10 ann book Music Ada Lab mon
+    2500 restart south
+    """
+
+  stdout = """
+         5  south crashes
+      1010  ann: book Maths Ada Lab mon: dropped as too slow, with nothing changed
+      2010  ann: book Art Ben Lab mon: dropped as too slow, with nothing changed
+      2500  south restarts
+      2506  ann: book Music Ada Lab mon: 2502.ann committed
+
+          mon
+    Ada   Music
+    Ben   .
+    Hall  .
+    Lab   Music
+
+    jobs: 1 committed, 0 aborted, 0 not submitted, 0 viewed, 0 unfinished, 2 dropped
+    messages: 515 sent, 0 lost, 0 repeated
+    crashes: 1
+    audit: every rule held
+
+    """
+
+  expect_story(two_campuses + lines, stdout)
+}
+
+test "a job of several parts waits out an outage" with scenarios {
+  lines = """
+    node staff teachers Ada Ben
+    node north rooms Hall Lab
+    scheduler ann via staff
+    10 ann book Maths Ada Hall mon and book Art Ben Lab mon
+    13 crash north
+    1000 restart north
+    """
+
+  stdout = """
+        13  north crashes
+      1000  north restarts
+      1006  ann: book Maths Ada Hall mon and book Art Ben Lab mon: 12.ann committed
+
+          mon
+    Ada   Maths
+    Ben   Art
+    Hall  Maths
+    Lab   Art
+
+    jobs: 1 committed, 0 aborted, 0 not submitted, 0 viewed, 0 unfinished
+    messages: 407 sent, 0 lost, 0 repeated
+    crashes: 1
+    audit: every rule held
+
+    """
+
+  expect_story(lines, stdout)
+}
+
+test "one stuck job doesn't hold up anyone else's" with scenarios {
+  lines = """
+    scheduler ann via staff
+    scheduler bob via staff
+    5 crash south
+    10 ann book Maths Ada Lab mon
+    1000 bob book Art Ben Hall p1
+    2000 bob book Art Ben Hall p2
+    3000 bob book Art Ben Hall p3
+    """
+
+  stdout = """
+         5  south crashes
+      1006  bob: book Art Ben Hall p1: 1002.bob committed
+      2006  bob: book Art Ben Hall p2: 2002.bob committed
+      3006  bob: book Art Ben Hall p3: 3002.bob committed
+
+          p1   p2   p3
+    Ada   .    .    .
+    Ben   Art  Art  Art
+    Hall  Art  Art  Art
+    Lab   .    .    .
+
+    jobs: 3 committed, 0 aborted, 0 not submitted, 0 viewed, 1 unfinished
+    messages: 937 sent, 0 lost, 0 repeated
+    crashes: 1
+    still down: south
+    audit: every rule held
+
+    """
+
+  expect_story(two_campuses + lines, stdout)
+}
+
+test "a job outlasts its patience while its change is undecided" with scenarios {
+  lines = """
+    scheduler ann via staff patience 18
+    10 ann book Maths Ada Lab mon
+    11 ann book Art Ben Hall mon
+    12 crash south
+    100 restart south
+    """
+
+  stdout = """
+        12  south crashes
+       100  south restarts
+       106  ann: book Maths Ada Lab mon: 12.ann committed
+       112  ann: book Art Ben Hall mon: 108.ann committed
+
+          mon
+    Ada   Maths
+    Ben   Art
+    Hall  Art
+    Lab   Maths
+
+    jobs: 2 committed, 0 aborted, 0 not submitted, 0 viewed, 0 unfinished
+    messages: 82 sent, 0 lost, 0 repeated
+    crashes: 1
+    audit: every rule held
+
+    """
+
+  expect_story(two_campuses + lines, stdout)
+}
