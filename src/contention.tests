@@ -226,3 +226,42 @@ test "views can't hold off a job on many shards" (seed: u64, clocks: Viewers, de
   jobs = play("{text}10 ann {parts.join(" and ")}", Faults { delay }, seed)
   expect jobs[..jobs.size / 2].any(job => is_commit(job))
 }
+
+// Each worker has a clock error, and keeps booking and canceling a lesson of her own on mon. Worker
+// n begins at tick n + 1. The readers are declared first.
+fn busy_school(readers: Str, clocks: [Int], rounds: Int) -> Text {
+  var text = "node staff teachers {List.filled_by(clocks.size, n => "t{n}").join(" ")}\n"
+    + "node north rooms {List.filled_by(clocks.size, n => "r{n}").join(" ")}\n{readers}\n"
+  for n, clock in clocks { text.add("scheduler s{n} via staff clock {clock}\n") }
+  for n in 0..clocks.size {
+    lesson = "Maths t{n} r{n} mon"
+    text.add("{n + 1} s{n} book {lesson}\n{n + 1} s{n} cancel {lesson}\n".repeat(rounds))
+  }
+
+  text
+}
+
+fn booking_for_all(workers: Size) -> Text {
+  List.filled_by(workers, n => "book Art t{n} r{n} mon").join(" and ")
+}
+
+// The last job of the first scheduler to be declared.
+fn heads_last(jobs: [Finished]) -> Finished {
+  jobs.last_where(job => job.report.reading.at.author == 0) else panic("every job ends")
+}
+
+test "six busy schedulers don't hold off a reading whose timestamp is far ahead of theirs" {
+  (readers, earlier) = each(
+    ("scheduler head via staff clock 3600", ""),
+    ("scheduler head via staff clock 3600 patience 5000", ""),
+    (
+      "scheduler head via staff\nscheduler fast via staff clock 3600",
+      "10 fast view tue\n20 head view tue\n",
+    ),
+  )
+
+  job = each(Text("view mon"), booking_for_all(6))
+  text = "{busy_school(readers, [0; 6], rounds: 500)}{earlier}50 head {job}"
+  last = heads_last(play(text, Faults {}, seed: 1))
+  expect last.report.ending is not :dropped and last.ended_at <= 200
+}
