@@ -265,3 +265,32 @@ test "six busy schedulers don't hold off a reading whose timestamp is far ahead 
   last = heads_last(play(text, Faults {}, seed: 1))
   expect last.report.ending is not :dropped and last.ended_at <= 200
 }
+
+// It takes a few workers to keep some slot held at every tick.
+type Workers = Int where 6 <= it <= 20
+
+test "changes can't hold off anyone's job, whatever all their clocks say" (
+  seed: u64,
+  reader_clocks: Viewers,
+  workers: Workers,
+  worker_clocks: [ClockError; 2],
+  delay: ShortDelay,
+  is_view: Bool,
+) {
+  faults = Faults { delay }
+  job = if is_view { Text("view mon") } else { booking_for_all(workers) }
+  start = 5 * faults.timeout()
+  var readers = "", lines = ""
+  for who, clock in reader_clocks {
+    readers.add("scheduler v{who} via north clock {clock}\n")
+    lines.add("{start + who} v{who} {job}\n")
+  }
+
+  // The workers have enough to do for over 50 timeouts.
+  text = busy_school(readers, List.filled_by(workers, n => Int(worker_clocks[n % 2])), rounds: 35)
+  for ended in play(text + lines, faults, seed) {
+    if ended.report.reading.at.author < reader_clocks.size {
+      expect ended.ended_at < start + 30 * faults.timeout()
+    }
+  }
+}

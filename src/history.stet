@@ -22,6 +22,11 @@ pub type History {
   }
   // An answer that has been given stays right, whatever happens to the slot afterward.
   claim every method { keeps_answers(old self, self) }
+  // So once a slot is marked for a reader, only the write that holds it then can keep her waiting.
+  claim every method {
+    old @read_mark <= @read_mark
+      and if @pending is some(write) { old @pending == write or old @read_mark < write.stamp }
+  }
 
 pub fn History.new() -> History { History {} }
 

@@ -75,6 +75,11 @@ pub spec fn stays(histories: Histories, slot: Slot, at: Stamp, version: Version)
     and history.version_before(at) == version
 }
 
+// Whether the slot will refuse any new write that's stamped before `at`.
+spec fn is_marked(histories: Histories, slot: Slot, at: Stamp) -> Bool {
+  histories.get(slot) is some(history) and at <= history.read_mark
+}
+
 pub spec fn keeps_all_answers(was: Histories, now: Histories) -> Bool {
   every slot, history in was {
     now.get(slot) is some(later) and keeps_answers(history, later)
@@ -147,6 +152,9 @@ pub fn Shard.look(edit self, at: Stamp, slots: [Slot]) -> Snapshot? {
   claim if result is some(snapshot) {
     every slot, _ in snapshot.versions { slots.has(slot) }
   }
+
+  // Answered or not, it lets no further change get in ahead of her.
+  claim every slot in slots { is_marked(@histories, slot, at) }
 
   // She can always catch up with the writes, even when she isn't told of the reads.
   claim if result is some(snapshot) { is_past_writes(snapshot.read_mark, @histories, slots) }
