@@ -32,11 +32,15 @@
 16. **A job outlasts its patience while its submitted change is undecided,** and no job ends with its
     outcome unknown. It ends as committed or aborted if it would have anyway, and is dropped where she'd
     have tried again.
+17. **Changes can't hold off a reading** for as long as they keep coming, whatever anyone's clock says,
+    if the network works and the nodes are up.
 
 ## Other rules that a user would notice
 - A scheduler does one job at a time, in the order that she's given them.
 - If a slot was only held by another change, or used at a later timestamp, she reads again and tries
   again, ahead of her queued jobs. A move that her latest reading rules out isn't submitted.
+- A read that a shard holds back already counts as a use of all of its slots there, even if its job is
+  then dropped. So it can cost an earlier change a retry.
 - A crowded job on many shards may slow down. Once a job on more than four shards has found a slot held
   three times, its scheduler and its shards allow each retry one timeout for every four shards, and
   she pauses for twice that after each such refusal.

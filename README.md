@@ -74,8 +74,9 @@ tried again. If any job was dropped, the `jobs:` line ends with `, N dropped`.
   that id, so names may repeat (src/moves.stet).
 - **A job of several parts** is one change to all of their slots. The nodes know nothing of parts.
 - **A scheduler reads** all of her slots as of one timestamp. A shard holds its answer back while an
-  earlier change to those slots is in doubt, and once it has answered, it refuses any write with an
-  earlier timestamp. Empty slots are treated like any other (src/history.stet).
+  earlier change to those slots is in doubt. From the moment that she asks, it refuses any new write
+  with an earlier timestamp, so she waits only for the changes that were there before her. Empty slots
+  are treated like any other (src/history.stet).
 - **She submits** her change, with a later timestamp and the versions that she read, to any node. Each
   shard checks those reads, saves its vote, and holds the slots to be written (src/shard.stet).
 - **A change commits exactly when all of its shards vote yes.** The coordinator only counts the votes.
@@ -160,6 +161,8 @@ Along the way:
   such a slot, and the true reason (src/shard.stet and src/history.stet).
 - A shard's answer to a read includes a timestamp for the reader to catch up with. It's at least as late
   as every write to those slots, committed or in doubt (src/shard.stet).
+- A shard marks each slot that it's asked to read, even if it holds its answer back. A slot's mark never
+  goes back, and no new write before it gets to hold the slot (src/shard.stet and src/history.stet).
 - A node answers whenever a coordinator asks for its vote, and a coordinator tells the scheduler as soon
   as a vote decides her change (src/node.stet). That a retry is passed from shard to shard is only tested.
 - A node answers every read, unless its shard says that the read must wait (src/node.stet). That it waits
@@ -187,6 +190,7 @@ Along the way:
 - That one of a crowd of rivals commits, that views can't hold off a change, and that views still end.
   src/contention.tests and test/run.sh try thousands of rivals and viewers, and all sorts of clocks.
   For jobs on dozens of shards, they try 300 rivals.
+- That a stream of changes can't hold off a view or another job, whatever anyone's clock says.
 - That a patience runs out at the right tick and in the right order, that a run lasts until then, and
   that one that never runs out changes nothing.
 - That a dropped job doesn't hold up her later ones, that she ignores late answers to it, and that

@@ -1,7 +1,7 @@
 // The history of one slot, kept in timestamp order.
 //
-// A read at a stamp gets the last version before that stamp. Once it has been answered, no write
-// may slip in below it. That one rule orders the changes, and keeps half a move out of sight.
+// A read at a stamp gets the last version before that stamp. Once it has been asked for, no new
+// write may slip in below it. That one rule orders the changes, and keeps half a move out of sight.
 import ./timetable { Access, Booking, Conflict, Stamp, Version, never_booked, origin }
 
 pub type History {
@@ -9,7 +9,7 @@ pub type History {
   pub readonly versions: List<Version> = [],
   // A write that the shard has voted for, and whose outcome it hasn't heard.
   pub readonly pending: Version? = none,
-  // The latest stamp at which the slot has been read. Every write is a read too.
+  // The latest stamp at which anyone has asked to read the slot. Every write is a read too.
   pub readonly read_mark: Stamp = origin,
 }
   claim every j in 0..@versions.size {
@@ -59,6 +59,18 @@ pub fn History.is_unsettled(self, at: Stamp) -> Bool {
   @pending is some(write) and write.stamp < at
 }
 
+// Shuts out any new write that a read at `at` would have to wait for.
+pub fn History.mark(edit self, at: Stamp) {
+  claim @versions == old @versions and @pending == old @pending
+  claim @read_mark == max(old @read_mark, at)
+
+  if @read_mark < at { @read_mark = at }
+}
+
+// The stamp that a reader is to catch up with. While the slot is held, any later mark is that of
+// someone who's waiting here, and mustn't go ahead of her to the holder's other shards.
+pub fn History.told_mark(self) -> Stamp { @pending?.stamp else @read_mark }
+
 // Answers a read, and shuts out any write that would have changed the answer.
 pub fn History.read_at(edit self, at: Stamp) -> Version {
   require not @is_unsettled(at)
@@ -66,7 +78,7 @@ pub fn History.read_at(edit self, at: Stamp) -> Version {
   claim @versions == old @versions and @pending == old @pending
   claim @read_mark == old @read_mark or @read_mark == at  // So it shuts out no later write.
 
-  if @read_mark < at { @read_mark = at }
+  @mark(at)
   @version_before(at)
 }
 

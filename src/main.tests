@@ -884,11 +884,10 @@ test "a line can't end in a joining `and`" with scenarios {
 }
 
 test "made-up jobs have several parts only if that's asked for" with scenarios {
-  // This is what was printed before a job could have parts.
   stdout = """
-    jobs: 629 committed, 17 aborted, 468 not submitted, 206 viewed, 0 unfinished
-    messages: 30373 sent, 3031 lost, 2759 repeated
-    crashes: 210
+    jobs: 651 committed, 18 aborted, 455 not submitted, 217 viewed, 0 unfinished
+    messages: 30882 sent, 3051 lost, 2827 repeated
+    crashes: 216
     audit: every rule held in 3 runs
 
     """

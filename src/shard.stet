@@ -159,7 +159,11 @@ pub fn Shard.look(edit self, at: Stamp, slots: [Slot]) -> Snapshot? {
   // She can always catch up with the writes, even when she isn't told of the reads.
   claim if result is some(snapshot) { is_past_writes(snapshot.read_mark, @histories, slots) }
 
-  if slots.any(slot => must_wait(@histories, slot, at)) { return none }
+  if slots.any(slot => must_wait(@histories, slot, at)) {
+    mark_all(edit @histories, at, slots)
+    return none
+  }
+
   var snapshot = read_all(edit @histories, at, slots)
   if @in_doubt.has(snapshot.read_mark) and @ballots[snapshot.read_mark].change.is_retry {
     // A reader who took up that stamp could overtake the retry at its other shards. So she's told
@@ -191,6 +195,18 @@ pub fn must_wait(histories: Histories, slot: Slot, at: Stamp) -> Bool {
   histories.get(slot) is some(history) and history.is_unsettled(at)
 }
 
+fn mark_all(edit histories: Histories, at: Stamp, slots: [Slot]) {
+  claim keeps_all_answers(old histories, histories)
+  claim every slot: Slot {
+    versions_of(histories, slot) == versions_of(old histories, slot)
+      and pending_of(histories, slot) == pending_of(old histories, slot)
+  }
+
+  claim every slot in slots { is_marked(histories, slot, at) }
+
+  for slot in slots { histories.get_or_insert(slot, History()).mark(at) }
+}
+
 fn read_all(edit histories: Histories, at: Stamp, slots: [Slot]) -> Snapshot {
   claim keeps_all_answers(old histories, histories)
   claim every slot: Slot {
@@ -209,7 +225,7 @@ fn read_all(edit histories: Histories, at: Stamp, slots: [Slot]) -> Snapshot {
   for slot in slots {
     edit history = histories.get_or_insert(slot, History())
     snapshot.versions[slot] = history.read_at(at)
-    if snapshot.read_mark < history.read_mark { snapshot.read_mark = history.read_mark }
+    snapshot.read_mark = max(snapshot.read_mark, history.told_mark())
   }
 
   snapshot

@@ -94,3 +94,26 @@ test "a reader isn't told of a retry that only reads here, but is told of the wr
   answer = rooms.look(stamp(4), [hall]) else panic("nothing is held")
   expect answer.read_mark == art().stamp and answer.gate is none
 }
+
+test "a read that's waiting keeps earlier changes out of all of its slots" {
+  var rooms = Shard(1)
+  _ = rooms.vote(art())
+  expect rooms.look(stamp(90), [lab, hall]) is none
+  rooms.settle(art().stamp, :aborted(Refusal { slot: ada, conflict: :changed }))
+
+  slot = each(lab, hall)
+  expect rooms.vote(booking(7, "Drama", [slot])) == :no(Refusal { slot, conflict: :overtaken })
+  expect rooms.vote(booking(91, "English", [slot])) == :yes
+  expect rooms.look(stamp(90), [lab, hall]) is not none
+}
+
+test "nobody is told the stamp of a reader who's waiting for a retry, until that has ended" {
+  var rooms = Shard(1)
+  _ = rooms.vote(Change { ..art(), is_retry: true })
+  expect rooms.look(stamp(6), [hall]) is none
+  answer = rooms.look(stamp(4), [hall]) else panic("the change is later")
+  expect answer.read_mark == art().stamp and answer.gate == hall
+
+  rooms.settle(art().stamp, :committed)
+  expect rooms.look(stamp(4), [hall])?.read_mark == stamp(6)
+}
