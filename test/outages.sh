@@ -30,3 +30,26 @@ week_of_views 40 9000 | quickly
   printf 'messages: 72120 sent, 0 lost, 0 repeated\ncrashes: 1\nstill down: south\n'
   echo "audit: every rule held"
 } | cmp - out
+
+# Some schedulers each book 5,000 lessons in one job, at tick 10.
+large_jobs() {
+  echo "node staff teachers" $(seq -f t%g 125)
+  echo "node north rooms" $(seq -f r%g 125)
+  seq -f "scheduler s%g via staff" "$1"
+  awk -v jobs="$1" 'BEGIN {
+    for (who = 1; who <= jobs; who++) for (n = 0; n < 5000; n++)
+      print n ? "and" : "10 s" who, "book Maths t" n % 125 + 1, "r" n % 125 + 1, "p" who "-" int(n / 125)
+  }'
+}
+
+# Asking again costs the same however large the job is, at whichever step either node dies, and if
+# it's the network that's down.
+for node in staff north; do
+  for tick in 10 12 13 14 15; do
+    { large_jobs 8; echo "$tick crash $node"; echo "9000 restart $node"; } | quickly
+    prints '^jobs: 8 committed'
+  done
+done
+
+large_jobs 8 | quickly --loss 100 --until 9000
+prints '^jobs: 8 committed'
