@@ -49,7 +49,7 @@ test "after any turmoil, a sound network gives the room to exactly one" (moves: 
   expect winners.size == 1 and not cluster.nodes.any(node => node.is_waiting())
 
   last = cluster.sent.size
-  cluster.post([:to_node(hall.node, :look(stamp(9), [hall], none))])
+  cluster.post([:to_node(hall.node, :look(stamp(9), Frozen.of([hall]), none))])
   cluster.deliver(last)
   expect cluster.sent[last + 1] is :to_scheduler(_, :seen(snapshot))
     and snapshot.versions.map((slot, version) => (slot, version.stamp))

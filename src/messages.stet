@@ -6,8 +6,8 @@ pub data Abort { stamp: Stamp, refusal: Refusal }
 
 // What a node receives. The answer to a look, a submit or an offer goes to its stamp's author.
 pub type Request =
-  // First release what her dropped job holds.
-  | look(at: Stamp, slots: List<Slot>, dropped: Abort?)
+  // First release what her dropped job holds. The slots are shared, as she may ask many times.
+  | look(at: Stamp, slots: Frozen<List<Slot>>, dropped: Abort?)
   | submit(Change)
   | offer(Change)  // Vote on this, and if it's yes, pass it to the next shard.
   | prepare(Change, coordinator: NodeId)

@@ -43,6 +43,9 @@ type Gate {
   mark: Stamp = origin,
 }
 
+// The slots that she asks each node for.
+type Batches = Map<NodeId, Frozen<List<Slot>>>
+
 pub type NodeCount = Size where it >= 1
 
 // More than any two schedulers' clocks can differ by, so a longer lead would gain nothing.
@@ -70,6 +73,9 @@ pub type Scheduler {
   // How many of this job's tries were refused for a held slot.
   times_held: Size = 0,
   gate: Gate? = none,
+  // What she asked for at her last timeout, if no answer has come since. Sorting a large job's
+  // slots afresh each time would make an outage slow to play.
+  unanswered: Batches? = none,
   // The ticks of the readings that she dropped at a gate, ahead of `latest`. She skips them, or she
   // could take a late answer for a new one. Each has a count of spent ticks that begin with it.
   spent_ticks: Map<Tick, Size> = Map(),
@@ -88,6 +94,11 @@ pub type Scheduler {
   }
   claim if @phase is :submitting(reading, change, _) {
     reading.leads_to(change) and change.stamp.author == @id and change.stamp <= @latest
+  }
+  claim if @unanswered is some(batches) {
+    @phase is :reading(reading, missing, _)
+      and is_by_owner(batches)
+      and identical(batches, next_batches(@gate, reading, missing))
   }
   claim if @is_out_of_patience { @phase is :submitting(_, _, _) }
   claim every method { @id == old @id and old @latest <= @latest }
@@ -278,11 +289,17 @@ pub fn Scheduler.time_out(edit self) -> Step {
   claim result.reading(self)?.job == (old self).reading()?.job
   claim result.finished is none and @is_out_of_patience == old @is_out_of_patience
 
-  match @phase {
+  match edit @phase {
     :idle => Step {}
-    :reading(reading, missing, _) => Step { outbox: @ask_next(reading, missing) }
-    :submitting(reading, change, coordinator) => {
-      Step { outbox: [@submit(reading, change, (coordinator + 1) % @node_count)] }
+    :reading(reading, missing, _) => {
+      batches = @unanswered.take() else next_batches(@gate, reading, missing)
+      @unanswered = batches
+      at = reading.at
+      Step { outbox: @ask_for(batches, at) }
+    }
+    :submitting(_, change, coordinator) => {
+      coordinator = (coordinator + 1) % @node_count
+      Step { outbox: [:to_node(coordinator, :submit(change))] }
     }
   }
 }
@@ -326,7 +343,7 @@ fn Scheduler.unspent_stamp(self, from: Tick) -> Stamp {
 fn horizon(latest: Stamp, gate: Gate?) -> Stamp { max(latest, gate?.mark else origin) }
 
 fn Scheduler.look(edit self, job: Job, clock: Int, is_second_look: Bool) -> Step {
-  proved require not @is_out_of_patience
+  proved require not @is_out_of_patience and @unanswered is none
   claim identical(self, Scheduler { ..old self, latest: @latest, phase: @phase })
   claim @phase is :reading(reading, _, is_second)
     and identical(reading.job, job)
@@ -340,17 +357,28 @@ fn Scheduler.look(edit self, job: Job, clock: Int, is_second_look: Bool) -> Step
   if @gate is some(gate) and at.tick <= gate.mark.tick { at = @unspent_stamp(gate.mark.tick + 1) }
   reading = Reading { job, at, versions: Map() }
   missing = Set.of(job.slots())
-  outbox = @ask_next(reading, missing)
+  outbox = @ask_for(next_batches(@gate, reading, missing), at)
   @phase = :reading(reading, missing, is_second_look)
   Step { outbox }
 }
 
-fn Scheduler.ask_next(self, reading: Reading, missing: Set<Slot>) -> List<Envelope> {
-  if @gate is some(gate) and reading.versions.is_empty() {
-    return @ask_for(Set.of([gate.slot]), reading.at)
-  }
+fn next_batches(gate: Gate?, reading: Reading, missing: Set<Slot>) -> Batches {
+  if gate is some(first) and reading.versions.is_empty() { return by_owner([first.slot]) }
+  by_owner(missing.keys())
+}
 
-  @ask_for(missing, reading.at)
+fn by_owner(slots: [Slot]) -> Batches {
+  claim is_by_owner(result)
+
+  var batches: Batches = Map()
+  for node, batch in slots.group_by(slot => slot.node) { batches[node] = Frozen.of(batch) }
+  batches
+}
+
+spec fn is_by_owner(batches: Batches) -> Bool {
+  every node, batch in batches {
+    every slot in batch { slot.node == node }
+  }
 }
 
 fn Scheduler.add_snapshot(edit self, snapshot: Snapshot, clock: Int) -> Step {
@@ -359,6 +387,7 @@ fn Scheduler.add_snapshot(edit self, snapshot: Snapshot, clock: Int) -> Step {
 
   :reading(reading, missing, is_second_look) = edit @phase else return Step {}
   if snapshot.at != reading.at { return Step {} }
+  @unanswered = none
   was_at_gate = reading.versions.is_empty() and @gate.take() is not none
   @latest = max(@latest, reading.at)
   spec wanted = missing
@@ -391,7 +420,7 @@ fn Scheduler.add_snapshot(edit self, snapshot: Snapshot, clock: Int) -> Step {
     }
 
     if not was_at_gate { return Step {} }
-    rest = copy missing
+    rest = by_owner(missing.keys())
     return Step { outbox: @ask_for(rest, snapshot.at) }
   }
 
@@ -406,6 +435,7 @@ fn Scheduler.add_snapshot(edit self, snapshot: Snapshot, clock: Int) -> Step {
 
 fn Scheduler.act_on(edit self, reading: Reading, clock: Int) -> Step {
   proved require reading.is_whole() and reading.at.author == @id and reading.at <= @latest
+  proved require @unanswered is none
   claim identical(result.reading(self), some(reading)) and not result.drops()
 
   :moves(parts) = reading.job else return @finish(reading, :viewed)
@@ -419,7 +449,8 @@ fn Scheduler.act_on(edit self, reading: Reading, clock: Int) -> Step {
       }
 
       change.stretch = @stretch_for(change)
-      to_home = @submit(reading, change, @home)
+      @phase = :submitting(reading, change, @home)
+      to_home = Envelope.to_node(@home, :submit(change))
       Step { outbox: [offer_if_retry(change) else to_home], submitted: change }
     }
   }
@@ -430,13 +461,6 @@ fn Scheduler.act_on(edit self, reading: Reading, clock: Int) -> Step {
 // turn.
 fn Scheduler.stretch_for(self, change: Change) -> Size {
   if @times_held < crowded_after { 1 } else { change.shards().size.ceil_div(shards_per_timeout) }
-}
-
-fn Scheduler.submit(edit self, reading: Reading, change: Change, coordinator: NodeId) -> Envelope {
-  proved require reading.leads_to(change) and change.stamp.author == @id and change.stamp <= @latest
-
-  @phase = :submitting(reading, change, coordinator)
-  :to_node(coordinator, :submit(change))
 }
 
 // A first try goes to all of its shards at once, which is quicker. A retry goes to them in turn.
@@ -478,6 +502,8 @@ fn Scheduler.drop_job(edit self, reading: Reading) -> Step {
     if @remembers(abort) { (old self).remembers(abort) }
   }
 
+  @unanswered = none
+
   // Her next job mustn't wait at the gate, so it mustn't follow on from the gate's mark either.
   if @gate.take() is some(gate) and @latest < reading.at {
     for tick in [gate.mark.tick + 1, reading.at.tick] {
@@ -493,6 +519,8 @@ fn Scheduler.drop_job(edit self, reading: Reading) -> Step {
 }
 
 fn Scheduler.finish(edit self, reading: Reading, ending: Ending) -> Step {
+  proved require @unanswered is none
+
   @phase = :idle
   @last_abort = none
   @is_out_of_patience = false
@@ -508,13 +536,13 @@ pub fn Job.slots(self) -> List<Slot> {
   }
 }
 
-fn Scheduler.ask_for(self, missing: Set<Slot>, at: Stamp) -> List<Envelope> {
+fn Scheduler.ask_for(self, batches: Batches, at: Stamp) -> List<Envelope> {
+  proved require is_by_owner(batches)
   claim every envelope in result {
     envelope is :to_node(node, :look(_, slots, dropped))
       and dropped == @dropped_tries.get(node)
       and every slot in slots { slot.node == node }
   }
 
-  by_node = missing.keys().group_by(slot => slot.node)
-  by_node.map((node, slots) => Envelope.to_node(node, :look(at, slots, @dropped_tries.get(node))))
+  batches.map((node, slots) => Envelope.to_node(node, :look(at, slots, @dropped_tries.get(node))))
 }

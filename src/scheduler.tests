@@ -12,8 +12,13 @@ fn seen(at: Size, slot: Slot, version: Version = never_booked, read_mark: Stamp?
   :seen(Snapshot { at: stamp(at), versions, read_mark: read_mark else stamp(at) })
 }
 
+fn look_at(at: Size, slot: Slot, dropped: Abort? = none) -> Envelope {
+  slots: List<Slot> = [slot]
+  :to_node(slot.node, :look(stamp(at), Frozen.of(slots), dropped))
+}
+
 fn looks(at: Size, dropped: Abort? = none) -> List<Envelope> {
-  [:to_node(0, :look(stamp(at), [ada], dropped)), :to_node(1, :look(stamp(at), [hall], dropped))]
+  [ada, hall].map(slot => look_at(at, slot, dropped))
 }
 
 test "she reads, submits what she read, and tries each node until she hears" {
@@ -33,6 +38,14 @@ test "she reads, submits what she read, and tries each node until she hears" {
   expect ann.receive(:decided(stamp(15), :committed), 20).finished?.ending
     == :decided(stamp(15), :committed)
   expect not ann.is_busy()
+}
+
+test "at each timeout she asks for just what's missing by then" {
+  var ann = new_scheduler()
+  _ = ann.start(book_art, 10)
+  for _ in 0..2 { expect ann.time_out().outbox == looks(10) }
+  _ = ann.receive(seen(10, ada), 22)
+  for _ in 0..2 { expect ann.time_out().outbox == looks(10)[1..] }
 }
 
 test "a repeated or stale answer doesn't complete a reading" {
@@ -242,7 +255,7 @@ test "her next job doesn't wait at the slot that a dropped one found held" {
   _ = ann.receive(refused(12, :held), 16)
   _ = ann.lose_patience()
   studio = Slot { ..hall, node: 2, resource: "Studio" }
-  expect ann.start(:view([studio]), 20).outbox == [:to_node(2, :look(stamp(20), [studio], none))]
+  expect ann.start(:view([studio]), 20).outbox == [look_at(20, studio)]
 }
 
 test "a stamp that came with a gate is dropped with the job, and her own there isn't used again" {
