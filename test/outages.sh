@@ -53,3 +53,31 @@ done
 
 large_jobs 8 | quickly --loss 100 --until 9000
 prints '^jobs: 8 committed'
+
+# However long an outage lasts, drops keep their ticks, and the rest goes on once it's over.
+week_of_views 3 1000000000000 | quickly
+test "$(grep -c '^1000000000010  .* dropped as too slow' out)" = 3
+
+{ large_jobs 1; echo "13 crash north"; echo "500000 restart north"; } | quickly
+prints '^50000[0-6]  s1: book .* 12.s1 committed$'
+
+# Some schedulers with the longest patience, and a campus that never restarts.
+south_dies() {
+  printf 'node staff teachers Ada Ben\nnode north rooms Hall\nnode south rooms Lab\n'
+  echo "scheduler bob via staff"
+  seq -f "scheduler s%g via staff patience 1000000000000" "$1"
+  echo "5 crash south"
+}
+
+{ south_dies 300; seq -f "10 s%g view mon" 300; } | quickly
+test "$(grep -c '^1000000000010  .* dropped as too slow' out)" = 300
+
+{ south_dies 100; for n in $(seq 100); do yes "${n}000 s$n book Maths Ada Lab mon" | head -n 50; done; } | quickly
+prints '^50000000100000  s100: .* dropped as too slow'
+prints ' 5000 dropped$'
+
+far_apart() { for n in $(seq 1000); do echo "${n}000000 bob book Art Ben Hall p$n"; done; }
+
+{ south_dies 0; echo "scheduler ann via staff"; echo "10 ann book Maths Ada Lab mon"; far_apart; } | quickly
+prints '^1000000006  bob: .* committed$'
+prints '^jobs: 1000 committed, .* 1 unfinished$'
