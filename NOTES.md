@@ -34,6 +34,8 @@
     have tried again.
 17. **Changes can't hold off a reading** for as long as they keep coming, whatever anyone's clock says,
     if the network works and the nodes are up.
+18. **An outage plays in seconds, however long it lasts,** and whatever still waits for it goes on when
+    it's over.
 
 ## Other rules that a user would notice
 - A scheduler does one job at a time, in the order that she's given them.
@@ -73,6 +75,10 @@
 - If jobs are waiting for a shard that never restarts, the run ends and counts them as unfinished.
   That breaks no rule. It excuses only a change with a slot on that shard, a job that needs one of the
   shard's slots or one that such a change holds, and the jobs that are queued behind that one.
+- A standstill begins after 10 timeouts with no timed line, and no job ending but by a drop. Once a
+  run's standstills have lasted 2,000 timeouts in all, or shards have held back reads of a million slots
+  in them, requests that can't help are no longer sent, traced or counted. Asking goes on at its old
+  pace when it can help again, or at once if that's over 100,000 timeouts later.
 - If no job ends and no timed line comes for 100,000 timeouts, nobody retries until the next such
   line, the end of the faults or the end of someone's patience. A timeout is four times `--delay`, plus
   one tick. Standstills that outlast a patience share those 100,000. After that, while any patience has

@@ -100,9 +100,12 @@ tried again. If any job was dropped, the `jobs:` line ends with `, N dropped`.
 
 Votes and old versions are never discarded, and the audit keeps the whole run, so memory grows by
 about 4 KB a job in the default school, and by megabytes a view with thousands of teachers. A run of
-210,000 jobs and 5 million messages takes about 10 seconds. Timeouts don't back off, but the simulator
-plays only the first 100,000 timeouts of a standstill, and far fewer once it has waited out a long
-patience.
+210,000 jobs and 5 million messages takes about 10 seconds.
+
+Timeouts don't back off, so the simulator leaves out the futile ones of a long outage. Once a run has
+stood still for 2,000 timeouts in all, whoever is asking only nodes that are down, or that have nothing
+new to say, rests until a restart or an outcome changes that (src/futility.stet). So an outage's length
+costs nothing, and the `messages:` line counts only what was played.
 
 ## What's proved
 
@@ -197,6 +200,9 @@ Along the way:
   viewers who drop their views can't hold off a change either.
 - That `random --parts` commits each kind of job, and how many ticks, messages and seconds a job takes.
 - That a job sees every commit that was reported before it began.
+- That a long outage plays quickly, that the simulator skips only what couldn't have got anywhere, and
+  that waiting work goes on promptly. src/outages.tests and src/run.tests draw scripts full of outages,
+  and test/outages.sh times large ones.
 - That the simulator takes only the steps that the proofs cover. src/run.tests replays its events on
   their network, and compares the reports and the disks.
 - The words of a refusal and a view. src/model.tests compares them with a plain list of lessons.

@@ -5,11 +5,11 @@ import ./script
 import ./simulation { Party }
 
 // Which of three schedulers, teachers or rooms, and which of four nodes.
-type Third = Int where 0 <= it < 3
-type Quarter = Int where 0 <= it < 4
-type Few = Int where 0 <= it <= 6
+pub type Third = Int where 0 <= it < 3
+pub type Quarter = Int where 0 <= it < 4
+pub type Few = Int where 0 <= it <= 6
 
-type Deed =
+pub type Deed =
   | book(who: Third, teacher: Third, room: Third)
   | view(who: Third)
   | crash(Quarter)
@@ -17,30 +17,32 @@ type Deed =
   | cut_short(who: Third, teacher: Third, room: Third, Quarter, after: Few)
   | restart(Quarter)
 
-data Line { is_much_later: Bool, ticks_later: Few, deed: Deed }
-type Lines = List<Line> where it.size <= 12
+pub data Line { is_much_later: Bool, ticks_later: Few, deed: Deed }
+pub type Lines = List<Line> where it.size <= 12
 
-table Temper | words: Str {
-  patient    | ""
-  hasty      | "patience 18"
-  persistent | "patience 1000000"
-  stubborn   | "patience 1000000000000"
+pub table Temper | words: Str {
+  patient        | ""
+  hasty          | "patience 18"
+  persistent     | "patience 1000000"
+  stubborn       | "patience 1000000000000"
 }
 
-table Weather | loss: Int | crash: Int {
-  fair        | 0         | 0
-  lossy       | 30        | 0
-  shaky       | 10        | 10
-  no_network  | 100       | 0
-  no_memory   | 0         | 100
+// `effort` is how many timeouts a line may cost. If nodes crash at every step, it can take
+// thousands for a refusal to get through, and those aren't futile.
+pub table Weather | loss: Int | crash: Int | effort: Int {
+  fair            | 0         | 0          | 50
+  lossy           | 30        | 0          | 200
+  shaky           | 10        | 10         | 200
+  no_network      | 100       | 0          | 50
+  no_memory       | 0         | 100        | 5000
 }
 
-data Story { lines: Lines, tempers: [Temper; 3], weather: Weather }
+pub data Story { lines: Lines, tempers: [Temper; 3], weather: Weather }
 
 // Every fault is over at this tick, and every node is up.
 const all_clear = 100_000_000_000
 
-fn Story.scenario(self) -> Scenario {
+pub fn Story.scenario(self) -> Scenario {
   var text = "node n0 teachers t0 t1 t2\nnode n1 rooms r0 r1\nnode n2 rooms r2\nnode n3\n", at = 0
   for who, temper in @tempers { text.add("scheduler s{who} via n{who + 1} {temper.words}\n") }
   for line in @lines {
@@ -61,20 +63,74 @@ fn Story.scenario(self) -> Scenario {
   Scenario { ..script.parse(text), faults }
 }
 
-test "an outage's length costs nothing, and whatever waits for it ends soon after it" (
-  seed: u64,
-  story: Story,
-) {
+fn expect_cheap_and_prompt(story: Story, seed: u64) {
   scenario = story.scenario()
   var timeouts = Map<Party, Int>()
   recording = simulation.run(scenario, seed, (_, event) => {
     if event is :timed_out(party) {
       timeouts.increment(party)
-      expect timeouts[party] < 2100 + 200 * story.lines.size
+      expect timeouts[party] < 2100 + story.weather.effort * story.lines.size
     }
   })
 
   expect audit.audit(scenario.resources, recording).violations == []
   expect recording.unfinished_jobs() == 0
   expect recording.jobs.all(job => job.ended_at <= all_clear + 20 + 10 * story.lines.size)
+}
+
+test "an outage's length costs nothing, and whatever waits for it ends soon after it" (
+  seed: u64,
+  story: Story,
+) {
+  expect_cheap_and_prompt(story, seed)
+}
+
+test "nor does it if the one node that's left crashes at every step" {
+  lines = [(0, Deed.crash(3)), (0, Deed.cut_short(0, 0, 0, 2, 0)), (2, Deed.crash(0))].map(
+    ((ticks_later, deed)) => Line { is_much_later: false, ticks_later, deed }
+  )
+  expect_cheap_and_prompt(Story { lines, tempers: [:patient; 3], weather: :no_memory }, seed: 0)
+}
+
+const two_campuses = """
+  node staff teachers Ada Ben
+  node north rooms Hall
+  node south rooms Lab
+
+  """
+
+// The ticks at which the first scheduler times out.
+fn timeouts_in(lines: Str) -> List<Int> {
+  var ticks = List<Int>()
+  _ = simulation.run(script.parse(two_campuses + lines), 1, (at, event) => {
+    if event is :timed_out(:scheduler(0)) { ticks.push(at) }
+  })
+
+  ticks
+}
+
+test "standstills of 2,000 timeouts in all are played in full, however far apart they are" {
+  var lines = "scheduler ann via staff\n", expected = List<Int>()
+  count = each(1, 4, 100)
+  for n in 1..=count {
+    start = n * 1_000_000
+    lines.add("{start} crash south\n{start} ann view mon\n{start + 10_000 / count} restart south\n")
+    expected.append(List.filled_by(2000 / count, k => start + 5 * (k + 1)))
+  }
+
+  expect timeouts_in(lines) == expected
+}
+
+test "a job that's stuck while others keep ending is played in full" {
+  lines = "scheduler ann via staff\nscheduler bob via staff\n0 crash south\n0 ann view mon\n"
+    + "0 bob book Art Ben Hall mon\n0 bob cancel Art Ben Hall mon\n".repeat(1500)
+  ticks = timeouts_in(lines)
+  expect ticks.size > 3600 and ticks == List.filled_by(ticks.size, k => 5 * (k + 1))
+}
+
+test "after a rest she asks just when she would have, or at once after a very long one" {
+  start = each(10..15)
+  lines = "scheduler ann via staff\n5 crash south\n{start} ann view mon\n"
+  expect timeouts_in(lines + "100000 restart south").last() == 99_999 + (start + 1) % 5
+  expect timeouts_in(lines + "1000000 restart south").last() == 1_000_000
 }

@@ -2,9 +2,10 @@
 // events in a Run, to show that it takes no step that the proofs leave out, and that a Run does the
 // work.
 import ./messages { Envelope }
+import ./outages { Story }
 import ./scenario { Faults, PartCount, Patience, Percent, Scenario, Ticks }
 import ./simulation { Event }
-import ./timetable { SchedulerId, Slot, Stamp }
+import ./timetable { NodeId, SchedulerId, Slot, Stamp }
 import ./workload { School, scenario_for }
 
 // `==` ignores the order of an answer's slots, but a scheduler's next request depends on it.
@@ -119,5 +120,56 @@ test "no read finds a slot held by a job that its scheduler had dropped" (
     for scheduler in run.schedulers {
       if scheduler.phase is :reading(reading, _, _) { before[reading.at] = dropped[scheduler.id] }
     }
+  })
+}
+
+// Has everyone who's up time out a few times, and delivers all that they send to those who are up.
+fn Run.ask_around(edit self, dead: Set<NodeId>, clock: Int) {
+  var next = @cluster.sent.size
+  for _ in 0..2 * @cluster.nodes.size {
+    for id in 0..@schedulers.size { @time_out_scheduler(id) }
+    for id in 0..@cluster.nodes.size {
+      if not dead.has(id) { @time_out_node(id) }
+    }
+
+    while next < @cluster.sent.size {
+      if not (@cluster.sent[next] is :to_node(id, _) and dead.has(id)) { @deliver(next, clock) }
+      next += 1
+    }
+  }
+}
+
+fn Run.readings(self) -> List<Reading> {
+  @schedulers.filter_map(scheduler => {
+    :reading(reading, _, _) = scheduler.phase else return none
+    reading
+  })
+}
+
+test "the simulator skips ahead only if no asking could get anywhere" (seed: u64, story: Story) {
+  // In these two, messages get nowhere, or nodes forget them.
+  if story.weather is :no_network | :no_memory { return }
+
+  scenario = story.scenario()
+  homes = scenario.desks.map(desk => desk.home)
+  var run = Run(scenario.resources, scenario.node_names.size, homes, scenario.faults.timeout())
+  var dead = Set<NodeId>(), last = 0
+  _ = simulation.run(scenario, seed, (at, event) => {
+    if at > last + 100 {
+      var trial = copy run
+      trial.ask_around(dead, last)
+      expect trial.reports == run.reports
+      expect trial.readings() == run.readings()
+      for id, node in trial.cluster.nodes {
+        was = run.cluster.nodes[id]
+        expect node.shard.ballots == was.shard.ballots and node.shard.outcomes == was.shard.outcomes
+        if story.weather.crash == 0 { expect node.rounds == was.rounds }
+      }
+    }
+
+    run.follow(scenario, at, event)
+    last = at
+    if event is :crashed(id) { dead.add(id) }
+    if event is :restarted(id) { dead.swap_remove(id) }
   })
 }

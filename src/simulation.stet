@@ -1,5 +1,6 @@
 // Runs the nodes and the schedulers on the simulated network. Every choice comes from the seed.
 import random
+import ./futility { Machine, Outlook, Power, Wait }
 import ./messages { Envelope }
 import ./network { Agenda, happens }
 import ./node { Node }
@@ -17,10 +18,19 @@ const max_downtime = 10
 // stretched, so is that wait. It's never given up while a job's patience has yet to run out.
 const max_lull = 100
 
-// Until then, whoever has waited this many timeouts in which no job ended rests until the next cue,
-// the end of the faults or the end of someone's patience. Otherwise a long outage would take days
-// to play.
+// Until then, whoever has waited this many timeouts in which no job ended asks no more until the
+// next cue, the end of the faults or the end of someone's patience. Otherwise a network that almost
+// never works would take days to play.
 const stamina = 100_000
+
+// A standstill begins once this many timeouts pass with no cue, and no job ending but by a drop.
+const standstill_after = 10
+
+// A run is played in full until its standstills have lasted this many timeouts in all, or shards
+// have held back reads of this many slots in them, which is slow work. From then on, whoever asks
+// in vain rests until asking can help.
+const full_timeouts = 2000
+const full_held_slots = 1_000_000
 
 pub type Party = node(NodeId) | scheduler(SchedulerId)
 pub data Packet { from: Party, envelope: Envelope }
@@ -66,8 +76,6 @@ type Due =
   | recovery(NodeId)
   | new_job(SchedulerId)
 
-type Power = on | off | off_until(Int)
-type Machine { node: Node, power: Power = :on }
 type Worker { scheduler: Scheduler, backlog: Deque<Job> = Deque(), began_after: Size = 0 }
 
 type World {
@@ -87,6 +95,17 @@ type World {
   longest_stretch: Size = 1,
   // The ticks of all the standstills that outlasted the longest lull, and someone's patience.
   waited_out: Int = 0,
+  // The tick after which it's a standstill, unless something moves first.
+  still_from: Int = 0,
+  // The ticks of standstill so far, as counted at the last timeout, and that timeout's tick.
+  stood_still: Int = 0,
+  last_timeout: Int = 0,
+  // How many slots were in all the reads that shards have held back in standstills.
+  held_slots: Int = 0,
+  // When each party that's resting would have timed out next.
+  resting: Map<Party, Int> = Map(),
+  // Whom to wake, if they're still resting, when a node learns each change's outcome.
+  listeners: Map<Stamp, Set<Party>> = Map(),
   // What has happened in the current step.
   events: List<Event> = [],
   recording: Recording = Recording {},
@@ -127,6 +146,11 @@ fn World.new(scenario: Scenario, seed: u64) -> World {
   }
 
   for cue in scenario.cues { world.agenda.add(cue.at, :cue(cue.action)) }
+  for cue in scenario.cues {
+    if cue.action is :restart(id) { world.machines[id].restarts.push(cue.at) }
+  }
+
+  for edit machine in world.machines { machine.restarts.sort() }
   for id in 0..scenario.desks.size { world.plan_new_job(id) }
   world
 }
@@ -169,6 +193,7 @@ fn World.lull(self) -> Int {
 }
 
 fn World.handle(edit self, take due: Due) {
+  if due is :cue(_) { @note_movement() }
   match take due {
     :cue(:assign(id, job)) => @assign(id, job)
     :cue(:crash(id)) => @crash(id, :off)
@@ -188,7 +213,14 @@ fn World.deliver(edit self, packet: Packet) {
     :to_node(id, _) if @machines[id].power is not :on => @events.push(:missed(packet))
     :to_node(id, request) => {
       @events.push(:delivered(packet))
-      @end_node_step(id, @machines[id].node.receive(request))
+      known = @machines[id].node.shard.outcomes.size
+      outbox = @machines[id].node.receive(request)
+      if request is :look(_, slots, _) and outbox.is_empty() and @now > @still_from {
+        @held_slots += slots.size
+      }
+
+      @wake_listeners(id, known)
+      @end_node_step(id, outbox)
     }
     :to_scheduler(id, reply) => {
       @events.push(:delivered(packet))
@@ -199,11 +231,18 @@ fn World.deliver(edit self, packet: Packet) {
 }
 
 fn World.time_out(edit self, party: Party) {
-  @alarms.swap_remove(party)
+  @clear_alarm(party)
   @events.push(:timed_out(party))
+  @stood_still += max(@now - max(@still_from, @last_timeout), 0)
+  @last_timeout = @now
   match party {
     :node(id) => @end_node_step(id, @machines[id].node.time_out())
-    :scheduler(id) => @end_scheduler_step(id, @workers[id].scheduler.time_out())
+    :scheduler(id) => {
+      step = @workers[id].scheduler.time_out()
+      wait = if @may_rest() { @outlook().scheduler_wait(step.outbox) } else { none }
+      @end_scheduler_step(id, step)
+      if wait is some(futile) { @rest(party, futile) }
+    }
   }
 }
 
@@ -225,23 +264,71 @@ fn World.lose_patience(edit self, id: SchedulerId) {
 
 fn World.set_alarm(edit self, party: Party, stretch: Size) {
   @longest_stretch = max(@longest_stretch, stretch)
-  at = @next_alarm(stretch)
+  @set_alarm_at(party, @next_alarm(stretch))
+}
+
+fn World.set_alarm_at(edit self, party: Party, at: Int) {
+  @resting.swap_remove(party)
   @alarms[party] = at
   @agenda.add(at, :alarm(party))
 }
 
+fn World.clear_alarm(edit self, party: Party) {
+  @resting.swap_remove(party)
+  @alarms.swap_remove(party)
+}
+
 fn World.next_alarm(self, stretch: Size) -> Int {
   usual = @now + stretch * @timeout()
-  if not @is_time_to_rest() { return usual }
+  if not @is_out_of_stamina() { return usual }
   turns = @deadlines.values() + @turning_points[@turns_passed()..].first_items(1)
   max(usual, turns.min() else usual)
 }
 
 // A queue of jobs can make one standstill after another, each as long as a patience. So those share
 // one stamina, and once it's spent, they're played only for as long as a run that's stuck.
-fn World.is_time_to_rest(self) -> Bool {
+fn World.is_out_of_stamina(self) -> Bool {
   is_spent = @waited_out >= stamina * @timeout() and not @deadlines.is_empty()
   @lull() > stamina * @timeout() or (is_spent and @lull() > @longest_lull())
+}
+
+fn World.note_movement(edit self) { @still_from = @now + standstill_after * @timeout() }
+
+fn World.may_rest(self) -> Bool {
+  @stood_still > full_timeouts * @timeout() or @held_slots > full_held_slots
+}
+
+fn World.outlook(self) -> Outlook {
+  Outlook { machines: @machines, faults: @scenario.faults, now: @now }
+}
+
+// Puts off an alarm that has just been set.
+fn World.rest(edit self, party: Party, wait: Wait) {
+  usual = @alarms[party]
+  @clear_alarm(party)
+  if wait.until is some(at) { @resume(party, usual, at) }
+  @resting[party] = usual
+  for stamp in wait.changes { @listeners.get_or_insert(stamp, Set()).add(party) }
+}
+
+fn World.wake(edit self, party: Party) {
+  if @resting.get(party) is some(usual) { @resume(party, usual, @now) }
+}
+
+// Sets the alarm for the first request that could arrive from `at` on, had the party never rested.
+// One who'd have run out of stamina by then asks at once.
+fn World.resume(edit self, party: Party, usual: Int, at: Int) {
+  earliest = max(at - 1, max(@now, usual))
+  in_step = usual + (earliest - usual).round_up(@timeout())
+  @set_alarm_at(party, if at - usual > stamina * @timeout() { at } else { in_step })
+}
+
+// The node knew of `known` outcomes before its step.
+fn World.wake_listeners(edit self, id: NodeId, known: Size) {
+  for index in known..@machines[id].node.shard.outcomes.size {
+    stamp = @machines[id].node.shard.outcomes.key_at(index)
+    for party in @listeners.swap_remove(stamp) else Set() { @wake(party) }
+  }
 }
 
 fn World.send(edit self, from: Party, take outbox: List<Envelope>) {
@@ -284,16 +371,25 @@ fn World.end_node_step(edit self, id: NodeId, take outbox: List<Envelope>) {
 fn World.keep_alarm(edit self, id: NodeId) {
   party = Party.node(id)
   if not @machines[id].node.is_waiting() {
-    @alarms.swap_remove(party)
-  } else if not @alarms.has(party) {
+    @clear_alarm(party)
+    return
+  }
+
+  if @resting.has(party) {
+    @wake(party)
+  } else if @alarms.has(party) {
+    return
+  } else {
     @set_alarm(party, @machines[id].node.stretch())
   }
+
+  if @may_rest() and @outlook().node_wait(id) is some(wait) { @rest(party, wait) }
 }
 
 fn World.crash(edit self, id: NodeId, power: Power) {
   if replace(edit @machines[id].power, power) is not :on { return }
   @machines[id].node.crash()
-  @alarms.swap_remove(:node(id))
+  @clear_alarm(:node(id))
   @recording.traffic.crashes += 1
   @events.push(:crashed(id))
 }
@@ -336,8 +432,9 @@ fn World.end_scheduler_step(edit self, id: SchedulerId, take step: Step) {
 
   if submitted is some(change) { @recording.changes.push(change) }
   if finished is some(report) {
-    @alarms.swap_remove(party)
+    @clear_alarm(party)
     @deadlines.swap_remove(id)
+    if report.ending is not :dropped { @note_movement() }
     @events.push(:finished(id, report))
     if edit @improviser is some(improviser) { improviser.hear(report) }
     @plan_new_job(id)

@@ -1,6 +1,6 @@
 #!/bin/sh
-# Plays long outages through the built program, $PROGRAM. Each should take under a second, and the
-# limit here leaves room for a slow machine.
+# Plays long outages through the built program, $PROGRAM. Each may take 5 seconds. Most take
+# a tenth of that.
 set -eu
 
 # Plays standard input into the file `out`, with any options.
@@ -64,7 +64,7 @@ prints '^50000[0-6]  s1: book .* 12.s1 committed$'
 # Some schedulers with the longest patience, and a campus that never restarts.
 south_dies() {
   printf 'node staff teachers Ada Ben\nnode north rooms Hall\nnode south rooms Lab\n'
-  echo "scheduler bob via staff"
+  printf 'scheduler ann via staff\nscheduler bob via staff\n'
   seq -f "scheduler s%g via staff patience 1000000000000" "$1"
   echo "5 crash south"
 }
@@ -78,6 +78,17 @@ prints ' 5000 dropped$'
 
 far_apart() { for n in $(seq 1000); do echo "${n}000000 bob book Art Ben Hall p$n"; done; }
 
-{ south_dies 0; echo "scheduler ann via staff"; echo "10 ann book Maths Ada Lab mon"; far_apart; } | quickly
+{ south_dies 0; echo "10 ann book Maths Ada Lab mon"; far_apart; } | quickly
 prints '^1000000006  bob: .* committed$'
 prints '^jobs: 1000 committed, .* 1 unfinished$'
+
+# 100 changes are stuck with their votes half counted, on nodes that bob keeps using.
+{ south_dies 100 | sed 's/^5 crash/13 crash/'; seq 100 | sed 's/.*/10 s& book Maths Ada Lab q&/'; far_apart; } | quickly
+prints '^jobs: 1000 committed, .* 100 unfinished$'
+
+# A live shard holds back 40 views of a week, for a change whose other shard is down.
+{
+  week_of_views 40 9000 | sed 's/^5 crash south/scheduler ann via south/'
+  printf '0 ann book Maths Ada r100 p40\n3 crash staff\n'
+} | quickly
+prints '^jobs: 0 committed, .* 1 unfinished, 40 dropped$'
