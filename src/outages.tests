@@ -134,3 +134,19 @@ test "after a rest she asks just when she would have, or at once after a very lo
   expect timeouts_in(lines + "100000 restart south").last() == 99_999 + (start + 1) % 5
   expect timeouts_in(lines + "1000000 restart south").last() == 1_000_000
 }
+
+test "a dropped job doesn't get her next one dropped, on a network that loses most messages" {
+  lines = """
+    scheduler ann via staff patience 1000000
+    5 crash south
+    10 ann book Maths Ada Lab mon
+    10 ann book Art Ben Hall mon
+    """
+
+  faults = Faults { loss: 90, until: 10_000_000 }
+  scenario = Scenario { ..script.parse(two_campuses + lines), faults }
+  [maths, art] =
+    simulation.run(scenario, u64(each(1..=50)), (_, _) => {}).jobs else panic("both end")
+  expect maths.report.ending is :dropped and maths.ended_at == 1_000_010
+  expect art.report.ending is :decided(_, :committed)
+}
