@@ -150,3 +150,39 @@ test "a dropped job doesn't get her next one dropped, on a network that loses mo
   expect maths.report.ending is :dropped and maths.ended_at == 1_000_010
   expect art.report.ending is :decided(_, :committed)
 }
+
+type HeavyLoss = Int where 85 <= it <= 95
+
+test "she asks at every timeout while her job's shards are up, whatever jobs came before" (
+  seed: u64,
+  loss: HeavyLoss,
+  stuck_jobs: [Few; 2],
+  is_stubborn: [Bool; 2],
+  is_view: Bool,
+) {
+  // Ann and bob each drop some jobs that need south. Then bob starts one more, and ann her last.
+  patiences = is_stubborn.map(is_long => if is_long { 1_000_000_000 } else { 200_000 })
+  var text = "{two_campuses}scheduler ann via staff patience {patiences[0]}\n"
+    + "scheduler bob via staff patience {patiences[1]}\n0 crash south\n"
+  for who, name in ["ann", "bob"] {
+    job = if is_view { "view mon" } else { "book Maths Ada Lab mon" }
+    text.add("0 {name} {job}\n".repeat(stuck_jobs[who]))
+  }
+
+  start = 10_000_000_000
+  text.add("{start} bob book Maths Ada Lab mon\n{start} ann book Art Ben Hall mon\n")
+  scenario = Scenario { ..script.parse(text), faults: Faults { loss, until: 2 * start } }
+
+  // Her last request goes out when she times out, or when an answer comes.
+  var last_step = start
+  recording = simulation.run(scenario, seed, (at, event) => {
+    is_hers = event is :timed_out(:scheduler(0)) | :finished(0, _)
+      or (event is :delivered(packet) and packet.envelope is :to_scheduler(0, _))
+    if is_hers and at > start {
+      expect at <= last_step + scenario.faults.timeout()
+      last_step = at
+    }
+  })
+
+  expect recording.jobs.any(job => job.report.ending is :decided(_, :committed))
+}
