@@ -28,7 +28,9 @@
     effect.
 14. **No job is dropped before its patience has run out.** Where nobody has a patience, it plays no
     part in a run.
-15. **A dropped job never holds up its scheduler's later ones.**
+15. **A dropped job never holds up its scheduler's later ones,** nor makes anyone stop asking sooner
+    where asking could help. While messages can get through, how long she keeps asking for a job whose
+    shards are up doesn't depend on anyone's earlier jobs.
 16. **A job outlasts its patience while its submitted change is undecided,** and no job ends with its
     outcome unknown. It ends as committed or aborted if it would have anyway, and is dropped where she'd
     have tried again.
@@ -77,13 +79,11 @@
   shard's slots or one that such a change holds, and the jobs that are queued behind that one.
 - A standstill begins after 10 timeouts with no timed line, and no job ending but by a drop. Once a
   run's standstills have lasted 2,000 timeouts in all, or shards have held back reads of a million slots
-  in them, requests that can't help are no longer sent, traced or counted. Asking goes on at its old
-  pace when it can help again, or at once if that's over 100,000 timeouts later.
+  in them, requests that an outage makes futile are no longer sent, traced or counted. Asking goes on at
+  its old pace when it can help again, or at once if that's over 100,000 timeouts later.
 - If no job ends and no timed line comes for 100,000 timeouts, nobody retries until the next such
   line, the end of the faults or the end of someone's patience. A timeout is four times `--delay`, plus
-  one tick. Standstills that outlast a patience share those 100,000. After that, while any patience has
-  yet to run out, the limit is that for giving up a stuck run: 100 timeouts and one for each node, or
-  more if a crowded job has slowed down.
+  one tick.
 - There's no cap on a run's size, and nothing is discarded.
 - A control character in a name is printed as U+FFFD.
 - The printed timetable is that of the changes that some node or scheduler knows to have committed.

@@ -105,7 +105,8 @@ about 4 KB a job in the default school, and by megabytes a view with thousands o
 Timeouts don't back off, so the simulator leaves out the futile ones of a long outage. Once a run has
 stood still for 2,000 timeouts in all, whoever is asking only nodes that are down, or that have nothing
 new to say, rests until a restart or an outcome changes that (src/futility.stet). So an outage's length
-costs nothing, and the `messages:` line counts only what was played.
+costs nothing, and the `messages:` line counts only what was played. Asking that could help is played
+for 100,000 timeouts in which no job ends, so at `--loss 99` each job can still take a while to play.
 
 ## What's proved
 
@@ -196,8 +197,8 @@ Along the way:
 - That a stream of changes can't hold off a view or another job, whatever anyone's clock says.
 - That a patience runs out at the right tick and in the right order, that a run lasts until then, and
   that one that never runs out changes nothing.
-- That a dropped job doesn't hold up her later ones, that she ignores late answers to it, and that
-  viewers who drop their views can't hold off a change either.
+- That a dropped job doesn't hold up her later ones or make anyone stop asking sooner, that she ignores
+  late answers to it, and that viewers who drop their views can't hold off a change either.
 - That `random --parts` commits each kind of job, and how many ticks, messages and seconds a job takes.
 - That a job sees every commit that was reported before it began.
 - That a long outage plays quickly, that the simulator skips only what couldn't have got anywhere, and

@@ -37,7 +37,10 @@ pub fn Outlook.scheduler_wait(self, outbox: [Envelope]) -> Wait? {
     if @is_off(id) {
       dead.push(id)
     } else {
-      holders.push(try holder(@machines[id].node.shard, at, slots, dropped))
+      shard = @machines[id].node.shard
+      stamp = try holder(shard, at, slots, dropped)
+      if not @is_in_outage(shard.ballots[stamp].change) { return none }
+      holders.push(stamp)
     }
   }
 
@@ -59,6 +62,7 @@ fn Outlook.submitter_wait(self, change: Change) -> Wait? {
     if not @is_forgetful() and not machine.node.rounds.has(change.stamp) { return none }
   }
 
+  if not @is_in_outage(change) { return none }
   if @is_forgetful() and not @is_undecidable(change) and not @is_cut_off() { return none }
   @wait_for_any_news([change.stamp])
 }
@@ -93,9 +97,14 @@ fn Outlook.is_forgetful(self) -> Bool { @faults.crash > 0 and @now < @faults.unt
 
 // Whether every live shard has voted yes and knows no more, and no new count could be finished.
 fn Outlook.is_undecidable(self, change: Change) -> Bool {
-  shards = change.shards()
-  shards.all(id => @is_off(id) or @machines[id].node.shard.in_doubt.has(change.stamp))
-    and (shards.any(id => @is_off(id)) or @is_certain(@faults.crash))
+  @is_in_outage(change)
+    and change.shards()
+      .all(id => @is_off(id) or @machines[id].node.shard.in_doubt.has(change.stamp))
+}
+
+// Whether one of its shards is off, or no node outlives a step. Nobody rests for any other change.
+fn Outlook.is_in_outage(self, change: Change) -> Bool {
+  @is_certain(@faults.crash) or change.accesses.any((slot, _) => @is_off(slot.node))
 }
 
 // Whether only one node is up, and it's always down again when a message to itself arrives.

@@ -174,13 +174,14 @@ test "she asks at every timeout while her job's shards are up, whatever jobs cam
   scenario = Scenario { ..script.parse(text), faults: Faults { loss, until: 2 * start } }
 
   // Her last request goes out when she times out, or when an answer comes.
-  var last_step = start
+  var last_step = start, is_over = false
   recording = simulation.run(scenario, seed, (at, event) => {
     is_hers = event is :timed_out(:scheduler(0)) | :finished(0, _)
       or (event is :delivered(packet) and packet.envelope is :to_scheduler(0, _))
-    if is_hers and at > start {
+    if is_hers and at > start and not is_over {
       expect at <= last_step + scenario.faults.timeout()
       last_step = at
+      is_over = event is :finished(_, _)
     }
   })
 

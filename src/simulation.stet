@@ -93,8 +93,6 @@ type World {
   // Likewise, when each scheduler's patience with her job runs out, if it has yet to.
   deadlines: Map<SchedulerId, Int> = Map(),
   longest_stretch: Size = 1,
-  // The ticks of all the standstills that outlasted the longest lull, and someone's patience.
-  waited_out: Int = 0,
   // The tick after which it's a standstill, unless something moves first.
   still_from: Int = 0,
   // The ticks of standstill so far, as counted at the last timeout, and that timeout's tick.
@@ -257,7 +255,6 @@ fn World.set_deadline(edit self, id: SchedulerId) {
 fn World.lose_patience(edit self, id: SchedulerId) {
   @deadlines.swap_remove(id)
   @events.push(:lost_patience(id))
-  if @lull() > @longest_lull() { @waited_out += @lull() }
   @end_scheduler_step(id, @workers[id].scheduler.lose_patience())
   @start_jobs(id)
 }
@@ -280,16 +277,9 @@ fn World.clear_alarm(edit self, party: Party) {
 
 fn World.next_alarm(self, stretch: Size) -> Int {
   usual = @now + stretch * @timeout()
-  if not @is_out_of_stamina() { return usual }
+  if @lull() <= stamina * @timeout() { return usual }
   turns = @deadlines.values() + @turning_points[@turns_passed()..].first_items(1)
   max(usual, turns.min() else usual)
-}
-
-// A queue of jobs can make one standstill after another, each as long as a patience. So those share
-// one stamina, and once it's spent, they're played only for as long as a run that's stuck.
-fn World.is_out_of_stamina(self) -> Bool {
-  is_spent = @waited_out >= stamina * @timeout() and not @deadlines.is_empty()
-  @lull() > stamina * @timeout() or (is_spent and @lull() > @longest_lull())
 }
 
 fn World.note_movement(edit self) { @still_from = @now + standstill_after * @timeout() }
