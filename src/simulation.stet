@@ -1,7 +1,7 @@
 // Runs the nodes and the schedulers on the simulated network. Every choice comes from the seed.
 import random
 import ./futility { Machine, Outlook, Power, Wait }
-import ./messages { Envelope }
+import ./messages { Envelope, Request }
 import ./network { Agenda, happens }
 import ./node { Node }
 import ./scenario { Action, Scenario }
@@ -211,14 +211,7 @@ fn World.deliver(edit self, packet: Packet) {
     :to_node(id, _) if @machines[id].power is not :on => @events.push(:missed(packet))
     :to_node(id, request) => {
       @events.push(:delivered(packet))
-      known = @machines[id].node.shard.outcomes.size
-      outbox = @machines[id].node.receive(request)
-      if request is :look(_, slots, _) and outbox.is_empty() and @now > @still_from {
-        @held_slots += slots.size
-      }
-
-      @wake_listeners(id, known)
-      @end_node_step(id, outbox)
+      @end_node_step(id, @hand_over(id, request))
     }
     :to_scheduler(id, reply) => {
       @events.push(:delivered(packet))
@@ -226,6 +219,28 @@ fn World.deliver(edit self, packet: Packet) {
       @start_jobs(id)
     }
   }
+}
+
+// Has a node take a request, and wakes anyone whose asking may now get somewhere.
+fn World.hand_over(edit self, id: NodeId, request: Request) -> List<Envelope> {
+  edit node = @machines[id].node
+  known = node.shard.outcomes.size
+  open = node.open_count()
+  outbox = node.receive(request)
+  has_news = request is :vote(_, _, _) or node.open_count() > open
+  learned =
+    List.filled_by(node.shard.outcomes.size - known, n => node.shard.outcomes.key_at(known + n))
+
+  if has_news { @wake(:node(id)) }
+  for stamp in learned {
+    for party in @listeners.swap_remove(stamp) else Set() { @wake(party) }
+  }
+
+  if request is :look(_, slots, _) and outbox.is_empty() and @now > @still_from {
+    @held_slots += slots.size
+  }
+
+  outbox
 }
 
 fn World.time_out(edit self, party: Party) {
@@ -313,14 +328,6 @@ fn World.resume(edit self, party: Party, usual: Int, at: Int) {
   @set_alarm_at(party, if at - usual > stamina * @timeout() { at } else { in_step })
 }
 
-// The node knew of `known` outcomes before its step.
-fn World.wake_listeners(edit self, id: NodeId, known: Size) {
-  for index in known..@machines[id].node.shard.outcomes.size {
-    stamp = @machines[id].node.shard.outcomes.key_at(index)
-    for party in @listeners.swap_remove(stamp) else Set() { @wake(party) }
-  }
-}
-
 fn World.send(edit self, from: Party, take outbox: List<Envelope>) {
   for envelope in take outbox {
     packet = Packet { from, envelope }
@@ -362,18 +369,10 @@ fn World.keep_alarm(edit self, id: NodeId) {
   party = Party.node(id)
   if not @machines[id].node.is_waiting() {
     @clear_alarm(party)
-    return
-  }
-
-  if @resting.has(party) {
-    @wake(party)
-  } else if @alarms.has(party) {
-    return
-  } else {
+  } else if not @alarms.has(party) and not @resting.has(party) {
     @set_alarm(party, @machines[id].node.stretch())
+    if @may_rest() and @outlook().node_wait(id) is some(wait) { @rest(party, wait) }
   }
-
-  if @may_rest() and @outlook().node_wait(id) is some(wait) { @rest(party, wait) }
 }
 
 fn World.crash(edit self, id: NodeId, power: Power) {

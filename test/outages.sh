@@ -92,3 +92,11 @@ prints '^jobs: 1000 committed, .* 100 unfinished$'
   printf '0 ann book Maths Ada r100 p40\n3 crash staff\n'
 } | quickly
 prints '^jobs: 0 committed, .* 1 unfinished, 40 dropped$'
+
+# 100 changes are stuck, while a node that they don't need keeps going down and coming back.
+{
+  south_dies 100 | sed 's/^5 crash/13 crash/'
+  seq 100 | sed 's/.*/10 s& book Maths Ada Lab q&/'
+  for n in $(seq 1000); do echo "${n}000000 crash north"; echo "${n}500000 restart north"; done
+} | quickly
+prints '^jobs: 0 committed, .* 100 unfinished$'
