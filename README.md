@@ -165,8 +165,8 @@ Along the way:
   such a slot, and the true reason (src/shard.stet and src/history.stet).
 - A shard's answer to a read includes a timestamp for the reader to catch up with. It's at least as late
   as every write to those slots, committed or in doubt (src/shard.stet).
-- A shard marks each slot that it's asked to read, even if it holds its answer back. A slot's mark never
-  goes back, and no new write before it gets to hold the slot (src/shard.stet and src/history.stet).
+- A node marks each slot that it's asked to read, even if it holds its answer back. A slot's mark never
+  goes back, and no new write before it gets to hold the slot (src/node.stet and src/history.stet).
 - A node answers whenever a coordinator asks for its vote, and a coordinator tells the scheduler as soon
   as a vote decides her change (src/node.stet). That a retry is passed from shard to shard is only tested.
 - A node answers every read, unless its shard says that the read must wait (src/node.stet). That it waits

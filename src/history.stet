@@ -20,13 +20,9 @@ pub type History {
     origin < write.stamp <= @read_mark
       and every version in @versions { version.stamp < write.stamp }
   }
-  // An answer that has been given stays right, whatever happens to the slot afterward.
+  // An answer that has been given stays right, whatever happens to the slot afterward. And once
+  // it's marked for a reader, only the write that holds it then can keep her waiting.
   claim every method { keeps_answers(old self, self) }
-  // So once a slot is marked for a reader, only the write that holds it then can keep her waiting.
-  claim every method {
-    old @read_mark <= @read_mark
-      and if @pending is some(write) { old @pending == write or old @read_mark < write.stamp }
-  }
 
 pub fn History.new() -> History { History {} }
 
@@ -34,11 +30,13 @@ pub fn History.new() -> History { History {} }
 pub spec fn History.is_final(self, at: Stamp) -> Bool { at <= @read_mark and not @is_unsettled(at) }
 
 pub spec fn keeps_answers(was: History, now: History) -> Bool {
-  every at: Stamp {
-    if was.is_final(at) {
-      now.is_final(at) and now.version_before(at) == was.version_before(at)
+  was.read_mark <= now.read_mark
+    and (if now.pending is some(write) { was.pending == write or was.read_mark < write.stamp })
+    and every at: Stamp {
+      if was.is_final(at) {
+        now.is_final(at) and now.version_before(at) == was.version_before(at)
+      }
     }
-  }
 }
 
 // What the committed writes with earlier stamps than `at` leave in the slot.

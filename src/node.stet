@@ -11,7 +11,7 @@
 // Each call is one step. Whoever runs a node must save its shard before sending what a step
 // returns.
 import ./messages { Abort, Envelope, Request }
-import ./shard { Shard, is_in_the_way, keeps_its_word, must_wait, stays }
+import ./shard { Shard, is_in_the_way, is_marked, keeps_its_word, must_wait, stays }
 import ./timetable { Change, NodeId, Outcome, Slot, Stamp, Vote }
 
 // A change that this node is coordinating, and the shards that haven't yet said yes.
@@ -156,6 +156,10 @@ pub fn Node.receive(edit self, request: Request) -> List<Envelope> {
       and every slot in slots { snapshot.versions.has(slot) }
   }
 
+  claim if request is :look(at, slots, _) {
+    every slot in slots { is_marked(@shard.histories, slot, at) }
+  }
+
   claim if request is :prepare(change, coordinator) {
     result is [:to_node(asker, :vote(stamp, _, _) | :decided(stamp, _))]
       and asker == coordinator
@@ -235,6 +239,7 @@ fn Node.answer_look(edit self, at: Stamp, slots: [Slot], dropped: Abort?) -> Lis
   claim keeps_its_word(old @shard, @shard) and identical(@shard.ballots, (old @shard).ballots)
   claim identical(@rounds, old @rounds)
   claim if dropped is some(abort) { @shard.outcomes.has(abort.stamp) }
+  claim every slot in slots { is_marked(@shard.histories, slot, at) }
   claim every stamp, outcome in @shard.outcomes {
     (old @shard).outcomes.has(stamp)
       or (dropped is some(abort) and abort.stamp == stamp and outcome == :aborted(abort.refusal))

@@ -76,7 +76,7 @@ pub spec fn stays(histories: Histories, slot: Slot, at: Stamp, version: Version)
 }
 
 // Whether the slot will refuse any new write that's stamped before `at`.
-spec fn is_marked(histories: Histories, slot: Slot, at: Stamp) -> Bool {
+pub spec fn is_marked(histories: Histories, slot: Slot, at: Stamp) -> Bool {
   histories.get(slot) is some(history) and at <= history.read_mark
 }
 
