@@ -1,5 +1,10 @@
 # Notes
 
+## Open questions
+- Should a job whose shards are up be asked for without limit? Asking still stops after 100,000 timeouts
+  in which no job ends, since the ticket leaves that gap as it is. It matters only at about `--loss 99`.
+  Every job gets at least that long, but anyone's ending starts the count again, so it may get longer.
+
 ## Rules that must always hold
 1. **Changes happen in order.** The timetable is what you'd get by making the committed changes one
    at a time in timestamp order, and each of them read just what the earlier ones left.
