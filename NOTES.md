@@ -1,10 +1,5 @@
 # Notes
 
-## Open questions
-- Should a job whose shards are up be asked for without limit? Asking still stops after 100,000 timeouts
-  in which no job ends, since the ticket leaves that gap as it is. It matters only at about `--loss 99`.
-  Every job gets at least that long, but anyone's ending starts the count again, so it may get longer.
-
 ## Rules that must always hold
 1. **Changes happen in order.** The timetable is what you'd get by making the committed changes one
    at a time in timestamp order, and each of them read just what the earlier ones left.
@@ -14,10 +9,12 @@
    none does, whatever is lost or repeated and whichever nodes crash, the coordinator included.
 4. **Nobody sees half a move,** or only some parts of a job. Whatever a scheduler reads is the
    timetable at one moment.
-5. **What I'm told is true.** If I hear "committed" my change is never lost, and if I hear "aborted"
-   or "dropped" it leaves no trace.
+5. **What I'm told is true, and a job takes effect at most once,** whatever is lost, repeated or
+   crashes. If I hear "committed", my change is never lost, and its timestamp is the one at which it
+   took effect. If I hear "aborted", "not submitted" or "dropped", it never takes effect.
 6. **Nothing stays stuck.** Once the network works and the nodes are up, every scheduler gets her
-   answer, even among rivals who all began together, and no slot stays held.
+   answer, even among rivals who all began together, and no slot stays held. That's so after an outage
+   of any length, and the outage itself plays in seconds.
 7. **A run can be replayed.** The same command and seed give the same run.
 8. **A move or a cancel takes one whole lesson,** its teacher and its room, and leaves every other
    lesson as it was, whatever they're called. So every lesson is always one teacher and one room, in
@@ -26,23 +23,14 @@
 10. **A job is refused only if it can't be made** in the timetable that its scheduler read. Its parts
     happen together, so their order never decides that.
 11. **My job is aborted only if someone's committed change wrote one of its slots after I read it.**
-12. **Views can't hold off a change** for as long as they keep coming, whatever the number of viewers
-    and their clocks, if the network works and the nodes are up. Views still end too.
-13. **A job takes effect at most once,** whatever is lost, repeated or crashes, and not at all if I
-    hear "aborted", "not submitted" or "dropped". A commit's timestamp is the one at which it took
-    effect.
-14. **No job is dropped before its patience has run out.** Where nobody has a patience, it plays no
-    part in a run.
-15. **A dropped job never holds up its scheduler's later ones,** nor makes anyone stop asking sooner
-    where asking could help. While messages can get through, how long she keeps asking for a job whose
-    shards are up doesn't depend on anyone's earlier jobs.
-16. **A job outlasts its patience while its submitted change is undecided,** and no job ends with its
-    outcome unknown. It ends as committed or aborted if it would have anyway, and is dropped where she'd
-    have tried again.
-17. **Changes can't hold off a reading** for as long as they keep coming, whatever anyone's clock says,
-    if the network works and the nodes are up.
-18. **An outage plays in seconds, however long it lasts,** and whatever still waits for it goes on when
-    it's over.
+12. **Views can't hold off a change, and changes can't hold off a reading,** for as long as they keep
+    coming, if the network works and the nodes are up. That's so for any number of schedulers, whatever
+    their clocks say.
+13. **A patience drops a job only when that's due and safe.** No job is dropped before its patience has
+    run out, or while its submitted change is undecided, so none ends with its outcome unknown. A job
+    that outlasts its patience ends as committed or aborted if it would have anyway, and is dropped
+    where she'd have tried again. A dropped job never holds up her later ones, and nobody's earlier
+    jobs make her stop asking sooner where asking could help.
 
 ## Other rules that a user would notice
 - A scheduler does one job at a time, in the order that she's given them.
@@ -53,7 +41,7 @@
 - A crowded job on many shards may slow down. Once a job on more than four shards has found a slot held
   three times, its scheduler and its shards allow each retry one timeout for every four shards, and
   she pauses for twice that after each such refusal.
-- In `random`, she makes up her next job after the usual pause, however the last one ended.
+- In `random`, she makes up her next job within one timeout of the last one's ending.
 - A retry's timestamp may be well ahead of every clock, and later jobs' timestamps follow on from it.
   A scheduler who drops her job while she waits for that retry doesn't follow on from it.
 - A job has one ending, which is printed and counted once. Earlier tries show only under `--trace`.

@@ -1,5 +1,5 @@
-// Rules 1 to 5, 11 and 13 of NOTES.md, which hold in every state that a Run, and so its Cluster,
-// can reach. Rule 8 is here for one planned change, and lessons.stet carries it through a run.
+// Rules 1 to 5 and 11 of NOTES.md, which hold in every state that a Run, and so its Cluster, can
+// reach. Rule 8 is here for one planned change, and lessons.stet carries it through a run.
 import ./cluster { Cluster, is_committed, is_refused }
 import ./moves { Move, Place, Seen, are_made_by, is_part_of, obstacles_in_any_order }
 import ./run { Run, is_awaited, is_reported, was_written }
@@ -137,15 +137,15 @@ pub proof fn only_a_real_write_aborts_a_job(run: Run, index: Size) {
   }
 }
 
-// Rule 13. However many changes a job submits, the only one that can commit is the one that she's
+// Rule 5. However many changes a job submits, the only one that can commit is the one that she's
 // still waiting on, or that ended the job as committed.
 pub proof fn a_job_takes_effect_at_most_once(run: Run, stamp: Stamp) {
   require run.cluster.changes.get(stamp) is some(change) and is_committed(run.cluster.nodes, change)
   claim is_awaited(run.schedulers, stamp) or is_reported(run.reports, stamp)
 }
 
-// Rules 5 and 13. A step that drops a job leaves its scheduler free. Then each change that she has
-// ever submitted either ended a job as committed, or has a no vote on disk and so can never commit.
+// Rule 5. A step that drops a job leaves its scheduler free. Then each change that she has ever
+// submitted either ended a job as committed, or has a no vote on disk and so can never commit.
 pub proof fn a_dropped_job_changes_nothing(run: Run, stamp: Stamp) {
   require run.cluster.changes.has(stamp) and not run.schedulers[stamp.author].is_busy()
   claim is_reported(run.reports, stamp) or is_refused(run.cluster.nodes, run.cluster.changes[stamp])
