@@ -1,8 +1,5 @@
 // The proofs say what can't happen. These show that the model they're about does the work.
-import ./samples { ada, ben, booking, hall, stamp }
-
-fn art() -> Change { booking(5, "Art", [ada, hall]) }
-fn biology() -> Change { booking(7, "Biology", [ben, hall]) }
+import ./samples { art, biology, hall, look_at }
 
 type Id = Size where it < 3
 type Move = deliver(age: u8) | time_out(Id) | crash(Id) | submit(is_art: Bool, Id)
@@ -49,7 +46,7 @@ test "after any turmoil, a sound network gives the room to exactly one" (moves: 
   expect winners.size == 1 and not cluster.nodes.any(node => node.is_waiting())
 
   last = cluster.sent.size
-  cluster.post([:to_node(hall.node, :look(stamp(9), Frozen.of([hall]), none))])
+  cluster.post([look_at(9, hall)])
   cluster.deliver(last)
   expect cluster.sent[last + 1] is :to_scheduler(_, :seen(snapshot))
     and snapshot.versions.map((slot, version) => (slot, version.stamp))

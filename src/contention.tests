@@ -110,28 +110,29 @@ test "views can't hold off a change, whatever the viewers' clocks" (
   expect_commits_among_views(play(audience(clocks, views: 150), Faults { delay }, seed))
 }
 
-test "nor can 600 viewers, who hear of a retry's timestamp before some of its shards do" {
+test "600 viewers can't hold off a change, although they hear of a retry before some shards do" {
   clocks = List.filled_by(600, who => who * 10)
   expect_commits_among_views(play(audience(clocks, views: 70), Faults { delay: 3 }, seed: 1))
 }
 
-test "nor can a new viewer at every tick, each with a far faster clock than the last" {
+test "a new viewer at every tick, each with a far faster clock, can't hold off a change" {
   clocks = List.filled_by(2000, who => who * 500_000_000)
   expect_commits_among_views(play(audience(clocks, views: 1, stagger: 1), Faults {}, seed: 1))
 }
 
-test "nor can viewers who drop their views while they wait for a retry" {
+test "viewers who drop their views while they wait for a retry can't hold off a change" {
   clocks = List.filled_by(each(3, 40), who => 20 + who * 10)
   text = audience(clocks, views: 400, patience: each(2, 3))
   expect_commits_among_views(play(text, Faults { delay: each(1, 2, 3) }, seed: 1))
 }
 
-type ShortPatience = Int where 1 <= it <= 12
+// About as long as one view.
+type ViewerPatience = Int where 1 <= it <= 12
 
-test "nor can impatient viewers, whatever their clocks" (
+test "impatient viewers can't hold off a change, whatever their clocks" (
   seed: u64,
   clocks: Viewers,
-  patience: ShortPatience,
+  patience: ViewerPatience,
 ) {
   text = audience(clocks, views: 2400 / min(patience, 4), patience: patience)
   expect_commits_among_views(play(text, Faults { delay: 2 }, seed))

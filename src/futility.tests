@@ -1,31 +1,26 @@
-import ./samples { ada, booking, hall, stamp }
+import ./samples { ada, art, hall, look_at, stamp }
 import ./timetable { Refusal }
 
 // The teachers' node has voted for a booking, and the rooms' node is down until tick 900.
 fn half_voted() -> List<Machine> {
   var teachers = Node(Shard(0))
-  _ = teachers.receive(:prepare(booking(5, "Art", [ada, hall]), 1))
+  _ = teachers.receive(:prepare(art(), 1))
   [Machine { node: teachers }, Machine { node: Node(Shard(1)), power: :off, restarts: [20, 900] }]
-}
-
-fn look_at(slot: Slot, at: Size, dropped: Abort? = none) -> Envelope {
-  slots: List<Slot> = [slot]
-  :to_node(slot.node, :look(stamp(at), Frozen.of(slots), dropped))
 }
 
 test "a reader waits for a dead shard's restart, and for the change that holds her slot" {
   machines = half_voted()
   outlook = Outlook { machines, faults: Faults {}, now: 20 }
-  expect outlook.scheduler_wait([look_at(ada, 6), look_at(hall, 6)])
+  expect outlook.scheduler_wait([look_at(6, ada), look_at(6, hall)])
     == Wait { until: 900, changes: [stamp(5)] }
-  expect outlook.scheduler_wait([look_at(ada, 4), look_at(hall, 4)]) is none
+  expect outlook.scheduler_wait([look_at(4, ada), look_at(4, hall)]) is none
 }
 
 test "she keeps asking while her read has news of a dropped job for the shard" {
   machines = half_voted()
   abort = Abort { stamp: stamp(5), refusal: Refusal { slot: hall, conflict: :overtaken } }
   outlook = Outlook { machines, faults: Faults {}, now: 20 }
-  expect outlook.scheduler_wait([look_at(ada, 6, abort)]) is none
+  expect outlook.scheduler_wait([look_at(6, ada, abort)]) is none
 }
 
 test "a node waits only once it has the votes of all the shards that are up" {

@@ -1,6 +1,6 @@
 import server/scenarios { CommandResult, run_command }
 import ./moves { Place }
-import ./samples { ada_in_hall, hall, lab, move_at, school }
+import ./samples { ada_in_hall, hall, lab, move_at, school, two_campuses }
 import ./timetable { Stamp }
 
 const race: [u8] = embed "../examples/race.txt"
@@ -907,13 +907,6 @@ test "the example of a swap" with scenarios {
     expect result.stdout.contains("55.bob, Art (Ben Hall mon-9), Maths (Ada Hall mon-10)\n")
   })
 }
-
-const two_campuses = """
-  node staff teachers Ada Ben
-  node north rooms Hall
-  node south rooms Lab
-
-  """
 
 test "a job that needs a dead campus is dropped, and her next one commits" with scenarios {
   lines = """

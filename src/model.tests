@@ -3,6 +3,7 @@
 import random
 import ./audit
 import ./moves { Move, Place }
+import ./samples { ShortPatience }
 import ./scenario { Cue, Faults, Scenario, view_of }
 import ./scheduler { Job, Report }
 import ./script
@@ -213,11 +214,12 @@ test "each job takes or shows whole lessons, as a plain list does" (seed: u64, i
   _ = compare_run(crowded_school(seed), seed, if is_rough { rough } else { Faults {} })
 }
 
-test "so does a job of several parts" (seed: u64, is_rough: Bool) {
+test "a job of several parts takes whole lessons, as a plain list does" (
+  seed: u64,
+  is_rough: Bool,
+) {
   _ = compare_run(school_with_parts(seed), seed, if is_rough { rough } else { Faults {} })
 }
-
-type ShortPatience = Int where 1 <= it <= 60
 
 test "a dropped job leaves the list as it was" (
   seed: u64,

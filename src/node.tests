@@ -1,12 +1,10 @@
 import ./messages { Reply }
-import ./samples { ada, ben, booking, hall, lesson }
+import ./samples { ada, art, ben, biology, booking, hall, lesson }
 import ./timetable { Booking, Refusal }
 
 const teachers = 0
 const rooms = 1
 const office = 2
-fn art() -> Change { booking(5, "Art", [ada, hall]) }
-fn biology() -> Change { booking(7, "Biology", [ben, hall]) }
 
 // Three nodes, and a network that delivers in order, one message at a time.
 type Bench {

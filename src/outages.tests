@@ -1,5 +1,6 @@
 // Scripts in which nodes go down and come back at any step of any job, for any length of time.
 import ./audit
+import ./samples { two_campuses }
 import ./scenario { Faults, Scenario }
 import ./script
 import ./simulation { Party }
@@ -85,19 +86,12 @@ test "an outage's length costs nothing, and whatever waits for it ends soon afte
   expect_cheap_and_prompt(story, seed)
 }
 
-test "nor does it if the one node that's left crashes at every step" {
+test "an outage's length costs nothing if the one node that's left crashes at every step" {
   lines = [(0, Deed.crash(3)), (0, Deed.cut_short(0, 0, 0, 2, 0)), (2, Deed.crash(0))].map(
     ((ticks_later, deed)) => Line { is_much_later: false, ticks_later, deed }
   )
   expect_cheap_and_prompt(Story { lines, tempers: [:patient; 3], weather: :no_memory }, seed: 0)
 }
-
-const two_campuses = """
-  node staff teachers Ada Ben
-  node north rooms Hall
-  node south rooms Lab
-
-  """
 
 // The ticks at which the first scheduler times out.
 fn timeouts_in(lines: Str) -> List<Int> {

@@ -3,6 +3,7 @@
 // work.
 import ./messages { Envelope }
 import ./outages { Story }
+import ./samples { ShortPatience }
 import ./scenario { Faults, PartCount, Patience, Percent, Scenario, Ticks }
 import ./simulation { Event }
 import ./timetable { NodeId, SchedulerId, Slot, Stamp }
@@ -48,8 +49,6 @@ fn replayed(scenario: Scenario, seed: u64) -> Run {
 
   run
 }
-
-type ShortPatience = Int where 1 <= it <= 60
 
 test "the simulator takes only the steps of a Run, whatever the faults" (
   seed: u64,

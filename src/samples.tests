@@ -1,4 +1,5 @@
 // Slots, changes and scenarios for the tests. Node 0 has the teachers, and node 1 has the rooms.
+import ./messages { Abort, Envelope }
 import ./moves { Move, Place }
 import ./scenario { Cue, Desk, Resource, Scenario, Ticks, view_of }
 import ./timetable {
@@ -21,6 +22,15 @@ pub fn lesson(name: Str, read_at: Size = 1, part: Size = 0) -> Booking {
 pub fn booking(tick: Size, name: Str, slots: [Slot], read_at: Size = 1) -> Change {
   access = Access { seen: never_booked, write: lesson(name, read_at) }
   Change { stamp: stamp(tick), accesses: Frozen.of(Map.of(slots, slot => (slot, access))) }
+}
+
+// Two rivals for the hall.
+pub fn art() -> Change { booking(5, "Art", [ada, hall]) }
+pub fn biology() -> Change { booking(7, "Biology", [ben, hall]) }
+
+pub fn look_at(at: Size, slot: Slot, dropped: Abort? = none) -> Envelope {
+  slots: List<Slot> = [slot]
+  :to_node(slot.node, :look(stamp(at), Frozen.of(slots), dropped))
 }
 
 const resources: List<Resource> = [
@@ -51,3 +61,14 @@ pub fn view_at(at: Ticks, who: SchedulerId) -> Cue {
 pub const ada_in_hall = Place { teacher: ada, room: hall }
 pub const ben_in_hall = Place { teacher: ben, room: hall }
 pub const ben_in_lab = Place { teacher: ben, room: lab }
+
+// The start of a script. Either campus can be down while Ada and Ben teach on the other.
+pub const two_campuses = """
+  node staff teachers Ada Ben
+  node north rooms Hall
+  node south rooms Lab
+
+  """
+
+// About as long as a few tries, so that it runs out in every phase of a job.
+pub type ShortPatience = Int where 1 <= it <= 60

@@ -1,5 +1,5 @@
 import ./moves { Place }
-import ./samples { ada, booking, hall, lesson, stamp }
+import ./samples { ada, booking, hall, lesson, look_at, stamp }
 import ./timetable { Conflict, Refusal, never_booked }
 
 const book_art =
@@ -10,11 +10,6 @@ fn new_scheduler() -> Scheduler { Scheduler(0, home: 2, node_count: 3, pace: 5) 
 fn seen(at: Size, slot: Slot, version: Version = never_booked, read_mark: Stamp? = none) -> Reply {
   versions = Map.of_pairs([(slot, version)])
   :seen(Snapshot { at: stamp(at), versions, read_mark: read_mark else stamp(at) })
-}
-
-fn look_at(at: Size, slot: Slot, dropped: Abort? = none) -> Envelope {
-  slots: List<Slot> = [slot]
-  :to_node(slot.node, :look(stamp(at), Frozen.of(slots), dropped))
 }
 
 fn looks(at: Size, dropped: Abort? = none) -> List<Envelope> {

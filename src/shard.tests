@@ -1,8 +1,6 @@
-import ./samples { ada, ben, booking, hall, lab, lesson, stamp }
+import ./samples { ada, art, ben, biology, booking, hall, lab, lesson, stamp }
 import ./timetable { never_booked }
 
-fn art() -> Change { booking(5, "Art", [ada, hall]) }
-fn biology() -> Change { booking(7, "Biology", [ben, hall]) }
 const hall_is_held = Refusal { slot: hall, conflict: :held }
 
 test "of two schedulers who saw the room free, the second is refused" {

@@ -1,5 +1,6 @@
 // Whole runs, with several schedulers at once, judged by the audit.
 import ./audit
+import ./samples { ShortPatience }
 import ./scenario { Cue, Percent, has_distinct_names, is_proper }
 import ./simulation { Recording }
 import ./messages
@@ -14,14 +15,14 @@ fn audited_run(school: School, faults: Faults, seed: u64) -> Recording {
   recording
 }
 
-type Few = Size where 1 <= it <= 3
+type UpToThree = Size where 1 <= it <= 3
 
 test "every rule holds, for any small school and any faults" (
   seed: u64,
-  sizes: [Few; 5],
+  sizes: [UpToThree; 5],
   skew: Ticks,
   chances: [Percent; 3],
-  delay: Few,
+  delay: UpToThree,
   parts: PartCount?,
 ) {
   school = School {
@@ -37,9 +38,6 @@ test "every rule holds, for any small school and any faults" (
   faults = Faults { loss: chances[0], repeat: chances[1], crash: chances[2], delay, until: 150 }
   _ = audited_run(school, faults, seed)
 }
-
-// About as long as a few tries, so that it runs out in every phase of a job.
-type ShortPatience = Int where 1 <= it <= 60
 
 test "every rule holds with any patience, and only an undecided change outlasts it" (
   seed: u64,
