@@ -1,6 +1,6 @@
 // Whole runs in which jobs keep getting in each other's way, and must all end anyway.
 import random
-import ./audit
+import ./playing { commit_count, play, play_to_the_end }
 import ./scenario { ClockError, Faults, Scenario }
 import ./script
 import ./simulation { Finished }
@@ -16,16 +16,10 @@ const four_shards = """
 
 const nodes: List<Text> = ["east", "west", "north", "south"]
 
-// The jobs, in the order that they ended. The audit fails if any didn't.
-fn play(text: Str, faults: Faults, seed: u64) -> List<Finished> {
-  scenario = Scenario { ..script.parse(text), faults }
-  recording = simulation.run(scenario, seed, (_, _) => {})
-  expect audit.audit(scenario.resources, recording).violations == []
-  expect recording.unfinished_jobs() == 0
-  recording.jobs
+// A script's jobs, in the order that they ended. All of them must.
+fn jobs_of(text: Str, faults: Faults, seed: u64) -> List<Finished> {
+  play_to_the_end(Scenario { ..script.parse(text), faults }, seed).jobs
 }
-
-fn is_commit(job: Finished) -> Bool { job.report.ending is :decided(_, :committed) }
 
 // Maths is booked, and later everyone makes the same move of it at once.
 fn crowd(size: Int, skew: Int) -> Text {
@@ -44,8 +38,8 @@ fn crowd(size: Int, skew: Int) -> Text {
 
 test "one of 300 rivals who need the same four shards commits, and soon" {
   faults = Faults { delay: each(2, 20, 1000) }
-  jobs = play(crowd(300, skew: each(0, 1000)), faults, seed: u64(each(1..=3)))
-  expect jobs.count(job => is_commit(job)) == 2
+  jobs = jobs_of(crowd(300, skew: each(0, 1000)), faults, seed: u64(each(1..=3)))
+  expect commit_count(jobs) == 2
   expect jobs.all(job => job.ended_at < 100_000 + 25 * faults.timeout())
 }
 
@@ -61,7 +55,7 @@ test "exactly one of any rivals commits, whatever their clocks and the faults" (
 ) {
   chance = if is_rough { 20 } else { 0 }
   faults = Faults { loss: chance, repeat: chance, crash: chance / 4, delay, until: 101_000 }
-  expect play(crowd(size, skew), faults, seed).count(job => is_commit(job)) == 2
+  expect commit_count(jobs_of(crowd(size, skew), faults, seed)) == 2
 }
 
 // Ann books a lesson, and then moves it in each way that there is, while the viewers keep looking.
@@ -87,17 +81,15 @@ fn audience(clocks: [Int], views: Int, stagger: Int = 0, patience: Int? = none) 
 }
 
 // Expects all of ann's jobs to commit before half of the views are over.
-fn expect_commits_among_views(jobs: [Finished]) {
-  expect jobs[..jobs.size / 2].count(job => is_commit(job)) == 5
-}
+fn expect_commits_among_views(jobs: [Finished]) { expect commit_count(jobs[..jobs.size / 2]) == 5 }
 
 test "50 bookings all commit while someone with a fast clock views without a pause" {
   periods = List.filled_by(50, index => "p{index}")
   text = "{four_shards}scheduler ann via east\nscheduler bob via west clock 20\n"
     + periods.map(period => "10 ann book Maths Ada Hall {period}\n").join("")
     + "0 bob view {periods.join(" ")}\n".repeat(600)
-  jobs = play(text, Faults { delay: each(1, 5) }, seed: 1)
-  expect jobs.count(job => is_commit(job)) == 50 and jobs.last()?.report.ending == :viewed
+  jobs = jobs_of(text, Faults { delay: each(1, 5) }, seed: 1)
+  expect commit_count(jobs) == 50 and jobs.last()?.report.ending == :viewed
 }
 
 type Viewers = List<ClockError> where 1 <= it.size <= 8
@@ -107,23 +99,23 @@ test "views can't hold off a change, whatever the viewers' clocks" (
   clocks: Viewers,
   delay: ShortDelay,
 ) {
-  expect_commits_among_views(play(audience(clocks, views: 150), Faults { delay }, seed))
+  expect_commits_among_views(jobs_of(audience(clocks, views: 150), Faults { delay }, seed))
 }
 
 test "600 viewers can't hold off a change, although they hear of a retry before some shards do" {
   clocks = List.filled_by(600, who => who * 10)
-  expect_commits_among_views(play(audience(clocks, views: 70), Faults { delay: 3 }, seed: 1))
+  expect_commits_among_views(jobs_of(audience(clocks, views: 70), Faults { delay: 3 }, seed: 1))
 }
 
 test "a new viewer at every tick, each with a far faster clock, can't hold off a change" {
   clocks = List.filled_by(2000, who => who * 500_000_000)
-  expect_commits_among_views(play(audience(clocks, views: 1, stagger: 1), Faults {}, seed: 1))
+  expect_commits_among_views(jobs_of(audience(clocks, views: 1, stagger: 1), Faults {}, seed: 1))
 }
 
 test "viewers who drop their views while they wait for a retry can't hold off a change" {
   clocks = List.filled_by(each(3, 40), who => 20 + who * 10)
   text = audience(clocks, views: 400, patience: each(2, 3))
-  expect_commits_among_views(play(text, Faults { delay: each(1, 2, 3) }, seed: 1))
+  expect_commits_among_views(jobs_of(text, Faults { delay: each(1, 2, 3) }, seed: 1))
 }
 
 // About as long as one view.
@@ -135,7 +127,7 @@ test "impatient viewers can't hold off a change, whatever their clocks" (
   patience: ViewerPatience,
 ) {
   text = audience(clocks, views: 2400 / min(patience, 4), patience: patience)
-  expect_commits_among_views(play(text, Faults { delay: 2 }, seed))
+  expect_commits_among_views(jobs_of(text, Faults { delay: 2 }, seed))
 }
 
 test "a job waits for a slot that's held by a change with a dead shard, at a bounded cost" {
@@ -149,14 +141,12 @@ test "a job waits for a slot that's held by a change with a dead shard, at a bou
 
     """
 
-  stuck = script.parse(text)
-  recording = simulation.run(stuck, 1, (_, _) => {})
-  expect audit.audit(stuck.resources, recording).violations == []
+  recording = play(script.parse(text))
   expect recording.jobs.is_empty() and recording.unfinished_jobs() == 2
   expect recording.changes.size == 2
 
-  jobs = play(text + "1000000000000 restart south", Faults {}, seed: 1)
-  expect jobs.count(job => is_commit(job)) == 1
+  jobs = jobs_of(text + "1000000000000 restart south", Faults {}, seed: 1)
+  expect commit_count(jobs) == 1
 }
 
 // Each campus has a node for its one teacher, and another for its one room.
@@ -183,8 +173,8 @@ fn wide_crowd(size: Size, campus_count: Size, skew: Int) -> Text {
 test "one of 300 rivals commits, and soon, although they meet only on the last 20 of 32 shards" {
   set_time_limit(120s)
   faults = Faults { delay: 20 }
-  jobs = play(wide_crowd(300, campus_count: 16, skew: 0), faults, seed: 1)
-  expect jobs.count(job => is_commit(job)) == 1
+  jobs = jobs_of(wide_crowd(300, campus_count: 16, skew: 0), faults, seed: 1)
+  expect commit_count(jobs) == 1
   expect jobs.all(job => job.ended_at < 40 * faults.timeout())
 }
 
@@ -202,8 +192,8 @@ test "300 rivals all end soon, although each wants a different half of 40 shards
   }
 
   faults = Faults { delay: 20 }
-  jobs = play(text, faults, seed)
-  expect jobs.any(job => is_commit(job))
+  jobs = jobs_of(text, faults, seed)
+  expect commit_count(jobs) > 0
   expect jobs.all(job => job.ended_at < 60 * faults.timeout())
 }
 
@@ -216,7 +206,7 @@ test "exactly one of any rivals on many shards commits, whatever their clocks an
 ) {
   chance = if is_rough { 20 } else { 0 }
   faults = Faults { loss: chance, repeat: chance, crash: chance / 4, delay, until: 1000 }
-  expect play(wide_crowd(size, 10, skew), faults, seed).count(job => is_commit(job)) == 1
+  expect commit_count(jobs_of(wide_crowd(size, 10, skew), faults, seed)) == 1
 }
 
 test "views can't hold off a job on many shards" (seed: u64, clocks: Viewers, delay: ShortDelay) {
@@ -224,8 +214,8 @@ test "views can't hold off a job on many shards" (seed: u64, clocks: Viewers, de
   for who, clock in clocks { text.add("scheduler v{who} via a0 clock {clock}\n") }
   for who in 0..clocks.size { text.add("0 v{who} view mon\n".repeat(100)) }
   parts = List.filled_by(5, n => "book Maths t{n} r{n} mon")
-  jobs = play("{text}10 ann {parts.join(" and ")}", Faults { delay }, seed)
-  expect jobs[..jobs.size / 2].any(job => is_commit(job))
+  jobs = jobs_of("{text}10 ann {parts.join(" and ")}", Faults { delay }, seed)
+  expect commit_count(jobs[..jobs.size / 2]) > 0
 }
 
 // Each worker has a clock error, and keeps booking and canceling a lesson of her own on mon. Worker
@@ -263,7 +253,7 @@ test "six busy schedulers don't hold off a reading whose timestamp is far ahead 
 
   job = each(Text("view mon"), booking_for_all(6))
   text = "{busy_school(readers, [0; 6], rounds: 500)}{earlier}50 head {job}"
-  last = heads_last(play(text, Faults {}, seed: 1))
+  last = heads_last(jobs_of(text, Faults {}, seed: 1))
   expect last.report.ending is not :dropped and last.ended_at <= 200
 }
 
@@ -289,7 +279,7 @@ test "changes can't hold off anyone's job, whatever all their clocks say" (
 
   // The workers have enough to do for over 50 timeouts.
   text = busy_school(readers, List.filled_by(workers, n => Int(worker_clocks[n % 2])), rounds: 35)
-  for ended in play(text + lines, faults, seed) {
+  for ended in jobs_of(text + lines, faults, seed) {
     if ended.report.reading.at.author < reader_clocks.size {
       expect ended.ended_at < start + 30 * faults.timeout()
     }

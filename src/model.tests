@@ -3,11 +3,11 @@
 import random
 import ./audit
 import ./moves { Move, Place }
+import ./playing { play_to_the_end }
 import ./samples { ShortPatience }
 import ./scenario { Cue, Faults, Scenario, view_of }
 import ./scheduler { Job, Report }
 import ./script
-import ./simulation
 import ./timetable { Slot, Stamp }
 import ./wording { Names }
 
@@ -179,8 +179,7 @@ fn moment_of(report: Report) -> Stamp {
 fn compare_run(school: Scenario, seed: u64, faults: Faults) -> List<Text> {
   scenario = Scenario { ..school, faults }
   names = Names(scenario)
-  recording = simulation.run(scenario, seed, (_, _) => {})
-  expect recording.unfinished_jobs() == 0
+  recording = play_to_the_end(scenario, seed)
 
   var model = Model {}, lines = List<Text>()
   for report in recording.jobs.map(job => job.report).sorted_by(report => moment_of(report)) {
@@ -199,9 +198,7 @@ fn compare_run(school: Scenario, seed: u64, faults: Faults) -> List<Text> {
     lines.push(line)
   }
 
-  verdict = audit.audit(scenario.resources, recording)
-  expect verdict.violations == []
-  for slot, booking in verdict.timetable {
+  for slot, booking in audit.audit(scenario.resources, recording).timetable {
     expect (booking is :free) == (model.entry_in(slot) is none)
   }
 

@@ -1,5 +1,5 @@
 // Scripts in which nodes go down and come back at any step of any job, for any length of time.
-import ./audit
+import ./playing { commit_count, play, play_watched }
 import ./samples { two_campuses }
 import ./scenario { Faults, Scenario }
 import ./script
@@ -67,14 +67,13 @@ pub fn Story.scenario(self) -> Scenario {
 fn expect_cheap_and_prompt(story: Story, seed: u64) {
   scenario = story.scenario()
   var timeouts = Map<Party, Int>()
-  recording = simulation.run(scenario, seed, (_, event) => {
+  recording = play_watched(scenario, seed, (_, event) => {
     if event is :timed_out(party) {
       timeouts.increment(party)
       expect timeouts[party] < 2100 + story.weather.effort * story.lines.size
     }
   })
 
-  expect audit.audit(scenario.resources, recording).violations == []
   expect recording.unfinished_jobs() == 0
   expect recording.jobs.all(job => job.ended_at <= all_clear + 20 + 10 * story.lines.size)
 }
@@ -96,7 +95,7 @@ test "an outage's length costs nothing if the one node that's left crashes at ev
 // The ticks at which the first scheduler times out.
 fn timeouts_in(lines: Str) -> List<Int> {
   var ticks = List<Int>()
-  _ = simulation.run(script.parse(two_campuses + lines), 1, (at, event) => {
+  _ = play_watched(script.parse(two_campuses + lines), 1, (at, event) => {
     if event is :timed_out(:scheduler(0)) { ticks.push(at) }
   })
 
@@ -139,8 +138,7 @@ test "a dropped job doesn't get her next one dropped, on a network that loses mo
 
   faults = Faults { loss: 90, until: 10_000_000 }
   scenario = Scenario { ..script.parse(two_campuses + lines), faults }
-  [maths, art] =
-    simulation.run(scenario, u64(each(1..=50)), (_, _) => {}).jobs else panic("both end")
+  [maths, art] = play(scenario, u64(each(1..=50))).jobs else panic("both end")
   expect maths.report.ending is :dropped and maths.ended_at == 1_000_010
   expect art.report.ending is :decided(_, :committed)
 }
@@ -169,7 +167,7 @@ test "she asks at every timeout while her job's shards are up, whatever jobs cam
 
   // Her last request goes out when she times out, or when an answer comes.
   var last_step = start, is_over = false
-  recording = simulation.run(scenario, seed, (at, event) => {
+  recording = play_watched(scenario, seed, (at, event) => {
     is_hers = event is :timed_out(:scheduler(0)) | :finished(0, _)
       or (event is :delivered(packet) and packet.envelope is :to_scheduler(0, _))
     if is_hers and at > start and not is_over {
@@ -179,5 +177,5 @@ test "she asks at every timeout while her job's shards are up, whatever jobs cam
     }
   })
 
-  expect recording.jobs.any(job => job.report.ending is :decided(_, :committed))
+  expect commit_count(recording.jobs) > 0
 }

@@ -12,6 +12,12 @@ import ./workload { School, scenario_for }
 // `==` ignores the order of an answer's slots, but a scheduler's next request depends on it.
 fn is_same(one: Envelope, other: Envelope) -> Bool { one == other and "{one}" == "{other}" }
 
+// A Run of the scenario's nodes and schedulers, before anything has happened.
+fn start_of(scenario: Scenario) -> Run {
+  homes = scenario.desks.map(desk => desk.home)
+  Run(scenario.resources, scenario.node_names.size, homes, scenario.faults.timeout())
+}
+
 fn Run.follow(edit self, scenario: Scenario, at: Int, event: Event) {
   match event {
     :started(id, job) => @start(id, job, at + scenario.desks[id].clock_error)
@@ -35,8 +41,7 @@ fn Run.follow(edit self, scenario: Scenario, at: Int, event: Event) {
 }
 
 fn replayed(scenario: Scenario, seed: u64) -> Run {
-  homes = scenario.desks.map(desk => desk.home)
-  var run = Run(scenario.resources, scenario.node_names.size, homes, scenario.faults.timeout())
+  var run = start_of(scenario)
   recording = simulation.run(scenario, seed, (at, event) => run.follow(scenario, at, event))
   expect run.reports == recording.jobs.map(job => job.report)
   expect run.cluster.changes.values() == recording.changes
@@ -93,13 +98,12 @@ test "no read finds a slot held by a job that its scheduler had dropped" (
 ) {
   faults = Faults { loss: 25, repeat: 20, crash: 3, delay: 2, until: 500 }
   scenario = scenario_for(School { campuses: 1, periods: 1, patience }, faults, seed)
-  homes = scenario.desks.map(desk => desk.home)
-  var run = Run(scenario.resources, scenario.node_names.size, homes, faults.timeout())
+  var run = start_of(scenario)
 
   // For each job in hand, how many changes there were when it began. For each stamp that a
   // scheduler reads at, the tries of the jobs that she had dropped by then.
   var began = Map<SchedulerId, Size>()
-  var dropped = homes.map(_ => Set<Stamp>())
+  var dropped = scenario.desks.map(_ => Set<Stamp>())
   var before = Map<Stamp, Set<Stamp>>()
   _ = simulation.run(scenario, seed, (at, event) => {
     run.follow(scenario, at, event)
@@ -150,8 +154,7 @@ test "the simulator skips ahead only if no asking could get anywhere" (seed: u64
   if story.weather is :no_network | :no_memory { return }
 
   scenario = story.scenario()
-  homes = scenario.desks.map(desk => desk.home)
-  var run = Run(scenario.resources, scenario.node_names.size, homes, scenario.faults.timeout())
+  var run = start_of(scenario)
   var dead = Set<NodeId>(), last = 0
   _ = simulation.run(scenario, seed, (at, event) => {
     if at > last + 100 {

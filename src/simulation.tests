@@ -1,17 +1,10 @@
+import ./playing { commit_count, play }
 import ./samples { ada, ada_in_hall, ben_in_hall, hall, lesson, move_at, school, view_at }
 import ./scenario { ClockError, Cue, Faults, Patience }
 
 const book_art = move_at(10, 0, "Art", none, ada_in_hall)
 const race: List<Cue> = [book_art, move_at(10, 1, "Biology", none, ben_in_hall)]
 const rough = Faults { loss: 30, repeat: 30, crash: 10, delay: 5, until: 2000 }
-
-fn play(scenario: Scenario, seed: u64 = 1) -> Recording {
-  run(scenario, seed, (_, _) => {})
-}
-
-fn Recording.commit_count(self) -> Int {
-  @jobs.count(job => job.report.ending is :decided(_, :committed))
-}
 
 fn events_of(scenario: Scenario, seed: u64) -> List<(Int, Event)> {
   var events = List<(Int, Event)>()
@@ -21,13 +14,13 @@ fn events_of(scenario: Scenario, seed: u64) -> List<(Int, Event)> {
 
 test "with no faults, a change takes six ticks and no timeouts" {
   recording = play(school([book_art]))
-  expect recording.commit_count() == 1 and recording.jobs[0].ended_at == 16
+  expect commit_count(recording.jobs) == 1 and recording.jobs[0].ended_at == 16
   expect not events_of(school([book_art]), 1).any(((_, event)) => event is :timed_out(_))
 }
 
 test "exactly one of two schedulers gets the room, whatever the network does" {
   recording = play(Scenario { ..school(race), faults: rough }, seed: u64(each(0..200)))
-  expect recording.jobs.size == 2 and recording.commit_count() == 1
+  expect recording.jobs.size == 2 and commit_count(recording.jobs) == 1
 }
 
 test "a seed replays its run, and another seed doesn't" {
@@ -38,7 +31,7 @@ test "a seed replays its run, and another seed doesn't" {
 
 test "a change commits although its coordinator dies for good, at any tick" {
   recording = play(school([book_art, Cue { at: each(10..=17), action: :crash(2) }]))
-  expect recording.commit_count() == 1 and recording.dead_nodes == [2]
+  expect commit_count(recording.jobs) == 1 and recording.dead_nodes == [2]
   for slot in [ada, hall] {
     expect recording.shards[slot.node].histories[slot].newest().booking
       == lesson("Art", read_at: 10)
@@ -50,7 +43,7 @@ test "jobs wait for a shard that's down, and a run ends if it never comes back" 
   expect play(school(stuck)).unfinished_jobs() == 2
 
   recording = play(school(stuck + [Cue { at: 5000, action: :restart(1) }]))
-  expect recording.unfinished_jobs() == 0 and recording.commit_count() == 1
+  expect recording.unfinished_jobs() == 0 and commit_count(recording.jobs) == 1
 }
 
 test "a scripted crash outlasts one that came by chance" {
@@ -79,7 +72,7 @@ test "however long any outage lasts, its cost is bounded, and the work ends soon
     expect event_count < 2_000_000
   })
 
-  expect recording.commit_count() == 1 and end < recording.jobs[0].ended_at < end + 100
+  expect commit_count(recording.jobs) == 1 and end < recording.jobs[0].ended_at < end + 100
 }
 
 // The rules are only tested against the faults that the simulator really has.
@@ -141,7 +134,7 @@ test "a job is dropped only until its change has been submitted" {
 test "a change that a dead shard may have voted for isn't dropped" {
   stuck = [book_art, Cue { at: each(13..=15), action: :crash(1) }]
   restart = Cue { at: 5000, action: :restart(1) }
-  expect play(impatient_school(4, stuck + [restart])).commit_count() == 1
+  expect commit_count(play(impatient_school(4, stuck + [restart])).jobs) == 1
   expect not play(impatient_school(4, stuck)).jobs.any(job => job.report.ending is :dropped)
 }
 

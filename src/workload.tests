@@ -1,15 +1,14 @@
 // Whole runs, with several schedulers at once, judged by the audit.
-import ./audit
+import ./messages
+import ./playing { play, play_to_the_end, play_watched }
 import ./samples { ShortPatience }
 import ./scenario { Cue, Percent, has_distinct_names, is_proper }
 import ./simulation { Recording }
-import ./messages
 
-fn audited_run(school: School, faults: Faults, seed: u64) -> Recording {
+fn play_made_up(school: School, faults: Faults, seed: u64) -> Recording {
   scenario = scenario_for(school, faults, seed)
-  recording = simulation.run(scenario, seed, (_, _) => {})
-  expect audit.audit(scenario.resources, recording).violations == []
-  expect recording.dead_nodes.is_empty() and recording.unfinished_jobs() == 0
+  recording = play_to_the_end(scenario, seed)
+  expect recording.dead_nodes.is_empty()
   expect has_distinct_names(scenario.resources)
   expect recording.jobs.all(job => is_proper(scenario.resources, job.report.reading.job))
   recording
@@ -36,7 +35,7 @@ test "every rule holds, for any small school and any faults" (
   }
 
   faults = Faults { loss: chances[0], repeat: chances[1], crash: chances[2], delay, until: 150 }
-  _ = audited_run(school, faults, seed)
+  _ = play_made_up(school, faults, seed)
 }
 
 test "every rule holds with any patience, and only an undecided change outlasts it" (
@@ -60,7 +59,7 @@ test "every rule holds with any patience, and only an undecided change outlasts 
   }
 
   var deadlines = Map<Int, Int>(), last_heard = Map<Int, messages.Reply>()
-  recording = simulation.run(scenario, seed, (at, event) => match event {
+  recording = play_watched(scenario, seed, (at, event) => match event {
     :started(id, _) => deadlines[id] = at + patience
     :delivered(packet) => if packet.envelope is :to_scheduler(id, reply) { last_heard[id] = reply }
     :finished(id, report) => {
@@ -70,13 +69,12 @@ test "every rule holds with any patience, and only an undecided change outlasts 
     else => {}
   })
 
-  expect audit.audit(scenario.resources, recording).violations == []
   expect recording.stuck.all(stuck => stuck.awaited is not none)
 }
 
 test "a long, rough run has every kind of ending, and many commits" {
   faults = Faults { loss: 10, repeat: 10, crash: 1, delay: 3, until: 10_000 }
-  recording = audited_run(School {}, faults, u64(each(1..=3)))
+  recording = play_made_up(School {}, faults, u64(each(1..=3)))
   endings = recording.jobs.map(job => job.report.ending)
   expect endings.count(ending => ending is :decided(_, :committed)) * 5 > endings.size
   expect endings.has(:viewed) and endings.any(ending => ending is :blocked(_))
@@ -93,7 +91,7 @@ test "a long, rough run has every kind of ending, and many commits" {
 
 test "a scheduler who works alone on a sound network is never aborted" {
   faults = Faults { repeat: 20, until: 2000 }
-  recording = audited_run(School { schedulers: 1 }, faults, u64(each(1..=5)))
+  recording = play_made_up(School { schedulers: 1 }, faults, u64(each(1..=5)))
   expect not recording.jobs.any(job => job.report.ending is :decided(_, :aborted(_)))
   expect recording.shards.all(shard => shard.outcomes.all((_, outcome) => outcome is :committed))
 }
@@ -108,9 +106,7 @@ test "every job finishes although everyone's coordinator dies for good" (
   for edit desk in scenario.desks { desk.home = 0 }
   scenario.cues.push(Cue { at, action: :crash(0) })
 
-  recording = simulation.run(scenario, seed, (_, _) => {})
-  expect audit.audit(scenario.resources, recording).violations == []
-  expect recording.dead_nodes == [0] and recording.unfinished_jobs() == 0
+  expect play_to_the_end(scenario, seed).dead_nodes == [0]
 }
 
 test "nodes that die for good hold up only the work that needs their slots" (
@@ -124,8 +120,7 @@ test "nodes that die for good hold up only the work that needs their slots" (
     scenario.cues.push(Cue { at, action: :crash(Int(node) % scenario.node_names.size) })
   }
 
-  recording = simulation.run(scenario, seed, (_, _) => {})
-  expect audit.audit(scenario.resources, recording).violations == []
+  _ = play(scenario, seed)
 }
 
 test "made-up clocks are off in both directions, by no more than the skew" {
@@ -137,7 +132,7 @@ const usual_faults = Faults { loss: 10, repeat: 10, crash: 1, delay: 5, until: 1
 
 // The parts of each committed job. No job, committed or not, may have more than the school allows.
 fn committed_parts(school: School, faults: Faults, seed: u64) -> List<List<Move>> {
-  audited_run(school, faults, seed).jobs.filter_map(job => {
+  play_made_up(school, faults, seed).jobs.filter_map(job => {
     :moves(parts) = job.report.reading.job else return none
     expect 1 <= parts.size <= school.parts
     if job.report.ending is :decided(_, :committed) { parts } else { none }
