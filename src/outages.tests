@@ -1,9 +1,9 @@
 // Scripts in which nodes go down and come back at any step of any job, for any length of time.
 import ./playing { commit_count, play, play_watched }
-import ./samples { two_campuses }
-import ./scenario { Faults, Scenario }
+import ./samples { ann_books_art, impatient_school, rooms_die, school, two_campuses, view_at }
+import ./scenario { Cue, Faults, Patience, Scenario }
 import ./script
-import ./simulation { Party }
+import ./simulation { Event, Party, Recording }
 
 // Which of three schedulers, teachers or rooms, and which of four nodes.
 pub type Third = Int where 0 <= it < 3
@@ -90,6 +90,58 @@ test "an outage's length costs nothing if the one node that's left crashes at ev
     ((ticks_later, deed)) => Line { is_much_later: false, ticks_later, deed }
   )
   expect_cheap_and_prompt(Story { lines, tempers: [:patient; 3], weather: :no_memory }, seed: 0)
+}
+
+// Plays a run that has only enough events for a few parties to ask in vain for 2,000 timeouts.
+fn play_cheaply(scenario: Scenario, watch: fn(Int, Event)) -> Recording {
+  var event_count = 0
+  play_watched(scenario, 1, (at, event) => {
+    event_count += 1
+    expect event_count < 25_000
+    watch(at, event)
+  })
+}
+
+test "a booking commits soon after the longest outage, of a shard or of the network" {
+  end = 1_000_000_000_000
+  outage = [Cue { at: each(10, 14), action: :crash(1) }, Cue { at: end, action: :restart(1) }]
+  rough = Faults { loss: 30, repeat: 30, crash: 10, delay: 5, until: end }
+  scenario = each(
+    school([ann_books_art] + outage),
+    Scenario { ..school([ann_books_art] + outage), faults: rough },
+    Scenario { ..school([ann_books_art]), faults: Faults { loss: 100, until: end } },
+  )
+
+  jobs = play_cheaply(scenario, (_, _) => {}).jobs
+  expect commit_count(jobs) == 1 and end < jobs[0].ended_at < end + 100
+}
+
+test "a run lasts until the longest patience runs out, at a bounded cost" {
+  patience = 1_000_000_000_000
+  (death, dropped_at, unfinished) = each((0, some(10 + patience), 1), (14, none, 2))
+  cues = [ann_books_art, Cue { at: death, action: :crash(1) }, view_at(20, 1)]
+
+  var ran_out_at: Int? = none
+  recording = play_cheaply(impatient_school(patience, cues), (at, event) => {
+    if event is :lost_patience(_) { ran_out_at = at }
+  })
+
+  expect ran_out_at == 10 + patience and recording.jobs.first()?.ended_at == dropped_at
+  expect recording.unfinished_jobs() == unfinished
+}
+
+test "a long queue of stuck jobs costs little more than one, and each waits its whole patience" {
+  patience: Patience = each(400_000, 1_000_000_000_000)
+  cues = [rooms_die] + List.filled(300, ann_books_art)
+  jobs = play_cheaply(impatient_school(patience, cues), (_, _) => {}).jobs
+  expect jobs.map(job => job.ended_at) == List.filled_by(300, n => 10 + (n + 1) * patience)
+}
+
+test "a job that's resting until its deadline still ends soon after its shard is back" {
+  back_at = 2_500_000_000
+  cues = [rooms_die, Cue { at: back_at, action: :restart(1) }] + List.filled(3, ann_books_art)
+  [_, _, last] = play(impatient_school(1_000_000_000, cues)).jobs else panic("three jobs end")
+  expect last.report.ending is :decided(_, :committed) and last.ended_at < back_at + 20
 }
 
 // The ticks at which the first scheduler times out.

@@ -1,7 +1,7 @@
 // Slots, changes and scenarios for the tests. Node 0 has the teachers, and node 1 has the rooms.
 import ./messages { Abort, Envelope }
 import ./moves { Move, Place }
-import ./scenario { Cue, Desk, Resource, Scenario, Ticks, view_of }
+import ./scenario { Cue, Desk, Patience, Resource, Scenario, Ticks, view_of }
 import ./timetable {
   Access, Booking, Change, Lesson, LessonId, SchedulerId, Slot, Stamp, never_booked,
 }
@@ -50,6 +50,13 @@ pub fn school(cues: [Cue]) -> Scenario {
   }
 }
 
+// Ann has this patience, and bob has none.
+pub fn impatient_school(patience: Patience, cues: [Cue]) -> Scenario {
+  var scenario = school(cues)
+  scenario.desks[0].patience = patience
+  scenario
+}
+
 pub fn move_at(at: Ticks, who: SchedulerId, name: Str, from: Place?, to: Place?) -> Cue {
   Cue { at, action: :assign(who, :moves([Move { lesson: name, from, to }])) }
 }
@@ -61,6 +68,9 @@ pub fn view_at(at: Ticks, who: SchedulerId) -> Cue {
 pub const ada_in_hall = Place { teacher: ada, room: hall }
 pub const ben_in_hall = Place { teacher: ben, room: hall }
 pub const ben_in_lab = Place { teacher: ben, room: lab }
+
+pub const ann_books_art = move_at(10, 0, "Art", none, ada_in_hall)
+pub const rooms_die = Cue { at: 0, action: :crash(1) }
 
 // The start of a script. Either campus can be down while Ada and Ben teach on the other.
 pub const two_campuses = """

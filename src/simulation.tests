@@ -1,9 +1,11 @@
 import ./playing { commit_count, play }
-import ./samples { ada, ada_in_hall, ben_in_hall, hall, lesson, move_at, school, view_at }
+import ./samples {
+  ada, ann_books_art, ben_in_hall, hall, impatient_school, lesson, move_at, rooms_die, school,
+  view_at,
+}
 import ./scenario { ClockError, Cue, Faults, Patience }
 
-const book_art = move_at(10, 0, "Art", none, ada_in_hall)
-const race: List<Cue> = [book_art, move_at(10, 1, "Biology", none, ben_in_hall)]
+const race: List<Cue> = [ann_books_art, move_at(10, 1, "Biology", none, ben_in_hall)]
 const rough = Faults { loss: 30, repeat: 30, crash: 10, delay: 5, until: 2000 }
 
 fn events_of(scenario: Scenario, seed: u64) -> List<(Int, Event)> {
@@ -13,9 +15,9 @@ fn events_of(scenario: Scenario, seed: u64) -> List<(Int, Event)> {
 }
 
 test "with no faults, a change takes six ticks and no timeouts" {
-  recording = play(school([book_art]))
+  recording = play(school([ann_books_art]))
   expect commit_count(recording.jobs) == 1 and recording.jobs[0].ended_at == 16
-  expect not events_of(school([book_art]), 1).any(((_, event)) => event is :timed_out(_))
+  expect not events_of(school([ann_books_art]), 1).any(((_, event)) => event is :timed_out(_))
 }
 
 test "exactly one of two schedulers gets the room, whatever the network does" {
@@ -30,7 +32,7 @@ test "a seed replays its run, and another seed doesn't" {
 }
 
 test "a change commits although its coordinator dies for good, at any tick" {
-  recording = play(school([book_art, Cue { at: each(10..=17), action: :crash(2) }]))
+  recording = play(school([ann_books_art, Cue { at: each(10..=17), action: :crash(2) }]))
   expect commit_count(recording.jobs) == 1 and recording.dead_nodes == [2]
   for slot in [ada, hall] {
     expect recording.shards[slot.node].histories[slot].newest().booking
@@ -39,7 +41,7 @@ test "a change commits although its coordinator dies for good, at any tick" {
 }
 
 test "jobs wait for a shard that's down, and a run ends if it never comes back" {
-  stuck = [book_art, view_at(11, 0), Cue { at: 14, action: :crash(1) }]
+  stuck = [ann_books_art, view_at(11, 0), Cue { at: 14, action: :crash(1) }]
   expect play(school(stuck)).unfinished_jobs() == 2
 
   recording = play(school(stuck + [Cue { at: 5000, action: :restart(1) }]))
@@ -47,32 +49,14 @@ test "jobs wait for a shard that's down, and a run ends if it never comes back" 
 }
 
 test "a scripted crash outlasts one that came by chance" {
-  cues = [book_art, Cue { at: 12, action: :crash(1) }]
+  cues = [ann_books_art, Cue { at: 12, action: :crash(1) }]
   scenario = Scenario { ..school(cues), faults: Faults { crash: 100, until: 12 } }
   expect play(scenario, seed: u64(each(0..10))).dead_nodes == [1]
 }
 
 test "a run ends even if every message is lost for a while" {
-  scenario = Scenario { ..school([book_art]), faults: Faults { loss: 100, until: 3000 } }
+  scenario = Scenario { ..school([ann_books_art]), faults: Faults { loss: 100, until: 3000 } }
   expect play(scenario).jobs[0].ended_at > 3000
-}
-
-test "however long any outage lasts, its cost is bounded, and the work ends soon after it" {
-  end = 1_000_000_000_000
-  outage = [Cue { at: each(10, 14), action: :crash(1) }, Cue { at: end, action: :restart(1) }]
-  scenario = each(
-    school([book_art] + outage),
-    Scenario { ..school([book_art] + outage), faults: Faults { ..rough, until: end } },
-    Scenario { ..school([book_art]), faults: Faults { loss: 100, until: end } },
-  )
-
-  var event_count = 0
-  recording = run(scenario, 1, (_, _) => {
-    event_count += 1
-    expect event_count < 2_000_000
-  })
-
-  expect commit_count(recording.jobs) == 1 and end < recording.jobs[0].ended_at < end + 100
 }
 
 // The rules are only tested against the faults that the simulator really has.
@@ -87,7 +71,7 @@ test "each message arrives once, unless it's counted as lost or repeated" (seed:
 
 test "a crash can come before, between or after the messages of a step" {
   // The office crashes as the change reaches it, so its first two prepares are cut short.
-  scenario = Scenario { ..school([book_art]), faults: Faults { crash: 100, until: 2000 } }
+  scenario = Scenario { ..school([ann_books_art]), faults: Faults { crash: 100, until: 2000 } }
   var counts = Set<Int>()
   for seed in 0..30 {
     events = events_of(scenario, u64(seed))
@@ -102,74 +86,30 @@ test "a crash can come before, between or after the messages of a step" {
   expect counts == Set.of([0, 1, 2])
 }
 
-fn impatient_school(patience: Patience, cues: [Cue]) -> Scenario {
-  var scenario = school(cues)
-  scenario.desks[0].patience = patience
-  scenario
-}
-
-const rooms_die = Cue { at: 0, action: :crash(1) }
-
 test "each job gets its whole patience from its own start, whatever her clock says" (
   clock_error: ClockError,
 ) {
-  var scenario = impatient_school(7, [rooms_die, book_art, view_at(11, 0), view_at(100, 0)])
+  var scenario = impatient_school(7, [rooms_die, ann_books_art, view_at(11, 0), view_at(100, 0)])
   scenario.desks[0].clock_error = clock_error
   expect play(scenario).jobs.map(job => (job.ended_at, job.report.ending))
     == [17, 24, 107].map(at => (at, scheduler.Ending.dropped))
 }
 
 test "a job's deadline doesn't touch the next one" {
-  cues = [book_art, Cue { at: 17, action: :crash(1) }, view_at(20, 0)]
+  cues = [ann_books_art, Cue { at: 17, action: :crash(1) }, view_at(20, 0)]
   expect play(impatient_school(20, cues)).jobs.map(job => job.ended_at) == [16, 40]
 }
 
 test "a job is dropped only until its change has been submitted" {
   patience: Patience = each(1..=7)
-  [job] = play(impatient_school(patience, [book_art])).jobs else panic("it ends once")
+  [job] = play(impatient_school(patience, [ann_books_art])).jobs else panic("it ends once")
   expect (job.report.ending is :dropped) == (patience == 1)
   expect job.ended_at == if patience == 1 { 11 } else { 16 }
 }
 
 test "a change that a dead shard may have voted for isn't dropped" {
-  stuck = [book_art, Cue { at: each(13..=15), action: :crash(1) }]
+  stuck = [ann_books_art, Cue { at: each(13..=15), action: :crash(1) }]
   restart = Cue { at: 5000, action: :restart(1) }
   expect commit_count(play(impatient_school(4, stuck + [restart])).jobs) == 1
   expect not play(impatient_school(4, stuck)).jobs.any(job => job.report.ending is :dropped)
-}
-
-test "a run lasts until the longest patience runs out, at a bounded cost" {
-  patience = 1_000_000_000_000
-  (death, dropped_at, unfinished) = each((0, some(10 + patience), 1), (14, none, 2))
-  cues = [book_art, Cue { at: death, action: :crash(1) }, view_at(20, 1)]
-
-  var event_count = 0, ran_out_at: Int? = none
-  recording = run(impatient_school(patience, cues), 1, (at, event) => {
-    event_count += 1
-    expect event_count < 2_000_000
-    if event is :lost_patience(_) { ran_out_at = at }
-  })
-
-  expect ran_out_at == 10 + patience and recording.jobs.first()?.ended_at == dropped_at
-  expect recording.unfinished_jobs() == unfinished
-}
-
-test "a long queue of stuck jobs costs little more than one, and each waits its whole patience" {
-  patience: Patience = each(400_000, 1_000_000_000_000)
-  var event_count = 0
-  cues = [rooms_die] + List.filled(300, book_art)
-  recording = run(impatient_school(patience, cues), 1, (_, _) => {
-    event_count += 1
-    expect event_count < 500_000
-  })
-
-  expect recording.jobs.map(job => job.ended_at)
-    == List.filled_by(300, n => 10 + (n + 1) * patience)
-}
-
-test "a job that's resting until its deadline still ends soon after its shard is back" {
-  back_at = 2_500_000_000
-  cues = [rooms_die, Cue { at: back_at, action: :restart(1) }] + List.filled(3, book_art)
-  [_, _, last] = play(impatient_school(1_000_000_000, cues)).jobs else panic("three jobs end")
-  expect last.report.ending is :decided(_, :committed) and last.ended_at < back_at + 20
 }
