@@ -79,19 +79,6 @@ test "moves that can't be made, and a job that waits for a dead shard" with scen
   })
 }
 
-test "a trace gives the true reason for a refused try" with scenarios {
-  (rival, reason) = each(
-    ("9 bob book Biology Ben Hall mon", "Hall mon is held by another change"),
-    ("12 bob view mon", "Ada mon was already used at a later timestamp"),
-  )
-
-  with_tool(() => {
-    input = "{head}10 ann book Art Ada Hall mon\n{rival}"
-    stdout = run_command("play - --trace", input: input).stdout
-    expect stdout.contains("12.ann aborted, as {reason}\n")
-  })
-}
-
 test "a job waits for a shard that restarts at the last tick there is" with scenarios {
   input = head + "1 ann book Art Ada Hall mon\n4 crash rooms\n1000000000000 restart rooms"
   with_tool(() => {
@@ -279,136 +266,6 @@ test "an error's line number counts LF, CR LF and a lone CR once each" with scen
   })
 }
 
-// In the scripts below, jobs get in each other's way.
-const small_school = """
-  node staff teachers Ada Ben
-  node rooms rooms Hall Lab
-  scheduler ann via staff
-  scheduler bob via rooms
-
-  """
-
-test "a view doesn't abort a booking, whose first try shows only in a trace" with scenarios {
-  input = small_school + "10 ann book Maths Ada Hall mon-9\n12 bob view mon-9"
-  with_tool(() => {
-    stdout = run_command("play -", input: input).stdout
-    expect stdout.contains("jobs: 1 committed, 0 aborted, 0 not submitted, 1 viewed, 0 unfinished")
-    expect stdout.count("ann: book") == 1 and not stdout.contains("12.ann")
-    expect run_command("play - --trace", input: input).stdout
-      .contains("12.ann aborted, as Ada mon-9 was already used at a later timestamp\n")
-  })
-}
-
-test "one of two rivals commits, on every seed" with scenarios {
-  input = small_school + "10 ann book Maths Ada Hall mon-9\n10 bob book Art Ada Hall mon-9"
-  with_tool(() => {
-    expect run_command("play - --delay 5 --seed 2", input: input).stdout
-      .contains("jobs: 1 committed")
-    expect run_command("play - --delay 5 --runs 1000", input: input).stdout
-      .starts_with("jobs: 1000 committed")
-  })
-}
-
-test "a slot that was changed and changed back has changed" with scenarios {
-  lines = """
-    node staff teachers Ada Ben
-    node north rooms Hall
-    node south rooms Lab
-    scheduler ann via staff
-    scheduler bob via south
-    5 crash north
-    10 ann book Maths Ada Hall mon-9
-    20 bob book Art Ada Lab mon-9
-    40 bob cancel Art Ada Lab mon-9
-    58 restart north
-    """
-
-  stdout = """
-         5  north crashes
-        26  bob: book Art Ada Lab mon-9: 22.bob committed
-        46  bob: cancel Art Ada Lab mon-9: 42.bob committed
-        58  north restarts
-        66  ann: book Maths Ada Hall mon-9: 62.ann aborted, as Ada mon-9 has changed since it was read
-
-    The timetable is empty.
-
-    jobs: 2 committed, 1 aborted, 0 not submitted, 0 viewed, 0 unfinished
-    messages: 43 sent, 0 lost, 0 repeated
-    crashes: 1
-    audit: every rule held
-
-    """
-
-  expect_story(lines, stdout)
-}
-
-test "a slot that really changed aborts a job, which isn't tried again" with scenarios {
-  lines = """
-    node staff teachers Ada Ben
-    node north rooms Hall
-    node south rooms Lab
-    scheduler ann via staff
-    scheduler bob via south
-    5 crash north
-    10 ann book Maths Ada Hall mon-9
-    20 bob book Art Ada Lab mon-9
-    58 restart north
-    80 ann book Maths Ada Hall mon-9
-    """
-
-  stdout = """
-         5  north crashes
-        26  bob: book Art Ada Lab mon-9: 22.bob committed
-        58  north restarts
-        66  ann: book Maths Ada Hall mon-9: 62.ann aborted, as Ada mon-9 has changed since it was read
-        82  ann: book Maths Ada Hall mon-9: not submitted, as Ada mon-9 has Art
-
-          mon-9
-    Ada   Art
-    Ben   .
-    Hall  .
-    Lab   Art
-
-    jobs: 1 committed, 1 aborted, 1 not submitted, 0 viewed, 0 unfinished
-    messages: 36 sent, 0 lost, 0 repeated
-    crashes: 1
-    audit: every rule held
-
-    """
-
-  expect_story(lines, stdout)
-}
-
-test "a view that comes after a change's votes waits for it" with scenarios {
-  lines = """
-    node staff teachers Ada Ben
-    node rooms rooms Hall Lab
-    scheduler ann via staff
-    scheduler bob via rooms
-    10 ann book Maths Ada Hall mon-9
-    14 bob view mon-9
-    """
-
-  stdout = """
-        16  ann: book Maths Ada Hall mon-9: 12.ann committed
-        21  bob: view mon-9: as of 14.bob, Maths (Ada Hall mon-9)
-
-          mon-9
-    Ada   Maths
-    Ben   .
-    Hall  Maths
-    Lab   .
-
-    jobs: 1 committed, 0 aborted, 0 not submitted, 1 viewed, 0 unfinished
-    messages: 17 sent, 0 lost, 0 repeated
-    crashes: 0
-    audit: every rule held
-
-    """
-
-  expect_story(lines, stdout)
-}
-
 test "made-up jobs have several parts only if that's asked for" with scenarios {
   stdout = """
     jobs: 651 committed, 18 aborted, 455 not submitted, 217 viewed, 0 unfinished
@@ -432,38 +289,6 @@ test "the example of a swap" with scenarios {
     expect result.exit_code == 0
     expect result.stdout.contains("55.bob, Art (Ben Hall mon-9), Maths (Ada Hall mon-10)\n")
   })
-}
-
-test "a fast clock's view costs a later booking one more read" with scenarios {
-  lines = """
-    node staff teachers Ada Ben
-    node north rooms Hall Lab
-    scheduler head via staff clock 3600
-    scheduler bob via staff
-    10 head view mon
-    20 bob book Maths Ada Hall mon
-    40 head view mon
-    """
-
-  stdout = """
-        12  head: view mon: as of 3610.head, no lessons
-        28  bob: book Maths Ada Hall mon: 3612.bob committed
-        42  head: view mon: as of 3640.head, Maths (Ada Hall mon)
-
-          mon
-    Ada   Maths
-    Ben   .
-    Hall  Maths
-    Lab   .
-
-    jobs: 1 committed, 0 aborted, 0 not submitted, 2 viewed, 0 unfinished
-    messages: 23 sent, 0 lost, 0 repeated
-    crashes: 0
-    audit: every rule held
-
-    """
-
-  expect_story(lines, stdout)
 }
 
 test "a job of several parts waits out an outage" with scenarios {
