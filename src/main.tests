@@ -1,7 +1,6 @@
 import server/scenarios { CommandResult, run_command }
 import ./moves { Place }
-import ./samples { ada_in_hall, hall, lab, move_at, school, two_campuses }
-import ./stories/telling { expect_story }
+import ./samples { ada_in_hall, hall, lab, move_at, school }
 import ./timetable { Stamp }
 
 const race: [u8] = embed "../examples/race.txt"
@@ -52,39 +51,6 @@ test "a trace shows the faults, and its seed replays it" with scenarios {
     for words in ["(lost)", "(node is down)", "times out", "restarts", "yes to", "prepare"] {
       expect first.stdout.contains(words)
     }
-  })
-}
-
-test "moves that can't be made, and a job that waits for a dead shard" with scenarios {
-  input = """
-    node staff teachers Ada
-    node rooms rooms Hall
-    scheduler ann via staff
-    0 ann cancel Art Ada Hall mon
-    0 ann book Art Ada Hall mon
-    0 ann book Biology Ada Hall mon
-    0 ann cancel Art Ada Hall mon
-    0 ann view mon
-    50 crash rooms
-    50 ann view mon
-    """
-
-  with_tool(() => {
-    lines = run_command("play -", input: input).stdout
-    expect lines.contains("ann: cancel Art Ada Hall mon: not submitted, as Ada mon is empty\n")
-    expect lines.contains("ann: book Biology Ada Hall mon: not submitted, as Ada mon has Art\n")
-    expect lines.contains(", no lessons\n") and lines.contains("The timetable is empty.\n")
-    expect lines.contains("2 committed, 0 aborted, 2 not submitted, 1 viewed, 1 unfinished\n")
-    expect lines.ends_with("still down: rooms\naudit: every rule held\n")
-  })
-}
-
-test "a job waits for a shard that restarts at the last tick there is" with scenarios {
-  input = head + "1 ann book Art Ada Hall mon\n4 crash rooms\n1000000000000 restart rooms"
-  with_tool(() => {
-    result = run_command("play -", input: input)
-    expect result.exit_code == 0
-    expect result.stdout.contains("ann: book Art Ada Hall mon: 3.ann committed\n")
   })
 }
 
@@ -216,56 +182,6 @@ test "a run that breaks a rule exits with 1, and a search names the first such s
   })
 }
 
-const head = """
-  node staff teachers Ada Ben Cy
-  node rooms rooms Hall Lab Studio
-  scheduler ann via staff
-  scheduler bob via rooms
-
-  """
-
-test "a script whose lines end in CR alone is played, although it begins with a comment"
-    with scenarios {
-  lines = """
-    # Monday
-    node staff teachers Ada Ben
-    node rooms rooms Hall Lab
-    scheduler ann via staff
-    scheduler bob via rooms
-    10 ann book Maths Ada Hall mon-9 # first
-    30 bob move Maths Ada Hall mon-9 to Ben Lab mon-9
-
-    """
-
-  stdout = """
-        16  ann: book Maths Ada Hall mon-9: 12.ann committed
-        36  bob: move Maths Ada Hall mon-9 to Ben Lab mon-9: 32.bob committed
-
-          mon-9
-    Ada   .
-    Ben   Maths
-    Hall  .
-    Lab   Maths
-
-    jobs: 2 committed, 0 aborted, 0 not submitted, 0 viewed, 0 unfinished
-    messages: 22 sent, 0 lost, 0 repeated
-    crashes: 0
-    audit: every rule held
-
-    """
-
-  expect_story(lines.replace("\n", "\r"), stdout)
-}
-
-test "an error's line number counts LF, CR LF and a lone CR once each" with scenarios {
-  input = "# Monday\rnode staff teachers Ada Ben\r\nnode rooms rooms Hall Lab\n"
-    + "scheduler ann via staff\r\r\n10 ann book Maths Ada Gym mon-9\r"
-  with_tool(() => {
-    expect run_command("play -", input: input)
-      == CommandResult { exit_code: 2, stderr: "lessons: line 6: there's no room called Gym\n" }
-  })
-}
-
 test "made-up jobs have several parts only if that's asked for" with scenarios {
   stdout = """
     jobs: 651 committed, 18 aborted, 455 not submitted, 217 viewed, 0 unfinished
@@ -289,69 +205,4 @@ test "the example of a swap" with scenarios {
     expect result.exit_code == 0
     expect result.stdout.contains("55.bob, Art (Ben Hall mon-9), Maths (Ada Hall mon-10)\n")
   })
-}
-
-test "a job of several parts waits out an outage" with scenarios {
-  lines = """
-    node staff teachers Ada Ben
-    node north rooms Hall Lab
-    scheduler ann via staff
-    10 ann book Maths Ada Hall mon and book Art Ben Lab mon
-    13 crash north
-    1000 restart north
-    """
-
-  stdout = """
-        13  north crashes
-      1000  north restarts
-      1006  ann: book Maths Ada Hall mon and book Art Ben Lab mon: 12.ann committed
-
-          mon
-    Ada   Maths
-    Ben   Art
-    Hall  Maths
-    Lab   Art
-
-    jobs: 1 committed, 0 aborted, 0 not submitted, 0 viewed, 0 unfinished
-    messages: 407 sent, 0 lost, 0 repeated
-    crashes: 1
-    audit: every rule held
-
-    """
-
-  expect_story(lines, stdout)
-}
-
-test "one stuck job doesn't hold up anyone else's" with scenarios {
-  lines = """
-    scheduler ann via staff
-    scheduler bob via staff
-    5 crash south
-    10 ann book Maths Ada Lab mon
-    1000 bob book Art Ben Hall p1
-    2000 bob book Art Ben Hall p2
-    3000 bob book Art Ben Hall p3
-    """
-
-  stdout = """
-         5  south crashes
-      1006  bob: book Art Ben Hall p1: 1002.bob committed
-      2006  bob: book Art Ben Hall p2: 2002.bob committed
-      3006  bob: book Art Ben Hall p3: 3002.bob committed
-
-          p1   p2   p3
-    Ada   .    .    .
-    Ben   Art  Art  Art
-    Hall  Art  Art  Art
-    Lab   .    .    .
-
-    jobs: 3 committed, 0 aborted, 0 not submitted, 0 viewed, 1 unfinished
-    messages: 937 sent, 0 lost, 0 repeated
-    crashes: 1
-    still down: south
-    audit: every rule held
-
-    """
-
-  expect_story(two_campuses + lines, stdout)
 }

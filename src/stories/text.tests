@@ -1,0 +1,38 @@
+// Stories of a script's text: its line endings and its odd characters.
+import server/scenarios
+import ./telling { ann_and_bob, expect_bad_script, expect_story, one_campus }
+
+test "a script whose lines end in CR alone is played, although it begins with a comment"
+    with scenarios {
+  lines = """
+    10 ann book Maths Ada Hall mon-9 # first
+    30 bob move Maths Ada Hall mon-9 to Ben Lab mon-9
+
+    """
+
+  stdout = """
+        16  ann: book Maths Ada Hall mon-9: 12.ann committed
+        36  bob: move Maths Ada Hall mon-9 to Ben Lab mon-9: 32.bob committed
+
+          mon-9
+    Ada   .
+    Ben   Maths
+    Hall  .
+    Lab   Maths
+
+    jobs: 2 committed, 0 aborted, 0 not submitted, 0 viewed, 0 unfinished
+    messages: 22 sent, 0 lost, 0 repeated
+    crashes: 0
+    audit: every rule held
+
+    """
+
+  input = "# Monday\n" + one_campus() + ann_and_bob + lines
+  expect_story(input.replace("\n", "\r"), stdout)
+}
+
+test "an error's line number counts LF, CR LF and a lone CR once each" with scenarios {
+  input = "# Monday\rnode staff teachers Ada Ben\r\nnode rooms rooms Hall Lab\n"
+    + "scheduler ann via staff\r\r\n10 ann book Maths Ada Gym mon-9\r"
+  expect_bad_script(input, "lessons: line 6: there's no room called Gym\n")
+}
