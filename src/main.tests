@@ -1,3 +1,4 @@
+// The command itself. What it makes of a script is tested in stories/, by subject.
 import server/scenarios { CommandResult, run_command }
 import ./moves { Place }
 import ./samples { ada_in_hall, hall, lab, move_at, school }
@@ -12,6 +13,25 @@ pub fn with_tool(scene: fn()) {
     scene()
   })
 }
+
+fn messages_sent(arguments: Str) -> Int {
+  (_, some(rest)) = run_command(arguments).stdout.cut_text("messages: ") else panic("no totals")
+  rest.cut(' ').0.to_int() else panic("no count")
+}
+
+// No script can break a rule, so this plays a race in which bob gives a room as his teacher. The
+// audit objects if he wins it.
+fn main_with_a_bad_job() -> u8 {
+  options = cli.read<Options>("lessons") catch e { return cli.report(e) }
+  cues = [
+    move_at(10, 0, "Art", none, ada_in_hall),
+    move_at(14, 1, "Biology", none, Place { teacher: lab, room: hall }),
+  ]
+
+  simulate_all(:scripted(Scenario { ..school(cues), faults: Faults { delay: 9 } }), options)
+}
+
+// The examples.
 
 test "the example script" with scenarios {
   stdout = """
@@ -42,6 +62,17 @@ test "the example script" with scenarios {
   })
 }
 
+test "the example of a swap" with scenarios {
+  with_tool(() => {
+    scenarios.write_file("swap.txt", swap_example)
+    result = run_command("play swap.txt")
+    expect result.exit_code == 0
+    expect result.stdout.contains("55.bob, Art (Ben Hall mon-9), Maths (Ada Hall mon-10)\n")
+  })
+}
+
+// Seeds.
+
 test "a trace shows the faults, and its seed replays it" with scenarios {
   with_tool(() => {
     command = "play race.txt --trace --loss 30 --repeat 30 --crash 10 --delay 4 --seed"
@@ -64,11 +95,6 @@ test "a made-up run replays from its seed" with scenarios {
   })
 }
 
-fn messages_sent(arguments: Str) -> Int {
-  (_, some(rest)) = run_command(arguments).stdout.cut_text("messages: ") else panic("no totals")
-  rest.cut(' ').0.to_int() else panic("no count")
-}
-
 test "many runs are the single runs of the seeds in turn" with scenarios {
   with_tool(() => {
     command = each("random --until 300", "play race.txt --loss 30")
@@ -77,6 +103,23 @@ test "many runs are the single runs of the seeds in turn" with scenarios {
     expect run_command("{command} --runs 3").stdout.ends_with("audit: every rule held in 3 runs\n")
   })
 }
+
+// Any change to the nodes, the schedulers or the simulator's draws is likely to show here.
+test "the first three seeds have the totals that they had" with scenarios {
+  stdout = """
+    jobs: 651 committed, 18 aborted, 455 not submitted, 217 viewed, 0 unfinished
+    messages: 30882 sent, 3051 lost, 2827 repeated
+    crashes: 216
+    audit: every rule held in 3 runs
+
+    """
+
+  with_tool(() => {
+    expect run_command("random --runs 3") == CommandResult { stdout }
+  })
+}
+
+// Options.
 
 test "the faults are by default as README.md gives them, and each option changes its own"
     with scenarios {
@@ -101,6 +144,8 @@ test "the faults are by default as README.md gives them, and each option changes
   })
 }
 
+// Exit codes, and what the audit prints.
+
 test "bad input exits with 2" with scenarios {
   with_tool(() => {
     expect run_command("play x")
@@ -118,28 +163,6 @@ test "bad input exits with 2" with scenarios {
   })
 }
 
-test "no name in a script can send a control character to the terminal" with scenarios {
-  lines = """
-    node staff~ teachers Ada~
-    node rooms~ rooms Hall~
-    scheduler ann~ via staff~
-    1 ann~ book Art~ Ada~ Hall~ mon~
-    1 ann~ book Art~ Ada~ Hall~ mon~
-    1 ann~ view mon~
-    50 crash rooms~
-    """
-
-  control = each("\u{1b}", "\u{8}", "\u{9b}", "\u{202e}")
-  input = lines.replace("~", control)
-  with_tool(() => {
-    expect run_command("play - --trace", input: input).stdout
-      == run_command("play - --trace", input: lines).stdout.replace("~", "\u{fffd}")
-  })
-
-  expect verdict_text(Names(script.parse(input)), Verdict { violations: [:left_in_doubt(0)] })
-    == "audit: BROKEN: staff\u{fffd} was left in doubt\n"
-}
-
 test "a broken rule is reported" {
   names = Names(script.parse("node rooms\nscheduler ann via rooms"))
   verdict = Verdict {
@@ -150,16 +173,11 @@ test "a broken rule is reported" {
     == "audit: BROKEN: 4.ann was both committed and aborted\naudit: BROKEN: rooms was left in doubt\n"
 }
 
-// No script can break a rule, so this plays a race in which bob gives a room as his teacher. The
-// audit objects if he wins it.
-fn main_with_a_bad_job() -> u8 {
-  options = cli.read<Options>("lessons") catch e { return cli.report(e) }
-  cues = [
-    move_at(10, 0, "Art", none, ada_in_hall),
-    move_at(14, 1, "Biology", none, Place { teacher: lab, room: hall }),
-  ]
-
-  simulate_all(:scripted(Scenario { ..school(cues), faults: Faults { delay: 9 } }), options)
+test "a broken rule's report has no control character from a name" {
+  control = each("\u{1b}", "\u{8}", "\u{9b}", "\u{202e}")
+  names = Names(script.parse("node staff{control}"))
+  expect verdict_text(names, Verdict { violations: [:left_in_doubt(0)] })
+    == "audit: BROKEN: staff\u{fffd} was left in doubt\n"
 }
 
 test "a run that breaks a rule exits with 1, and a search names the first such seed"
@@ -179,30 +197,5 @@ test "a run that breaks a rule exits with 1, and a search names the first such s
     searched = run_command("random --seed {good} --runs 12")
     expect searched.exit_code == 1 and searched.stdout.starts_with("audit: BROKEN: ")
     expect searched.stdout.ends_with("put --seed {good + later} --trace in place of --runs.\n")
-  })
-}
-
-test "made-up jobs have several parts only if that's asked for" with scenarios {
-  stdout = """
-    jobs: 651 committed, 18 aborted, 455 not submitted, 217 viewed, 0 unfinished
-    messages: 30882 sent, 3051 lost, 2827 repeated
-    crashes: 216
-    audit: every rule held in 3 runs
-
-    """
-
-  with_tool(() => {
-    expect run_command("random --runs 3") == CommandResult { stdout }
-    expect run_command("random --runs 3 --parts 1") == CommandResult { stdout }
-    expect run_command("random --until 1000 --trace --parts 2").stdout.contains(" and move ")
-  })
-}
-
-test "the example of a swap" with scenarios {
-  with_tool(() => {
-    scenarios.write_file("swap.txt", swap_example)
-    result = run_command("play swap.txt")
-    expect result.exit_code == 0
-    expect result.stdout.contains("55.bob, Art (Ben Hall mon-9), Maths (Ada Hall mon-10)\n")
   })
 }

@@ -1,5 +1,6 @@
 // Stories of jobs that have several parts.
-import server/scenarios
+import server/scenarios { run_command }
+import ../main { with_tool }
 import ./telling { ann_and_bob, expect_bad_script, expect_story, one_campus }
 
 const school = one_campus(teachers: "Ada Ben Cy")
@@ -242,4 +243,11 @@ test "a line can't end in a joining `and`" with scenarios {
 
   stderr = "lessons: line 7: expected book, move or cancel after `and`\n"
   expect_bad_script(school + ann_and_bob + lines, stderr)
+}
+
+test "made-up jobs have several parts only if that's asked for" with scenarios {
+  with_tool(() => {
+    expect run_command("random --runs 3 --parts 1") == run_command("random --runs 3")
+    expect run_command("random --until 1000 --trace --parts 2").stdout.contains(" and move ")
+  })
 }

@@ -1,5 +1,6 @@
 // Stories of a script's text: its line endings and its odd characters.
-import server/scenarios
+import server/scenarios { run_command }
+import ../main { with_tool }
 import ./telling { ann_and_bob, expect_bad_script, expect_story, one_campus }
 
 test "a script whose lines end in CR alone is played, although it begins with a comment"
@@ -35,4 +36,23 @@ test "an error's line number counts LF, CR LF and a lone CR once each" with scen
   input = "# Monday\rnode staff teachers Ada Ben\r\nnode rooms rooms Hall Lab\n"
     + "scheduler ann via staff\r\r\n10 ann book Maths Ada Gym mon-9\r"
   expect_bad_script(input, "lessons: line 6: there's no room called Gym\n")
+}
+
+test "no name in a script can send a control character to the terminal" with scenarios {
+  lines = """
+    node staff~ teachers Ada~
+    node rooms~ rooms Hall~
+    scheduler ann~ via staff~
+    1 ann~ book Art~ Ada~ Hall~ mon~
+    1 ann~ book Art~ Ada~ Hall~ mon~
+    1 ann~ view mon~
+    50 crash rooms~
+    """
+
+  control = each("\u{1b}", "\u{8}", "\u{9b}", "\u{202e}")
+  input = lines.replace("~", control)
+  with_tool(() => {
+    expect run_command("play - --trace", input: input).stdout
+      == run_command("play - --trace", input: lines).stdout.replace("~", "\u{fffd}")
+  })
 }
