@@ -119,6 +119,35 @@ test "the first three seeds have the totals that they had" with scenarios {
   })
 }
 
+test "a seed with parts and a patience has the timetable that it had" with scenarios {
+  stdout = """
+                 p1   p2   p3   p4   p5
+    c1-teacher1  L24  L13  L24  .    .
+    c1-teacher2  L26  .    L4   .    .
+    c1-teacher3  .    .    L24  .    L8
+    c1-room1     L16  L13  .    .    .
+    c1-room2     .    L21  .    .    L18
+    c1-room3     .    .    L4   .    L8
+    c2-teacher1  .    .    .    L25  .
+    c2-teacher2  L16  .    .    L11  L18
+    c2-teacher3  .    L21  .    .    .
+    c2-room1     L24  .    .    L11  .
+    c2-room2     L26  .    L24  .    .
+    c2-room3     .    .    L24  L25  .
+
+    jobs: 39 committed, 3 aborted, 15 not submitted, 5 viewed, 0 unfinished, 31 dropped
+    messages: 2236 sent, 212 lost, 212 repeated
+    crashes: 14
+    audit: every rule held
+
+    """
+
+  with_tool(() => {
+    expect run_command("random --seed 7 --parts 4 --patience 90 --until 2000")
+      == CommandResult { stdout }
+  })
+}
+
 // Options.
 
 test "the faults are by default as README.md gives them, and each option changes its own"
@@ -141,6 +170,13 @@ test "the faults are by default as README.md gives them, and each option changes
 
     expect run_command("random --until 0").stdout.contains("messages: 0 sent")
     expect messages_sent("random --until 500 --delay 50") * 2 < messages_sent("random --until 500")
+  })
+}
+
+test "a trace can't be of several runs" with scenarios {
+  with_tool(() => {
+    result = run_command("random --trace --runs 2")
+    expect result.exit_code == 2 and result.stdout == "" and result.stderr.contains("--trace")
   })
 }
 

@@ -310,6 +310,51 @@ test "a job outlasts its patience while its change is undecided" with scenarios 
   expect_story(two_campuses + lines, stdout)
 }
 
+test "a view is dropped on time in the longest outage, and a change outwaits it" with scenarios {
+  lines = """
+    scheduler ann via staff
+    scheduler bob via staff patience 1000000000
+    10 ann book Maths Ada Lab mon
+    13 crash south
+    20 bob view mon
+    20 bob book Art Ben Hall mon
+    1000000000000 restart south
+    """
+
+  stdout = """
+        13  south crashes
+    1000000020  bob: view mon: dropped as too slow, with nothing changed
+    1000000026  bob: book Art Ben Hall mon: 1000000022.bob committed
+    1000000000000  south restarts
+    1000000000003  ann: book Maths Ada Lab mon: 12.ann committed
+
+          mon
+    Ada   Maths
+    Ben   Art
+    Hall  Art
+    Lab   Maths
+
+    jobs: 2 committed, 0 aborted, 0 not submitted, 0 viewed, 0 unfinished, 1 dropped
+    messages: 10101 sent, 0 lost, 0 repeated
+    crashes: 1
+    audit: every rule held
+
+    """
+
+  expect_story(two_campuses + lines, stdout)
+}
+
+test "a patience can't come before a clock" with scenarios {
+  lines = """
+    scheduler ann via staff clock -5 patience 18
+    scheduler bob via staff patience 18 clock -5
+    10 ann view mon
+    """
+
+  stderr = "lessons: line 5: expected scheduler NAME via NODE [clock TICKS] [patience TICKS]\n"
+  expect_bad_script(two_campuses + lines, stderr)
+}
+
 test "a patience of 0 is a bad script" with scenarios {
   lines = """
     scheduler ann via staff patience 1000000000000

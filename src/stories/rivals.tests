@@ -15,6 +15,25 @@ test "one of two rivals commits, on every seed" with scenarios {
   })
 }
 
+test "one of two rivals with crossing parts commits, on each of 200 rough seeds" with scenarios {
+  lines = """
+    scheduler ann via north clock -40
+    scheduler bob via south clock 40
+    10 ann book Maths Ada Hall mon and book Art Ben Lab mon
+    10 bob book Music Ben Hall mon and book Drama Ada Lab mon
+    """
+
+  stdout = """
+    jobs: 200 committed, 48 aborted, 152 not submitted, 0 viewed, 0 unfinished
+    messages: 28771 sent, 8620 lost, 4038 repeated
+    crashes: 887
+    audit: every rule held in 200 runs
+
+    """
+
+  expect_story(two_campuses + lines, stdout, "--loss 30 --repeat 20 --crash 5 --delay 4 --runs 200")
+}
+
 test "a slot that really changed aborts a job, which isn't tried again" with scenarios {
   lines = """
     scheduler ann via staff
@@ -103,6 +122,64 @@ test "a view doesn't abort a booking, whose first try shows only in a trace" wit
   })
 }
 
+test "a trace shows a retry being offered to its shards in turn" with scenarios {
+  lines = """
+    scheduler ann via staff
+    scheduler bob via north
+    10 ann book Maths Ada Hall mon
+    12 bob view mon
+    """
+
+  stdout = """
+        10  ann starts: book Maths Ada Hall mon
+        11  ann -> staff: look at 1 slot as of 10.ann
+        11  ann -> north: look at 1 slot as of 10.ann
+        12  bob starts: view mon
+        12  staff -> ann: 1 slot as of 10.ann
+        12  north -> ann: 1 slot as of 10.ann
+        13  bob -> staff: look at 1 slot as of 12.bob
+        13  bob -> north: look at 1 slot as of 12.bob
+        13  ann -> staff: submit 12.ann
+        14  staff -> bob: 1 slot as of 12.bob
+        14  north -> bob: 1 slot as of 12.bob
+        14  bob: view mon: as of 12.bob, no lessons
+        14  staff -> staff: prepare 12.ann
+        14  staff -> north: prepare 12.ann
+        15  staff -> staff: no to 12.ann, as Ada mon was already used at a later timestamp
+        15  north -> staff: no to 12.ann, as Hall mon was already used at a later timestamp
+        16  staff -> north: 12.ann aborted, as Ada mon was already used at a later timestamp
+        16  staff -> ann: 12.ann aborted, as Ada mon was already used at a later timestamp
+        17  ann -> staff: look at 1 slot as of 16.ann
+        17  ann -> north: look at 1 slot as of 16.ann
+        18  staff -> ann: 1 slot as of 16.ann
+        18  north -> ann: 1 slot as of 16.ann
+        19  ann -> staff: offer 28.ann
+        20  staff -> north: offer 28.ann
+        21  north -> staff: prepare 28.ann
+        21  north -> north: prepare 28.ann
+        22  staff -> north: yes to 28.ann
+        22  north -> north: yes to 28.ann
+        23  ann times out
+        23  north -> staff: 28.ann committed
+        23  north -> ann: 28.ann committed
+        23  ann: book Maths Ada Hall mon: 28.ann committed
+        24  ann -> north: submit 28.ann
+        25  north -> ann: 28.ann committed
+
+          mon
+    Ada   Maths
+    Hall  Maths
+
+    jobs: 1 committed, 0 aborted, 0 not submitted, 1 viewed, 0 unfinished
+    messages: 29 sent, 0 lost, 0 repeated
+    crashes: 0
+    audit: every rule held
+
+    """
+
+  expect_story(one_campus(teachers: "Ada", rooms: "Hall", node: "north") + lines, stdout, "--trace")
+}
+
 test "a view that comes after a change's votes waits for it" with scenarios {
   lines = """
     10 ann book Maths Ada Hall mon-9
@@ -151,6 +228,37 @@ test "a fast clock's view costs a later booking one more read" with scenarios {
 
     jobs: 1 committed, 0 aborted, 0 not submitted, 2 viewed, 0 unfinished
     messages: 23 sent, 0 lost, 0 repeated
+    crashes: 0
+    audit: every rule held
+
+    """
+
+  expect_story(one_campus(node: "north") + lines, stdout)
+}
+
+test "a booking that follows a fast clock's waiting view commits after it" with scenarios {
+  lines = """
+    scheduler ann via staff
+    scheduler bob via staff
+    scheduler head via staff clock 3600
+    10 ann book Maths Ada Hall mon
+    14 head view mon
+    17 bob book Art Ben Lab mon
+    """
+
+  stdout = """
+        16  ann: book Maths Ada Hall mon: 12.ann committed
+        21  head: view mon: as of 3614.head, Maths (Ada Hall mon)
+        25  bob: book Art Ben Lab mon: 3616.bob committed
+
+          mon
+    Ada   Maths
+    Ben   Art
+    Hall  Maths
+    Lab   Art
+
+    jobs: 2 committed, 0 aborted, 0 not submitted, 1 viewed, 0 unfinished
+    messages: 32 sent, 0 lost, 0 repeated
     crashes: 0
     audit: every rule held
 

@@ -56,3 +56,32 @@ test "no name in a script can send a control character to the terminal" with sce
       == run_command("play - --trace", input: lines).stdout.replace("~", "\u{fffd}")
   })
 }
+
+test "a byte order mark is skipped, and odd names and periods are printed in order" with scenarios {
+  lines = """
+    scheduler ann via staff
+    10 ann book . Ada Hall Wed and book Art Ben Lab été
+    30 ann book Music Ada Lab p2 and book Dra\u{1b}ma Ben Hall p10
+    50 ann view p2 Wed p2
+    """
+
+  stdout = """
+        16  ann: book . Ada Hall Wed and book Art Ben Lab été: 12.ann committed
+        36  ann: book Music Ada Lab p2 and book Dra\u{fffd}ma Ben Hall p10: 32.ann committed
+        52  ann: view p2 Wed: as of 50.ann, Music (Ada Lab p2), . (Ada Hall Wed)
+
+          été  p10     p2     Wed
+    Ada   .    .       Music  "."
+    Ben   Art  Dra\u{fffd}ma  .      .
+    Hall  .    Dra\u{fffd}ma  .      "."
+    Lab   Art  .       Music  .
+
+    jobs: 2 committed, 0 aborted, 0 not submitted, 1 viewed, 0 unfinished
+    messages: 26 sent, 0 lost, 0 repeated
+    crashes: 0
+    audit: every rule held
+
+    """
+
+  expect_story("\u{feff}" + one_campus(node: "north") + lines, stdout)
+}
