@@ -59,12 +59,7 @@ fn Parser.add_line(edit self, words: [Str]) {
     ["node", name, "teachers", _, ..] => @add_resources(@add_node(name), :teacher, words[3..])
     ["node", name, "rooms", _, ..] => @add_resources(@add_node(name), :room, words[3..])
     ["node", ..] => fail expected("node NAME [teachers NAME... | rooms NAME...]")
-    ["scheduler", name, "via", home] => @add_scheduler(name, home, "0", none)
-    ["scheduler", name, "via", home, "clock", error] => @add_scheduler(name, home, error, none)
-    ["scheduler", name, "via", home, "patience", ticks] => @add_scheduler(name, home, "0", ticks)
-    ["scheduler", name, "via", home, "clock", error, "patience", ticks] =>
-      @add_scheduler(name, home, error, ticks)
-    ["scheduler", ..] => fail expected("scheduler NAME via NODE [clock TICKS] [patience TICKS]")
+    ["scheduler", ..] => @add_scheduler(words[1..])
     ["and", ..] => @continue_job(words[1..])
     else => {
       number = first.to_int() else fail expected("node, scheduler or a tick")
@@ -98,13 +93,28 @@ fn Parser.add_resources(edit self, node: NodeId, kind: Kind, names: [Str]) {
   }
 }
 
-fn Parser.add_scheduler(edit self, name: Str, home: Str, error: Str, ticks: Str?) {
-  range = "a clock error from -10^12 to 10^12"
-  number = error.to_int() else fail expected(range)
-  clock_error = ClockError.of(number) else fail expected(range)
-  patience = ticks.map(word => parse_patience(word))
+fn Parser.add_scheduler(edit self, words: [Str]) {
+  form = "scheduler NAME via NODE [clock TICKS] [patience TICKS]"
+  [name, "via", home, ..] = words else fail expected(form)
+  (clock_word, after_clock) = cut_setting("clock", words[3..])
+  (patience_word, rest) = cut_setting("patience", after_clock)
+  if not rest.is_empty() { fail expected(form) }
+
+  clock_error = clock_word.map(word => parse_clock_error(word)) else 0
+  patience = patience_word.map(word => parse_patience(word))
   if @schedulers.put(name, @scenario.desks.size) is not none { fail taken(name) }
   @scenario.desks.push(Desk { name, home: @node(home), clock_error, patience })
+}
+
+// This setting's value, if the words begin with it, and the words that are left.
+fn cut_setting(setting: Str, words: [Str]) -> (Str?, [Str]) {
+  if words is [first, value, ..] and first == setting { (value, words[2..]) } else { (none, words) }
+}
+
+fn parse_clock_error(word: Str) -> ClockError {
+  range = "a clock error from -10^12 to 10^12"
+  number = word.to_int() else fail expected(range)
+  ClockError.of(number) else fail expected(range)
 }
 
 fn parse_patience(word: Str) -> Patience {
@@ -137,14 +147,12 @@ fn Parser.job(self, words: [Str]) -> Job {
 
 // Adds the parts on an `and` line to the job before it.
 fn Parser.continue_job(edit self, words: [Str]) {
-  if @scenario.cues.last()?.action is not some(:assign(_, :moves(_))) {
-    fail Problem { text: "a line that begins with `and` must follow a book, move or cancel" }
-  }
+  some(Cue { at, action: :assign(id, :moves(earlier)) }) = @scenario.cues.pop()
+    else fail Problem { text: "a line that begins with `and` must follow a book, move or cancel" }
 
-  more = @parts(words)
-  last = @scenario.cues.size - 1
-  :assign(_, :moves(parts)) = edit @scenario.cues[last].action else panic("that was just checked")
-  parts.append(more)
+  var parts = earlier
+  parts.append(@parts(words))
+  @scenario.cues.push(Cue { at, action: :assign(id, :moves(parts)) })
 }
 
 // `and` may be a name or a period too, so it joins two parts only where the first is complete.
