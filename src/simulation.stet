@@ -55,6 +55,13 @@ pub data Stuck { job: Job, queued: Int = 0, awaited: Stamp? = none }
 
 pub data Traffic { sent: Int = 0, lost: Int = 0, repeated: Int = 0, crashes: Int = 0 }
 
+pub fn Traffic.add(edit self, more: Traffic) {
+  @sent += more.sent
+  @lost += more.lost
+  @repeated += more.repeated
+  @crashes += more.crashes
+}
+
 // What a run leaves for the audit.
 pub data Recording {
   changes: List<Change> = [],

@@ -1,5 +1,5 @@
 // The totals that are printed after a run.
-import ./simulation { Recording }
+import ./simulation { Recording, Traffic }
 
 pub type Summary {
   committed: Int = 0,
@@ -8,10 +8,7 @@ pub type Summary {
   viewed: Int = 0,
   unfinished: Int = 0,
   dropped: Int = 0,
-  sent: Int = 0,
-  lost: Int = 0,
-  repeated: Int = 0,
-  crashes: Int = 0,
+  traffic: Traffic = Traffic {},
 }
 
 pub fn Summary.new() -> Summary { Summary {} }
@@ -28,16 +25,13 @@ pub fn Summary.add(edit self, recording: Recording) {
   }
 
   @unfinished += recording.unfinished_jobs()
-  @sent += recording.traffic.sent
-  @lost += recording.traffic.lost
-  @repeated += recording.traffic.repeated
-  @crashes += recording.traffic.crashes
+  @traffic.add(recording.traffic)
 }
 
 pub fn Summary.text(self) -> Text {
   dropped = if @dropped > 0 { ", {@dropped} dropped" } else { "" }
   "jobs: {@committed} committed, {@aborted} aborted, {@blocked} not submitted, {@viewed} viewed, "
     + "{@unfinished} unfinished{dropped}\n"
-    + "messages: {@sent} sent, {@lost} lost, {@repeated} repeated\n"
-    + "crashes: {@crashes}\n"
+    + "messages: {@traffic.sent} sent, {@traffic.lost} lost, {@traffic.repeated} repeated\n"
+    + "crashes: {@traffic.crashes}\n"
 }
