@@ -1,7 +1,9 @@
 // Judges a run by the rules in NOTES.md. It works from what the schedulers submitted, read and
 // heard, and from the disks. It must call none of the nodes' code, or it would share their
 // mistakes.
+import ./moves { Move }
 import ./scenario { Kind, Resource }
+import ./scheduler { Reading }
 import ./shard { Shard }
 import ./simulation { Finished, Recording }
 import ./timetable {
@@ -154,30 +156,43 @@ fn check_commits(recording: Recording, committed: [read Change], edit violations
   }
 }
 
-// Just after a job's commit, each part's lesson must be where it was going, and not where it was.
 fn check_parts(jobs: [Finished], writes: Writes, edit violations: List<Violation>) {
   for job in jobs {
     reading = job.report.reading
     :decided(stamp, :committed) = job.report.ending else continue
     :moves(parts) = reading.job else continue
-    just_after = Stamp { ..stamp, author: stamp.author + 1 }
     for part, move in parts {
-      lesson: Booking? = if move.from is some(from) {
-        reading.versions.get(from.teacher)?.booking
-      } else {
-        Booking.lesson(Lesson { id: LessonId { read_at: reading.at, part }, name: move.lesson })
-      }
-
-      is_done = lesson is not none and [move.from, move.to].all(end => {
-        end is not some(place) or [place.teacher, place.room].all(slot => {
-          (last_write_before(writes, slot, just_after).booking == lesson)
-            == (slot == move.to?.teacher or slot == move.to?.room)
-        })
-      })
-
+      is_done =
+        lesson_of(move, part, reading) is some(lesson) and took_effect(move, lesson, writes, stamp)
       if not is_done { violations.push(:lost_part(stamp, part)) }
     }
   }
+}
+
+// What she read where the part starts, or else the new lesson that it books.
+fn lesson_of(move: Move, part: Size, reading: Reading) -> Booking? {
+  if move.from is some(from) { return reading.versions.get(from.teacher)?.booking }
+  Booking.lesson(Lesson { id: LessonId { read_at: reading.at, part }, name: move.lesson })
+}
+
+// Whether the change at `stamp` left the lesson where it was going, and in no slot that it gave up.
+fn took_effect(move: Move, lesson: Booking, writes: Writes, stamp: Stamp) -> Bool {
+  for end in [move.from, move.to] {
+    place = end else continue
+    for slot in [place.teacher, place.room] {
+      is_there = last_write_through(writes, slot, stamp).booking == lesson
+      is_destination = slot == move.to?.teacher or slot == move.to?.room
+      if is_there != is_destination { return false }
+    }
+  }
+
+  true
+}
+
+// Unlike `last_write_before`, this counts a write with that very stamp.
+fn last_write_through(writes: Writes, slot: Slot, at: Stamp) -> Version {
+  versions = writes.get(slot) else return never_booked
+  latest(versions[..versions.partition_point(version => version.stamp <= at)])
 }
 
 fn last_write_before(writes: Writes, slot: Slot, at: Stamp) -> Version {
