@@ -1,24 +1,11 @@
 // Works out when asking again can't help, however well the messages get through, so that the
 // simulator needn't play it. It sees every node and the script's future, which no party could.
+import ./machine { Machine }
 import ./messages { Abort, Envelope }
 import ./node { Node }
 import ./scenario { Faults }
 import ./shard { Shard, must_wait }
 import ./timetable { Change, NodeId, Slot, Stamp }
-
-// A node that's `off` stays so until the script restarts it.
-pub type Power = on | off | off_until(Int)
-
-pub data Machine {
-  node: Node,
-  power: Power = :on,
-  // The ticks at which the script restarts it, in order.
-  restarts: List<Int> = [],
-}
-
-fn Machine.next_restart(self, now: Int) -> Int? {
-  @restarts.get(@restarts.partition_point(at => at <= now))
-}
 
 // Asking is futile before the tick `until`, or for good if that's none, unless some node first
 // learns the outcome of one of `changes`.

@@ -1,6 +1,8 @@
 // Runs the nodes and the schedulers on the simulated network. Every choice comes from the seed.
 import random
-import ./futility { Machine, Outlook, Power, Wait }
+import ./futility { Outlook, Wait }
+import ./lull { Deadlines, Lull, stamina }
+import ./machine { Machine, Power }
 import ./messages { Envelope, Request }
 import ./network { Agenda, happens }
 import ./node { Node }
@@ -12,16 +14,6 @@ import ./workload { Improviser }
 
 // A node that crashed by chance is down for up to this many timeouts.
 const max_downtime = 10
-
-// Once the cues and the faults are over, a run is given up if no job ends for this many timeouts,
-// and one more for each node that a scheduler may have to try. If any timeout has been
-// stretched, so is that wait. It's never given up while a job's patience has yet to run out.
-const max_lull = 100
-
-// Until then, whoever has waited this many timeouts in which no job ended asks no more until the
-// next cue, the end of the faults or the end of someone's patience. Otherwise a network that almost
-// never works would take days to play.
-const stamina = 100_000
 
 // A standstill begins once this many timeouts pass with no cue, and no job ending but by a drop.
 const standstill_after = 10
@@ -91,15 +83,13 @@ type World {
   machines: List<Machine>,
   workers: List<Worker>,
   improviser: Improviser?,
-  // The ticks of the start, the cues and the end of the faults, in order.
-  turning_points: List<Int>,
   now: Int = 0,
   agenda: Agenda<Due> = Agenda(),
   // When each party next times out. An alarm on the agenda for any other time is out of date.
   alarms: Map<Party, Int> = Map(),
-  // Likewise, when each scheduler's patience with her job runs out, if it has yet to.
-  deadlines: Map<SchedulerId, Int> = Map(),
-  longest_stretch: Size = 1,
+  // Likewise for deadlines.
+  deadlines: Deadlines = Map(),
+  lull: Lull,
   // The tick after which it's a standstill, unless something moves first.
   still_from: Int = 0,
   // The ticks of standstill so far, as counted at the last timeout, and that timeout's tick.
@@ -121,11 +111,9 @@ type World {
 pub fn run<E>(scenario: Scenario, seed: u64, watch: fn(Int, Event) fails E) -> Recording
     uses nothing {
   var world = World(scenario, seed)
-  calm_from = max(scenario.faults.until, scenario.last_cue())
-
   while world.agenda.next() is some((at, due)) {
-    give_up_at = max(calm_from, world.last_progress()) + world.longest_lull()
-    if at > give_up_at and world.deadlines.is_empty() { break }
+    world.lull.advance_to(at)
+    if world.lull.ends_the_run(at, world.deadlines) { break }
     world.now = at
     world.handle(due)
     for event in world.events { watch(at, event) }
@@ -147,7 +135,7 @@ fn World.new(scenario: Scenario, seed: u64) -> World {
       }
     }),
     improviser: if scenario.improvised_periods.is_empty() { none } else { Improviser(scenario) },
-    turning_points: (scenario.cues.map(cue => Int(cue.at)) + [0, scenario.faults.until]).sorted(),
+    lull: Lull(scenario),
   }
 
   for cue in scenario.cues { world.agenda.add(cue.at, :cue(cue.action)) }
@@ -185,17 +173,6 @@ fn World.into_recording(take self) -> Recording {
 }
 
 fn World.timeout(self) -> Int { @scenario.faults.timeout() }
-
-fn World.last_progress(self) -> Int { @recording.jobs.last()?.ended_at else 0 }
-
-fn World.longest_lull(self) -> Int { (max_lull + @machines.size) * @timeout() * @longest_stretch }
-
-fn World.turns_passed(self) -> Size { @turning_points.partition_point(at => at <= @now) }
-
-// How long it has been since a job ended or a turning point came.
-fn World.lull(self) -> Int {
-  @now - max(@turning_points[@turns_passed() - 1], @last_progress())
-}
 
 fn World.handle(edit self, take due: Due) {
   if due is :cue(_) { @note_movement() }
@@ -282,8 +259,8 @@ fn World.lose_patience(edit self, id: SchedulerId) {
 }
 
 fn World.set_alarm(edit self, party: Party, stretch: Size) {
-  @longest_stretch = max(@longest_stretch, stretch)
-  @set_alarm_at(party, @next_alarm(stretch))
+  @lull.note_stretch(stretch)
+  @set_alarm_at(party, @lull.next_alarm(@now, stretch, @deadlines))
 }
 
 fn World.set_alarm_at(edit self, party: Party, at: Int) {
@@ -295,13 +272,6 @@ fn World.set_alarm_at(edit self, party: Party, at: Int) {
 fn World.clear_alarm(edit self, party: Party) {
   @resting.swap_remove(party)
   @alarms.swap_remove(party)
-}
-
-fn World.next_alarm(self, stretch: Size) -> Int {
-  usual = @now + stretch * @timeout()
-  if @lull() <= stamina * @timeout() { return usual }
-  turns = @deadlines.values() + @turning_points[@turns_passed()..].first_items(1)
-  max(usual, turns.min() else usual)
 }
 
 fn World.note_movement(edit self) { @still_from = @now + standstill_after * @timeout() }
@@ -430,6 +400,7 @@ fn World.end_scheduler_step(edit self, id: SchedulerId, take step: Step) {
   if finished is some(report) {
     @clear_alarm(party)
     @deadlines.swap_remove(id)
+    @lull.note_ending(@now)
     if report.ending is not :dropped { @note_movement() }
     @events.push(:finished(id, report))
     if edit @improviser is some(improviser) { improviser.hear(report) }
