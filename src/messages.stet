@@ -1,6 +1,8 @@
 // All that crosses the network. Any message may be lost, delayed or repeated.
 import ./timetable { Change, NodeId, Outcome, Refusal, SchedulerId, Slot, Snapshot, Stamp, Vote }
 
+pub type Party = node(NodeId) | scheduler(SchedulerId)
+
 // A try that was refused. Its other shards may hold slots for it until they hear so.
 pub data Abort { stamp: Stamp, refusal: Refusal }
 
@@ -13,6 +15,15 @@ pub type Request =
   | prepare(Change, coordinator: NodeId)
   | vote(Stamp, voter: NodeId, Vote)
   | decided(Stamp, Outcome)
+
+// The change that a request is about, if any.
+pub fn Request.subject(self) -> Stamp? {
+  match self {
+    :look(_, _, dropped) => dropped?.stamp
+    :submit(change) | :offer(change) | :prepare(change, _) => change.stamp
+    :vote(stamp, _, _) | :decided(stamp, _) => stamp
+  }
+}
 
 // What a scheduler receives.
 pub type Reply = seen(Snapshot) | decided(Stamp, Outcome)

@@ -2,6 +2,9 @@
 import random
 import ./scenario { Faults, Percent }
 
+// No message arrives in fewer ticks than this.
+pub const shortest_delay = 1
+
 // A repeated message may take this many times the longest delay, so it can outlive its change.
 const straggle = 20
 
@@ -15,8 +18,12 @@ pub fn fate(edit rng: random.Rng, faults: Faults, now: Int) -> Fate {
   is_lost = is_faulty and happens(edit rng, faults.loss)
   is_repeated = is_faulty and not is_lost and happens(edit rng, faults.repeat)
   Fate {
-    arrival: if is_lost { none } else { now + rng.between(1, faults.delay) },
-    repeat: if is_repeated { now + rng.between(1, faults.delay * straggle) } else { none },
+    arrival: if is_lost { none } else { now + rng.between(shortest_delay, faults.delay) },
+    repeat: if is_repeated {
+      now + rng.between(shortest_delay, faults.delay * straggle)
+    } else {
+      none
+    },
   }
 }
 

@@ -102,9 +102,6 @@ pub fn Node.crash(edit self) {
 // Whether it's waiting for other nodes, and so needs `time_out` to be called now and then.
 pub fn Node.is_waiting(self) -> Bool { not (@rounds.is_empty() and @shard.in_doubt.is_empty()) }
 
-// How many counts it has open, and how many of its own yes votes are in doubt.
-pub fn Node.open_count(self) -> Int { @rounds.size + @shard.in_doubt.size }
-
 // The factor by which to stretch its next timeout, so that it doesn't take over a retry that's
 // still on its way.
 pub fn Node.stretch(self) -> Size {

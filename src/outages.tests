@@ -1,9 +1,10 @@
 // Scripts in which nodes go down and come back at any step of any job, for any length of time.
+import ./messages { Party }
 import ./playing { commit_count, play, play_watched }
 import ./samples { ann_books_art, impatient_school, rooms_die, school, two_campuses, view_at }
 import ./scenario { Cue, Faults, Patience, Scenario }
 import ./script
-import ./simulation { Event, Party, Recording }
+import ./simulation { Event, Recording }
 
 // Which of three schedulers, teachers or rooms, and which of four nodes.
 pub type Third = Int where 0 <= it < 3

@@ -1,11 +1,20 @@
 // Runs the nodes and the schedulers on the simulated network. Every choice comes from the seed.
+//
+// Whoever is waiting asks again at every timeout, so three things keep a run from going on for
+// ever:
+// - If an outage makes someone's asking futile, they rest until it can help (resting.stet).
+// - If asking could help, but no job has ended for a very long time, it's put off until the next
+//   cue, deadline or end of the faults (lull.stet).
+// - If none of those is still to come, and no job ends for a while, the run is given up
+//   (lull.stet).
 import random
 import ./futility { Outlook, Wait }
-import ./lull { Deadlines, Lull, stamina }
+import ./lull { Deadlines, Lull }
 import ./machine { Machine, Power }
-import ./messages { Envelope, Request }
+import ./messages { Envelope, Party, Request }
 import ./network { Agenda, happens }
 import ./node { Node }
+import ./resting { Resting }
 import ./scenario { Action, Scenario }
 import ./scheduler { Job, Report, Scheduler, Step }
 import ./shard { Shard }
@@ -15,16 +24,6 @@ import ./workload { Improviser }
 // A node that crashed by chance is down for up to this many timeouts.
 const max_downtime = 10
 
-// A standstill begins once this many timeouts pass with no cue, and no job ending but by a drop.
-const standstill_after = 10
-
-// A run is played in full until its standstills have lasted this many timeouts in all, or shards
-// have held back reads of this many slots in them, which is slow work. From then on, whoever asks
-// in vain rests until asking can help.
-const full_timeouts = 2000
-const full_held_slots = 1_000_000
-
-pub type Party = node(NodeId) | scheduler(SchedulerId)
 pub data Packet { from: Party, envelope: Envelope }
 
 pub type Event =
@@ -90,17 +89,7 @@ type World {
   // Likewise for deadlines.
   deadlines: Deadlines = Map(),
   lull: Lull,
-  // The tick after which it's a standstill, unless something moves first.
-  still_from: Int = 0,
-  // The ticks of standstill so far, as counted at the last timeout, and that timeout's tick.
-  stood_still: Int = 0,
-  last_timeout: Int = 0,
-  // How many slots were in all the reads that shards have held back in standstills.
-  held_slots: Int = 0,
-  // When each party that's resting would have timed out next.
-  resting: Map<Party, Int> = Map(),
-  // Whom to wake, if they're still resting, when a node learns each change's outcome.
-  listeners: Map<Stamp, Set<Party>> = Map(),
+  resting: Resting,
   // What has happened in the current step.
   events: List<Event> = [],
   recording: Recording = Recording {},
@@ -136,6 +125,7 @@ fn World.new(scenario: Scenario, seed: u64) -> World {
     }),
     improviser: if scenario.improvised_periods.is_empty() { none } else { Improviser(scenario) },
     lull: Lull(scenario),
+    resting: Resting(scenario.faults.timeout()),
   }
 
   for cue in scenario.cues { world.agenda.add(cue.at, :cue(cue.action)) }
@@ -175,7 +165,7 @@ fn World.into_recording(take self) -> Recording {
 fn World.timeout(self) -> Int { @scenario.faults.timeout() }
 
 fn World.handle(edit self, take due: Due) {
-  if due is :cue(_) { @note_movement() }
+  if due is :cue(_) { @resting.note_movement(@now) }
   match take due {
     :cue(:assign(id, job)) => @assign(id, job)
     :cue(:crash(id)) => @crash(id, :off)
@@ -208,20 +198,14 @@ fn World.deliver(edit self, packet: Packet) {
 // Has a node take a request, and wakes anyone whose asking may now get somewhere.
 fn World.hand_over(edit self, id: NodeId, request: Request) -> List<Envelope> {
   edit node = @machines[id].node
-  known = node.shard.outcomes.size
-  open = node.open_count()
+  standing = @resting.standing_before(node, request)
   outbox = node.receive(request)
-  has_news = request is :vote(_, _, _) or node.open_count() > open
-  learned =
-    List.filled_by(node.shard.outcomes.size - known, n => node.shard.outcomes.key_at(known + n))
-
-  if has_news { @wake(:node(id)) }
-  for stamp in learned {
-    for party in @listeners.swap_remove(stamp) else Set() { @wake(party) }
+  if standing is some(before) {
+    for party in @resting.parties_to_wake(node, request, before) { @wake(party) }
   }
 
-  if request is :look(_, slots, _) and outbox.is_empty() and @now > @still_from {
-    @held_slots += slots.size
+  if request is :look(_, slots, _) and outbox.is_empty() {
+    @resting.note_held_read(slots.size, @now)
   }
 
   outbox
@@ -230,15 +214,14 @@ fn World.hand_over(edit self, id: NodeId, request: Request) -> List<Envelope> {
 fn World.time_out(edit self, party: Party) {
   @clear_alarm(party)
   @events.push(:timed_out(party))
-  @stood_still += max(@now - max(@still_from, @last_timeout), 0)
-  @last_timeout = @now
+  @resting.note_timeout(@now)
   match party {
     :node(id) => @end_node_step(id, @machines[id].node.time_out())
     :scheduler(id) => {
       step = @workers[id].scheduler.time_out()
-      wait = if @may_rest() { @outlook().scheduler_wait(step.outbox) } else { none }
+      futile = @resting.scheduler_wait(@outlook(), step.outbox)
       @end_scheduler_step(id, step)
-      if wait is some(futile) { @rest(party, futile) }
+      if futile is some(wait) { @rest(party, wait) }
     }
   }
 }
@@ -259,25 +242,19 @@ fn World.lose_patience(edit self, id: SchedulerId) {
 }
 
 fn World.set_alarm(edit self, party: Party, stretch: Size) {
+  @resting.end(party)
   @lull.note_stretch(stretch)
   @set_alarm_at(party, @lull.next_alarm(@now, stretch, @deadlines))
 }
 
 fn World.set_alarm_at(edit self, party: Party, at: Int) {
-  @resting.swap_remove(party)
   @alarms[party] = at
   @agenda.add(at, :alarm(party))
 }
 
 fn World.clear_alarm(edit self, party: Party) {
-  @resting.swap_remove(party)
+  @resting.end(party)
   @alarms.swap_remove(party)
-}
-
-fn World.note_movement(edit self) { @still_from = @now + standstill_after * @timeout() }
-
-fn World.may_rest(self) -> Bool {
-  @stood_still > full_timeouts * @timeout() or @held_slots > full_held_slots
 }
 
 fn World.outlook(self) -> Outlook {
@@ -286,23 +263,12 @@ fn World.outlook(self) -> Outlook {
 
 // Puts off an alarm that has just been set.
 fn World.rest(edit self, party: Party, wait: Wait) {
-  usual = @alarms[party]
-  @clear_alarm(party)
-  if wait.until is some(at) { @resume(party, usual, at) }
-  @resting[party] = usual
-  for stamp in wait.changes { @listeners.get_or_insert(stamp, Set()).add(party) }
+  skipped = @alarms.swap_remove(party) else panic("its alarm has just been set")
+  if @resting.begin(party, skipped, wait, @now) is some(at) { @set_alarm_at(party, at) }
 }
 
 fn World.wake(edit self, party: Party) {
-  if @resting.get(party) is some(usual) { @resume(party, usual, @now) }
-}
-
-// Sets the alarm for the first request that could arrive from `at` on, had the party never rested.
-// One who'd have run out of stamina by then asks at once.
-fn World.resume(edit self, party: Party, usual: Int, at: Int) {
-  earliest = max(at - 1, max(@now, usual))
-  in_step = usual + (earliest - usual).round_up(@timeout())
-  @set_alarm_at(party, if at - usual > stamina * @timeout() { at } else { in_step })
+  if @resting.wake(party, @now) is some(at) { @set_alarm_at(party, at) }
 }
 
 fn World.send(edit self, from: Party, take outbox: List<Envelope>) {
@@ -348,7 +314,7 @@ fn World.keep_alarm(edit self, id: NodeId) {
     @clear_alarm(party)
   } else if not @alarms.has(party) and not @resting.has(party) {
     @set_alarm(party, @machines[id].node.stretch())
-    if @may_rest() and @outlook().node_wait(id) is some(wait) { @rest(party, wait) }
+    if @resting.node_wait(@outlook(), id) is some(wait) { @rest(party, wait) }
   }
 }
 
@@ -401,7 +367,7 @@ fn World.end_scheduler_step(edit self, id: SchedulerId, take step: Step) {
     @clear_alarm(party)
     @deadlines.swap_remove(id)
     @lull.note_ending(@now)
-    if report.ending is not :dropped { @note_movement() }
+    if report.ending is not :dropped { @resting.note_movement(@now) }
     @events.push(:finished(id, report))
     if edit @improviser is some(improviser) { improviser.hear(report) }
     @plan_new_job(id)

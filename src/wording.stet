@@ -1,11 +1,11 @@
 // Puts a run into words, with the scenario's names in place of ids.
 import unicode
 import ./audit { Violation }
-import ./messages { Envelope }
+import ./messages { Envelope, Party }
 import ./moves { Move, Obstacle, Place }
 import ./scenario { Scenario }
 import ./scheduler { Job, Report }
-import ./simulation { Event, Packet, Party }
+import ./simulation { Event, Packet }
 import ./timetable { Booking, Lesson, Outcome, Refusal, Slot, Stamp }
 
 pub type Names { nodes: List<Text>, schedulers: List<Text> }
