@@ -52,32 +52,22 @@ pub fn History.version_before(self, at: Stamp) -> Version {
 
 pub fn History.newest(self) -> Version { @versions.last() else never_booked }
 
+// The stamp of the last write, committed or in doubt.
+pub fn History.last_write(self) -> Stamp {
+  @pending?.stamp else @versions.last()?.stamp else origin
+}
+
 // Whether a read at `at` depends on a write that may yet commit or abort.
 pub fn History.is_unsettled(self, at: Stamp) -> Bool {
   @pending is some(write) and write.stamp < at
 }
 
-// Shuts out any new write that a read at `at` would have to wait for.
+// Shuts out any new write that a read at `at` would have to wait for, and no later one.
 pub fn History.mark(edit self, at: Stamp) {
   claim @versions == old @versions and @pending == old @pending
   claim @read_mark == max(old @read_mark, at)
 
   if @read_mark < at { @read_mark = at }
-}
-
-// The stamp that a reader is to catch up with. While the slot is held, any later mark is that of
-// someone who's waiting here, and mustn't go ahead of her to the holder's other shards.
-pub fn History.told_mark(self) -> Stamp { @pending?.stamp else @read_mark }
-
-// Answers a read, and shuts out any write that would have changed the answer.
-pub fn History.read_at(edit self, at: Stamp) -> Version {
-  require not @is_unsettled(at)
-  claim @is_final(at) and result == @version_before(at)
-  claim @versions == old @versions and @pending == old @pending
-  claim @read_mark == old @read_mark or @read_mark == at  // So it shuts out no later write.
-
-  @mark(at)
-  @version_before(at)
 }
 
 // Why a change with this stamp can't make this access, or none if it can.
@@ -114,7 +104,7 @@ pub fn History.accept(edit self, stamp: Stamp, access: Access) {
   claim @pending
     == if access.write is some(booking) { Version { stamp, booking } } else { old @pending }
 
-  _ = @read_at(stamp)
+  @mark(stamp)
   if access.write is some(booking) { @pending = Version { stamp, booking } }
 }
 

@@ -15,8 +15,8 @@ fn held_at(tick: Tick) -> History {
 test "a read gets the last version before its stamp" {
   var history = held_at(5)
   history.settle(commits: true)
-  expect history.read_at(stamp(5)) == never_booked
-  expect history.read_at(stamp(6)) == Version { stamp: stamp(5), booking: lesson("Art") }
+  expect history.version_before(stamp(5)) == never_booked
+  expect history.version_before(stamp(6)) == Version { stamp: stamp(5), booking: lesson("Art") }
 }
 
 test "finding a slot empty shuts out an earlier write, but not a later one" {
@@ -28,7 +28,7 @@ test "finding a slot empty shuts out an earlier write, but not a later one" {
 
 test "the author breaks a tie between ticks" {
   var history = History()
-  _ = history.read_at(Stamp { tick: 5, author: 1 })
+  history.mark(Stamp { tick: 5, author: 1 })
   expect history.conflict(Stamp { tick: 5, author: 0 }, book_art) == :overtaken
   expect history.conflict(Stamp { tick: 5, author: 2 }, book_art) is none
 }
@@ -64,5 +64,7 @@ test "a slow clock's read is quick, however long the slot's history is" {
     history.settle(commits: true)
   }
 
-  for tick in 1..=count { expect history.read_at(stamp(tick)).stamp == stamp(tick - 1) }
+  for tick in 1..=count {
+    expect history.version_before(stamp(tick)).stamp == stamp(tick - 1)
+  }
 }

@@ -40,7 +40,7 @@ pub type Phase =
 type Gate {
   slot: Slot,
   // A stamp that she heard of there. It's hers to follow on from only once she's through.
-  mark: Stamp = origin,
+  catch_up_to: Stamp = origin,
 }
 
 // The slots that she asks each node for.
@@ -340,7 +340,7 @@ fn Scheduler.unspent_stamp(self, from: Tick) -> Stamp {
 }
 
 // The stamp that her next look must come after.
-fn horizon(latest: Stamp, gate: Gate?) -> Stamp { max(latest, gate?.mark else origin) }
+fn horizon(latest: Stamp, gate: Gate?) -> Stamp { max(latest, gate?.catch_up_to else origin) }
 
 fn Scheduler.look(edit self, job: Job, clock: Int, is_second_look: Bool) -> Step {
   proved require not @is_out_of_patience and @unanswered is none
@@ -354,7 +354,10 @@ fn Scheduler.look(edit self, job: Job, clock: Int, is_second_look: Bool) -> Step
   claim every envelope in result.outbox { @stands_by(envelope) }
 
   var at = @issue_stamp(clock)
-  if @gate is some(gate) and at.tick <= gate.mark.tick { at = @unspent_stamp(gate.mark.tick + 1) }
+  if @gate is some(gate) and at.tick <= gate.catch_up_to.tick {
+    at = @unspent_stamp(gate.catch_up_to.tick + 1)
+  }
+
   reading = Reading { job, at, versions: Map() }
   missing = Set.of(job.slots())
   outbox = @ask_for(next_batches(@gate, reading, missing), at)
@@ -407,10 +410,12 @@ fn Scheduler.add_snapshot(edit self, snapshot: Snapshot, clock: Int) -> Step {
   }
 
   // She heeds a stamp that comes with a gate only if her next look will begin there.
-  if horizon(@latest, @gate) < snapshot.read_mark {
+  if horizon(@latest, @gate) < snapshot.catch_up_to {
     match snapshot.gate {
-      none => (@latest, @gate) = (snapshot.read_mark, none)
-      some(slot) => if not is_second_look { @gate = Gate { slot, mark: snapshot.read_mark } }
+      none => (@latest, @gate) = (snapshot.catch_up_to, none)
+      some(slot) => if not is_second_look {
+        @gate = Gate { slot, catch_up_to: snapshot.catch_up_to }
+      }
     }
   }
 
@@ -504,9 +509,9 @@ fn Scheduler.drop_job(edit self, reading: Reading) -> Step {
 
   @unanswered = none
 
-  // Her next job mustn't wait at the gate, so it mustn't follow on from the gate's mark either.
+  // Her next job mustn't wait at the gate, so it mustn't follow on from the gate's stamp either.
   if @gate.take() is some(gate) and @latest < reading.at {
-    for tick in [gate.mark.tick + 1, reading.at.tick] {
+    for tick in [gate.catch_up_to.tick + 1, reading.at.tick] {
       @spent_ticks[tick] = reading.at.tick + 1 - tick
     }
   }

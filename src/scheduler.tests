@@ -7,9 +7,14 @@ const book_art =
 
 fn new_scheduler() -> Scheduler { Scheduler(0, home: 2, node_count: 3, pace: 5) }
 
-fn seen(at: Size, slot: Slot, version: Version = never_booked, read_mark: Stamp? = none) -> Reply {
+fn seen(
+  at: Size,
+  slot: Slot,
+  version: Version = never_booked,
+  catch_up_to: Stamp? = none,
+) -> Reply {
   versions = Map.of_pairs([(slot, version)])
-  :seen(Snapshot { at: stamp(at), versions, read_mark: read_mark else stamp(at) })
+  :seen(Snapshot { at: stamp(at), versions, catch_up_to: catch_up_to else stamp(at) })
 }
 
 fn looks(at: Size, dropped: Abort? = none) -> List<Envelope> {
@@ -63,16 +68,16 @@ test "she submits nothing if the room is taken" {
 test "with a slow clock she looks again, but only once" {
   var ann = new_scheduler()
   expect ann.start(book_art, -50).outbox == looks(1)
-  _ = ann.receive(seen(1, ada, read_mark: stamp(70)), -48)
+  _ = ann.receive(seen(1, ada, catch_up_to: stamp(70)), -48)
   expect ann.receive(seen(1, hall), -48).outbox == looks(71)
-  _ = ann.receive(seen(71, ada, read_mark: stamp(90)), -46)
+  _ = ann.receive(seen(71, ada, catch_up_to: stamp(90)), -46)
   expect ann.receive(seen(71, hall), -46).submitted?.stamp == stamp(91)
 }
 
 test "she's behind a later author with the same tick" {
   var ann = new_scheduler()
   _ = ann.start(book_art, 10)
-  _ = ann.receive(seen(10, ada, read_mark: Stamp { tick: 10, author: 1 }), 10)
+  _ = ann.receive(seen(10, ada, catch_up_to: Stamp { tick: 10, author: 1 }), 10)
   expect ann.receive(seen(10, hall), 10).outbox == looks(11)
 }
 
@@ -85,7 +90,7 @@ test "a second look keeps nothing from the first, even if an answer is repeated"
   var ann = new_scheduler()
   before = Version { stamp: stamp(3), booking: lesson("Art") }
   _ = ann.start(:view([ada, hall]), 10)
-  _ = ann.receive(seen(10, ada, before, read_mark: stamp(70)), 12)
+  _ = ann.receive(seen(10, ada, before, catch_up_to: stamp(70)), 12)
   expect ann.receive(seen(10, hall, before), 12).outbox == looks(71)
 
   after = Version { stamp: stamp(70), booking: :free }
@@ -168,7 +173,7 @@ test "a hundred refusals don't overflow her stamps" {
 // An answer about a slot that's held by a retry with a later stamp.
 fn seen_held(at: Size, slot: Slot, held_at: Size) -> Reply {
   versions = Map.of_pairs([(slot, never_booked)])
-  :seen(Snapshot { at: stamp(at), versions, read_mark: stamp(held_at), gate: slot })
+  :seen(Snapshot { at: stamp(at), versions, catch_up_to: stamp(held_at), gate: slot })
 }
 
 test "she takes a retry's stamp to no other slot until the retry has ended" {

@@ -105,11 +105,11 @@ spec fn versions_of(histories: Histories, slot: Slot) -> [Version] {
 
 spec fn pending_of(histories: Histories, slot: Slot) -> Version? { histories.get(slot)?.pending }
 
-// Whether no write to these slots, committed or in doubt, has a later stamp than `mark`.
-spec fn is_past_writes(mark: Stamp, histories: Histories, slots: [Slot]) -> Bool {
+// Whether no write to these slots, committed or in doubt, has a later stamp than `limit`.
+spec fn is_past_writes(limit: Stamp, histories: Histories, slots: [Slot]) -> Bool {
   every slot in slots {
-    (every version in versions_of(histories, slot) { version.stamp <= mark })
-      and if pending_of(histories, slot) is some(write) { write.stamp <= mark }
+    (every version in versions_of(histories, slot) { version.stamp <= limit })
+      and if pending_of(histories, slot) is some(write) { write.stamp <= limit }
   }
 }
 
@@ -140,7 +140,8 @@ pub spec fn is_in_the_way(histories: Histories, change: Change, refusal: Refusal
 pub fn Shard.new(id: NodeId) -> Shard { Shard { id } }
 
 // Reads the slots as they were just before `at`. Returns none while the answer depends on a change
-// that's in doubt, since other shards may already show that change.
+// that's in doubt, since other shards may already show that change. Even a read that has to wait
+// marks all of its slots, so that no further change gets in ahead of it.
 pub fn Shard.look(edit self, at: Stamp, slots: [Slot]) -> Snapshot? {
   claim (result is none) == any slot in slots { must_wait(old @histories, slot, at) }
   claim if result is some(snapshot) {
@@ -153,49 +154,58 @@ pub fn Shard.look(edit self, at: Stamp, slots: [Slot]) -> Snapshot? {
     every slot, _ in snapshot.versions { slots.has(slot) }
   }
 
-  // Answered or not, it lets no further change get in ahead of her.
   claim every slot in slots { is_marked(@histories, slot, at) }
 
   // She can always catch up with the writes, even when she isn't told of the reads.
-  claim if result is some(snapshot) { is_past_writes(snapshot.read_mark, @histories, slots) }
+  claim if result is some(snapshot) { is_past_writes(snapshot.catch_up_to, @histories, slots) }
 
-  if slots.any(slot => must_wait(@histories, slot, at)) {
-    mark_all(edit @histories, at, slots)
-    return none
-  }
-
-  var snapshot = read_all(edit @histories, at, slots)
-  if @in_doubt.has(snapshot.read_mark) and @ballots[snapshot.read_mark].change.is_retry {
-    // A reader who took up that stamp could overtake the retry at its other shards. So she's told
-    // only of the writes, which she mustn't miss, and where to wait for one that's in doubt.
-    (snapshot.read_mark, snapshot.gate) = @last_write(at, slots)
-  }
-
-  snapshot
+  is_held_back = mark_all(edit @histories, at, slots)
+  if is_held_back { none } else { @answer(at, slots) }
 }
 
-// The stamp of the latest write to these slots, or `at` if that's later, and its slot if it's held.
-fn Shard.last_write(self, at: Stamp, slots: [Slot]) -> (Stamp, Slot?) {
-  claim is_past_writes(result.0, @histories, slots)
+// Along with the versions, a reader is told a stamp to catch up with, in case her clock is slow:
+// - It's the latest use of any of the slots, or `at` if that's later. A slot's latest use is the
+//   write that holds it, or else its read mark. A held slot's mark may be that of a reader who's
+//   waiting here, and mustn't go ahead of her to the holder's other shards.
+// - But if that's the stamp of a retry in doubt, she could overtake the retry at its other shards.
+//   So then it's only the latest write, which she mustn't miss, or `at` if that's later. If that
+//   write is in doubt, its slot is her gate, where she's to wait for it.
+fn Shard.answer(self, at: Stamp, slots: [Slot]) -> Snapshot {
+  proved require every slot in slots {
+    is_marked(@histories, slot, at) and not must_wait(@histories, slot, at)
+  }
 
-  var latest = at, held: Slot? = none
+  claim result.at == at and every slot in slots {
+    result.versions.get(slot) is some(version) and stays(@histories, slot, at, version)
+  }
+
+  claim every slot, _ in result.versions { slots.has(slot) }
+  claim is_past_writes(result.catch_up_to, @histories, slots)
+
+  var versions = Map<Slot, Version>(), last_use = at, last_write = at, gate: Slot? = none
   for slot in slots {
     history = @histories[slot]
-    write = history.pending else history.newest()
-    if latest < write.stamp {
-      latest = write.stamp
-      held = if history.pending is none { none } else { slot }
+    versions[slot] = history.version_before(at)
+    last_use = max(last_use, history.pending?.stamp else history.read_mark)
+    if last_write < history.last_write() {
+      last_write = history.last_write()
+      gate = if history.pending is none { none } else { slot }
     }
   }
 
-  (latest, held)
+  if @in_doubt.has(last_use) and @ballots[last_use].change.is_retry {
+    Snapshot { at, versions, catch_up_to: last_write, gate }
+  } else {
+    Snapshot { at, versions, catch_up_to: last_use }
+  }
 }
 
 pub fn must_wait(histories: Histories, slot: Slot, at: Stamp) -> Bool {
   histories.get(slot) is some(history) and history.is_unsettled(at)
 }
 
-fn mark_all(edit histories: Histories, at: Stamp, slots: [Slot]) {
+// Returns whether a read of the slots at `at` must wait.
+fn mark_all(edit histories: Histories, at: Stamp, slots: [Slot]) -> Bool {
   claim keeps_all_answers(old histories, histories)
   claim every slot: Slot {
     versions_of(histories, slot) == versions_of(old histories, slot)
@@ -203,32 +213,16 @@ fn mark_all(edit histories: Histories, at: Stamp, slots: [Slot]) {
   }
 
   claim every slot in slots { is_marked(histories, slot, at) }
+  claim result == any slot in slots { must_wait(old histories, slot, at) }
 
-  for slot in slots { histories.get_or_insert(slot, History()).mark(at) }
-}
-
-fn read_all(edit histories: Histories, at: Stamp, slots: [Slot]) -> Snapshot {
-  claim keeps_all_answers(old histories, histories)
-  claim every slot: Slot {
-    versions_of(histories, slot) == versions_of(old histories, slot)
-      and pending_of(histories, slot) == pending_of(old histories, slot)
-  }
-
-  claim result.at == at and every slot in slots {
-    result.versions.get(slot) is some(version) and stays(histories, slot, at, version)
-  }
-
-  claim every slot, _ in result.versions { slots.has(slot) }
-  claim is_past_writes(result.read_mark, histories, slots)
-
-  var snapshot = Snapshot { at, versions: Map(), read_mark: at }
+  var is_held_back = false
   for slot in slots {
     edit history = histories.get_or_insert(slot, History())
-    snapshot.versions[slot] = history.read_at(at)
-    snapshot.read_mark = max(snapshot.read_mark, history.told_mark())
+    history.mark(at)
+    if history.is_unsettled(at) { is_held_back = true }
   }
 
-  snapshot
+  is_held_back
 }
 
 // Votes on this shard's part of a change. If it has voted already, the vote is the same.

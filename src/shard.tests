@@ -50,7 +50,7 @@ test "a change can't slip in below a read" {
   var rooms = Shard(1)
   _ = rooms.look(stamp(6), [hall])
   expect rooms.vote(art()) == :no(Refusal { slot: hall, conflict: :overtaken })
-  expect rooms.look(stamp(2), [lab, hall])?.read_mark == stamp(6)
+  expect rooms.look(stamp(2), [lab, hall])?.catch_up_to == stamp(6)
 }
 
 test "a repeated outcome doesn't touch the next change's hold" {
@@ -69,11 +69,11 @@ test "a reader is told where to wait for a retry, but only while it's in doubt" 
   is_retry = each(false, true)
   _ = rooms.vote(Change { ..art(), is_retry })
   answer = rooms.look(stamp(4), [lab, hall]) else panic("the change is later")
-  expect answer.read_mark == art().stamp and answer.gate == if is_retry { hall } else { none }
+  expect answer.catch_up_to == art().stamp and answer.gate == if is_retry { hall } else { none }
 
   rooms.settle(art().stamp, :committed)
   later = rooms.look(stamp(4), [lab, hall]) else panic("nothing is held")
-  expect later.read_mark == art().stamp and later.gate is none
+  expect later.catch_up_to == art().stamp and later.gate is none
 }
 
 test "a reader isn't told of a retry that only reads here, but is told of the write before it" {
@@ -90,7 +90,7 @@ test "a reader isn't told of a retry that only reads here, but is told of the wr
   expect rooms.vote(retry) == :yes
 
   answer = rooms.look(stamp(4), [hall]) else panic("nothing is held")
-  expect answer.read_mark == art().stamp and answer.gate is none
+  expect answer.catch_up_to == art().stamp and answer.gate is none
 }
 
 test "a read that's waiting keeps earlier changes out of all of its slots" {
@@ -110,8 +110,8 @@ test "nobody is told the stamp of a reader who's waiting for a retry, until that
   _ = rooms.vote(Change { ..art(), is_retry: true })
   expect rooms.look(stamp(6), [hall]) is none
   answer = rooms.look(stamp(4), [hall]) else panic("the change is later")
-  expect answer.read_mark == art().stamp and answer.gate == hall
+  expect answer.catch_up_to == art().stamp and answer.gate == hall
 
   rooms.settle(art().stamp, :committed)
-  expect rooms.look(stamp(4), [hall])?.read_mark == stamp(6)
+  expect rooms.look(stamp(4), [hall])?.catch_up_to == stamp(6)
 }

@@ -75,8 +75,8 @@ pub type Outcome = committed | aborted(Refusal)
 pub data Snapshot {
   at: Stamp,
   versions: Map<Slot, Version>,
-  // The stamp for her to catch up with. No write to those slots, made or in doubt, is later.
-  read_mark: Stamp,
+  // A stamp that her next reading should come after. `Shard.answer` says which.
+  catch_up_to: Stamp,
   // If that may be the stamp of a retry that's still on its way, a slot that the retry holds.
   gate: Slot? = none,
 }
