@@ -1,9 +1,9 @@
 // Judges a run by the rules in NOTES.md. It works from what the schedulers submitted, read and
 // heard, and from the disks. It must call none of the nodes' code, or it would share their
 // mistakes.
+import ./job { Reading }
 import ./moves { Move }
 import ./scenario { Kind, Resource }
-import ./scheduler { Reading }
 import ./shard { Shard }
 import ./simulation { Finished, Recording }
 import ./timetable {

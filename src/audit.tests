@@ -1,10 +1,10 @@
 // Each test spoils a good run in one way, and expects the audit to say so.
+import ./job { Reading }
 import ./moves { Move, Obstacle, Place }
 import ./samples {
   ada, ada_in_hall, ben, ben_in_lab, booking, hall, lab, lesson, move_at, school, view_at,
 }
 import ./scenario { Cue }
-import ./scheduler { Reading }
 import ./shard { Shard }
 import ./simulation { Stuck }
 import ./timetable { Access, Refusal }

@@ -2,11 +2,11 @@
 // lesson's teacher and room together, and knows nothing of what the slots hold.
 import random
 import ./audit
+import ./job { Job, Report }
 import ./moves { Move, Place }
 import ./playing { play_to_the_end }
 import ./samples { ShortPatience }
 import ./scenario { Cue, Faults, Scenario, view_of }
-import ./scheduler { Job, Report }
 import ./script
 import ./timetable { Slot, Stamp }
 import ./wording { Names }

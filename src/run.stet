@@ -9,9 +9,10 @@ import ./cluster {
   was_submitted,
 }
 import ./guarantees { an_abort_is_nowhere, committed_write }
+import ./job { Job, Reading, Report }
 import ./messages { Abort, Reply }
 import ./scenario { Resource, has_distinct_names, is_proper }
-import ./scheduler { Job, NodeCount, Reading, Report, Scheduler, Step, ends_job, is_sound_step }
+import ./scheduler { NodeCount, Scheduler, Step, ends_job, is_sound_step }
 import ./shard { stays }
 import ./timetable { NodeId, Refusal, SchedulerId, Slot, Stamp }
 

@@ -1,6 +1,6 @@
 // All that decides a simulated run, apart from its seed.
+import ./job { Job }
 import ./moves { Move, Place }
-import ./scheduler { Job }
 import ./timetable { NodeId, SchedulerId, Slot }
 
 // These ranges keep sums of ticks far from overflow.

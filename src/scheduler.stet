@@ -1,25 +1,12 @@
 // A scheduler at her desk. She does one job at a time: she reads its slots at one timestamp, and
 // then submits her change at a later one. If a slot was only held, or used at a later timestamp,
 // she reads them again and tries again, unless her patience has run out.
+import ./job { Ending, Job, Reading, Report }
 import ./messages { Abort, Envelope, Reply }
-import ./moves { Move, Obstacle, are_made_by, is_first_obstacle, plan, slots_of, touches }
+import ./moves { plan }
 import ./timetable {
   Change, NodeId, Outcome, SchedulerId, Slot, Snapshot, Stamp, Tick, Version, origin,
 }
-
-pub type Job = moves(parts: List<Move>) | view(List<Slot>)
-
-// How a job ended.
-pub type Ending =
-  | viewed
-  | blocked(Obstacle)  // What she read ruled a part out, so she submitted nothing.
-  | decided(Stamp, Outcome)
-  | dropped  // Her patience ran out. Her reading may be unfinished, and any tries were refused.
-
-// A job, and the slots that she has read for it, as they were just before `at`.
-pub data Reading { job: Job, at: Stamp, versions: Map<Slot, Version> }
-
-pub data Report { reading: Reading, ending: Ending }
 
 // What she does in one step.
 pub data Step {
@@ -102,36 +89,6 @@ pub type Scheduler {
   }
   claim if @is_out_of_patience { @phase is :submitting(_, _, _) }
   claim every method { @id == old @id and old @latest <= @latest }
-
-pub spec fn Job.needs(self, slot: Slot) -> Bool {
-  match self {
-    :moves(parts) => touches(parts, slot)
-    :view(slots) => slots.has(slot)
-  }
-}
-
-pub spec fn Reading.is_whole(self) -> Bool {
-  every slot: Slot {
-    if @job.needs(slot) { @versions.has(slot) }
-  }
-}
-
-// Whether the change is this whole job, planned from this reading and stamped later by its author.
-pub spec fn Reading.leads_to(self, change: Change) -> Bool {
-  @is_whole()
-    and @at < change.stamp
-    and @at.author == change.stamp.author
-    and @job is :moves(parts)
-    and are_made_by(parts, change.accesses, @versions, @at)
-}
-
-// Whether this is how the job should end with nothing submitted.
-pub spec fn Reading.ends_in(self, ending: Ending) -> Bool {
-  match @job {
-    :view(_) => ending is :viewed
-    :moves(parts) => ending is :blocked(obstacle) and is_first_obstacle(parts, @versions, obstacle)
-  }
-}
 
 // What she has read so far for the job in hand.
 pub spec fn Scheduler.reading(self) -> Reading? {
@@ -530,15 +487,6 @@ fn Scheduler.finish(edit self, reading: Reading, ending: Ending) -> Step {
   @last_abort = none
   @is_out_of_patience = false
   Step { finished: Report { reading, ending } }
-}
-
-pub fn Job.slots(self) -> List<Slot> {
-  claim every slot: Slot { result.has(slot) == @needs(slot) }
-
-  match self {
-    :moves(parts) => slots_of(parts)
-    :view(slots) => slots
-  }
 }
 
 fn Scheduler.ask_for(self, batches: Batches, at: Stamp) -> List<Envelope> {

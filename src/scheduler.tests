@@ -1,4 +1,4 @@
-import ./moves { Place }
+import ./moves { Move, Obstacle, Place }
 import ./samples { ada, booking, hall, lesson, look_at, stamp }
 import ./timetable { Conflict, Refusal, never_booked }
 

@@ -1,10 +1,10 @@
 // Reads a scenario from a script. README.md describes the lines.
+import ./job { Job }
 import ./moves { Move, Place }
 import ./scenario {
   Action, ClockError, Cue, Desk, Kind, Patience, Resource, Scenario, Ticks, has_distinct_names,
   is_place, is_proper, is_proper_move, view_of,
 }
-import ./scheduler { Job }
 import ./timetable { NodeId, SchedulerId, Slot }
 
 pub data BadLine { number: Int, problem: Text }

@@ -9,6 +9,7 @@
 //   (lull.stet).
 import random
 import ./futility { Outlook, Wait }
+import ./job { Job, Report }
 import ./lull { Deadlines, Lull }
 import ./machine { Machine, Power }
 import ./messages { Envelope, Party, Request }
@@ -16,7 +17,7 @@ import ./network { Agenda, happens }
 import ./node { Node }
 import ./resting { Resting }
 import ./scenario { Action, Scenario }
-import ./scheduler { Job, Report, Scheduler, Step }
+import ./scheduler { Scheduler, Step }
 import ./shard { Shard }
 import ./timetable { Change, NodeId, SchedulerId, Stamp }
 import ./workload { Improviser }

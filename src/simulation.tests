@@ -1,3 +1,4 @@
+import ./job { Ending }
 import ./playing { commit_count, play }
 import ./samples {
   ada, ann_books_art, ben_in_hall, hall, impatient_school, lesson, move_at, rooms_die, school,
@@ -92,7 +93,7 @@ test "each job gets its whole patience from its own start, whatever her clock sa
   var scenario = impatient_school(7, [rooms_die, ann_books_art, view_at(11, 0), view_at(100, 0)])
   scenario.desks[0].clock_error = clock_error
   expect play(scenario).jobs.map(job => (job.ended_at, job.report.ending))
-    == [17, 24, 107].map(at => (at, scheduler.Ending.dropped))
+    == [17, 24, 107].map(at => (at, Ending.dropped))
 }
 
 test "a job's deadline doesn't touch the next one" {

@@ -1,10 +1,10 @@
 // Puts a run into words, with the scenario's names in place of ids.
 import unicode
 import ./audit { Violation }
+import ./job { Job, Report }
 import ./messages { Envelope, Party }
 import ./moves { Move, Obstacle, Place }
 import ./scenario { Scenario }
-import ./scheduler { Job, Report }
 import ./simulation { Event, Packet }
 import ./timetable { Booking, Lesson, Outcome, Refusal, Slot, Stamp }
 

@@ -1,10 +1,10 @@
 // Makes up a school, and jobs for its schedulers as a run goes on.
 import cli
 import random
+import ./job { Job, Report }
 import ./moves { Move, Place }
 import ./network { happens }
 import ./scenario { Desk, Faults, Kind, PartCount, Patience, Resource, Scenario, Ticks, view_of }
-import ./scheduler { Job, Report }
 import ./timetable { Lesson, LessonId, Slot, Stamp }
 
 pub type Count = Int where 1 <= it <= 1_000_000
