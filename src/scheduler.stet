@@ -4,6 +4,7 @@
 import ./job { Ending, Job, Reading, Report }
 import ./messages { Abort, Envelope, Reply }
 import ./moves { plan }
+import ./spent_ticks { SpentTicks }
 import ./timetable {
   Change, NodeId, Outcome, SchedulerId, Slot, Snapshot, Stamp, Tick, Version, origin,
 }
@@ -63,9 +64,7 @@ pub type Scheduler {
   // What she asked for at her last timeout, if no answer has come since. Sorting a large job's
   // slots afresh each time would make an outage slow to play.
   unanswered: Batches? = none,
-  // The ticks of the readings that she dropped at a gate, ahead of `latest`. She skips them, or she
-  // could take a late answer for a new one. Each has a count of spent ticks that begin with it.
-  spent_ticks: Map<Tick, Size> = Map(),
+  spent_ticks: SpentTicks = SpentTicks(),
   // This job's last refused try. Each earlier one was read past, so it can hold nothing.
   last_abort: Abort? = none,
   // For each shard, that of the last job that she dropped there. The shard may have missed the
@@ -291,9 +290,7 @@ fn Scheduler.issue_stamp(edit self, clock: Int, lead: Size = 0) -> Stamp {
 fn Scheduler.unspent_stamp(self, from: Tick) -> Stamp {
   claim result.author == @id and from <= result.tick
 
-  var tick = from
-  while @spent_ticks.get(tick) is some(count) { tick += count }
-  Stamp { tick, author: @id }
+  Stamp { tick: @spent_ticks.first_free(from), author: @id }
 }
 
 // The stamp that her next look must come after.
@@ -468,9 +465,7 @@ fn Scheduler.drop_job(edit self, reading: Reading) -> Step {
 
   // Her next job mustn't wait at the gate, so it mustn't follow on from the gate's stamp either.
   if @gate.take() is some(gate) and @latest < reading.at {
-    for tick in [gate.catch_up_to.tick + 1, reading.at.tick] {
-      @spent_ticks[tick] = reading.at.tick + 1 - tick
-    }
+    @spent_ticks.spend_first_free(from: gate.catch_up_to.tick + 1)
   }
 
   if @last_abort is some(abort) {
