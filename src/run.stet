@@ -12,7 +12,7 @@ import ./guarantees { an_abort_is_nowhere, committed_write }
 import ./job { Job, Reading, Report }
 import ./messages { Abort, Reply }
 import ./scenario { Resource, has_distinct_names, is_proper }
-import ./scheduler { NodeCount, Scheduler, Step, ends_job, is_sound_step }
+import ./scheduler { NodeCount, Scheduler, Step, Submission, ends_job, is_sound_step }
 import ./shard { stays }
 import ./timetable { NodeId, Refusal, SchedulerId, Slot, Stamp }
 
@@ -105,8 +105,8 @@ spec fn has_fair_refusals(cluster: Cluster, grounds: Grounds) -> Bool {
 // Whether the change's author is waiting to hear its outcome.
 pub spec fn is_awaited(schedulers: [Scheduler], stamp: Stamp) -> Bool {
   stamp.author < schedulers.size
-    and schedulers[stamp.author].phase is :submitting(_, change, _)
-    and change.stamp == stamp
+    and schedulers[stamp.author].phase is :submitting(submission, _)
+    and submission.change.stamp == stamp
 }
 
 // Whether a job ended with the news that this change committed.
@@ -126,9 +126,9 @@ spec fn is_after_own_changes(cluster: Cluster, reading: Reading, until: Stamp?) 
 spec fn is_in_step(cluster: Cluster, grounds: Grounds, scheduler: Scheduler) -> Bool {
   match scheduler.phase {
     :idle => true
-    :reading(reading, _, _) =>
-      is_final(cluster, reading) and is_after_own_changes(cluster, reading, none)
-    :submitting(reading, change, _) => {
+    :reading(look, _) =>
+      is_final(cluster, look.reading) and is_after_own_changes(cluster, look.reading, none)
+    :submitting(Submission { reading, change, .. }, _) => {
       is_final(cluster, reading)
         and was_submitted(cluster.changes, change)
         and identical(grounds.get(change.stamp), some(reading))
@@ -215,9 +215,9 @@ fn Run.record(edit self, id: SchedulerId, reply: Reply?, step: Step, now: Schedu
 
   spec was = @cluster
   spec had = @grounds
-  if step.submitted is some(change) and now.phase is :submitting(reading, _, _) {
+  if step.submitted is some(change) and now.phase is :submitting(submission, _) {
     @cluster.admit(change)
-    @grounds[change.stamp] = reading
+    @grounds[change.stamp] = submission.reading
   }
 
   @cluster.post(step.outbox)

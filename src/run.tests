@@ -121,7 +121,7 @@ test "no read finds a slot held by a job that its scheduler had dropped" (
     }
 
     for scheduler in run.schedulers {
-      if scheduler.phase is :reading(reading, _, _) { before[reading.at] = dropped[scheduler.id] }
+      if scheduler.phase is :reading(look, _) { before[look.reading.at] = dropped[scheduler.id] }
     }
   })
 }
@@ -144,8 +144,8 @@ fn Run.ask_around(edit self, dead: Set<NodeId>, clock: Int) {
 
 fn Run.readings(self) -> List<Reading> {
   @schedulers.filter_map(scheduler => {
-    :reading(reading, _, _) = scheduler.phase else return none
-    reading
+    :reading(look, _) = scheduler.phase else return none
+    look.reading
   })
 }
 

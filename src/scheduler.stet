@@ -2,12 +2,12 @@
 // then submits her change at a later one. If a slot was only held, or used at a later timestamp,
 // she reads them again and tries again, unless her patience has run out.
 import ./job { Ending, Job, Reading, Report }
+import ./look { Gate, Look }
 import ./messages { Abort, Envelope, Reply }
 import ./moves { plan }
 import ./spent_ticks { SpentTicks }
-import ./timetable {
-  Change, NodeId, Outcome, SchedulerId, Slot, Snapshot, Stamp, Tick, Version, origin,
-}
+import ./timetable { Change, NodeId, Outcome, SchedulerId, Snapshot, Stamp, Tick, origin }
+import ./tries { Tries }
 
 // What she does in one step.
 pub data Step {
@@ -18,32 +18,21 @@ pub data Step {
   pause: Size? = none,
 }
 
-pub type Phase =
-  | idle
-  | reading(Reading, missing: Set<Slot>, is_second_look: Bool)
-  | submitting(Reading, Change, coordinator: NodeId)
-
-// A held slot, which she reads before any other. Its shard won't answer until the change that holds
-// it has ended, so her reads can't overtake that change at the shards it has yet to reach.
-type Gate {
-  slot: Slot,
-  // A stamp that she heard of there. It's hers to follow on from only once she's through.
-  catch_up_to: Stamp = origin,
+// A change whose outcome she's waiting for.
+pub data Submission {
+  reading: Reading,
+  change: Change,
+  // The node that she asked last.
+  coordinator: NodeId,
+  // Whether she'll drop the job if this is refused, and not try again.
+  is_out_of_patience: Bool = false,
 }
 
-// The slots that she asks each node for.
-type Batches = Map<NodeId, Frozen<List<Slot>>>
+// All that she keeps for the job in hand, so none of it can outlast the job. A Look or a Submission
+// lasts for one phase, and the Tries are handed from each phase to the next.
+pub type Phase = idle | reading(Look, Tries) | submitting(Submission, Tries)
 
 pub type NodeCount = Size where it >= 1
-
-// More than any two schedulers' clocks can differ by, so a longer lead would gain nothing.
-const max_lead = 4_000_000_000_000
-
-// One timeout is long enough for a retry to pass this many shards, which is all that one move has.
-const shards_per_timeout = 4
-
-// A job that has found a slot held this many times is taken to be in a crowd of rivals.
-const crowded_after = 3
 
 pub type Scheduler {
   pub readonly id: SchedulerId,
@@ -52,49 +41,31 @@ pub type Scheduler {
   node_count: NodeCount,
   // About how many ticks a try takes.
   pace: Size,
-  // The latest stamp that she has issued or heard of, leaving out any that's beyond her gate.
-  pub readonly latest: Stamp = origin,
   pub readonly phase: Phase = :idle,
-  // How far ahead she stamps a retry, so that reads made while it's on its way don't overtake it.
-  // It doubles at each refusal, and so soon outruns any reader's clock. It's 0 for a first try.
-  lead: Size = 0,
-  // How many of this job's tries were refused for a held slot.
-  times_held: Size = 0,
-  gate: Gate? = none,
-  // What she asked for at her last timeout, if no answer has come since. Sorting a large job's
-  // slots afresh each time would make an outage slow to play.
-  unanswered: Batches? = none,
+  // The latest stamp that she has issued or heard of, leaving out any that's beyond a gate.
+  pub readonly latest: Stamp = origin,
   spent_ticks: SpentTicks = SpentTicks(),
-  // This job's last refused try. Each earlier one was read past, so it can hold nothing.
-  last_abort: Abort? = none,
-  // For each shard, that of the last job that she dropped there. The shard may have missed the
-  // news, and have nobody left to ask, so it goes with her reads.
+  // For each shard, the last refused try of the last job that she dropped there. The shard may have
+  // missed the news, and have nobody left to ask, so it goes with her reads.
   dropped_tries: Map<NodeId, Abort> = Map(),
-  // Whether she'll drop this job if its change is refused, and not try again.
-  pub readonly is_out_of_patience: Bool = false,
 }
-  claim if @phase is :reading(reading, missing, _) {
-    reading.at.author == @id and every slot: Slot {
-      if reading.job.needs(slot) { reading.versions.has(slot) or missing.has(slot) }
-    }
-  }
-  claim if @phase is :submitting(reading, change, _) {
+  claim if @phase is :reading(look, _) { look.reading.at.author == @id }
+  claim if @phase is :submitting(Submission { reading, change, .. }, _) {
     reading.leads_to(change) and change.stamp.author == @id and change.stamp <= @latest
   }
-  claim if @unanswered is some(batches) {
-    @phase is :reading(reading, missing, _)
-      and is_by_owner(batches)
-      and identical(batches, next_batches(@gate, reading, missing))
-  }
-  claim if @is_out_of_patience { @phase is :submitting(_, _, _) }
   claim every method { @id == old @id and old @latest <= @latest }
 
 // What she has read so far for the job in hand.
 pub spec fn Scheduler.reading(self) -> Reading? {
   match @phase {
     :idle => none
-    :reading(reading, _, _) | :submitting(reading, _, _) => reading
+    :reading(look, _) => look.reading
+    :submitting(submission, _) => submission.reading
   }
+}
+
+pub spec fn Scheduler.is_out_of_patience(self) -> Bool {
+  @phase is :submitting(submission, _) and submission.is_out_of_patience
 }
 
 // What she has read by the end of this step, which may have finished her job.
@@ -102,7 +73,8 @@ pub spec fn Step.reading(self, now: Scheduler) -> Reading? { @finished?.reading 
 
 // Whether she has this refusal on record, to pass on.
 pub spec fn Scheduler.remembers(self, abort: Abort) -> Bool {
-  @last_abort == abort or any _, kept in @dropped_tries { kept == abort }
+  (@phase is :reading(_, tries) | :submitting(_, tries) and tries.last_abort == abort)
+    or any _, kept in @dropped_tries { kept == abort }
 }
 
 pub spec fn Step.drops(self) -> Bool { @finished?.ending == :dropped }
@@ -115,7 +87,7 @@ pub spec fn Scheduler.stands_by(self, envelope: Envelope) -> Bool {
         and if dropped is some(abort) { @remembers(abort) }
     }
     :to_node(_, :submit(change) | :offer(change)) =>
-      @phase is :submitting(_, own, _) and identical(own, change)
+      @phase is :submitting(own, _) and identical(own.change, change)
     else => false
   }
 }
@@ -143,21 +115,23 @@ pub spec fn ends_job(outcome: Outcome) -> Bool {
 // stamp. Only that change's outcome can end the job, and only its abort can make her read again
 // or drop it.
 pub spec fn Scheduler.may_act(self, reply: Reply?, step: Step, now: Scheduler) -> Bool {
-  if @phase is :submitting(reading, change, _) {
+  if @phase is :submitting(Submission { reading, change, .. }, _) {
     step.submitted is none
       and if step.finished is some(report) {
         identical(report.reading, reading)
           and reply is some(:decided(stamp, outcome))
           and stamp == change.stamp
           and report.ending == if ends_job(outcome) { :decided(stamp, outcome) } else { :dropped }
-      } else if now.phase is :reading(again, _, _) {
-        @latest < again.at and reply is some(:decided(stamp, :aborted(_))) and stamp == change.stamp
+      } else if now.phase is :reading(again, _) {
+        @latest < again.reading.at
+          and reply is some(:decided(stamp, :aborted(_)))
+          and stamp == change.stamp
       } else {
-        now.phase is :submitting(kept, same, _)
-          and identical(kept, reading)
-          and identical(same, change)
+        now.phase is :submitting(kept, _)
+          and identical(kept.reading, reading)
+          and identical(kept.change, change)
       }
-  } else if now.phase is :submitting(_, change, _) {
+  } else if now.phase is :submitting(Submission { change, .. }, _) {
     @latest < change.stamp and step.submitted is some(made) and identical(made, change)
   } else {
     step.submitted is none
@@ -201,12 +175,14 @@ pub fn Scheduler.start(edit self, job: Job, clock: Int) -> Step {
   require not @is_busy()
   claim is_sound_step(old self, none, result, self)
   claim result.reading(self)?.job == job
-  claim not result.drops() and not @is_out_of_patience
+  claim not result.drops() and not @is_out_of_patience()
 
-  @lead = 0
-  @times_held = 0
-  if not job.slots().is_empty() { return @look(job, clock, is_second_look: false) }
-  @act_on(Reading { job, at: @issue_stamp(clock), versions: Map() }, clock)
+  if job.slots().is_empty() {
+    return @act_on(Reading { job, at: @issue_stamp(clock), versions: Map() }, Tries {}, clock)
+  }
+
+  @phase = :reading(@new_look(job, clock, gate: none, is_second: false), Tries {})
+  @ask()
 }
 
 pub fn Scheduler.receive(edit self, reply: Reply, clock: Int) -> Step {
@@ -214,27 +190,28 @@ pub fn Scheduler.receive(edit self, reply: Reply, clock: Int) -> Step {
   claim result.reading(self)?.job == (old self).reading()?.job
 
   // She doesn't ignore her change's outcome, or the last answer that a reading needs.
-  claim if old @phase is :submitting(_, change, _) and reply is :decided(stamp, outcome) {
-    spec is_last = ends_job(outcome) or old @is_out_of_patience
+  claim if old @phase is :submitting(Submission { change, .. }, _)
+      and reply is :decided(stamp, outcome) {
+    spec is_last = ends_job(outcome) or (old self).is_out_of_patience()
     (result.finished is not none) == (stamp == change.stamp and is_last)
-      and (@phase is :reading(_, _, _)) == (stamp == change.stamp and not is_last)
+      and (@phase is :reading(_, _)) == (stamp == change.stamp and not is_last)
   }
 
-  claim if old @phase is :reading(reading, missing, is_second_look)
+  claim if old @phase is :reading(look, _)
       and reply is :seen(snapshot)
-      and snapshot.at == reading.at
-      and every slot in missing { snapshot.versions.has(slot) } {
+      and snapshot.at == look.reading.at
+      and every slot in look.missing { snapshot.versions.has(slot) } {
     result.finished is not none
       or result.submitted is not none
-      or (not is_second_look and @phase is :reading(_, _, true))
+      or (not look.is_second and @phase is :reading(again, _) and again.is_second)
   }
 
   // Only `lose_patience` leads to a drop, and no reply brings her patience back during the job.
-  claim if result.drops() { old @is_out_of_patience and result.outbox.is_empty() }
-  claim @is_out_of_patience == (old @is_out_of_patience and result.finished is none)
+  claim if result.drops() { (old self).is_out_of_patience() and result.outbox.is_empty() }
+  claim @is_out_of_patience() == ((old self).is_out_of_patience() and result.finished is none)
 
   match reply {
-    :seen(snapshot) => @add_snapshot(snapshot, clock)
+    :seen(snapshot) => @hear_snapshot(snapshot, clock)
     :decided(stamp, outcome) => @hear_outcome(stamp, outcome, clock)
   }
 }
@@ -243,21 +220,11 @@ pub fn Scheduler.receive(edit self, reply: Reply, clock: Int) -> Step {
 pub fn Scheduler.time_out(edit self) -> Step {
   claim is_sound_step(old self, none, result, self)
   claim result.reading(self)?.job == (old self).reading()?.job
-  claim result.finished is none and @is_out_of_patience == old @is_out_of_patience
+  claim result.finished is none and @is_out_of_patience() == (old self).is_out_of_patience()
 
-  match edit @phase {
-    :idle => Step {}
-    :reading(reading, missing, _) => {
-      batches = @unanswered.take() else next_batches(@gate, reading, missing)
-      @unanswered = batches
-      at = reading.at
-      Step { outbox: @ask_for(batches, at) }
-    }
-    :submitting(_, change, coordinator) => {
-      coordinator = (coordinator + 1) % @node_count
-      Step { outbox: [:to_node(coordinator, :submit(change))] }
-    }
-  }
+  :submitting(submission, _) = edit @phase else return @ask()
+  submission.coordinator = (submission.coordinator + 1) % @node_count
+  Step { outbox: [:to_node(submission.coordinator, :submit(submission.change))] }
 }
 
 // Drops the job in hand. A change that she has submitted may commit without her, though, so she
@@ -265,14 +232,22 @@ pub fn Scheduler.time_out(edit self) -> Step {
 pub fn Scheduler.lose_patience(edit self) -> Step {
   claim is_sound_step(old self, none, result, self)
   claim result.reading(self)?.job == (old self).reading()?.job
-  claim result.drops() == (old @phase is :reading(_, _, _)) and result.outbox.is_empty()
-  claim @is_out_of_patience == (old @phase is :submitting(_, _, _))
+  claim result.drops() == (old @phase is :reading(_, _)) and result.outbox.is_empty()
+  claim @is_out_of_patience() == (old @phase is :submitting(_, _))
 
-  match @phase {
+  match edit @phase {
     :idle => Step {}
-    :reading(reading, _, _) => @drop_job(reading)
-    :submitting(_, _, _) => {
-      @is_out_of_patience = true
+    :reading(look, tries) => {
+      // A stamp that she took to a gate is beyond `latest`. Her next job mustn't wait at that gate,
+      // so it mustn't follow on from that stamp either, or come upon it by chance.
+      if look.gate is some(gate) and @latest < look.reading.at {
+        @spent_ticks.spend_first_free(from: gate.catch_up_to.tick + 1)
+      }
+
+      @drop_job(look.reading, tries.last_abort)
+    }
+    :submitting(submission, _) => {
+      submission.is_out_of_patience = true
       Step {}
     }
   }
@@ -293,133 +268,73 @@ fn Scheduler.unspent_stamp(self, from: Tick) -> Stamp {
   Stamp { tick: @spent_ticks.first_free(from), author: @id }
 }
 
-// The stamp that her next look must come after.
-fn horizon(latest: Stamp, gate: Gate?) -> Stamp { max(latest, gate?.catch_up_to else origin) }
-
-fn Scheduler.look(edit self, job: Job, clock: Int, is_second_look: Bool) -> Step {
-  proved require not @is_out_of_patience and @unanswered is none
-  claim identical(self, Scheduler { ..old self, latest: @latest, phase: @phase })
-  claim @phase is :reading(reading, _, is_second)
-    and identical(reading.job, job)
-    and reading.versions.is_empty()
-    and old @latest < reading.at
-    and is_second == is_second_look
-  claim result.submitted is none and result.finished is none
-  claim every envelope in result.outbox { @stands_by(envelope) }
+// A look at a new stamp, which comes after any that she heard of at the gate.
+fn Scheduler.new_look(edit self, job: Job, clock: Int, gate: Gate?, is_second: Bool) -> Look {
+  claim identical(self, Scheduler { ..old self, latest: @latest })
+  claim identical(result.reading.job, job) and result.reading.versions.is_empty()
+  claim result.reading.at.author == @id and old @latest < result.reading.at
+  claim result.is_second == is_second
 
   var at = @issue_stamp(clock)
-  if @gate is some(gate) and at.tick <= gate.catch_up_to.tick {
-    at = @unspent_stamp(gate.catch_up_to.tick + 1)
+  if gate?.catch_up_to is some(heard) and at.tick <= heard.tick {
+    at = @unspent_stamp(heard.tick + 1)
   }
 
-  reading = Reading { job, at, versions: Map() }
-  missing = Set.of(job.slots())
-  outbox = @ask_for(next_batches(@gate, reading, missing), at)
-  @phase = :reading(reading, missing, is_second_look)
-  Step { outbox }
+  Look(job, at, gate, is_second)
 }
 
-fn next_batches(gate: Gate?, reading: Reading, missing: Set<Slot>) -> Batches {
-  if gate is some(first) and reading.versions.is_empty() { return by_owner([first.slot]) }
-  by_owner(missing.keys())
+// Asks for what her look still needs, if she's reading.
+fn Scheduler.ask(edit self) -> Step {
+  :reading(look, _) = edit @phase else return Step {}
+  Step { outbox: look.ask(@dropped_tries) }
 }
 
-fn by_owner(slots: [Slot]) -> Batches {
-  claim is_by_owner(result)
-
-  var batches: Batches = Map()
-  for node, batch in slots.group_by(slot => slot.node) { batches[node] = Frozen.of(batch) }
-  batches
-}
-
-spec fn is_by_owner(batches: Batches) -> Bool {
-  every node, batch in batches {
-    every slot in batch { slot.node == node }
-  }
-}
-
-fn Scheduler.add_snapshot(edit self, snapshot: Snapshot, clock: Int) -> Step {
+fn Scheduler.hear_snapshot(edit self, snapshot: Snapshot, clock: Int) -> Step {
   claim is_sound_step(old self, :seen(snapshot), result, self) and not result.drops()
   claim result.reading(self)?.job == (old self).reading()?.job
 
-  :reading(reading, missing, is_second_look) = edit @phase else return Step {}
-  if snapshot.at != reading.at { return Step {} }
-  @unanswered = none
-  was_at_gate = reading.versions.is_empty() and @gate.take() is not none
-  @latest = max(@latest, reading.at)
-  spec wanted = missing
-  spec had = reading
-  for slot, version in snapshot.versions {
-    invariant reading.at == had.at and identical(reading.job, had.job)
-    invariant every other, known in reading.versions {
-      had.versions.get(other) == known or snapshot.versions.get(other) == known
-    }
+  :reading(look, tries) = edit @phase else return Step {}
+  if snapshot.at != look.reading.at { return Step {} }
+  was_at_gate = look.gate is not none
+  look.add(snapshot)
+  @latest = look.catch_up(@latest, snapshot)
 
-    invariant every other in missing {
-      wanted.has(other) and (_rest.has(other) or not snapshot.versions.has(other))
-    }
-
-    reading.versions[slot] = version
-    missing.swap_remove(slot)
+  if not look.missing.is_empty() {
+    return if was_at_gate { @ask() } else { Step {} }
   }
 
-  // She heeds a stamp that comes with a gate only if her next look will begin there.
-  if horizon(@latest, @gate) < snapshot.catch_up_to {
-    match snapshot.gate {
-      none => (@latest, @gate) = (snapshot.catch_up_to, none)
-      some(slot) => if not is_second_look {
-        @gate = Gate { slot, catch_up_to: snapshot.catch_up_to }
-      }
-    }
+  if look.needs_second(@latest) {
+    return @look_again(look.reading.job, look.next_gate, tries, clock)
   }
 
-  if not missing.is_empty() {
-    prove any slot in wanted { not snapshot.versions.has(slot) } by {
-      prove missing.has(missing.keys()[0])
-    }
-
-    if not was_at_gate { return Step {} }
-    rest = by_owner(missing.keys())
-    return Step { outbox: @ask_for(rest, snapshot.at) }
-  }
-
-  // If her clock was behind, she may have read the past. It has now caught up with all that
-  // happened before she began, so one more look is enough.
-  is_behind = reading.at < horizon(@latest, @gate)
-  done = copy reading
-  prove (old self).may_have(:seen(snapshot), done)
-  if is_behind and not is_second_look { return @look(done.job, clock, is_second_look: true) }
-  @act_on(done, clock)
+  @act_on(look.reading, tries, clock)
 }
 
-fn Scheduler.act_on(edit self, reading: Reading, clock: Int) -> Step {
+fn Scheduler.look_again(edit self, job: Job, gate: Gate?, take tries: Tries, clock: Int) -> Step {
+  @phase = :reading(@new_look(job, clock, gate, is_second: true), tries)
+  @ask()
+}
+
+fn Scheduler.act_on(edit self, take reading: Reading, take tries: Tries, clock: Int) -> Step {
   proved require reading.is_whole() and reading.at.author == @id and reading.at <= @latest
-  proved require @unanswered is none
-  claim identical(result.reading(self), some(reading)) and not result.drops()
+  claim identical(result.reading(self), some(old reading)) and not result.drops()
 
   :moves(parts) = reading.job else return @finish(reading, :viewed)
   match plan(parts, reading.versions, reading.at) {
     :blocked(obstacle) => @finish(reading, :blocked(obstacle))
     :go(accesses) => {
       var change = Change {
-        stamp: @issue_stamp(clock, @lead),
+        stamp: @issue_stamp(clock, tries.lead),
         accesses: Frozen.of(accesses),
-        is_retry: @lead > 0,
+        is_retry: tries.lead > 0,
       }
 
-      change.stretch = @stretch_for(change)
-      @phase = :submitting(reading, change, @home)
+      change.stretch = tries.stretch_for(change)
+      @phase = :submitting(Submission { reading, change, coordinator: @home }, tries)
       to_home = Envelope.to_node(@home, :submit(change))
       Step { outbox: [offer_if_retry(change) else to_home], submitted: change }
     }
   }
-}
-
-// After a timeout, all of a retry's shards are asked at once. That's usually quicker, but a crowd
-// could then share out the later shards forever. So there, it's given time to pass them all in
-// turn.
-fn Scheduler.stretch_for(self, change: Change) -> Size {
-  if @times_held < crowded_after { 1 } else { change.shards().size.ceil_div(shards_per_timeout) }
 }
 
 // A first try goes to all of its shards at once, which is quicker. A retry goes to them in turn.
@@ -429,68 +344,42 @@ fn offer_if_retry(change: Change) -> Envelope? {
 }
 
 fn Scheduler.hear_outcome(edit self, stamp: Stamp, outcome: Outcome, clock: Int) -> Step {
-  :submitting(reading, change, _) = @phase else return Step {}
-  if stamp != change.stamp { return Step {} }
+  :submitting(submission, earlier) = @phase else return Step {}
+  if stamp != submission.change.stamp { return Step {} }
   if outcome is :aborted(refusal) and refusal.conflict is :held | :overtaken {
-    @last_abort = Abort { stamp, refusal }
-    if @is_out_of_patience { return @drop_job(reading) }
-    @lead = min(2 * max(@lead, @pace), max_lead)
-    if refusal.conflict is :held {
-      @gate = Gate { slot: refusal.slot }
-      @times_held += 1
-    }
+    abort = Abort { stamp, refusal }
+    if submission.is_out_of_patience { return @drop_job(submission.reading, abort) }
+
+    tries = earlier.after(abort, @pace)
+    stretch = tries.stretch_for(submission.change)
+    gate: Gate? = if refusal.conflict is :held { Gate { slot: refusal.slot } } else { none }
+    look = @new_look(submission.reading.job, clock, gate, is_second: false)
+    @phase = :reading(look, tries)
 
     // A rival with many shards is on its way for long enough that a crowd of losers, reading again
-    // at ever later stamps, would always overtake it. So she first leaves it time to get through.
-    stretch = @stretch_for(change)
-    step = @look(reading.job, clock, is_second_look: false)
-    return if refusal.conflict is :held and stretch > 1 {
-      Step { pause: 2 * stretch }
-    } else {
-      step
-    }
+    // at ever later stamps, would always overtake it. So she first leaves it time to get through,
+    // and asks only when she's next timed out.
+    return if gate is not none and stretch > 1 { Step { pause: 2 * stretch } } else { @ask() }
   }
 
-  @finish(reading, :decided(stamp, outcome))
+  @finish(submission.reading, :decided(stamp, outcome))
 }
 
-fn Scheduler.drop_job(edit self, reading: Reading) -> Step {
-  claim identical(result, Step { finished: Report { reading, ending: :dropped } })
-  claim @phase is :idle and @gate is none and @latest == old @latest
+fn Scheduler.drop_job(edit self, take reading: Reading, last_abort: Abort?) -> Step {
+  claim identical(result, Step { finished: Report { reading: old reading, ending: :dropped } })
+  claim @phase is :idle and @latest == old @latest
   claim every abort: Abort {
-    if @remembers(abort) { (old self).remembers(abort) }
+    if @remembers(abort) { (old self).remembers(abort) or last_abort == abort }
   }
 
-  @unanswered = none
-
-  // Her next job mustn't wait at the gate, so it mustn't follow on from the gate's stamp either.
-  if @gate.take() is some(gate) and @latest < reading.at {
-    @spent_ticks.spend_first_free(from: gate.catch_up_to.tick + 1)
-  }
-
-  if @last_abort is some(abort) {
+  if last_abort is some(abort) {
     for slot in reading.job.slots() { @dropped_tries[slot.node] = abort }
   }
 
   @finish(reading, :dropped)
 }
 
-fn Scheduler.finish(edit self, reading: Reading, ending: Ending) -> Step {
-  proved require @unanswered is none
-
+fn Scheduler.finish(edit self, take reading: Reading, ending: Ending) -> Step {
   @phase = :idle
-  @last_abort = none
-  @is_out_of_patience = false
   Step { finished: Report { reading, ending } }
-}
-
-fn Scheduler.ask_for(self, batches: Batches, at: Stamp) -> List<Envelope> {
-  proved require is_by_owner(batches)
-  claim every envelope in result {
-    envelope is :to_node(node, :look(_, slots, dropped))
-      and dropped == @dropped_tries.get(node)
-      and every slot in slots { slot.node == node }
-  }
-
-  batches.map((node, slots) => Envelope.to_node(node, :look(at, slots, @dropped_tries.get(node))))
 }

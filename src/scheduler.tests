@@ -1,6 +1,6 @@
 import ./moves { Move, Obstacle, Place }
 import ./samples { ada, booking, hall, lesson, look_at, stamp }
-import ./timetable { Conflict, Refusal, never_booked }
+import ./timetable { Conflict, Refusal, Slot, Version, never_booked }
 
 const book_art =
   Job.moves([Move { lesson: "Art", from: none, to: Place { teacher: ada, room: hall } }])
@@ -166,7 +166,7 @@ test "a hundred refusals don't overflow her stamps" {
     _ = ann.receive(refused(ann.latest.tick, :overtaken), 0)
     at = ann.latest.tick
     for slot in [ada, hall] { _ = ann.receive(seen(at, slot), 0) }
-    expect ann.phase is :submitting(_, _, _)
+    expect ann.phase is :submitting(_, _)
   }
 }
 
@@ -205,7 +205,7 @@ test "she slows down only for a job on over four shards that has found slots hel
     for refusals in 0..=3 {
       at = ann.latest.tick
       for slot in job.slots() { _ = ann.receive(seen(at, slot), 0) }
-      :submitting(_, change, _) = ann.phase else panic("every slot is free")
+      :submitting(Submission { change, .. }, _) = ann.phase else panic("every slot is free")
       is_crowded = refusals == 3 and conflict is :held
       expect change.stretch == if is_crowded { stretch } else { 1 }
       step =

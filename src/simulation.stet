@@ -142,16 +142,14 @@ fn World.new(scenario: Scenario, seed: u64) -> World {
 fn World.into_recording(take self) -> Recording {
   var recording = take @recording
   for worker in @workers {
-    if worker.scheduler.phase is :reading(reading, _, _) | :submitting(reading, _, _) {
-      awaited = if worker.scheduler.phase is :submitting(_, change, _) {
-        change.stamp
-      } else {
-        none
+    queued = worker.backlog.size
+    match worker.scheduler.phase {
+      :idle => if queued > 0 { panic("a scheduler who's free starts her next job at once") }
+      :reading(look, _) => recording.stuck.push(Stuck { job: look.reading.job, queued })
+      :submitting(submission, _) => {
+        awaited = submission.change.stamp
+        recording.stuck.push(Stuck { job: submission.reading.job, queued, awaited })
       }
-
-      recording.stuck.push(Stuck { job: reading.job, queued: worker.backlog.size, awaited })
-    } else if not worker.backlog.is_empty() {
-      panic("a scheduler who's free starts her next job at once")
     }
   }
 
