@@ -34,21 +34,18 @@
 
 ## Other rules that a user would notice
 - A scheduler does one job at a time, in the order that she's given them.
-- If a slot was only held by another change, or used at a later timestamp, she reads again and tries
-  again, ahead of her queued jobs. A move that her latest reading rules out isn't submitted.
+- A retry comes ahead of her queued jobs, and isn't submitted if her latest reading rules it out.
 - A read that a shard holds back already counts as a use of all of its slots there, even if its job is
   then dropped. So it can cost an earlier change a retry.
 - A crowded job on many shards may slow down. Once a job on more than four shards has found a slot held
   three times, its scheduler and its shards allow each retry one timeout for every four shards, and
   she pauses for twice that after each such refusal.
 - In `random`, she makes up her next job within one timeout of the last one's ending.
-- A retry's timestamp may be well ahead of every clock, and later jobs' timestamps follow on from it.
-  A scheduler who drops her job while she waits for that retry doesn't follow on from it.
+- A retry's timestamp is twice as far ahead at each refusal, so it may be well ahead of every clock, and
+  later jobs' timestamps follow on from it. A scheduler who drops her job while she waits for that retry
+  doesn't follow on from it.
 - A job has one ending, which is printed and counted once. Earlier tries show only under `--trace`.
 - A slot that was changed and changed back has changed.
-- Nothing is replicated. A change may wait for a dead shard of its own, even if a live coordinator
-  knows its outcome, and so does any job that needs a slot that it holds. But a dropped job's refused
-  try gives up its slots on a shard as soon as its scheduler next reads there.
 - The timetable starts empty. Each booking makes a lesson of its own, which stays that lesson through
   every move. Its name is only a label, and may repeat, even within a job. A lesson that's canceled
   and booked again is a new one, so its slots have changed. A slot that keeps its lesson is only read.
@@ -60,13 +57,12 @@
   twice" or "is wanted twice". Only a job of several parts adds "(part N)", and an abort never does.
 - `and` joins parts only after a whole book, move or cancel, or as a line's first word. Anywhere else
   it's a name or a period, so every word after `view` is a period. A part can't span two lines.
-- With `--parts` above 1, up to half of the made-up changes have several parts, and most of those have
-  four at most. A small school limits them further.
+- `--parts` is 1 by default, and 1000 at most. Above 1, up to half of the made-up changes have several
+  parts, and most of those have four at most. A small school limits them further.
 - A view lists each lesson by itself: by period as they were asked for, and then in the order that
   the teachers and rooms were declared. The printed timetable shows only names.
 - A node owns teachers, or rooms, or nothing. No teacher has the same name as a room.
 - A scripted crash lasts until a scripted restart. A node that crashes by chance restarts by itself.
-  Schedulers don't crash.
 - If jobs are waiting for a shard that never restarts, the run ends and counts them as unfinished.
   That breaks no rule. It excuses only a change with a slot on that shard, a job that needs one of the
   shard's slots or one that such a change holds, and the jobs that are queued behind that one.
@@ -74,10 +70,6 @@
   run's standstills have lasted 2,000 timeouts in all, or shards have held back reads of a million slots
   in them, requests that an outage makes futile are no longer sent, traced or counted. Asking goes on at
   its old pace when it can help again, or at once if that's over 100,000 timeouts later.
-- If no job ends and no timed line comes for 100,000 timeouts, nobody retries until the next such
-  line, the end of the faults or the end of someone's patience. A timeout is four times `--delay`, plus
-  one tick.
-- There's no cap on a run's size, and nothing is discarded.
 - A control character in a name is printed as U+FFFD.
 - The printed timetable is that of the changes that some node or scheduler knows to have committed.
   Its periods are in alphabetical order, whatever their capitals and accents, so p10 comes before p2.

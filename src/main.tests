@@ -4,6 +4,8 @@ import ./moves { Place }
 import ./samples { ada_in_hall, hall, lab, move_at, school }
 import ./timetable { Stamp }
 
+const readme: [u8] = embed "../README.md"
+const first_example: [u8] = embed "../examples/first.txt"
 const race: [u8] = embed "../examples/race.txt"
 const swap_example: [u8] = embed "../examples/swap.txt"
 
@@ -12,6 +14,12 @@ pub fn with_tool(scene: fn()) {
     scenarios.write_file("race.txt", race)
     scene()
   })
+}
+
+// The text as README.md would show it, in a block of its own.
+fn as_block(text: Str) -> Text {
+  lines = text.lines().map(line => if line.is_empty() { Text("") } else { "    {line}" })
+  "\n\n{lines.join("\n")}\n\n"
 }
 
 fn messages_sent(arguments: Str) -> Int {
@@ -33,7 +41,15 @@ fn main_with_a_bad_job() -> u8 {
 
 // The examples.
 
-test "the example script" with scenarios {
+test "README.md shows the first example, and just what it prints" with scenarios {
+  with_tool(() => {
+    scenarios.write_file("first.txt", first_example)
+    expect readme.contains(as_block(first_example.utf8_lossy()))
+    expect readme.contains(as_block(run_command("play first.txt").stdout))
+  })
+}
+
+test "the example of a race" with scenarios {
   stdout = """
         16  ann: book Art Ada Lab mon-9: 12.ann committed
         18  bob: book Biology Ben Lab mon-9: 12.bob aborted, as Lab mon-9 has changed since it was read

@@ -1,12 +1,10 @@
 // Runs the nodes and the schedulers on the simulated network. Every choice comes from the seed.
 //
-// Whoever is waiting asks again at every timeout, so three things keep a run from going on for
-// ever:
+// Whoever is waiting asks again at every timeout. Three things keep that from going on forever:
 // - If an outage makes someone's asking futile, they rest until it can help (resting.stet).
 // - If asking could help, but no job has ended for a very long time, it's put off until the next
 //   cue, deadline or end of the faults (lull.stet).
-// - If none of those is still to come, and no job ends for a while, the run is given up
-//   (lull.stet).
+// - If none of those is to come, and no job ends for a while, the run is given up (lull.stet).
 import random
 import ./futility { Outlook, Wait }
 import ./job { Job, Report }
