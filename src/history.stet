@@ -50,8 +50,6 @@ pub fn History.version_before(self, at: Stamp) -> Version {
   if earlier == 0 { never_booked } else { @versions[earlier - 1] }
 }
 
-pub fn History.newest(self) -> Version { @versions.last() else never_booked }
-
 // The stamp of the last write, committed or in doubt.
 pub fn History.last_write(self) -> Stamp {
   @pending?.stamp else @versions.last()?.stamp else origin

@@ -1,4 +1,4 @@
-import ./samples { lesson, stamp }
+import ./samples { lesson, newest, stamp }
 
 const book_art = Access { seen: never_booked, write: lesson("Art") }
 const find_empty = Access { seen: never_booked, write: none }
@@ -43,14 +43,14 @@ test "a pending write holds up every write, and the reads that come after it" {
 test "an aborted write frees the slot" {
   var history = held_at(5)
   history.settle(commits: false)
-  expect history.newest() == never_booked
+  expect newest(history) == never_booked
   expect history.conflict(stamp(6), book_art) is none
 }
 
 test "a slot that was booked and freed again has changed" {
   var history = held_at(5)
   history.settle(commits: true)
-  history.accept(stamp(6), Access { seen: history.newest(), write: :free })
+  history.accept(stamp(6), Access { seen: newest(history), write: :free })
   history.settle(commits: true)
   expect history.conflict(stamp(7), book_art) == :changed
 }
@@ -60,7 +60,7 @@ test "a slow clock's read is quick, however long the slot's history is" {
   count = 400_000
   var history = History()
   for tick in 1..=count {
-    history.accept(stamp(tick), Access { seen: history.newest(), write: :free })
+    history.accept(stamp(tick), Access { seen: newest(history), write: :free })
     history.settle(commits: true)
   }
 

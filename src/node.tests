@@ -1,5 +1,5 @@
 import ./messages { Reply }
-import ./samples { ada, art, ben, biology, booking, hall, lesson }
+import ./samples { ada, art, ben, biology, booking, hall, lesson, newest }
 import ./timetable { Booking, Refusal }
 
 const teachers = 0
@@ -40,7 +40,10 @@ fn Bench.wait(edit self) {
 }
 
 fn Bench.bookings(self, slots: [Slot]) -> List<Booking> {
-  slots.map(slot => @nodes[slot.node].shard.histories.get(slot)?.newest().booking else :free)
+  slots.map(slot => {
+    history = @nodes[slot.node].shard.histories.get(slot) else return :free
+    newest(history).booking
+  })
 }
 
 test "a change commits on both shards, whoever coordinates it" {

@@ -1,9 +1,10 @@
 // Slots, changes and scenarios for the tests. Node 0 has the teachers, and node 1 has the rooms.
+import ./history { History }
 import ./messages { Abort, Envelope }
 import ./moves { Move, Place }
 import ./scenario { Cue, Desk, Patience, Resource, Scenario, Ticks, view_of }
 import ./timetable {
-  Access, Booking, Change, Lesson, LessonId, SchedulerId, Slot, Stamp, never_booked,
+  Access, Booking, Change, Lesson, LessonId, SchedulerId, Slot, Stamp, Version, never_booked,
 }
 
 pub const ada = Slot { node: 0, resource: "Ada", period: "mon-9" }
@@ -23,6 +24,8 @@ pub fn booking(tick: Size, name: Str, slots: [Slot], read_at: Size = 1) -> Chang
   access = Access { seen: never_booked, write: lesson(name, read_at) }
   Change { stamp: stamp(tick), accesses: Frozen.of(Map.of(slots, slot => (slot, access))) }
 }
+
+pub fn newest(history: History) -> Version { history.versions.last() else never_booked }
 
 // Two rivals for the hall.
 pub fn art() -> Change { booking(5, "Art", [ada, hall]) }

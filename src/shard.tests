@@ -1,4 +1,4 @@
-import ./samples { ada, art, ben, biology, booking, hall, lab, lesson, stamp }
+import ./samples { ada, art, ben, biology, booking, hall, lab, lesson, newest, stamp }
 import ./timetable { never_booked }
 
 const hall_is_held = Refusal { slot: hall, conflict: :held }
@@ -80,7 +80,7 @@ test "a reader isn't told of a retry that only reads here, but is told of the wr
   var rooms = Shard(1)
   _ = rooms.vote(art())
   rooms.settle(art().stamp, :committed)
-  kept = Access { seen: rooms.histories[hall].newest(), write: none }
+  kept = Access { seen: newest(rooms.histories[hall]), write: none }
   retry = Change {
     stamp: stamp(90),
     accesses: Frozen.of(Map.of_pairs([(hall, kept)])),

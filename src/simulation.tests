@@ -1,8 +1,8 @@
 import ./job { Ending }
 import ./playing { commit_count, play }
 import ./samples {
-  ada, ann_books_art, ben_in_hall, hall, impatient_school, lesson, move_at, rooms_die, school,
-  view_at,
+  ada, ann_books_art, ben_in_hall, hall, impatient_school, lesson, move_at, newest, rooms_die,
+  school, view_at,
 }
 import ./scenario { ClockError, Cue, Faults, Patience }
 
@@ -36,8 +36,7 @@ test "a change commits although its coordinator dies for good, at any tick" {
   recording = play(school([ann_books_art, Cue { at: each(10..=17), action: :crash(2) }]))
   expect commit_count(recording.jobs) == 1 and recording.dead_nodes == [2]
   for slot in [ada, hall] {
-    expect recording.shards[slot.node].histories[slot].newest().booking
-      == lesson("Art", read_at: 10)
+    expect newest(recording.shards[slot.node].histories[slot]).booking == lesson("Art", read_at: 10)
   }
 }
 
