@@ -149,6 +149,7 @@ refusal names the first obstacle. `stet prove --list-claims` lists them all.
 - A patience runs out at the right tick, and one that never runs out changes nothing. A dropped job
   doesn't hold up her later ones, or make anyone stop asking sooner.
 - A long outage plays quickly, and the simulator skips only asking that couldn't have got anywhere.
+  Large reads that wait behind an undecided change are timed too, while other work goes on.
 - The simulator takes only the steps that the proofs cover, and a seed replays its run. The compiler
   does check that a run uses no real clock or randomness.
 - The faults, the made-up jobs, the audit, the rest of a script's meaning, the printed words and exit

@@ -204,7 +204,8 @@ pub fn must_wait(histories: Histories, slot: Slot, at: Stamp) -> Bool {
   histories.get(slot) is some(history) and history.is_unsettled(at)
 }
 
-// Returns whether a read of the slots at `at` must wait.
+// Returns whether a read of the slots at `at` must wait. One that does is repeated at every
+// timeout, so an outage can spend most of its time here. For a known slot, this builds nothing.
 fn mark_all(edit histories: Histories, at: Stamp, slots: [Slot]) -> Bool {
   claim keeps_all_answers(old histories, histories)
   claim every slot: Slot {
@@ -217,7 +218,7 @@ fn mark_all(edit histories: Histories, at: Stamp, slots: [Slot]) -> Bool {
 
   var is_held_back = false
   for slot in slots {
-    edit history = histories.get_or_insert(slot, History())
+    edit history = histories.get_or_insert_by(slot, () => History())
     history.mark(at)
     if history.is_unsettled(at) { is_held_back = true }
   }
@@ -281,7 +282,7 @@ fn accept_all(edit histories: Histories, id: NodeId, change: Change) {
 
   for slot, access in change.accesses {
     if slot.node == id {
-      histories.get_or_insert(slot, History()).accept(change.stamp, access)
+      histories.get_or_insert_by(slot, () => History()).accept(change.stamp, access)
     }
   }
 }
